@@ -1,0 +1,60 @@
+// The hall seen from above, with a ruler along two edges.
+import extra/term_ui as ui
+import extra/tui { Frame, Style }
+import ./app { App }
+import ./tile { Column, Row, Tile }
+
+const tile_width = 3
+const ruler_width = 4
+const ruler_height = 1
+
+const muted = Style { dim: true }
+const cursor_style = Style { color: :black, background: :yellow }
+
+data Cell { text: Text, style: Style }
+
+pub fn show(edit app: App) {
+  ui.with_size((width, height) => {
+    columns = max((width - ruler_width) / tile_width, 1)
+    rows = max(height - ruler_height, 1)
+    app.origin = Tile {
+      column: scrolled(app.origin.column, app.cursor.column, columns),
+      row: scrolled(app.origin.row, app.cursor.row, rows),
+    }
+
+    ui.canvas((edit frame) => draw(edit frame, app, columns, rows))
+  })
+}
+
+// Returns the first position to show along one axis, as near to `first` as keeps the cursor in
+// view.
+fn scrolled(first: Int, cursor: Int, visible: Int) -> Int {
+  first.clamp(cursor - visible + 1, cursor)
+}
+
+fn draw(edit frame: Frame, app: App, columns: Int, rows: Int) {
+  for across in 0..columns {
+    column = Column.of(app.origin.column + across) else break
+    x = ruler_width + across * tile_width
+    frame.put(x + 1, 0, tile.column_name(column), ruler_style(column == app.cursor.column))
+
+    for down in 0..rows {
+      row = Row.of(app.origin.row + down) else break
+      y = ruler_height + down
+      if across == 0 {
+        frame.put(0, y, "{row + 1}".pad_start(ruler_width - 1), ruler_style(row == app.cursor.row))
+      }
+
+      here = Tile { column, row }
+      cell = Cell { text: " · ", style: muted }
+      frame.put(x, y, cell.text, if here == app.cursor { cursor_style } else { cell.style })
+
+      // The terminal's own cursor still shows when colors are off.
+      if here == app.cursor { frame.cursor = (x + 1, y) }
+    }
+  }
+}
+
+fn ruler_style(has_cursor: Bool) -> Style {
+  if has_cursor { Style { color: :yellow, bold: true } } else { muted }
+}
