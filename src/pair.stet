@@ -1,0 +1,110 @@
+// A customer's two cables, and what the loss of one tray segment would do to them.
+import ./tile { Tile }
+import ./units { Name, PositiveLength }
+
+// The tray segments that a cable lies in, in order.
+pub type Route = List<Tile> where 1 <= it.size <= tile.column_count * tile.row_count
+
+// `length` is the stock length that was chosen.
+pub data Cable { route: Route, length: PositiveLength, is_installed: Bool = false }
+
+pub table Side | letter: Str {
+  a            | "A"
+  b            | "B"
+}
+
+// `from` and `to` are where its racks stand. A side has no cable if no route was found for it.
+pub data Pair { customer: Name, from: Tile, to: Tile, a: Cable? = none, b: Cable? = none }
+
+pub fn Pair.cable(self, side: Side) -> edit Cable? {
+  match side {
+    :a => @a
+    :b => @b
+  }
+}
+
+pub fn Pair.is_installed(self, side: Side) -> Bool {
+  @cable(side) is some(cable) and cable.is_installed
+}
+
+pub fn Pair.runs_through(self, side: Side, segment: Tile) -> Bool {
+  @cable(side) is some(cable) and cable.route.has(segment)
+}
+
+// The segments that carry both cables.
+pub fn Pair.shared_segments(self) -> List<Tile> {
+  claim every segment: Tile {
+    result.has(segment) == (@runs_through(:a, segment) and @runs_through(:b, segment))
+  }
+
+  (some(a), some(b)) = (@a, @b) else return []
+  under_a = Set.of(a.route)
+  b.route.filter(segment => under_a.has(segment))
+}
+
+pub type Status = protected | exposed | one_cable | no_cables
+
+// Whatever calls a pair protected, on the screen or on paper, asks this.
+pub fn Pair.status(self) -> Status {
+  claim (result is :protected)
+    == (@a is some(a) and @b is some(b) and every segment in a.route { not b.route.has(segment) })
+
+  match (@a, @b) {
+    (some(_), some(_)) => if @shared_segments().is_empty() { :protected } else { :exposed }
+    (none, none) => :no_cables
+    else => :one_cable
+  }
+}
+
+// What the loss of a segment would do to a pair, with the worst first.
+pub type Impact =
+  | loses_service
+  // Its only installed cable is here. The other will go another way, but is still just planned.
+  | loses_service_for_now
+  | loses_one_link
+  | untouched
+
+pub fn Pair.impact(self, segment: Tile) -> Impact {
+  // Service is lost if a cable is cut and none is left, counting all of the plan's cables, or
+  // counting only those that are installed.
+  claim (result is :loses_service) == is_cut_off(self, segment)
+  claim if is_cut_off_today(self, segment) { result is :loses_service | :loses_service_for_now }
+  claim if result is :loses_service_for_now { is_cut_off_today(self, segment) }
+  claim (result is :untouched) == not (is_cut(@a, segment) or is_cut(@b, segment))
+
+  match (@runs_through(:a, segment), @runs_through(:b, segment)) {
+    (false, false) => :untouched
+    (true, true) => :loses_service
+    (true, false) => impact_of_one_cut(@is_installed(:a), @b)
+    (false, true) => impact_of_one_cut(@is_installed(:b), @a)
+  }
+}
+
+fn impact_of_one_cut(is_cut_cable_installed: Bool, other: Cable?) -> Impact {
+  spare = other else return :loses_service
+  if is_cut_cable_installed and not spare.is_installed { return :loses_service_for_now }
+  :loses_one_link
+}
+
+spec fn is_cut(cable: Cable?, segment: Tile) -> Bool { cable is some(it) and it.route.has(segment) }
+spec fn is_live(cable: Cable?) -> Bool { cable is some(it) and it.is_installed }
+
+spec fn is_cut_off(pair: Pair, segment: Tile) -> Bool {
+  (pair.a is not none or pair.b is not none)
+    and (pair.a is none or is_cut(pair.a, segment))
+    and (pair.b is none or is_cut(pair.b, segment))
+}
+
+spec fn is_cut_off_today(pair: Pair, segment: Tile) -> Bool {
+  (is_live(pair.a) or is_live(pair.b))
+    and (not is_live(pair.a) or is_cut(pair.a, segment))
+    and (not is_live(pair.b) or is_cut(pair.b, segment))
+}
+
+// The promise to the customer: no one accident cuts off a pair that's called protected.
+pub proof fn protected_pair_survives(pair: Pair, accident: Tile) {
+  require pair.status() is :protected
+
+  claim not is_cut_off(pair, accident)
+  claim if is_live(pair.a) and is_live(pair.b) { not is_cut_off_today(pair, accident) }
+}

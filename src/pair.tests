@@ -1,0 +1,32 @@
+import ./fixtures { at, installed, line, planned }
+
+fn pair_of(a: Cable?, b: Cable?) -> Pair {
+  Pair { customer: "Acme", from: at("A2"), to: at("E2"), a, b }
+}
+
+test "a pair is protected only if it has two routes that never meet" {
+  expect pair_of(planned("A1 E1"), planned("A3 E3")).status() == :protected
+  expect pair_of(planned("A1 E1"), planned("A1 E1")).status() == :exposed
+  expect pair_of(planned("A1 E1"), none).status() == :one_cable
+  expect pair_of(none, planned("A1 E1")).status() == :one_cable
+  expect pair_of(none, none).status() == :no_cables
+}
+
+test "routes that only cross still share a segment" {
+  crossed = pair_of(planned("A2 E2"), planned("C1 C3"))
+  expect crossed.status() == :exposed and crossed.shared_segments() == line("C2")
+  expect crossed.impact(at("C2")) == :loses_service
+  expect crossed.impact(at("B2")) == :loses_one_link
+  expect crossed.impact(at("A1")) == :untouched
+}
+
+test "a pair with one cable loses service anywhere along it" {
+  expect pair_of(none, planned("A1 E1")).impact(at("B1")) == :loses_service
+}
+
+test "a cable that's only planned keeps nobody in service" {
+  half_done = pair_of(installed("A1 E1"), planned("A3 E3"))
+  expect half_done.impact(at("B1")) == :loses_service_for_now
+  expect half_done.impact(at("B3")) == :loses_one_link
+  expect pair_of(installed("A1 E1"), installed("A3 E3")).impact(at("B1")) == :loses_one_link
+}
