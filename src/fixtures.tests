@@ -1,5 +1,6 @@
 // Short ways to write tiles, cables and halls in tests.
-import ./pair { Cable }
+import ./hall { Capacity, Hall, Rack, Tray }
+import ./pair { Cable, Pair }
 import ./tile { Tile }
 
 pub fn at(name: Str) -> Tile { Tile.read(name) else panic("{name} isn't a tile") }
@@ -23,3 +24,25 @@ pub fn line(corners: Str) -> List<Tile> {
 
 pub fn planned(corners: Str) -> Cable { Cable { route: line(corners), length: 10_000 } }
 pub fn installed(corners: Str) -> Cable { Cable { ..planned(corners), is_installed: true } }
+
+// A hall with a rack on each of the tiles in `racks`, and a tray along each of `lines`.
+pub fn hall_with(racks: Str, lines: [Str], capacity: Capacity = 9) -> Hall {
+  var hall = Hall {}
+  for name in racks.words() { hall.racks[at(name)] = Rack { name, panel_height: 2000 } }
+  for corners in lines {
+    tiles = line(corners)
+    for segment in tiles { _ = hall.trays.get_or_insert(segment, Tray { capacity }) }
+    for i in 1..tiles.size {
+      (before, here) = (tiles[i - 1], tiles[i])
+      edit tray =
+        hall.trays[if before.column + before.row < here.column + here.row { before } else { here }]
+      if before.row == here.row { tray.joins_east = true } else { tray.joins_south = true }
+    }
+  }
+
+  hall
+}
+
+pub fn between(from: Str, to: Str, a: Cable? = none, b: Cable? = none) -> Pair {
+  Pair { customer: "Acme", from: at(from), to: at(to), a, b }
+}

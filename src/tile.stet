@@ -43,3 +43,8 @@ pub Tile is Shown, FromText {
 }
 
 fn letter(capital: u8) -> Int { Int(capital) - Int('A') }
+
+// How many tiles apart two tiles are, going along rows and columns.
+pub fn Tile.distance(self, other: Tile) -> Size {
+  (@column - other.column).abs() + (@row - other.row).abs()
+}
