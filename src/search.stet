@@ -1,0 +1,123 @@
+// Finds routes through the trays that still have room.
+//
+// Taking the shortest route first can block the only way for a second, so both are found together,
+// as the cheapest flow of two cables. Each segment is an entrance and an exit, with two edges
+// between them: a cheap one for the first cable, and a very dear one for the second.
+import graph { Network }
+import ./hall { Hall, can_drop }
+import ./pair { Pair, Route }
+import ./tile { Direction, Tile }
+
+// Reaching sideways to a rack is as long as a segment, but loses a tie to the tray over the rack.
+// A pair reaches four times at most, so the difference never adds up to a segment.
+const segment_cost = 8
+const reach_cost = 9
+
+// `segments` has the room that's left in each. A segment's position there numbers its nodes, and
+// its two edges. The joints' edges come after those.
+pub type Search { segments: Map<Tile, Int>, edges: List<(Int, Int)> }
+
+fn entrance(position: Int) -> Int { 2 * position }
+fn exit(position: Int) -> Int { 2 * position + 1 }
+
+// Starts with every tray empty.
+pub fn Search.new(hall: Hall) -> Search {
+  var segments = Map<Tile, Int>(), edges = List<(Int, Int)>()
+  for segment, tray in hall.trays {
+    through = (entrance(segments.size), exit(segments.size))
+    edges.extend([through, through])
+    segments[segment] = tray.capacity
+  }
+
+  for position in 0..segments.size {
+    segment = segments.key_at(position)
+    for direction in Direction.all {
+      next = segment.neighbor(direction) else continue
+      if hall.are_joined(segment, next) and segments.position(next) is some(next_position) {
+        edges.push((exit(position), entrance(next_position)))
+      }
+    }
+  }
+
+  Search { segments, edges }
+}
+
+pub fn Search.has_room(self, route: Route) -> Bool {
+  route.all(segment => @segments.get(segment) is some(room) and room > 0)
+}
+
+pub fn Search.occupy(edit self, route: Route) {
+  for segment in route { @segments[segment] -= 1 }
+}
+
+pub fn Search.vacate(edit self, route: Route) {
+  for segment in route { @segments[segment] += 1 }
+}
+
+// Two routes that share as few segments as they can, and are then as short in total as they can be.
+// There are fewer if the trays don't have room for two.
+pub fn Search.two_routes(self, pair: Pair) -> List<Route> { @routes(pair, 2, []) }
+
+// The shortest of the routes that share as few segments as they can with `avoiding`.
+pub fn Search.one_route(self, pair: Pair, avoiding: [Tile] = []) -> Route? {
+  @routes(pair, 1, avoiding).first()
+}
+
+fn Search.routes(self, pair: Pair, count: Int, avoiding: [Tile]) -> List<Route> {
+  source = 2 * @segments.size
+  sink = source + 1
+
+  // Sharing one segment costs more than any two routes that share nothing.
+  sharing_cost = u32(2 * (@segments.size * segment_cost + 2 * reach_cost) + segment_cost)
+  var edges = copy @edges
+  var capacities = List.filled(edges.size, u32(2)), costs = List.filled(edges.size, u32(0))
+  for position in 0..@segments.size {
+    room = @segments.value_at(position)
+    (first, second) = (2 * position, 2 * position + 1)
+    (capacities[first], costs[first]) = (if room >= 1 { 1 } else { 0 }, segment_cost)
+    (capacities[second], costs[second]) = (if room >= 2 { 1 } else { 0 }, sharing_cost)
+  }
+
+  for segment in avoiding {
+    costs[2 * (@segments.position(segment) else panic("a route lies in trays"))] = sharing_cost
+  }
+
+  for (rack, other_rack) in [(pair.from, pair.to), (pair.to, pair.from)] {
+    for segment in drops(rack, other_rack) {
+      position = @segments.position(segment) else continue
+      edges.push(
+        if rack == pair.from { (source, entrance(position)) } else { (exit(position), sink) }
+      )
+      capacities.push(2)
+      costs.push(if segment == rack { 0 } else { reach_cost })
+    }
+  }
+
+  network = Network.from_edges(sink + 1, edges) else panic("every edge joins two of the nodes")
+  var flow = network.min_cost_flow(source, sink, capacities, costs, count)
+  var found = List<Route>()
+  for _ in 0..flow.total {
+    found.push(@follow(network, edit flow.edge_flows, source, sink))
+  }
+
+  found
+}
+
+// The tiles from which a tray could drop a cable to this rack.
+pub fn drops(rack: Tile, other_rack: Tile) -> List<Tile> {
+  nearby = [rack] + Direction.all.filter_map(direction => rack.neighbor(direction))
+  nearby.filter(segment => can_drop(segment, rack, other_rack))
+}
+
+// Takes one cable's path out of the flow.
+fn Search.follow(self, network: Network, edit flows: List<u32>, source: Int, sink: Int) -> Route {
+  var route = List<Tile>(), node = source
+  loop {
+    edges = network.out_edges(node)
+    taken = edges.find_where(edge => flows[edge] > 0) else panic("what flows in flows out")
+    flows[edges[taken]] -= 1
+    node = network.successors(node)[taken]
+    if node == sink { return route }
+    if node == entrance(node / 2) { route.push(@segments.key_at(node / 2)) }
+  }
+}
