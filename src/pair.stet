@@ -16,10 +16,17 @@ pub table Side | letter: Str {
 // `from` and `to` are where its racks stand. A side has no cable if no route was found for it.
 pub data Pair { customer: Name, from: Tile, to: Tile, a: Cable? = none, b: Cable? = none }
 
-pub fn Pair.cable(self, side: Side) -> edit Cable? {
+pub fn Pair.cable(self, side: Side) -> read Cable? {
   match side {
     :a => @a
     :b => @b
+  }
+}
+
+pub fn Pair.set_cable(edit self, side: Side, take cable: Cable?) {
+  match side {
+    :a => @a = cable
+    :b => @b = cable
   }
 }
 
@@ -29,6 +36,32 @@ pub fn Pair.is_installed(self, side: Side) -> Bool {
 
 pub fn Pair.runs_through(self, side: Side, segment: Tile) -> Bool {
   @cable(side) is some(cable) and cable.route.has(segment)
+}
+
+// The pair as it stands in the hall today.
+pub fn Pair.without_planned_cables(self) -> Pair {
+  claim result.keeps_installed(self)
+
+  var bare = copy self
+  if not @is_installed(:a) { bare.a = none }
+  if not @is_installed(:b) { bare.b = none }
+  bare
+}
+
+// Takes a router's proposal, except on a side whose cable is installed.
+pub fn Pair.adopt(edit self, proposal: Pair) {
+  claim @keeps_installed(old self)
+
+  if not @is_installed(:a) { @a = proposal.a }
+  if not @is_installed(:b) { @b = proposal.b }
+}
+
+// Each cable that was installed still is, between the same racks, with the same route and length.
+pub spec fn Pair.keeps_installed(self, before: Pair) -> Bool {
+  @from == before.from
+    and @to == before.to
+    and (not is_live(before.a) or @a == before.a)
+    and (not is_live(before.b) or @b == before.b)
 }
 
 // The segments that carry both cables.

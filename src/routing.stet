@@ -1,0 +1,99 @@
+// Gives every pair the best cables that there's room for, and disturbs as few as it can. Earlier
+// pairs come first. This is a search, so its answer is only used once `Plan.of` has accepted it.
+import ./hall { Hall, PairId }
+import ./pair { Cable, Pair, Route, Side }
+import ./search { Search }
+
+// The hall's racks and installed cables have to keep the rules already.
+pub fn settle(edit hall: Hall) {
+  claim every id, before in (old hall).pairs {
+    hall.pairs.get(id) is some(after) and after.keeps_installed(before)
+  }
+
+  proposals = propose(hall)
+  for id, edit pair in hall.pairs { pair.adopt(proposals[id]) }
+}
+
+fn propose(hall: Hall) -> Map<PairId, Pair> {
+  var search = Search.new(hall), pairs = copy hall.pairs
+  for _, pair in pairs {
+    for_cables(pair, is_installed: true, route => search.occupy(route))
+  }
+
+  for _, edit pair in pairs {
+    for side in Side.all { keep_if_possible(hall, edit search, edit pair, side) }
+  }
+
+  // A pair that moves may leave room for an earlier one. Each move improves a pair, so this ends.
+  var has_moved = true
+  while has_moved {
+    has_moved = false
+    for _, edit pair in pairs {
+      if improve(hall, edit search, edit pair) { has_moved = true }
+    }
+  }
+
+  pairs
+}
+
+fn for_cables(pair: Pair, is_installed: Bool, action: fn(Route)) {
+  for side in Side.all {
+    if pair.cable(side) is some(cable) and cable.is_installed == is_installed {
+      action(cable.route)
+    }
+  }
+}
+
+// A planned cable stays on its route while that's open, though its stock length is picked again.
+fn keep_if_possible(hall: Hall, edit search: Search, edit pair: Pair, side: Side) {
+  cable = pair.cable(side) else return
+  if cable.is_installed { return }
+  is_open = hall.can_pull(pair, cable.route) and search.has_room(cable.route)
+  kept = if is_open { cable_along(hall, pair, cable.route) } else { none }
+  if kept is some(laid) { search.occupy(laid.route) }
+  pair.set_cable(side, kept)
+}
+
+// Moves a pair's planned cables, if that gives it more cables or fewer shared segments.
+fn improve(hall: Hall, edit search: Search, edit pair: Pair) -> Bool {
+  if pair.status() is :protected or Side.all.all(side => pair.is_installed(side)) { return false }
+
+  for_cables(pair, is_installed: false, route => search.vacate(route))
+  candidate = with_best_cables(hall, edit search, pair.without_planned_cables())
+  is_better = shortfall(candidate) < shortfall(pair)
+  if is_better { pair = candidate }
+  for_cables(pair, is_installed: false, route => search.occupy(route))
+  is_better
+}
+
+fn shortfall(pair: Pair) -> (Int, Int) {
+  (Side.all.count(side => pair.cable(side) is none), pair.shared_segments().size)
+}
+
+// Fills in the sides that have no cable. It leaves `search` as it found it.
+fn with_best_cables(hall: Hall, edit search: Search, pair: Pair) -> Pair {
+  if pair.a is some(a) { return Pair { ..pair, b: companion(hall, search, pair, a) } }
+  if pair.b is some(b) { return Pair { ..pair, a: companion(hall, search, pair, b) } }
+
+  routes = search.two_routes(pair).sorted_by(route => hall.measure(pair, route).total())
+  cables = routes.filter_map(route => cable_along(hall, pair, route))
+  if cables.size == routes.size { return Pair { ..pair, a: cables.get(0), b: cables.get(1) } }
+
+  // No stock length reaches along one of those, so start again from the shortest route of all.
+  shortest = search.one_route(pair) else return pair
+  a = cable_along(hall, pair, shortest) else return pair
+  search.occupy(a.route)
+  b = companion(hall, search, pair, a)
+  search.vacate(a.route)
+  Pair { ..pair, a, b }
+}
+
+// A second cable that keeps away from the first, or takes the shortest route if that's too far.
+fn companion(hall: Hall, search: Search, pair: Pair, first: Cable) -> Cable? {
+  apart = try search.one_route(pair, avoiding: first.route)
+  cable_along(hall, pair, apart) else cable_along(hall, pair, try search.one_route(pair))
+}
+
+fn cable_along(hall: Hall, pair: Pair, route: Route) -> Cable? {
+  Cable { route, length: try hall.settings.stock_for(hall.measure(pair, route).total()) }
+}

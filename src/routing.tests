@@ -1,0 +1,71 @@
+import ./fixtures { between, hall_with, installed, line, planned }
+import ./plan { Plan }
+
+const north = "A1 E1"
+const south = "A3 A4 E4 E3"
+
+// Routes these pairs, and returns them in the same order.
+fn settled(take hall: Hall, pairs: [Pair]) -> List<Pair> {
+  for i, pair in pairs { hall.pairs[i + 1] = pair }
+  settle(edit hall)
+  Plan.of(hall).hall.pairs.values()
+}
+
+fn two_ways(capacity: Int = 9) -> Hall { hall_with("A2 E2", [north, south], capacity) }
+
+test "a new pair gets separate routes and the shortest stock for each" {
+  pair = settled(two_ways(), [between("A2", "E2")])[0]
+  expect pair.a == Cable { route: line(north), length: 7000 }
+  expect pair.b == Cable { route: line(south), length: 10_000 }
+}
+
+test "with only one way, a pair is served but exposed" {
+  expect settled(hall_with("A2 E2", [north]), [between("A2", "E2")])[0].status() == :exposed
+}
+
+test "earlier pairs get the room first" {
+  pair = between("A2", "E2")
+  statuses =
+    settled(hall_with("A2 E2", [north], capacity: 3), [pair, pair, pair]).map(each => each.status())
+  expect statuses == [:exposed, :one_cable, :no_cables]
+}
+
+test "an installed cable keeps its room, even from an earlier pair" {
+  earlier = between("A2", "E2", planned(north), planned(south))
+  later = between("A2", "E2", installed(north))
+  pairs = settled(two_ways(capacity: 1), [earlier, later])
+  expect pairs[1] == later and pairs[0].status() == :one_cable
+}
+
+test "installed cables stay together when a second way opens, but a planned one moves" {
+  both = between("A2", "E2", installed(north), installed(north))
+  half = between("A2", "E2", planned(north), installed(north))
+  pairs = settled(two_ways(), [both, half])
+  expect pairs[0] == both
+  expect pairs[1] == between("A2", "E2", planned(south), installed(north))
+}
+
+test "a protected pair stays where it is when a shorter way opens" {
+  hall = hall_with("A2 E2", [north, south, "B2 D2"])
+  pair = settled(hall, [between("A2", "E2", planned(north), planned(south))])[0]
+  expect pair.a?.route == line(north) and pair.b?.route == line(south)
+}
+
+test "room that a later pair leaves goes to an earlier one" {
+  // The second pair fills the only tray to rack C2, until it finds its other way.
+  hall = hall_with("A2 E2 C2", ["A1 E1", "A3 B3 B4 E4 E3"], capacity: 2)
+  waiting = between("A2", "C2")
+  together = between("A2", "E2", planned(north), planned(north))
+  pairs = settled(hall, [waiting, together])
+  expect pairs[1].status() == :protected and pairs[0].status() == :one_cable
+}
+
+test "a route that no stock length reaches isn't used" {
+  var hall = two_ways()
+  hall.settings.stock = [7000]
+  pair = settled(hall, [between("A2", "E2")])[0]
+  expect pair.a?.route == line(north) and pair.b?.route == line(north)
+
+  hall.settings.stock = [6000]
+  expect settled(hall, [pair])[0].status() == :no_cables
+}
