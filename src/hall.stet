@@ -29,6 +29,8 @@ pub data Hall {
   racks: Map<Tile, Rack> = Map(),
   trays: Map<Tile, Tray> = Map(),
   pairs: Map<PairId, Pair> = Map(),
+  // A pair's number is on its cables' labels, so it isn't used again after the pair is removed.
+  next_pair_id: PairId = 1,
 }
 
 // How many cables fit over a tile, which is none if it has no tray.

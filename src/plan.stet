@@ -20,6 +20,18 @@ pub type Fault =
   | too_short(PairId, Side)
   | overfull(segment: Tile, cables: Int)
 
+pub Fault is Shown {
+  fn text(self) -> Text {
+    match self {
+      :panel_above_trays(rack) => "the panel of the rack at {rack} would be above the trays"
+      :missing_rack(id) => "pair {id} would have no rack at one end"
+      :broken_route(id, side) => "cable {id}{side.letter} would have no tray to follow"
+      :too_short(id, side) => "cable {id}{side.letter} would be shorter than its route"
+      :overfull(segment, cables) => "the tray at {segment} would be too small for {cables} cables"
+    }
+  }
+}
+
 pub fn Plan.empty() -> Plan { Plan { hall: Hall {} } }
 
 pub fn Plan.of(take hall: Hall) -> Plan {

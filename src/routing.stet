@@ -4,17 +4,18 @@ import ./hall { Hall, PairId }
 import ./pair { Cable, Pair, Route, Side }
 import ./search { Search }
 
-// The hall's racks and installed cables have to keep the rules already.
-pub fn settle(edit hall: Hall) {
+// The hall's racks and installed cables have to keep the rules already. The pair `afresh` is
+// searched for again even if it's protected, in case there's a shorter way.
+pub fn settle(edit hall: Hall, afresh: PairId? = none) {
   claim every id, before in (old hall).pairs {
     hall.pairs.get(id) is some(after) and after.keeps_installed(before)
   }
 
-  proposals = propose(hall)
+  proposals = propose(hall, afresh)
   for id, edit pair in hall.pairs { pair.adopt(proposals[id]) }
 }
 
-fn propose(hall: Hall) -> Map<PairId, Pair> {
+fn propose(hall: Hall, afresh: PairId?) -> Map<PairId, Pair> {
   var search = Search.new(hall), pairs = copy hall.pairs
   for _, pair in pairs {
     for_cables(pair, is_installed: true, route => search.occupy(route))
@@ -23,6 +24,8 @@ fn propose(hall: Hall) -> Map<PairId, Pair> {
   for _, edit pair in pairs {
     for side in Side.all { keep_if_possible(hall, edit search, edit pair, side) }
   }
+
+  if afresh is some(id) { reroute(hall, edit search, edit pairs[id]) }
 
   // A pair that moves may leave room for an earlier one. Each move improves a pair, so this ends.
   var has_moved = true
@@ -58,12 +61,22 @@ fn keep_if_possible(hall: Hall, edit search: Search, edit pair: Pair, side: Side
 fn improve(hall: Hall, edit search: Search, edit pair: Pair) -> Bool {
   if pair.status() is :protected or Side.all.all(side => pair.is_installed(side)) { return false }
 
+  before = shortfall(pair)
+  replan(hall, edit search, edit pair, candidate => shortfall(candidate) < before)
+  shortfall(pair) < before
+}
+
+// Moves a pair's planned cables to the best routes, unless that leaves it less well protected.
+fn reroute(hall: Hall, edit search: Search, edit pair: Pair) {
+  before = shortfall(pair)
+  replan(hall, edit search, edit pair, candidate => shortfall(candidate) <= before)
+}
+
+fn replan(hall: Hall, edit search: Search, edit pair: Pair, is_wanted: fn(Pair) -> Bool) {
   for_cables(pair, is_installed: false, route => search.vacate(route))
   candidate = with_best_cables(hall, edit search, pair.without_planned_cables())
-  is_better = shortfall(candidate) < shortfall(pair)
-  if is_better { pair = candidate }
+  if is_wanted(candidate) { pair = candidate }
   for_cables(pair, is_installed: false, route => search.occupy(route))
-  is_better
 }
 
 fn shortfall(pair: Pair) -> (Int, Int) {
