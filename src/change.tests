@@ -1,3 +1,4 @@
+import random
 import ./fixtures { at, hall_with, line }
 
 const north = "A1 E1"
@@ -76,4 +77,91 @@ test "a pair joins two racks, under a number that was never used before" {
   expect after([:add_pair("Bolt", at("A2"), at("A2"))]) fails Refusal.same_rack
   expect after([:add_pair("Bolt", at("A2"), at("B2"))]) fails Refusal.no_rack(_)
   expect after([:remove_pair(1), :add_pair("Bolt", at("A2"), at("E2"))]).hall.pairs.keys() == [2]
+}
+
+// A floor of 4 by 4 tiles, where things get in each other's way.
+fn any_tile(edit rng: random.Rng) -> Tile { Tile { column: rng.below(4), row: rng.below(4) } }
+
+fn any_change(edit rng: random.Rng, hall: Hall) -> Change {
+  (start, end) = (any_tile(edit rng), any_tile(edit rng))
+  bend = Tile { column: end.column, row: start.row }
+  stroke = line("{start} {bend} {end}")
+  racks = hall.racks.keys()
+  id = rng.choice(hall.pairs.keys()) else 1
+  side = if rng.below(2) == 0 { Side.a } else { Side.b }
+  match rng.below(18) {
+    0 | 1 => :put_rack(start, Rack { name: "{start}", panel_height: 1500 + 500 * rng.below(3) })
+    2 => :remove_rack(start)
+    3..=6 => :lay_tray(stroke, 1 + rng.below(4))
+    7 => :set_capacity(stroke, 1 + rng.below(4))
+    8 => :remove_tray([start])
+    9 => :set_settings(Settings {
+      tray_height: 2400 + 200 * rng.below(3),
+      stock: [4000, 4000 + 1000 * rng.below(6)],
+    })
+    10..=12 => :add_pair("Acme", rng.choice(racks) else start, rng.choice(racks) else end)
+    13 => :remove_pair(id)
+    14 => :reroute(id)
+    15 | 16 => :install(id, side)
+    else => :uninstall(id, side)
+  }
+}
+
+// The spec's rules, worked out from the routes alone.
+fn expect_rules(hall: Hall) {
+  var occupied = List<Tile>()
+  for _, pair in hall.pairs {
+    for cable in [pair.a, pair.b].filter_map(cable => cable) {
+      occupied.extend(cable.route)
+      var length = 2 * hall.settings.slack, here = pair.from
+      for next in cable.route[..] + [pair.to] {
+        step = (next.column - here.column).abs() + (next.row - here.row).abs()
+        expect step <= 1
+        (length, here) = (length + step * hall.settings.tile_size, next)
+      }
+
+      for end in [pair.from, pair.to] {
+        length += hall.settings.tray_height - hall.racks[end].panel_height
+      }
+
+      expect cable.length >= length
+      if not cable.is_installed {
+        expect cable.length == hall.settings.stock.filter(stock => stock >= length).min()
+      }
+    }
+  }
+
+  for segment in occupied {
+    expect occupied.count(each => each == segment) <= hall.trays[segment].capacity
+  }
+}
+
+// A cable that's no longer installed has to be ordered again, and nothing in stock may reach.
+fn loses_its_stock(hall: Hall, id: PairId, change: Change) -> Bool {
+  change is :uninstall(named, side)
+    and named == id
+    and hall.pairs[id].cable(side) is some(cable)
+    and hall.settings.stock_for(hall.measure(hall.pairs[id], cable.route).total()) is none
+}
+
+test "any day's work keeps the rules, and moves no protected pair without cause" (seed: u64) {
+  var rng = random.new(seed), current = Plan.empty()
+  for _ in 0..60 {
+    change = any_change(edit rng, current.hall)
+    next = apply(current, change) catch _ { continue }
+    expect_rules(next.hall)
+    if change is :lay_tray(_, _) | :add_pair(_, _, _) | :install(_, _) | :uninstall(_, _) {
+      for id, pair in current.hall.pairs {
+        if pair.status() is not :protected or loses_its_stock(current.hall, id, change) { continue }
+        expect next.hall.pairs[id].a?.route == pair.a?.route
+        expect next.hall.pairs[id].b?.route == pair.b?.route
+      }
+    }
+
+    // The router has left nothing to do.
+    var again = copy next.hall
+    routing.settle(edit again)
+    expect again == next.hall
+    current = next
+  }
 }
