@@ -1,5 +1,6 @@
 // What's in a data hall, and how long a cable a route through it needs. A Hall may be a draft that
 // breaks the rules. Only a Plan is known to keep them.
+import json { Json }
 import ./pair { Pair, Route }
 import ./tile { Tile }
 import ./units { Length, Name, PositiveLength }
@@ -32,6 +33,8 @@ pub data Hall {
   // A pair's number is on its cables' labels, so it isn't used again after the pair is removed.
   next_pair_id: PairId = 1,
 }
+
+pub Hall is Json { is_saved = true }
 
 // How many cables fit over a tile, which is none if it has no tray.
 pub fn Hall.capacity(self, segment: Tile) -> Int {

@@ -1,0 +1,37 @@
+// A hall is kept in a folder of its own. This is the only module that touches files.
+import io
+import json
+import ./hall { Hall }
+import ./plan { Fault, Plan }
+
+const plan_file = "plan.json"
+
+pub type Unusable = in_use | not_a_plan(json.Error) | breaks_rule(Fault)
+
+pub Unusable is Shown {
+  fn text(self) -> Text {
+    match self {
+      :in_use => "that hall is open in another window"
+      :not_a_plan(error) => "{plan_file} doesn't hold a plan: {error}"
+      :breaks_rule(fault) => "{plan_file} can't be used, because {fault}"
+    }
+  }
+}
+
+// Two windows would save over each other's work, so only one may have the hall open. Keep the lock
+// until the last save.
+pub fn lock(folder: Path) -> io.Lock {
+  io.make_folders(folder)
+  io.lock("{folder}/", 0s) catch io.Error { reason: :busy, .. } { fail Unusable.in_use }
+}
+
+// Returns none for a new hall. The routes are used as they were saved.
+pub fn load(folder: Path) -> Plan? {
+  saved = io.read("{folder}/{plan_file}") catch io.Error { reason: :missing, .. } { return none }
+  hall = json.decode_saved<Hall>(saved) catch error { fail Unusable.not_a_plan(error) }
+  Plan.of(hall) catch fault { fail Unusable.breaks_rule(fault) }
+}
+
+pub fn save(folder: Path, plan: Plan) {
+  io.save("{folder}/{plan_file}", "{json.encode(plan.hall)}\n")
+}

@@ -1,0 +1,60 @@
+import system { FakeDisk }
+import ./fixtures { between, hall_with, installed, planned }
+
+with Fs, Disk, FileInfo, FileControl = FakeDisk.new()
+
+fn saved_plan() -> Plan {
+  var hall = hall_with("A2 E2", ["A1 E1", "A3 E3"], capacity: 2)
+  hall.pairs[7] = between("A2", "E2", installed("A1 E1"), planned("A1 E1"))
+  io.make_folders("hall")
+  kept = Plan.of(hall)
+  save("hall", kept)
+  kept
+}
+
+fn edit_file(from: Str, to: Str) {
+  text = io.read_text("hall/plan.json")
+  expect text.contains(from)
+  io.save("hall/plan.json", text.replace(from, to))
+}
+
+test "a new folder has no plan" {
+  _lock = lock("hall")
+  expect load("hall") is none
+}
+
+test "a plan reads back as it was, even if it could be routed better" {
+  kept = saved_plan()
+  expect load("hall")?.hall == kept.hall
+}
+
+test "a file that was edited to break a rule is refused" {
+  _ = saved_plan()
+  edit_file(`"capacity":2`, `"capacity":1`)
+  expect load("hall") fails Unusable.breaks_rule(:overfull(_, 2))
+
+  _ = saved_plan()
+  edit_file(`"length":10000`, `"length":1000`)
+  expect load("hall") fails Unusable.breaks_rule(:too_short(7, :a))
+
+  _ = saved_plan()
+  edit_file(`"B1","C1"`, `"C1"`)
+  expect load("hall") fails Unusable.breaks_rule(:broken_route(7, :a))
+}
+
+test "a file that isn't a plan of this version is refused" {
+  _ = saved_plan()
+  (from, to) = each(
+    (`"racks"`, `"shelves"`),
+    (`"Acme"`, `"\u001b[2J"`),
+    (`["A1","B1","C1","D1","E1"]`, "[]"),
+    ("}\n", ""),
+  )
+  edit_file(from, to)
+  expect load("hall") fails Unusable.not_a_plan(_)
+}
+
+test "a hall is open in one window at a time" {
+  _lock = lock("hall")
+  expect lock("hall") fails Unusable.in_use
+}
