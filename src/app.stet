@@ -1,13 +1,122 @@
 // The state of the interface, and what the user can do to it.
+import ./change { Change }
+import ./form { Form }
+import ./hall { Hall, Rack }
+import ./plan { Plan }
+import ./store
 import ./tile { Direction, Tile }
+import ./units { Length }
+
+const max_undo_steps = 100
+const usual_panel_height = 2000
+
+pub data Notice { text: Text = "", is_warning: Bool = false }
+
+pub type Dialog = form(Form)
+
+// `plan` is the plan as it was before the change that `summary` tells of.
+pub data UndoStep { plan: Frozen<Plan>, summary: Text }
 
 pub data App {
+  folder: Path,
+  // This is replaced only once its replacement is saved, so there's never unsaved work to lose.
+  plan: Frozen<Plan>,
+  history: List<UndoStep> = [],
   cursor: Tile = tile.corner,
   // The tile at the top left of the map.
   origin: Tile = tile.corner,
+  dialog: Dialog? = none,
+  notice: Notice = Notice {},
 }
+
+pub fn App.new(folder: Path, take plan: Plan) -> App { App { folder, plan: Frozen.of(plan) } }
+
+pub fn App.hall(self) -> read Hall { @plan.hall }
+
+fn App.tell(edit self, text: Str) { @notice = Notice { text } }
+fn App.warn(edit self, text: Str) { @notice = Notice { text, is_warning: true } }
 
 // The cursor stops at the edge of the floor.
 pub fn App.move(edit self, direction: Direction, steps: Size) {
   for _ in 0..steps { @cursor = @cursor.neighbor(direction) else break }
+}
+
+// Makes a change and saves it. If either can't be done, it says why and returns false.
+pub fn App.perform(edit self, wanted: Change) -> ignorable Bool {
+  next = change.apply(@plan.value, wanted) catch refusal {
+    @warn("Can't do that: {refusal}.")
+    return false
+  }
+
+  if next.hall == @hall() {
+    @tell("Nothing changed.")
+    return true
+  }
+
+  step = UndoStep { plan: @plan, summary: summary(wanted, next.hall) }
+  if not @replace_plan(Frozen.of(next)) { return false }
+  @tell("{step.summary}.")
+  @history.push(step)
+  if @history.size > max_undo_steps { _ = @history.remove(0) }
+  true
+}
+
+pub fn App.undo(edit self) {
+  step = @history.last() else return @warn("There's nothing to undo.")
+  if not @replace_plan(step.plan) { return }
+  @tell("Undone: {step.summary}.")
+  _ = @history.pop()
+}
+
+fn App.replace_plan(edit self, take next: Frozen<Plan>) -> Bool {
+  store.save(@folder, next.value) catch error {
+    @warn("Not done, because it couldn't be saved: {error}")
+    return false
+  }
+
+  @plan = next
+  true
+}
+
+fn summary(done: Change, after: Hall) -> Text {
+  match done {
+    :put_rack(place, rack) => "Rack {rack.name} is at {place}"
+    :remove_rack(place) => "Removed the rack at {place}"
+    :lay_tray(_, _) => "Laid a tray"
+    :set_capacity(_, capacity) => "Set the capacity to {capacity}"
+    :remove_tray(_) => "Erased a tray"
+    :set_settings(_) => "Changed the settings"
+    :add_pair(customer, _, _) => "Added pair {after.next_pair_id - 1} for {customer}"
+    :rename_customer(id, customer) => "Pair {id} is for {customer}"
+    :remove_pair(id) => "Removed pair {id}"
+    :reroute(id) => "Rerouted pair {id}"
+    :install(id, side) => "Marked cable {id}{side.letter} as installed"
+    :uninstall(id, side) => "Marked cable {id}{side.letter} as not installed"
+  }
+}
+
+// A form stays open until what's in it is accepted.
+pub fn App.submit_form(edit self) {
+  some(:form(filled)) = @dialog else return
+  wanted = filled.to_change() catch invalid { return @warn(invalid.message) }
+  if @perform(wanted) { @dialog = none }
+}
+
+// Racks come in rows, so a new one is placed at once, and is like the newest so far.
+pub fn App.place_or_edit_rack(edit self) {
+  racks = @hall().racks
+  if racks.get(@cursor) is some(rack) {
+    @dialog = :form(form.for_rack(@cursor, rack))
+    return
+  }
+
+  var number = racks.size + 1
+  while racks.any((_, rack) => rack.name == number.zero_pad(2)) { number += 1 }
+  panel_height: Length = if racks.is_empty() {
+    min(usual_panel_height, @hall().settings.tray_height)
+  } else {
+    racks.value_at(racks.size - 1).panel_height
+  }
+
+  @perform(:put_rack(@cursor, Rack { name: number.zero_pad(2), panel_height }))
 }

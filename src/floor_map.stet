@@ -46,12 +46,36 @@ fn draw(edit frame: Frame, app: App, columns: Int, rows: Int) {
       }
 
       here = Tile { column, row }
-      cell = Cell { text: " · ", style: muted }
+      cell = cell_at(app, here)
       frame.put(x, y, cell.text, if here == app.cursor { cursor_style } else { cell.style })
 
       // The terminal's own cursor still shows when colors are off.
       if here == app.cursor { frame.cursor = (x + 1, y) }
     }
+  }
+}
+
+fn cell_at(app: App, here: Tile) -> Cell {
+  rack = app.hall().racks.get(here) else return Cell { text: " · ", style: muted }
+  Cell { text: rack_label(rack.name), style: rack_style(here) }
+}
+
+// Names in a row tend to differ at their ends, so a long one loses its start.
+fn rack_label(name: Str) -> Text {
+  var label = ""
+  for _, char in reverse name.char_list() {
+    if tui.display_width("{char}{label}") > tile_width { break }
+    label = "{char}{label}"
+  }
+
+  " ".repeat(tile_width - tui.display_width(label)) + label
+}
+
+// Neighbors differ in shade, so that a row of racks doesn't look like one.
+fn rack_style(place: Tile) -> Style {
+  Style {
+    color: :numbered(if (place.column + place.row) % 2 == 0 { 250 } else { 245 }),
+    reverse: true,
   }
 }
 

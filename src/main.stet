@@ -1,41 +1,60 @@
-// cablepaths
+// cablepaths FOLDER
 //
-// Shows a data hall on the terminal until the user quits.
+// Shows the data hall that's kept in FOLDER on the terminal, until the user quits.
 import cli
 import io
 import screen_io { ScreenIo }
 import terminal
 import extra/term_ui as ui
 import ./app { App }
+import ./plan { Plan }
+import ./store
 import ./view
 
-// Routes each customer's pair of cables through separate trays.
-data Options is cli.Cli {}
+// Routes each customer's pair of cables through separate trays. The hall's plan and its pull sheets
+// are kept in FOLDER, which is made if it isn't there.
+data Options { folder: cli.File }
+
+Options is cli.Cli { folder as "FOLDER" }
 
 // How long the program has to finish after a signal such as SIGTERM.
 const time_to_stop = 5s
 
+// Without the mouse, the terminal can still select text. Without Alt, a key that comes quickly
+// after Esc isn't lost.
+const screen_options = ui.Options { uses_mouse: false, uses_alt: false }
+
+type NoTerminal { reason: LogLine }
+
+NoTerminal is Shown {
+  fn text(self) -> LogLine { "can't use the terminal: {@reason}" }
+}
+
 // Takes over the terminal, runs the view until it ends, and then puts the terminal back.
 fn run_on_screen(edit app: App) -> ui.Ending {
   (ending, received) = terminal.full_screen(time_to_stop, screen => with ScreenIo = screen.io() {
-    ui.run(edit app, (edit draft, edit provider) => with ui.View = edit provider {
+    ui.run(edit app, screen_options, (edit draft, edit provider) => with ui.View = edit provider {
       view.show(edit draft)
     })
-  })
+  }) catch e {
+    fail NoTerminal { reason: "{e}" }
+  }
 
   // If a signal stopped the program, it exits by that signal once main has returned.
   if received is some(signal) { Signals.exit_with_signal(signal) }
   ending
 }
 
-fn main() -> u8 {
-  _ = cli.read<Options>("cablepaths") catch e { return cli.report(e) }
-  var app = App {}
-  ending = run_on_screen(edit app) catch e {
-    return io.report(1, "cablepaths: can't use the terminal: {e}")
-  }
+fn run(options: Options) -> ui.Ending {
+  folder = options.folder.path()
+  _lock = store.lock(folder)
+  var app = App.new(folder, store.load(folder) else Plan.empty())
+  run_on_screen(edit app)
+}
 
-  // Save the user's work however it ended, but act on what they chose only after a quit.
+fn main() -> u8 {
+  options = cli.read<Options>("cablepaths") catch e { return cli.report(e) }
+  ending = run(options) catch e { return io.report(1, "cablepaths: {e}") }
   match ending {
     :quit => 0
     :interrupted => 130  // as a shell reports Ctrl-C

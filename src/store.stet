@@ -1,6 +1,7 @@
 // A hall is kept in a folder of its own. This is the only module that touches files.
 import io
 import json
+import system
 import ./hall { Hall }
 import ./plan { Fault, Plan }
 
@@ -9,11 +10,11 @@ const plan_file = "plan.json"
 pub type Unusable = in_use | not_a_plan(json.Error) | breaks_rule(Fault)
 
 pub Unusable is Shown {
-  fn text(self) -> Text {
+  fn text(self) -> LogLine {
     match self {
       :in_use => "that hall is open in another window"
       :not_a_plan(error) => "{plan_file} doesn't hold a plan: {error}"
-      :breaks_rule(fault) => "{plan_file} can't be used, because {fault}"
+      :breaks_rule(fault) => "{plan_file} can't be used, because {system.unquoted_line("{fault}")}"
     }
   }
 }

@@ -1,8 +1,10 @@
 // The main screen, and what each key does.
 import extra/term_ui as ui
 import extra/tui
-import ./app { App }
+import ./app { App, Notice }
+import ./dialogs
 import ./floor_map
+import ./sidebar
 import ./tile { Direction }
 
 const long_stride = 5
@@ -18,12 +20,33 @@ table arrow(direction: Direction) -> (tui.Key, Char, Char) {
 pub fn show(edit app: App) {
   ui.row(height: :fill, gap: 1, () => {
     floor_map.show(edit app)
-    ui.panel("{app.cursor}", width: :fixed(32), () => ui.label("Bare floor"))
+    sidebar.show(app)
+  })
+
+  notice = app.notice
+  ui.text(notice.text, style: tui.Style {
+    color: if notice.is_warning { :red } else { :usual },
+    bold: notice.is_warning,
+  })
+
+  ui.key_help()
+
+  // A notice lasts until the next key.
+  ui.intercept_keys(_ => {
+    app.notice = Notice {}
+    false
   })
 
   cursor_keys(edit app)
+  browsing_keys(edit app)
+  dialogs.show(edit app)
+}
+
+fn browsing_keys(edit app: App) {
+  if ui.is_pressed(:char('r'), help: "rack") { app.place_or_edit_rack() }
+  if ui.is_pressed(:char('R')) { app.perform(:remove_rack(app.cursor)) }
+  if ui.is_pressed(:char('u'), help: "undo") { app.undo() }
   if ui.is_pressed(:char('q'), help: "quit") { ui.quit() }
-  ui.key_help()
 }
 
 fn cursor_keys(edit app: App) {

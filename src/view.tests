@@ -1,8 +1,20 @@
 // A Session runs the view with no terminal.
 
+import io
+import system { FakeDisk }
+import ./plan { Plan }
+import ./store
+
+with Fs, Disk, FileInfo, FileControl = FakeDisk.new()
+
 data Desk { app: App, session: ui.Session, screen: Text = "" }
 
-fn Desk.new() -> Desk { Desk { app: App {}, session: ui.Session.new((80, 24)) } }
+fn Desk.new() -> Desk {
+  io.make_folders("hall")
+  Desk { app: App.new("hall", Plan.empty()), session: ui.Session.new((80, 24)) }
+}
+
+fn Desk.is_saved(self) -> Bool { (store.load("hall") else Plan.empty()).hall == @app.hall() }
 
 fn Desk.press(edit self, keys: Str) {
   @session.send_keys(keys, uses_alt: false)
@@ -21,7 +33,42 @@ test "arrows and letters move the cursor, which stops at the edge" {
 test "the map scrolls only as far as it must to show the cursor" {
   var desk = Desk.new()
   desk.press("LLLLLL")
-  expect desk.screen.lines()[0].contains("AE") and "{desk.app.origin}" == "R1"
+  expect desk.screen.lines()[0].contains("AE") and "{desk.app.origin}" == "S1"
   desk.press("H")
-  expect "{desk.app.origin}" == "R1"
+  expect "{desk.app.origin}" == "S1"
+}
+
+test "a new rack is numbered, and is as tall as the one before" {
+  var desk = Desk.new()
+  desk.press("rrCore-7\t1.8\rlr")
+  expect desk.screen.contains("e-7 02") and desk.screen.contains("Rack 02, panel at 1.8 m")
+  expect desk.is_saved()
+}
+
+test "a form stays open until it's right or canceled" {
+  var desk = Desk.new()
+  desk.press("rr\ttall\r")
+  expect desk.screen.contains("Panel height (m): type meters") and desk.app.dialog is not none
+  desk.press("\x153\r")
+  expect desk.screen.contains("would be above the trays") and desk.app.dialog is not none
+  desk.press("\x1b")
+  expect desk.screen.contains("panel at 2 m") and desk.app.dialog is none
+}
+
+test "undo takes back one change at a time, in the file too" {
+  var desk = Desk.new()
+  desk.press("rlrRu")
+  expect desk.app.hall().racks.size == 2 and desk.screen.contains("Undone: Removed the rack at B1")
+  desk.press("uuu")
+  expect desk.app.hall().racks.is_empty() and desk.screen.contains("nothing to undo")
+  expect desk.is_saved()
+}
+
+test "a change that can't be saved isn't made" {
+  var desk = Desk.new()
+  desk.press("rl")
+  Fs.free_bytes = 0
+  desk.press(each("r", "u"))
+  expect desk.screen.contains("couldn't be saved") and desk.app.hall().racks.size == 1
+  expect desk.is_saved() and desk.app.history.size == 1
 }

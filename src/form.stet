@@ -1,0 +1,45 @@
+// The questions that a change needs answered, and how the answers are read.
+import unicode
+import ./change { Change }
+import ./hall { Rack }
+import ./tile { Tile }
+import ./units { Length, Name, meters }
+
+// If `text` is left empty, the answer is `usual`.
+pub data Field { label: Text, text: Text = "", usual: Text = "" }
+
+pub type Purpose = rack(Tile)
+
+pub data Form { title: Text, purpose: Purpose, fields: List<Field> }
+pub data Invalid { message: Text }
+
+pub fn for_rack(place: Tile, rack: Rack) -> Form {
+  Form {
+    title: "Rack at {place}",
+    purpose: :rack(place),
+    fields: [
+      Field { label: "Name", usual: rack.name },
+      Field { label: "Panel height (m)", usual: meters(rack.panel_height) },
+    ],
+  }
+}
+
+pub fn Form.to_change(self) -> Change {
+  match @purpose {
+    :rack(place) =>
+      :put_rack(place, Rack { name: @fields[0].name(), panel_height: @fields[1].length() })
+  }
+}
+
+fn Field.answer(self) -> Str {
+  typed = unicode.trim(@text)
+  if typed.is_empty() { @usual } else { typed }
+}
+
+fn Field.invalid(self, wanted: Str) -> Invalid { Invalid { message: "{@label}: type {wanted}." } }
+
+fn Field.name(self) -> Name { Name.of(@answer()) else fail @invalid("a name") }
+
+fn Field.length(self) -> Length {
+  units.read_meters(@answer()) else fail @invalid("meters, such as 2.4")
+}
