@@ -1,7 +1,7 @@
 // The state of the interface, and what the user can do to it.
 import ./change { Change }
 import ./form { Form }
-import ./hall { Hall, Rack }
+import ./hall { Capacity, Hall, Rack }
 import ./plan { Plan }
 import ./store
 import ./tile { Direction, Tile }
@@ -9,8 +9,14 @@ import ./units { Length }
 
 const max_undo_steps = 100
 const usual_panel_height = 2000
+const usual_capacity = 24
 
 pub data Notice { text: Text = "", is_warning: Bool = false }
+
+// What a line that's drawn with the cursor will do to the trays.
+pub type Pen = lay | set_capacity | erase
+
+pub type Mode = browsing | drawing(Pen, List<Tile>)
 
 pub type Dialog = form(Form)
 
@@ -25,8 +31,11 @@ pub data App {
   cursor: Tile = tile.corner,
   // The tile at the top left of the map.
   origin: Tile = tile.corner,
+  mode: Mode = :browsing,
   dialog: Dialog? = none,
   notice: Notice = Notice {},
+  // The capacity that was typed last, which the next tray is offered.
+  last_capacity: Capacity = usual_capacity,
 }
 
 pub fn App.new(folder: Path, take plan: Plan) -> App { App { folder, plan: Frozen.of(plan) } }
@@ -36,9 +45,14 @@ pub fn App.hall(self) -> read Hall { @plan.hall }
 fn App.tell(edit self, text: Str) { @notice = Notice { text } }
 fn App.warn(edit self, text: Str) { @notice = Notice { text, is_warning: true } }
 
-// The cursor stops at the edge of the floor.
+// The cursor stops at the edge of the floor. Stepping back along a line takes that step off it.
 pub fn App.move(edit self, direction: Direction, steps: Size) {
-  for _ in 0..steps { @cursor = @cursor.neighbor(direction) else break }
+  for _ in 0..steps {
+    @cursor = @cursor.neighbor(direction) else break
+    if edit @mode is :drawing(_, line) {
+      if line.get(line.size - 2) == @cursor { _ = line.pop() } else { line.push(@cursor) }
+    }
+  }
 }
 
 // Makes a change and saves it. If either can't be done, it says why and returns false.
@@ -99,7 +113,25 @@ fn summary(done: Change, after: Hall) -> Text {
 pub fn App.submit_form(edit self) {
   some(:form(filled)) = @dialog else return
   wanted = filled.to_change() catch invalid { return @warn(invalid.message) }
-  if @perform(wanted) { @dialog = none }
+  if not @perform(wanted) { return }
+  if wanted is :lay_tray(_, capacity) | :set_capacity(_, capacity) { @last_capacity = capacity }
+  @dialog = none
+  @mode = :browsing
+}
+
+pub fn App.start_line(edit self, pen: Pen) { @mode = :drawing(pen, [@cursor]) }
+
+pub fn App.finish_line(edit self) {
+  :drawing(pen, line) = @mode else return
+  match pen {
+    :lay => @dialog = :form(form.for_new_tray(line, @last_capacity))
+    :set_capacity => {
+      tray = line.filter_map(segment => @hall().trays.get(segment)?.capacity).first()
+      capacity = tray else return @warn("There's no tray on that line.")
+      @dialog = :form(form.for_capacity(line, capacity))
+    }
+    :erase => if @perform(:remove_tray(line)) { @mode = :browsing }
+  }
 }
 
 // Racks come in rows, so a new one is placed at once, and is like the newest so far.

@@ -1,8 +1,9 @@
 // The hall seen from above, with a ruler along two edges.
 import extra/term_ui as ui
 import extra/tui { Frame, Style }
-import ./app { App }
-import ./tile { Column, Row, Tile }
+import ./app { App, Pen }
+import ./hall { Hall }
+import ./tile { Column, Direction, Row, Tile }
 
 const tile_width = 3
 const ruler_width = 4
@@ -33,6 +34,7 @@ fn scrolled(first: Int, cursor: Int, visible: Int) -> Int {
 }
 
 fn draw(edit frame: Frame, app: App, columns: Int, rows: Int) {
+  marked = highlights(app)
   for across in 0..columns {
     column = Column.of(app.origin.column + across) else break
     x = ruler_width + across * tile_width
@@ -46,7 +48,7 @@ fn draw(edit frame: Frame, app: App, columns: Int, rows: Int) {
       }
 
       here = Tile { column, row }
-      cell = cell_at(app, here)
+      cell = cell_at(app, marked, here)
       frame.put(x, y, cell.text, if here == app.cursor { cursor_style } else { cell.style })
 
       // The terminal's own cursor still shows when colors are off.
@@ -55,9 +57,45 @@ fn draw(edit frame: Frame, app: App, columns: Int, rows: Int) {
   }
 }
 
-fn cell_at(app: App, here: Tile) -> Cell {
-  rack = app.hall().racks.get(here) else return Cell { text: " · ", style: muted }
+// The tiles that stand out from the rest of the map.
+data Highlights { line: Set<Tile> }
+
+fn highlights(app: App) -> Highlights {
+  Highlights { line: if app.mode is :drawing(_, line) { Set.of(line) } else { Set() } }
+}
+
+fn cell_at(app: App, marked: Highlights, here: Tile) -> Cell {
+  hall = app.hall()
+  if marked.line.has(here) and app.mode is :drawing(pen, _) { return pen_cell(pen) }
+  if hall.trays.has(here) {
+    style = if hall.racks.has(here) { rack_style(here) } else { Style {} }
+    return Cell { text: tray_text(hall, here), style }
+  }
+
+  rack = hall.racks.get(here) else return Cell { text: " · ", style: muted }
   Cell { text: rack_label(rack.name), style: rack_style(here) }
+}
+
+table pen_cell(pen: Pen) -> Cell {
+  :lay          => Cell { text: "+++", style: Style { color: :green, bold: true } }
+  :set_capacity => Cell { text: "###", style: Style { color: :green, bold: true } }
+  :erase        => Cell { text: "xxx", style: Style { color: :red, bold: true } }
+}
+
+// A glyph's position has a bit for each way that it's joined: north 1, east 2, south 4 and west 8.
+const light_lines = "□╵╶└╷│┌├╴┘─┴┐┤┬┼".char_list()
+
+fn tray_text(hall: Hall, here: Tile) -> Text {
+  joints = Direction.all.sum(direction => {
+    if here.neighbor(direction) is some(next) and hall.are_joined(here, next) {
+      1 << Int(direction)
+    } else {
+      0
+    }
+  })
+
+  arm = light_lines[10]
+  "{if (joints & 8) != 0 { arm } else { ' ' }}{light_lines[joints]}{if (joints & 2) != 0 { arm } else { ' ' }}"
 }
 
 // Names in a row tend to differ at their ends, so a long one loses its start.

@@ -1,14 +1,14 @@
 // The questions that a change needs answered, and how the answers are read.
 import unicode
 import ./change { Change }
-import ./hall { Rack }
+import ./hall { Capacity, Rack }
 import ./tile { Tile }
 import ./units { Length, Name, meters }
 
 // If `text` is left empty, the answer is `usual`.
 pub data Field { label: Text, text: Text = "", usual: Text = "" }
 
-pub type Purpose = rack(Tile)
+pub type Purpose = rack(Tile) | new_tray(List<Tile>) | capacity(List<Tile>)
 
 pub data Form { title: Text, purpose: Purpose, fields: List<Field> }
 pub data Invalid { message: Text }
@@ -24,8 +24,22 @@ pub fn for_rack(place: Tile, rack: Rack) -> Form {
   }
 }
 
+pub fn for_new_tray(line: [Tile], usual: Capacity) -> Form {
+  Form { title: "New tray", purpose: :new_tray(line), fields: [capacity_field(usual)] }
+}
+
+pub fn for_capacity(line: [Tile], usual: Capacity) -> Form {
+  Form { title: "Change capacity", purpose: :capacity(line), fields: [capacity_field(usual)] }
+}
+
+fn capacity_field(usual: Capacity) -> Field {
+  Field { label: "Capacity (cables)", usual: "{usual}" }
+}
+
 pub fn Form.to_change(self) -> Change {
   match @purpose {
+    :new_tray(line) => :lay_tray(line, @fields[0].capacity())
+    :capacity(line) => :set_capacity(line, @fields[0].capacity())
     :rack(place) =>
       :put_rack(place, Rack { name: @fields[0].name(), panel_height: @fields[1].length() })
   }
@@ -42,4 +56,9 @@ fn Field.name(self) -> Name { Name.of(@answer()) else fail @invalid("a name") }
 
 fn Field.length(self) -> Length {
   units.read_meters(@answer()) else fail @invalid("meters, such as 2.4")
+}
+
+fn Field.capacity(self) -> Capacity {
+  number = @answer().to_int() else fail @invalid("a whole number")
+  Capacity.of(number) else fail @invalid("1 or more")
 }

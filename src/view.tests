@@ -72,3 +72,30 @@ test "a change that can't be saved isn't made" {
   expect desk.screen.contains("couldn't be saved") and desk.app.hall().racks.size == 1
   expect desk.is_saved() and desk.app.history.size == 1
 }
+
+test "a tray is laid along the line that's drawn, less the steps that were taken back" {
+  var desk = Desk.new()
+  desk.press("tllljjk")
+  expect desk.screen.contains("++++++++++++") and desk.app.hall().trays.is_empty()
+  desk.press("\r12\r")
+  expect desk.screen.contains(" ╶────────┐ ") and desk.screen.contains("Tray for 12 cables")
+  expect desk.app.hall().trays.size == 5
+}
+
+test "trays that are drawn side by side stay apart, and get the last capacity" {
+  var desk = Desk.new()
+  desk.press("tll\r7\rjthh\r\r")
+  expect desk.screen.count(" ╶─────╴ ") == 2 and desk.screen.contains("Tray for 7 cables")
+}
+
+test "a line can change capacities, erase or be dropped" {
+  var desk = Desk.new()
+  desk.press("tlll\r\rch\r0\r")
+  expect desk.screen.contains("type 1 or more")
+  desk.press("\x7f5\r")
+  expect desk.app.hall().trays.values().map(tray => tray.capacity) == [24, 24, 5, 5]
+  desk.press("xhh\x1b")
+  expect desk.app.hall().trays.size == 4
+  desk.press("xl\r")
+  expect desk.app.hall().trays.size == 2 and desk.app.mode is :browsing
+}
