@@ -1,7 +1,7 @@
 // The state of the interface, and what the user can do to it.
 import ./change { Change }
 import ./form { Form }
-import ./hall { Capacity, Hall, Rack }
+import ./hall { Capacity, Hall, PairId, Rack }
 import ./plan { Plan }
 import ./store
 import ./tile { Direction, Tile }
@@ -16,7 +16,7 @@ pub data Notice { text: Text = "", is_warning: Bool = false }
 // What a line that's drawn with the cursor will do to the trays.
 pub type Pen = lay | set_capacity | erase
 
-pub type Mode = browsing | drawing(Pen, List<Tile>)
+pub type Mode = browsing | drawing(Pen, List<Tile>) | pairing(from: Tile)
 
 pub type Dialog = form(Form)
 
@@ -31,6 +31,8 @@ pub data App {
   cursor: Tile = tile.corner,
   // The tile at the top left of the map.
   origin: Tile = tile.corner,
+  // This is none only if there are no pairs.
+  selected: PairId? = none,
   mode: Mode = :browsing,
   dialog: Dialog? = none,
   notice: Notice = Notice {},
@@ -38,7 +40,10 @@ pub data App {
   last_capacity: Capacity = usual_capacity,
 }
 
-pub fn App.new(folder: Path, take plan: Plan) -> App { App { folder, plan: Frozen.of(plan) } }
+pub fn App.new(folder: Path, take plan: Plan) -> App {
+  selected = plan.hall.pairs.keys().first()
+  App { folder, plan: Frozen.of(plan), selected }
+}
 
 pub fn App.hall(self) -> read Hall { @plan.hall }
 
@@ -89,6 +94,10 @@ fn App.replace_plan(edit self, take next: Frozen<Plan>) -> Bool {
   }
 
   @plan = next
+  if not (@selected is some(id) and @hall().pairs.has(id)) {
+    @selected = @hall().pairs.keys().last()
+  }
+
   true
 }
 
@@ -115,6 +124,7 @@ pub fn App.submit_form(edit self) {
   wanted = filled.to_change() catch invalid { return @warn(invalid.message) }
   if not @perform(wanted) { return }
   if wanted is :lay_tray(_, capacity) | :set_capacity(_, capacity) { @last_capacity = capacity }
+  if wanted is :add_pair(_, _, _) { @selected = @hall().pairs.keys().last() }
   @dialog = none
   @mode = :browsing
 }
@@ -151,4 +161,29 @@ pub fn App.place_or_edit_rack(edit self) {
   }
 
   @perform(:put_rack(@cursor, Rack { name: number.zero_pad(2), panel_height }))
+}
+
+// Takes the rack under the cursor as a new pair's first end, or else as its second.
+pub fn App.mark_end(edit self) {
+  if not @hall().racks.has(@cursor) { return @warn("A pair's end has to be on a rack.") }
+  :pairing(from) = @mode else {
+    @mode = :pairing(@cursor)
+    return
+  }
+
+  if from == @cursor { return @warn("Move to the pair's other rack first.") }
+  @dialog = :form(form.for_new_pair(from, @cursor))
+}
+
+// Goes round the list of pairs, in either direction.
+pub fn App.select_next(edit self, step: Int) {
+  pairs = @hall().pairs
+  position = pairs.position(@selected else return) else panic("the selected pair exists")
+  @selected = pairs.key_at((position + step).floor_mod(pairs.size))
+}
+
+// Goes to one of the pair's racks, and the next time to the other.
+pub fn App.go_to_end(edit self, id: PairId) {
+  pair = @hall().pairs[id]
+  @cursor = if @cursor == pair.from { pair.to } else { pair.from }
 }

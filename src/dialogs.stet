@@ -1,10 +1,8 @@
 // The boxes that open over the main screen.
 import extra/term_ui as ui
-import extra/tui { Style }
 import ./app { App }
 import ./form { Form }
-
-const muted = Style { dim: true }
+import ./look { muted }
 
 pub fn show(edit app: App) {
   edit dialog = app.dialog else return

@@ -3,13 +3,13 @@ import extra/term_ui as ui
 import extra/tui { Frame, Style }
 import ./app { App, Pen }
 import ./hall { Hall }
+import ./look { muted }
 import ./tile { Column, Direction, Row, Tile }
 
 const tile_width = 3
 const ruler_width = 4
 const ruler_height = 1
 
-const muted = Style { dim: true }
 const cursor_style = Style { color: :black, background: :yellow }
 
 data Cell { text: Text, style: Style }
@@ -57,23 +57,57 @@ fn draw(edit frame: Frame, app: App, columns: Int, rows: Int) {
   }
 }
 
-// The tiles that stand out from the rest of the map.
-data Highlights { line: Set<Tile> }
+// The tiles that stand out from the rest of the map: the line that's being drawn, and one pair's
+// routes and racks.
+data Highlights {
+  line: Set<Tile> = Set(),
+  a: Set<Tile> = Set(),
+  b: Set<Tile> = Set(),
+  ends: List<Tile> = [],
+}
 
 fn highlights(app: App) -> Highlights {
-  Highlights { line: if app.mode is :drawing(_, line) { Set.of(line) } else { Set() } }
+  if app.mode is :pairing(from) { return Highlights { ends: [from] } }
+  var marked = Highlights {}
+  if app.mode is :drawing(_, line) { marked.line = Set.of(line) }
+  pair = app.hall().pairs[app.selected else return marked]
+  if pair.a is some(cable) { marked.a = Set.of(cable.route) }
+  if pair.b is some(cable) { marked.b = Set.of(cable.route) }
+  marked.ends = [pair.from, pair.to]
+  marked
 }
 
 fn cell_at(app: App, marked: Highlights, here: Tile) -> Cell {
   hall = app.hall()
   if marked.line.has(here) and app.mode is :drawing(pen, _) { return pen_cell(pen) }
-  if hall.trays.has(here) {
-    style = if hall.racks.has(here) { rack_style(here) } else { Style {} }
-    return Cell { text: tray_text(hall, here), style }
+  rack_style = Style {
+    color: if marked.ends.has(here) { :green } else { rack_shade(here) },
+    reverse: true,
   }
 
-  rack = hall.racks.get(here) else return Cell { text: " · ", style: muted }
-  Cell { text: rack_label(rack.name), style: rack_style(here) }
+  if not hall.trays.has(here) {
+    rack = hall.racks.get(here) else return Cell { text: " · ", style: muted }
+    return Cell { text: rack_label(rack.name), style: rack_style }
+  }
+
+  // The lines differ as well as the colors, for a terminal or a reader that can't tell those apart.
+  cell = match (marked.a.has(here), marked.b.has(here)) {
+    (true, true) => Cell {
+      text: tray_text(hall, here, heavy_lines, middle: '!'),
+      style: look.alarm,
+    }
+    (true, false) => Cell { text: tray_text(hall, here, heavy_lines), style: look.cable(:a) }
+    (false, true) => Cell { text: tray_text(hall, here, double_lines), style: look.cable(:b) }
+    (false, false) => {
+      is_full = app.plan.loads.get(here) == hall.capacity(here)
+      Cell {
+        text: tray_text(hall, here, light_lines),
+        style: if is_full { look.caution } else { Style {} },
+      }
+    }
+  }
+
+  if hall.racks.has(here) { Cell { ..cell, style: rack_style } } else { cell }
 }
 
 table pen_cell(pen: Pen) -> Cell {
@@ -84,18 +118,23 @@ table pen_cell(pen: Pen) -> Cell {
 
 // A glyph's position has a bit for each way that it's joined: north 1, east 2, south 4 and west 8.
 const light_lines = "□╵╶└╷│┌├╴┘─┴┐┤┬┼".char_list()
+const heavy_lines = "■╹╺┗╻┃┏┣╸┛━┻┓┫┳╋".char_list()
+const double_lines = "▣║═╚║║╔╠═╝═╩╗╣╦╬".char_list()
+const east_bit = 2
+const west_bit = 8
 
-fn tray_text(hall: Hall, here: Tile) -> Text {
-  joints = Direction.all.sum(direction => {
+fn tray_text(hall: Hall, here: Tile, lines: [Char], middle: Char? = none) -> Text {
+  var joints = 0
+  for direction in Direction.all {
     if here.neighbor(direction) is some(next) and hall.are_joined(here, next) {
-      1 << Int(direction)
-    } else {
-      0
+      joints += 1 << Int(direction)
     }
-  })
+  }
 
-  arm = light_lines[10]
-  "{if (joints & 8) != 0 { arm } else { ' ' }}{light_lines[joints]}{if (joints & 2) != 0 { arm } else { ' ' }}"
+  arm = lines[east_bit | west_bit]
+  left = if (joints & west_bit) != 0 { arm } else { ' ' }
+  right = if (joints & east_bit) != 0 { arm } else { ' ' }
+  "{left}{middle else lines[joints]}{right}"
 }
 
 // Names in a row tend to differ at their ends, so a long one loses its start.
@@ -110,11 +149,8 @@ fn rack_label(name: Str) -> Text {
 }
 
 // Neighbors differ in shade, so that a row of racks doesn't look like one.
-fn rack_style(place: Tile) -> Style {
-  Style {
-    color: :numbered(if (place.column + place.row) % 2 == 0 { 250 } else { 245 }),
-    reverse: true,
-  }
+fn rack_shade(place: Tile) -> tui.Color {
+  :numbered(if (place.column + place.row) % 2 == 0 { 250 } else { 245 })
 }
 
 fn ruler_style(has_cursor: Bool) -> Style {

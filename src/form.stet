@@ -1,14 +1,19 @@
 // The questions that a change needs answered, and how the answers are read.
 import unicode
 import ./change { Change }
-import ./hall { Capacity, Rack }
+import ./hall { Capacity, PairId, Rack }
 import ./tile { Tile }
 import ./units { Length, Name, meters }
 
 // If `text` is left empty, the answer is `usual`.
 pub data Field { label: Text, text: Text = "", usual: Text = "" }
 
-pub type Purpose = rack(Tile) | new_tray(List<Tile>) | capacity(List<Tile>)
+pub type Purpose =
+  | rack(Tile)
+  | new_tray(List<Tile>)
+  | capacity(List<Tile>)
+  | new_pair(from: Tile, to: Tile)
+  | customer(PairId)
 
 pub data Form { title: Text, purpose: Purpose, fields: List<Field> }
 pub data Invalid { message: Text }
@@ -36,8 +41,18 @@ fn capacity_field(usual: Capacity) -> Field {
   Field { label: "Capacity (cables)", usual: "{usual}" }
 }
 
+pub fn for_new_pair(from: Tile, to: Tile) -> Form {
+  Form { title: "New pair", purpose: :new_pair(from, to), fields: [Field { label: "Customer" }] }
+}
+
+pub fn for_customer(id: PairId, usual: Name) -> Form {
+  Form { title: "Pair {id}", purpose: :customer(id), fields: [Field { label: "Customer", usual }] }
+}
+
 pub fn Form.to_change(self) -> Change {
   match @purpose {
+    :new_pair(from, to) => :add_pair(@fields[0].name(), from, to)
+    :customer(id) => :rename_customer(id, @fields[0].name())
     :new_tray(line) => :lay_tray(line, @fields[0].capacity())
     :capacity(line) => :set_capacity(line, @fields[0].capacity())
     :rack(place) =>

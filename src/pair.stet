@@ -75,7 +75,12 @@ pub fn Pair.shared_segments(self) -> List<Tile> {
   b.route.filter(segment => under_a.has(segment))
 }
 
-pub type Status = protected | exposed | one_cable | no_cables
+pub table Status | label: Str {
+  protected      | "protected"
+  exposed        | "EXPOSED"
+  one_cable      | "ONE CABLE"
+  no_cables      | "NO CABLES"
+}
 
 // Whatever calls a pair protected, on the screen or on paper, asks this.
 pub fn Pair.status(self) -> Status {

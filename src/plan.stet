@@ -4,7 +4,9 @@ import ./hall { Hall, PairId }
 import ./pair { Cable, Pair, Side }
 import ./tile { Tile }
 
-pub type Plan { pub readonly hall: Hall }
+// `loads` says how many cables lie in each segment that has any.
+pub type Plan { pub readonly hall: Hall, pub readonly loads: Map<Tile, Int> }
+  claim every segment: Tile { (@loads.get(segment) else 0) == cables_in(@hall, segment) }
   // No tray holds more cables than its capacity, and no cable lies where there's no tray.
   claim trays_have_room(@hall)
   // Every cable can be pulled, and none is shorter than its route.
@@ -32,7 +34,7 @@ pub Fault is Shown {
   }
 }
 
-pub fn Plan.empty() -> Plan { Plan { hall: Hall {} } }
+pub fn Plan.empty() -> Plan { Plan { hall: Hall {}, loads: Map() } }
 
 pub fn Plan.of(take hall: Hall) -> Plan {
   // A hall that keeps the rules is never refused.
@@ -44,11 +46,12 @@ pub fn Plan.of(take hall: Hall) -> Plan {
   }
 
   for id, pair in hall.pairs { check_pair(hall, id, pair) }
-  for segment, cables in loads(hall) {
+  loads = count_loads(hall)
+  for segment, cables in loads {
     if cables > hall.capacity(segment) { fail Fault.overfull(segment, cables) }
   }
 
-  Plan { hall }
+  Plan { hall, loads }
 }
 
 fn check_pair(hall: Hall, id: PairId, pair: Pair) {
@@ -67,8 +70,7 @@ fn check_cable(hall: Hall, id: PairId, pair: Pair, side: Side) {
   if cable.length < hall.measure(pair, cable.route).total() { fail Fault.too_short(id, side) }
 }
 
-// How many cables lie in each segment that has any.
-pub fn loads(hall: Hall) -> Map<Tile, Int> {
+fn count_loads(hall: Hall) -> Map<Tile, Int> {
   claim every segment: Tile { (result.get(segment) else 0) == cables_in(hall, segment) }
 
   var counts = Map<Tile, Int>()

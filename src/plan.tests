@@ -8,7 +8,7 @@ fn hall_carrying(pairs: [Pair], capacity: Int = 2) -> Hall {
 
 test "a tray may be full, but not overfull" {
   separate = between("A2", "E2", installed("A1 E1"), planned("A3 E3"))
-  expect loads(Plan.of(hall_carrying([separate, separate])).hall).get(at("C3")) == 2
+  expect Plan.of(hall_carrying([separate, separate])).loads.get(at("C3")) == 2
   expect Plan.of(hall_carrying([separate, separate, separate])) fails :overfull(_, 3)
 }
 

@@ -4,10 +4,14 @@ import extra/tui
 import ./app { App, Notice, Pen }
 import ./dialogs
 import ./floor_map
-import ./sidebar
+import ./form
+import ./hall { PairId }
+import ./look
+import ./panels
 import ./tile { Direction }
 
 const long_stride = 5
+const sidebar_width = 34
 
 table arrow(direction: Direction) -> (tui.Key, Char, Char) {
   :north => (:up, 'k', 'K')
@@ -18,17 +22,20 @@ table arrow(direction: Direction) -> (tui.Key, Char, Char) {
 
 // This runs again after every key, so the state changes only inside a handler.
 pub fn show(edit app: App) {
+  panels.title(app)
   ui.row(height: :fill, gap: 1, () => {
-    floor_map.show(edit app)
-    sidebar.show(app)
+    ui.column(width: :fill, () => {
+      floor_map.show(edit app)
+      panels.selected_pair(app)
+    })
+
+    ui.column(width: :fixed(sidebar_width), () => {
+      panels.under_cursor(app)
+      panels.pair_list(app)
+    })
   })
 
-  notice = app.notice
-  ui.text(notice.text, style: tui.Style {
-    color: if notice.is_warning { :red } else { :usual },
-    bold: notice.is_warning,
-  })
-
+  ui.text(app.notice.text, style: if app.notice.is_warning { look.alarm } else { tui.Style {} })
   ui.key_help()
 
   // A notice lasts until the next key.
@@ -41,6 +48,7 @@ pub fn show(edit app: App) {
   match app.mode {
     :browsing => browsing_keys(edit app)
     :drawing(pen, _) => drawing_keys(edit app, pen)
+    :pairing(_) => pairing_keys(edit app)
   }
 
   dialogs.show(edit app)
@@ -52,8 +60,30 @@ fn browsing_keys(edit app: App) {
   if ui.is_pressed(:char('t'), help: "tray") { app.start_line(:lay) }
   if ui.is_pressed(:char('c')) { app.start_line(:set_capacity) }
   if ui.is_pressed(:char('x'), help: "erase") { app.start_line(:erase) }
+  if ui.is_pressed(:char('e'), help: "ends") { app.mark_end() }
+  if app.selected is some(id) { pair_keys(edit app, id) }
   if ui.is_pressed(:char('u'), help: "undo") { app.undo() }
   if ui.is_pressed(:char('q'), help: "quit") { ui.quit() }
+}
+
+fn pair_keys(edit app: App, id: PairId) {
+  if ui.is_pressed(:char('n'), help: "next") or ui.is_pressed(:tab) { app.select_next(1) }
+  if ui.is_pressed(:char('N')) or ui.is_pressed(:tab, mods: :shift) { app.select_next(-1) }
+  if ui.is_pressed(:char('g')) { app.go_to_end(id) }
+  if ui.is_pressed(:char('o')) { app.perform(:reroute(id)) }
+  if ui.is_pressed(:char('m')) {
+    app.dialog = :form(form.for_customer(id, app.hall().pairs[id].customer))
+  }
+
+  if ui.is_pressed(:char('D')) { app.perform(:remove_pair(id)) }
+}
+
+fn pairing_keys(edit app: App) {
+  if ui.is_pressed(:char('e'), help: "mark the pair's other rack") or ui.is_pressed(:enter) {
+    app.mark_end()
+  }
+
+  if ui.is_pressed(:escape, help: "cancel") { app.mode = :browsing }
 }
 
 table finishing(pen: Pen) -> Str {

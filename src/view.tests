@@ -33,7 +33,7 @@ test "arrows and letters move the cursor, which stops at the edge" {
 test "the map scrolls only as far as it must to show the cursor" {
   var desk = Desk.new()
   desk.press("LLLLLL")
-  expect desk.screen.lines()[0].contains("AE") and "{desk.app.origin}" == "S1"
+  expect desk.screen.lines()[1].contains("AE") and "{desk.app.origin}" == "S1"
   desk.press("H")
   expect "{desk.app.origin}" == "S1"
 }
@@ -78,14 +78,14 @@ test "a tray is laid along the line that's drawn, less the steps that were taken
   desk.press("tllljjk")
   expect desk.screen.contains("++++++++++++") and desk.app.hall().trays.is_empty()
   desk.press("\r12\r")
-  expect desk.screen.contains(" ╶────────┐ ") and desk.screen.contains("Tray for 12 cables")
+  expect desk.screen.contains(" ╶────────┐ ") and desk.screen.contains("Tray with 0 of 12 cables")
   expect desk.app.hall().trays.size == 5
 }
 
 test "trays that are drawn side by side stay apart, and get the last capacity" {
   var desk = Desk.new()
   desk.press("tll\r7\rjthh\r\r")
-  expect desk.screen.count(" ╶─────╴ ") == 2 and desk.screen.contains("Tray for 7 cables")
+  expect desk.screen.count(" ╶─────╴ ") == 2 and desk.screen.contains("Tray with 0 of 7 cables")
 }
 
 test "a line can change capacities, erase or be dropped" {
@@ -98,4 +98,45 @@ test "a line can change capacities, erase or be dropped" {
   expect desk.app.hall().trays.size == 4
   desk.press("xl\r")
   expect desk.app.hall().trays.size == 2 and desk.app.mode is :browsing
+}
+
+// Racks at A2 and E2, a tray from A1 to E1, and a pair for Acme. The cursor ends on E2.
+const one_tray = "jrllllrkthhhh\r\rjelllleAcme\r"
+
+// Adds a tray from E3 to A3, where the cursor ends.
+const second_tray = "jthhhh\r\r"
+
+test "a pair is exposed on one tray, and protected once there's a second" {
+  var desk = Desk.new()
+  desk.press(one_tray)
+  expect desk.screen.contains("0 of 1 pair protected") and desk.screen.contains("EXPOSED")
+  expect desk.screen.contains(" !━━!━━!━━!━━! ")
+
+  desk.press(second_tray)
+  expect desk.screen.contains("1 of 1 pair protected") and not desk.screen.contains("EXPOSED")
+  expect desk.screen.contains(" ╺━━━━━━━━━━━╸ ") and desk.screen.contains(" ═════════════ ")
+  expect desk.screen.contains("A ━ 7 m cable for 6.2 m, planned")
+  expect desk.screen.contains("Tray with 1 of 24 cables")
+}
+
+test "a pair needs two racks and a customer" {
+  var desk = Desk.new()
+  desk.press("e")
+  expect desk.screen.contains("has to be on a rack")
+  desk.press("rlree")
+  expect desk.screen.contains("other rack first")
+  desk.press("he \r")
+  expect desk.screen.contains("Customer: type a name") and desk.app.hall().pairs.is_empty()
+}
+
+test "pairs can be selected, renamed, visited and removed" {
+  var desk = Desk.new()
+  desk.press("{one_tray}ehhhheBolt\r")
+  expect desk.screen.contains("Pair 2: Bolt")
+  desk.press("\tmAcme Ltd\rg")
+  expect desk.screen.contains("Pair 1: Acme Ltd") and "{desk.app.cursor}" == "E2"
+  desk.press("ND")
+  expect desk.screen.contains("Pair 1: Acme Ltd") and not desk.screen.contains("Bolt")
+  desk.press("Dn")
+  expect desk.app.selected is none
 }

@@ -1,0 +1,102 @@
+// The text around the map.
+import extra/term_ui as ui
+import extra/tui { Style }
+import ./app { App }
+import ./hall { Hall, PairId }
+import ./look
+import ./pair { Pair, Side, Status }
+import ./units { meters }
+
+pub fn title(app: App) {
+  pairs = app.hall().pairs
+  protected = pairs.count((_, pair) => pair.status() is :protected)
+  ui.row(gap: 2, () => {
+    ui.label(app.folder.display(), style: Style { bold: true }, width: :fill)
+    if pairs.is_empty() { return }
+    ui.label(
+      "{protected} of {pairs.size.with_noun("pair", "pairs")} protected",
+      style: if protected == pairs.size { look.good } else { look.alarm },
+    )
+  })
+}
+
+pub fn under_cursor(app: App) {
+  ui.panel("{app.cursor}", height: :fill, () => {
+    (rack, tray) = (app.hall().racks.get(app.cursor), app.hall().trays.get(app.cursor))
+    if rack is some(found) {
+      ui.text("Rack {found.name}, panel at {meters(found.panel_height)} m")
+    }
+
+    if tray is some(found) {
+      cables = app.plan.loads.get(app.cursor) else 0
+      ui.text("Tray with {cables} of {found.capacity.with_noun("cable", "cables")}")
+    }
+
+    if rack is none and tray is none { ui.label("Bare floor", style: look.muted) }
+  })
+}
+
+// The arrows belong to the map, so this isn't a `ui.list`. It shows the page with the selection.
+pub fn pair_list(app: App) {
+  pairs = app.hall().pairs
+  ui.panel("Pairs", height: :percent(40), () => {
+    selected = app.selected else return ui.text(first_steps(app.hall()), style: look.muted)
+    position = pairs.position(selected) else panic("the selected pair exists")
+    ui.with_size((_, rows) => {
+      first = position - position % max(rows, 1)
+      for at in first..min(first + rows, pairs.size) {
+        pair_row(pairs.key_at(at), pairs.value_at(at), is_selected: at == position)
+      }
+    })
+  })
+}
+
+fn first_steps(hall: Hall) -> Str {
+  if hall.racks.size < 2 {
+    return "Move with the arrows, and press r to place a rack. A pair needs two."
+  }
+
+  if hall.trays.is_empty() {
+    return "Press t to draw a tray. It serves the racks under it and beside it."
+  }
+
+  "Press e on one rack, and then on another, to mark the ends of a pair."
+}
+
+fn pair_row(id: PairId, pair: Pair, is_selected: Bool) {
+  status = pair.status()
+  ui.row(gap: 1, style: Style { reverse: is_selected }, () => {
+    ui.label("{id} {pair.customer}", width: :fill)
+    ui.label(status.label, style: status_style(status))
+  })
+}
+
+fn status_style(status: Status) -> Style {
+  if status is :protected { look.good } else { look.alarm }
+}
+
+pub fn selected_pair(app: App) {
+  id = app.selected else return
+  hall = app.hall()
+  pair = hall.pairs[id]
+  ui.panel("Pair {id}: {pair.customer}", () => {
+    ui.row(gap: 1, () => {
+      ui.label("Rack {hall.racks[pair.from].name} to rack {hall.racks[pair.to].name}", width: :fill)
+      ui.label(pair.status().label, style: status_style(pair.status()))
+    })
+
+    for side in Side.all {
+      ui.row(gap: 1, () => {
+        ui.label("{side.letter} {if side is :a { "━" } else { "═" }}", style: look.cable(side))
+        ui.label(cable_line(hall, pair, side))
+      })
+    }
+  })
+}
+
+fn cable_line(hall: Hall, pair: Pair, side: Side) -> Text {
+  cable = pair.cable(side) else return "no route"
+  needed = hall.measure(pair, cable.route).total()
+  stage = if cable.is_installed { "installed" } else { "planned" }
+  "{meters(cable.length)} m cable for {meters(needed)} m, {stage}"
+}
