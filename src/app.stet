@@ -2,6 +2,7 @@
 import ./change { Change }
 import ./form { Form }
 import ./hall { Capacity, Hall, PairId, Rack }
+import ./outage
 import ./plan { Plan }
 import ./store
 import ./tile { Direction, Tile }
@@ -18,7 +19,7 @@ pub type Pen = lay | set_capacity | erase
 
 pub type Mode = browsing | drawing(Pen, List<Tile>) | pairing(from: Tile)
 
-pub type Dialog = form(Form)
+pub type Dialog = form(Form) | reader(title: Text, text: Text)
 
 // `plan` is the plan as it was before the change that `summary` tells of.
 pub data UndoStep { plan: Frozen<Plan>, summary: Text }
@@ -186,4 +187,11 @@ pub fn App.select_next(edit self, step: Int) {
 pub fn App.go_to_end(edit self, id: PairId) {
   pair = @hall().pairs[id]
   @cursor = if @cursor == pair.from { pair.to } else { pair.from }
+}
+
+pub fn App.show_outage(edit self) {
+  groups = outage.groups(@hall(), @cursor)
+  if groups.is_empty() { return @tell("No cable runs over {@cursor}.") }
+  lists = groups.map(group => "{group.heading}:\n  {group.members.join("\n  ")}")
+  @dialog = :reader("Without the tray at {@cursor}", lists.join("\n\n"))
 }

@@ -1,5 +1,6 @@
 // The boxes that open over the main screen.
 import extra/term_ui as ui
+import extra/tui
 import ./app { App }
 import ./form { Form }
 import ./look { muted }
@@ -8,6 +9,7 @@ pub fn show(edit app: App) {
   edit dialog = app.dialog else return
   answer = match edit dialog {
     :form(filled) => show_form(edit filled)
+    :reader(title, text) => show_reader(title, text)
   }
 
   match answer {
@@ -35,6 +37,20 @@ fn show_form(edit filled: Form) -> Answer {
     ui.label("")
     ui.label("Enter accept  {next_field}Esc cancel", style: muted)
     if ui.is_pressed(:escape) { answer = :canceled }
+  })
+
+  answer
+}
+
+fn show_reader(title: Str, text: Str) -> Answer {
+  var answer = Answer.waiting
+  lines = text.lines()
+  ui.dialog("reader", title, width: :fixed(78), height: :percent(100), () => {
+    ui.scroll_list("lines", lines.size, at => ui.text(lines[at]))
+    ui.label("Up, Down, Page Up and Page Down scroll  Esc close", style: muted)
+    for key in [tui.Key.escape, tui.Key.enter, tui.Key.char('q')] {
+      if ui.is_pressed(key) { answer = :canceled }
+    }
   })
 
   answer

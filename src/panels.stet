@@ -4,6 +4,7 @@ import extra/tui { Style }
 import ./app { App }
 import ./hall { Hall, PairId }
 import ./look
+import ./outage
 import ./pair { Pair, Side, Status }
 import ./units { meters }
 
@@ -30,10 +31,28 @@ pub fn under_cursor(app: App) {
     if tray is some(found) {
       cables = app.plan.loads.get(app.cursor) else 0
       ui.text("Tray with {cables} of {found.capacity.with_noun("cable", "cables")}")
+      outage_summary(app)
     }
 
     if rack is none and tray is none { ui.label("Bare floor", style: look.muted) }
   })
+}
+
+// If this is cut short, the headings still give the counts, and Enter shows it all.
+fn outage_summary(app: App) {
+  groups = outage.groups(app.hall(), app.cursor)
+  ui.label("Without it:")
+  if groups.all(group => group.impact is :loses_one_link) {
+    ui.label("nobody would lose service", style: look.good)
+  }
+
+  for group in groups {
+    ui.text(
+      group.heading,
+      style: if group.impact is :loses_one_link { look.caution } else { look.alarm },
+    )
+    ui.text(group.members.join(", "))
+  }
 }
 
 // The arrows belong to the map, so this isn't a `ui.list`. It shows the page with the selection.

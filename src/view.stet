@@ -62,6 +62,7 @@ fn browsing_keys(edit app: App) {
   if ui.is_pressed(:char('x'), help: "erase") { app.start_line(:erase) }
   if ui.is_pressed(:char('e'), help: "ends") { app.mark_end() }
   if app.selected is some(id) { pair_keys(edit app, id) }
+  if ui.is_pressed(:enter) { app.show_outage() }
   if ui.is_pressed(:char('u'), help: "undo") { app.undo() }
   if ui.is_pressed(:char('q'), help: "quit") { ui.quit() }
 }

@@ -140,3 +140,27 @@ test "pairs can be selected, renamed, visited and removed" {
   desk.press("Dn")
   expect desk.app.selected is none
 }
+
+test "the cursor on a tray shows who would lose service without it" {
+  var desk = Desk.new()
+  desk.press("{one_tray}khh")
+  expect desk.screen.contains("1 pair would lose service") and not desk.screen.contains("nobody")
+  desk.press("llj{second_tray}")
+  expect desk.screen.contains("nobody would lose service")
+  expect desk.screen.contains("1 pair would keep the other link")
+}
+
+test "Enter lists a tray's customers when there are too many for the panel" {
+  var desk = Desk.new()
+  desk.press(one_tray)
+  for number in 2..=12 {
+    desk.press("ehhhheThe company with the long name no. {number}\rllll")
+  }
+
+  desk.press("k")
+  expect desk.screen.contains("12 pairs would lose service")
+  desk.press("\r")
+  expect desk.screen.contains("  1 Acme") and desk.screen.contains("  11 The company")
+  desk.press("q")
+  expect desk.app.dialog is none and not desk.session.has_quit()
+}
