@@ -2,6 +2,7 @@
 import ./change { Change }
 import ./form { Form }
 import ./hall { Capacity, Hall, PairId, Rack }
+import ./obstacle { Obstacle }
 import ./outage
 import ./plan { Plan }
 import ./store
@@ -9,6 +10,7 @@ import ./tile { Direction, Tile }
 import ./units { Length }
 
 const max_undo_steps = 100
+const max_pairs_named = 8
 const usual_panel_height = 2000
 const usual_capacity = 24
 
@@ -34,6 +36,8 @@ pub data App {
   origin: Tile = tile.corner,
   // This is none only if there are no pairs.
   selected: PairId? = none,
+  // Why the selected pair isn't protected. It takes a search, so it isn't found for every frame.
+  obstacle: Obstacle? = none,
   mode: Mode = :browsing,
   dialog: Dialog? = none,
   notice: Notice = Notice {},
@@ -42,14 +46,20 @@ pub data App {
 }
 
 pub fn App.new(folder: Path, take plan: Plan) -> App {
-  selected = plan.hall.pairs.keys().first()
-  App { folder, plan: Frozen.of(plan), selected }
+  var app = App { folder, plan: Frozen.of(plan) }
+  app.select(app.hall().pairs.keys().first())
+  app
 }
 
 pub fn App.hall(self) -> read Hall { @plan.hall }
 
 fn App.tell(edit self, text: Str) { @notice = Notice { text } }
 fn App.warn(edit self, text: Str) { @notice = Notice { text, is_warning: true } }
+
+fn App.select(edit self, pair: PairId?) {
+  @selected = pair
+  @obstacle = if pair is some(id) { obstacle.find(@hall(), id) } else { none }
+}
 
 // The cursor stops at the edge of the floor. Stepping back along a line takes that step off it.
 pub fn App.move(edit self, direction: Direction, steps: Size) {
@@ -75,7 +85,8 @@ pub fn App.perform(edit self, wanted: Change) -> ignorable Bool {
 
   step = UndoStep { plan: @plan, summary: summary(wanted, next.hall) }
   if not @replace_plan(Frozen.of(next)) { return false }
-  @tell("{step.summary}.")
+  harm = side_effects(step.plan.hall, @hall())
+  if harm.is_empty() { @tell("{step.summary}.") } else { @warn("{step.summary}.{harm}") }
   @history.push(step)
   if @history.size > max_undo_steps { _ = @history.remove(0) }
   true
@@ -95,11 +106,29 @@ fn App.replace_plan(edit self, take next: Frozen<Plan>) -> Bool {
   }
 
   @plan = next
-  if not (@selected is some(id) and @hall().pairs.has(id)) {
-    @selected = @hall().pairs.keys().last()
-  }
+  is_still_there = @selected is some(id) and @hall().pairs.has(id)
+  @select(if is_still_there { @selected } else { @hall().pairs.keys().last() })
 
   true
+}
+
+// A change may hurt pairs that aren't on the screen.
+fn side_effects(before: Hall, after: Hall) -> Text {
+  var unprotected = List<PairId>()
+  for id, now in after.pairs {
+    was = before.pairs.get(id) else continue
+    if was == now { continue }
+    if was.status() is :protected and now.status() is not :protected { unprotected.push(id) }
+  }
+
+  mention("No longer protected", unprotected)
+}
+
+fn mention(news: Str, ids: [PairId]) -> Text {
+  if ids.is_empty() { return "" }
+  named = ids.first_items(max_pairs_named).map(id => "{id}").join(", ")
+  rest = if ids.size > max_pairs_named { " and {ids.size - max_pairs_named} more" } else { "" }
+  " {news}: {if ids.size == 1 { "pair" } else { "pairs" }} {named}{rest}."
 }
 
 fn summary(done: Change, after: Hall) -> Text {
@@ -125,7 +154,7 @@ pub fn App.submit_form(edit self) {
   wanted = filled.to_change() catch invalid { return @warn(invalid.message) }
   if not @perform(wanted) { return }
   if wanted is :lay_tray(_, capacity) | :set_capacity(_, capacity) { @last_capacity = capacity }
-  if wanted is :add_pair(_, _, _) { @selected = @hall().pairs.keys().last() }
+  if wanted is :add_pair(_, _, _) { @select(@hall().pairs.keys().last()) }
   @dialog = none
   @mode = :browsing
 }
@@ -180,7 +209,7 @@ pub fn App.mark_end(edit self) {
 pub fn App.select_next(edit self, step: Int) {
   pairs = @hall().pairs
   position = pairs.position(@selected else return) else panic("the selected pair exists")
-  @selected = pairs.key_at((position + step).floor_mod(pairs.size))
+  @select(pairs.key_at((position + step).floor_mod(pairs.size)))
 }
 
 // Goes to one of the pair's racks, and the next time to the other.

@@ -110,6 +110,8 @@ pub fn selected_pair(app: App) {
         ui.label(cable_line(hall, pair, side))
       })
     }
+
+    if app.obstacle is some(obstacle) { ui.text("{obstacle}", style: look.caution) }
   })
 }
 

@@ -164,3 +164,12 @@ test "Enter lists a tray's customers when there are too many for the panel" {
   desk.press("q")
   expect desk.app.dialog is none and not desk.session.has_quit()
 }
+
+test "a pair that loses its protection is named, with the reason" {
+  var desk = Desk.new()
+  desk.press("{one_tray}{second_tray}x\r")
+  expect desk.screen.contains("Erased a tray. No longer protected: pair 1.")
+  expect desk.screen.contains("Every route passes A1.")
+  desk.press("u")
+  expect desk.screen.contains("1 of 1 pair protected") and not desk.screen.contains("Every route")
+}
