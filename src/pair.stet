@@ -34,6 +34,10 @@ pub fn Pair.is_installed(self, side: Side) -> Bool {
   @cable(side) is some(cable) and cable.is_installed
 }
 
+pub fn Pair.has_planned_cable(self) -> Bool {
+  Side.all.any(side => @cable(side) is some(cable) and not cable.is_installed)
+}
+
 pub fn Pair.runs_through(self, side: Side, segment: Tile) -> Bool {
   @cable(side) is some(cable) and cable.route.has(segment)
 }

@@ -19,6 +19,9 @@ pub fn meters(millimeters: Int) -> Text {
   Meters.units(millimeters).text().without_trailing_zeros()
 }
 
+// Writes 1500 as "1.500", to line up in a column.
+pub fn meters_in_full(millimeters: Int) -> Text { Meters.units(millimeters).text() }
+
 pub fn read_meters(text: Str) -> Length? { Length.of((try Meters.read(text.trim())).units) }
 
 expect [meters(0), meters(1500), meters(30_000), meters(1)] == ["0", "1.5", "30", "0.001"]

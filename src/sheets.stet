@@ -1,0 +1,127 @@
+// The pull sheets: a cover with the cables to fetch, and then a page for each pair that has a cable
+// to pull. They're plain text, with a form feed between pages.
+import time
+import unicode
+import ./hall { Hall, PairId }
+import ./pair { Cable, Pair, Route, Side }
+import ./plan { Plan }
+import ./tile { Direction, Tile }
+import ./units { meters }
+
+pub fn all(plan: Plan, hall_name: Str, now: Moment) -> Text {
+  hall = plan.hall
+  clock = time.time_of_day(now)
+  stamp = "Hall {hall_name}, printed {time.date(now)} {clock.hour.zero_pad(2)}:{clock.minute.zero_pad(2)} UTC"
+  var pages: List<Text> = [cover(hall, stamp)]
+  for id, pair in hall.pairs {
+    if pair.has_planned_cable() {
+      pages.push("{for_pair(plan, id)}\n{stamp}\nThis replaces any earlier sheet for pair {id}.\n")
+    }
+  }
+
+  pages.join("\x0c")
+}
+
+fn cover(hall: Hall, stamp: Str) -> Text {
+  var counts = Map<Int, Int>(), unrouted = ""
+  for id, pair in hall.pairs {
+    for side in Side.all {
+      match pair.cable(side) {
+        none => unrouted.add("  {id}{side.letter}  {pair.customer}\n")
+        some(cable) => if not cable.is_installed { counts.increment(cable.length) }
+      }
+    }
+  }
+
+  var rows: List<List<Text>> = [["Length", "Count"]]
+  for length in counts.keys().sorted() { rows.push(["{meters(length)} m", "{counts[length]}"]) }
+  var page = "CABLES TO PULL\n{stamp}\n\n{unicode.format_table(rows, [:right, :right])}"
+  if not unrouted.is_empty() {
+    page.add(
+      "\nThese have no route. Don't pull them, even if an earlier sheet says to.\n{unrouted}"
+    )
+  }
+
+  page
+}
+
+pub fn for_pair(plan: Plan, id: PairId) -> Text {
+  hall = plan.hall
+  pair = hall.pairs[id]
+  var page = "PULL SHEET: pair {id}, {pair.customer}\n"
+  page.add("From {rack_at(hall, pair.from)} to {rack_at(hall, pair.to)}\n{verdict(pair)}\n")
+  for side in Side.all {
+    page.add("\nCable {id}{side.letter}: ")
+    match pair.cable(side) {
+      none => page.add("no route\n")
+      some(cable) => page.add(instructions(hall, pair, cable))
+    }
+  }
+
+  page
+}
+
+fn rack_at(hall: Hall, place: Tile) -> Text { "rack {hall.racks[place].name} at {place}" }
+
+fn verdict(pair: Pair) -> Text {
+  match pair.status() {
+    :protected => "Protected: the two routes share no tray segment. Follow them exactly."
+    :exposed => "NOT PROTECTED: both cables run through {stretches(pair.shared_segments())}."
+    :one_cable => "NOT PROTECTED: only one cable has a route."
+    :no_cables => "NOT PROTECTED: neither cable has a route."
+  }
+}
+
+fn stretches(segments: [Tile]) -> Text {
+  if segments is [only] { return "{only}" }
+  "{segments.size} segments, from {segments[0]} to {segments[segments.size - 1]}"
+}
+
+fn instructions(hall: Hall, pair: Pair, cable: Cable) -> Text {
+  measure = hall.measure(pair, cable.route)
+  tile_size = hall.settings.tile_size
+  (first, last) = (cable.route[0], cable.route[cable.route.size - 1])
+  var steps: List<(Text, Int)> = [("Up from {rack_at(hall, pair.from)}", measure.rise)]
+  if first != pair.from { steps.push(("Across to the tray at {first}", tile_size)) }
+  for leg in legs(cable.route) {
+    steps.push(
+      (
+        "Along the tray {leg.direction.name}, from {leg.from} to {leg.to}",
+        leg.from.distance(leg.to) * tile_size,
+      )
+    )
+  }
+
+  if last != pair.to { steps.push(("Across from the tray at {last}", tile_size)) }
+  steps.push(("Down to {rack_at(hall, pair.to)}", measure.drop))
+  steps.push(("Slack, half at each end", measure.slack))
+  steps.push(("Needed", measure.total()))
+
+  rows: List<List<Text>> =
+    steps.map(((step, length)) => ["  {step}", "{units.meters_in_full(length)} m"])
+  table_text = unicode.format_table(rows, [:left, :right])
+  if cable.is_installed {
+    return "{meters(cable.length)} m, ALREADY INSTALLED. Leave it.\n{table_text}"
+  }
+
+  "pull a {meters(cable.length)} m cable\n{table_text}  Pulled by ______________  on __________\n"
+}
+
+// A straight stretch of a route.
+data Leg { direction: Direction, from: Tile, to: Tile }
+
+fn legs(route: Route) -> List<Leg> {
+  var found = List<Leg>()
+  for i in 1..route.size {
+    (from, to) = (route[i - 1], route[i])
+    direction = Direction.all.first_where(way => from.neighbor(way) == to)
+      else panic("a plan's routes have no gaps")
+    if edit found.last() is some(leg) and leg.direction == direction {
+      leg.to = to
+    } else {
+      found.push(Leg { direction, from, to })
+    }
+  }
+
+  found
+}

@@ -1,0 +1,76 @@
+import ./fixtures { at, between, hall_with, installed, planned }
+import ./hall { Rack }
+
+const north = "A1 E1"
+const south = "A2 A4 E4 E3"
+
+fn plan_with(pairs: [Pair]) -> Plan {
+  var hall = hall_with("A2 E2", [north, south, "A3 B3 B1"])
+  hall.racks[at("A2")].name = "01"
+  hall.racks[at("E2")] = Rack { name: "02", panel_height: 1750 }
+  for i, pair in pairs { hall.pairs[i + 1] = pair }
+  Plan.of(hall)
+}
+
+test "a sheet gives each leg, and they add up" {
+  expect for_pair(plan_with([between("A2", "E2", installed(north), planned(south))]), 1) == """
+    PULL SHEET: pair 1, Acme
+    From rack 01 at A2 to rack 02 at E2
+    Protected: the two routes share no tray segment. Follow them exactly.
+
+    Cable 1A: 10 m, ALREADY INSTALLED. Leave it.
+      Up from rack 01 at A2               0.800 m
+      Across to the tray at A1            0.600 m
+      Along the tray east, from A1 to E1  2.400 m
+      Across from the tray at E1          0.600 m
+      Down to rack 02 at E2               1.050 m
+      Slack, half at each end             1.000 m
+      Needed                              6.450 m
+
+    Cable 1B: pull a 10 m cable
+      Up from rack 01 at A2                0.800 m
+      Along the tray south, from A2 to A4  1.200 m
+      Along the tray east, from A4 to E4   2.400 m
+      Along the tray north, from E4 to E3  0.600 m
+      Across from the tray at E3           0.600 m
+      Down to rack 02 at E2                1.050 m
+      Slack, half at each end              1.000 m
+      Needed                               7.650 m
+      Pulled by ______________  on __________
+
+    """
+}
+
+test "a sheet warns of a pair that isn't protected" {
+  plan = plan_with([
+    between("A2", "E2", planned(north), planned("A3 B3 B1 E1")),
+    between("A2", "E2", none, planned(north)),
+  ])
+  expect for_pair(plan, 1)
+    .contains("NOT PROTECTED: both cables run through 4 segments, from B1 to E1.")
+  expect for_pair(plan, 2).contains("NOT PROTECTED: only one cable has a route.")
+}
+
+test "the cover counts what's left to pull, and finished pairs get no page" {
+  plan = plan_with([
+    between("A2", "E2", installed(north), installed(south)),
+    between("A2", "E2", installed(north), planned(south)),
+    between("A2", "E2", Cable { ..planned(north), length: 7000 }, planned(south)),
+    between("A2", "E2", installed(north)),
+  ])
+  pages = all(plan, "east-wing", Moment.epoch() + 25h + 5m).split('\x0c').list()
+  expect pages[0] == """
+    CABLES TO PULL
+    Hall east-wing, printed 1970-01-02 01:05 UTC
+
+    Length  Count
+       7 m      1
+      10 m      2
+
+    These have no route. Don't pull them, even if an earlier sheet says to.
+      4B  Acme
+
+    """
+  expect pages[1..].map(page => page.lines()[0])
+    == ["PULL SHEET: pair 2, Acme", "PULL SHEET: pair 3, Acme"]
+}
