@@ -4,7 +4,9 @@ import ./form { Form }
 import ./hall { Capacity, Hall, PairId, Rack }
 import ./obstacle { Obstacle }
 import ./outage
+import ./pair { Side }
 import ./plan { Plan }
+import ./sheets
 import ./store
 import ./tile { Direction, Tile }
 import ./units { Length }
@@ -21,7 +23,10 @@ pub type Pen = lay | set_capacity | erase
 
 pub type Mode = browsing | drawing(Pen, List<Tile>) | pairing(from: Tile)
 
-pub type Dialog = form(Form) | reader(title: Text, text: Text)
+pub type Dialog =
+  | form(Form)
+  | reader(title: Text, text: Text)
+  | question(text: Text, if_yes: Change)
 
 // `plan` is the plan as it was before the change that `summary` tells of.
 pub data UndoStep { plan: Frozen<Plan>, summary: Text }
@@ -114,14 +119,19 @@ fn App.replace_plan(edit self, take next: Frozen<Plan>) -> Bool {
 
 // A change may hurt pairs that aren't on the screen.
 fn side_effects(before: Hall, after: Hall) -> Text {
-  var unprotected = List<PairId>()
-  for id, now in after.pairs {
-    was = before.pairs.get(id) else continue
+  var unprotected = List<PairId>(), withdrawn = List<PairId>()
+  for id, was in before.pairs {
+    now = after.pairs.get(id) else {
+      if was.sheet is not :unprinted { withdrawn.push(id) }
+      continue
+    }
+
     if was == now { continue }
     if was.status() is :protected and now.status() is not :protected { unprotected.push(id) }
+    if was.sheet is :current and now.sheet is :outdated { withdrawn.push(id) }
   }
 
-  mention("No longer protected", unprotected)
+  mention("No longer protected", unprotected) + mention("Take back the printed sheet", withdrawn)
 }
 
 fn mention(news: Str, ids: [PairId]) -> Text {
@@ -145,12 +155,24 @@ fn summary(done: Change, after: Hall) -> Text {
     :reroute(id) => "Rerouted pair {id}"
     :install(id, side) => "Marked cable {id}{side.letter} as installed"
     :uninstall(id, side) => "Marked cable {id}{side.letter} as not installed"
+    :mark_printed => "Printed the pull sheets"
+  }
+}
+
+pub fn App.accept_dialog(edit self) {
+  dialog = @dialog else return
+  match dialog {
+    :form(filled) => @submit(filled)
+    :question(_, wanted) => {
+      @perform(wanted)
+      @dialog = none
+    }
+    :reader(_, _) => @dialog = none
   }
 }
 
 // A form stays open until what's in it is accepted.
-pub fn App.submit_form(edit self) {
-  some(:form(filled)) = @dialog else return
+fn App.submit(edit self, filled: Form) {
   wanted = filled.to_change() catch invalid { return @warn(invalid.message) }
   if not @perform(wanted) { return }
   if wanted is :lay_tray(_, capacity) | :set_capacity(_, capacity) { @last_capacity = capacity }
@@ -223,4 +245,42 @@ pub fn App.show_outage(edit self) {
   if groups.is_empty() { return @tell("No cable runs over {@cursor}.") }
   lists = groups.map(group => "{group.heading}:\n  {group.members.join("\n  ")}")
   @dialog = :reader("Without the tray at {@cursor}", lists.join("\n\n"))
+}
+
+pub fn App.show_sheet(edit self, id: PairId) {
+  @dialog = :reader("Pair {id}", sheets.for_pair(@plan.value, id))
+}
+
+pub fn App.print_sheets(edit self, now: Moment) {
+  store.save_sheets(@folder, sheets.all(@plan.value, @folder.display(), now)) catch error {
+    return @warn("The pull sheets couldn't be written: {error}")
+  }
+
+  // Undo would forget which routes are on paper.
+  is_recorded = @perform(:mark_printed)
+  @history.clear()
+  if not is_recorded { return }
+  count = @hall().pairs.count((_, pair) => pair.has_planned_cable())
+  @tell(
+    "Wrote {count.with_noun("pull sheet", "pull sheets")} to {@folder.display()}/{store.sheets_file}."
+  )
+}
+
+// Asks first wherever a slip could make the plan differ from what's in the trays.
+pub fn App.toggle_installed(edit self, id: PairId, side: Side) {
+  pair = @hall().pairs[id]
+  label = "{id}{side.letter}"
+  if pair.is_installed(side) {
+    @dialog = :question(
+      "Cable {label} is installed. Has it been taken out, so that it may be rerouted?",
+      :uninstall(id, side),
+    )
+  } else if pair.sheet is :outdated and pair.cable(side) is not none {
+    @dialog = :question(
+      "Pair {id} has changed since its sheet was printed. Was cable {label} pulled as the screen shows it now?",
+      :install(id, side),
+    )
+  } else {
+    @perform(:install(id, side))
+  }
 }

@@ -21,6 +21,7 @@ pub type Change =
   | reroute(PairId)
   | install(PairId, Side)
   | uninstall(PairId, Side)
+  | mark_printed
 
 pub type Refusal =
   // The racks and installed cables would break a rule, wherever the planned cables went.
@@ -103,6 +104,9 @@ fn edit_hall(edit hall: Hall, change: Change) {
     :reroute(id) => if not hall.pairs.has(id) { fail Refusal.no_pair(id) }
     :install(id, side) => mark(edit hall, id, side, is_installed: true)
     :uninstall(id, side) => mark(edit hall, id, side, is_installed: false)
+    :mark_printed => for _, edit pair in hall.pairs {
+      pair.sheet = if pair.has_planned_cable() { :current } else { :unprinted }
+    }
   }
 }
 

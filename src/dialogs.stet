@@ -10,12 +10,13 @@ pub fn show(edit app: App) {
   answer = match edit dialog {
     :form(filled) => show_form(edit filled)
     :reader(title, text) => show_reader(title, text)
+    :question(text, _) => show_question(text)
   }
 
   match answer {
     :waiting => {}
     :canceled => app.dialog = none
-    :accepted => app.submit_form()
+    :accepted => app.accept_dialog()
   }
 }
 
@@ -51,6 +52,18 @@ fn show_reader(title: Str, text: Str) -> Answer {
     for key in [tui.Key.escape, tui.Key.enter, tui.Key.char('q')] {
       if ui.is_pressed(key) { answer = :canceled }
     }
+  })
+
+  answer
+}
+
+fn show_question(text: Str) -> Answer {
+  var answer = Answer.waiting
+  ui.dialog("question", "Are you sure?", gap: 1, () => {
+    ui.text(text)
+    ui.label("y yes  n no", style: muted)
+    if ui.is_pressed(:char('y')) { answer = :accepted }
+    if ui.is_pressed(:char('n')) or ui.is_pressed(:escape) { answer = :canceled }
   })
 
   answer

@@ -13,8 +13,19 @@ pub table Side | letter: Str {
   b            | "B"
 }
 
+// Whether the installers may hold a pull sheet for a pair, and whether it still has the right
+// cables.
+pub type Sheet = unprinted | current | outdated
+
 // `from` and `to` are where its racks stand. A side has no cable if no route was found for it.
-pub data Pair { customer: Name, from: Tile, to: Tile, a: Cable? = none, b: Cable? = none }
+pub data Pair {
+  customer: Name,
+  from: Tile,
+  to: Tile,
+  a: Cable? = none,
+  b: Cable? = none,
+  sheet: Sheet = :unprinted,
+}
 
 pub fn Pair.cable(self, side: Side) -> read Cable? {
   match side {
@@ -55,9 +66,13 @@ pub fn Pair.without_planned_cables(self) -> Pair {
 // Takes a router's proposal, except on a side whose cable is installed.
 pub fn Pair.adopt(edit self, proposal: Pair) {
   claim @keeps_installed(old self)
+  claim if @sheet is :current { @a == old @a and @b == old @b }
 
-  if not @is_installed(:a) { @a = proposal.a }
-  if not @is_installed(:b) { @b = proposal.b }
+  for side in [Side.a, Side.b] {
+    if @is_installed(side) or @cable(side) == proposal.cable(side) { continue }
+    @set_cable(side, proposal.cable(side))
+    if @sheet is :current { @sheet = :outdated }
+  }
 }
 
 // Each cable that was installed still is, between the same racks, with the same route and length.

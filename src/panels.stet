@@ -86,9 +86,14 @@ fn pair_row(id: PairId, pair: Pair, is_selected: Bool) {
   status = pair.status()
   ui.row(gap: 1, style: Style { reverse: is_selected }, () => {
     ui.label("{id} {pair.customer}", width: :fill)
+    if has_stale_sheet(pair) { ui.label("reprint", style: look.alarm) }
+    if is_finished(pair) { ui.label("✓") }
     ui.label(status.label, style: status_style(status))
   })
 }
+
+fn is_finished(pair: Pair) -> Bool { pair.is_installed(:a) and pair.is_installed(:b) }
+fn has_stale_sheet(pair: Pair) -> Bool { pair.sheet is :outdated and not is_finished(pair) }
 
 fn status_style(status: Status) -> Style {
   if status is :protected { look.good } else { look.alarm }
@@ -112,6 +117,9 @@ pub fn selected_pair(app: App) {
     }
 
     if app.obstacle is some(obstacle) { ui.text("{obstacle}", style: look.caution) }
+    if has_stale_sheet(pair) {
+      ui.text("Its printed sheet is out of date.", style: look.alarm)
+    }
   })
 }
 

@@ -6,6 +6,7 @@ import ./hall { Hall }
 import ./plan { Fault, Plan }
 
 const plan_file = "plan.json"
+pub const sheets_file = "pull-sheets.txt"
 
 pub type Unusable = in_use | not_a_plan(json.Error) | breaks_rule(Fault)
 
@@ -36,3 +37,5 @@ pub fn load(folder: Path) -> Plan? {
 pub fn save(folder: Path, plan: Plan) {
   io.save("{folder}/{plan_file}", "{json.encode(plan.hall)}\n")
 }
+
+pub fn save_sheets(folder: Path, sheets: Str) { io.save("{folder}/{sheets_file}", sheets) }

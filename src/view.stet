@@ -63,6 +63,7 @@ fn browsing_keys(edit app: App) {
   if ui.is_pressed(:char('e'), help: "ends") { app.mark_end() }
   if app.selected is some(id) { pair_keys(edit app, id) }
   if ui.is_pressed(:enter) { app.show_outage() }
+  if ui.is_pressed(:char('p'), help: "print") { app.print_sheets(Clock.now()) }
   if ui.is_pressed(:char('u'), help: "undo") { app.undo() }
   if ui.is_pressed(:char('q'), help: "quit") { ui.quit() }
 }
@@ -70,6 +71,9 @@ fn browsing_keys(edit app: App) {
 fn pair_keys(edit app: App, id: PairId) {
   if ui.is_pressed(:char('n'), help: "next") or ui.is_pressed(:tab) { app.select_next(1) }
   if ui.is_pressed(:char('N')) or ui.is_pressed(:tab, mods: :shift) { app.select_next(-1) }
+  if ui.is_pressed(:char('a')) { app.toggle_installed(id, :a) }
+  if ui.is_pressed(:char('b')) { app.toggle_installed(id, :b) }
+  if ui.is_pressed(:char('v')) { app.show_sheet(id) }
   if ui.is_pressed(:char('g')) { app.go_to_end(id) }
   if ui.is_pressed(:char('o')) { app.perform(:reroute(id)) }
   if ui.is_pressed(:char('m')) {

@@ -173,3 +173,51 @@ test "a pair that loses its protection is named, with the reason" {
   desk.press("u")
   expect desk.screen.contains("1 of 1 pair protected") and not desk.screen.contains("Every route")
 }
+
+test "an installed cable holds its tray until she says that it's been taken out" {
+  var desk = Desk.new()
+  desk.press("{one_tray}{second_tray}abx\r")
+  expect desk.screen.contains("would have no tray to follow")
+    and desk.screen.count("installed") == 3
+  desk.press("\x1banbn")
+  expect desk.app.hall().pairs[1].is_installed(:a) and desk.app.hall().pairs[1].is_installed(:b)
+  desk.press("aybyx\r")
+  expect desk.screen.contains("EXPOSED") and desk.is_saved()
+}
+
+test "p writes the sheets that v shows, and can't be undone" {
+  var desk = Desk.new()
+  desk.press("{one_tray}{second_tray}p")
+  expect desk.screen.contains("Wrote 1 pull sheet to hall/pull-sheets.txt.")
+  expect io.read_text("hall/pull-sheets.txt").contains("Cable 1B: pull a 7 m cable")
+  desk.press("u")
+  expect desk.screen.contains("nothing to undo")
+  desk.press("v")
+  expect desk.screen.contains("Cable 1A: pull a 7 m cable")
+}
+
+test "a route that moves after its sheet was printed isn't taken as pulled without asking" {
+  var desk = Desk.new()
+  desk.press("{one_tray}p{second_tray}")
+  expect desk.screen.contains("Take back the printed sheet: pair 1.")
+    and desk.screen.contains("reprint")
+  desk.press("b")
+  expect desk.screen.contains("has changed since") and not desk.app.hall().pairs[1].is_installed(:b)
+  desk.press("npb")
+  expect desk.app.hall().pairs[1].is_installed(:b) and not desk.screen.contains("reprint")
+}
+
+test "removing a pair calls back its sheet" {
+  var desk = Desk.new()
+  desk.press("{one_tray}pD")
+  expect desk.screen.contains("Removed pair 1. Take back the printed sheet: pair 1.")
+}
+
+test "sheets that can't be written don't count as printed" {
+  var desk = Desk.new()
+  desk.press(one_tray)
+  io.make_folders("hall/pull-sheets.txt")
+  desk.press("p")
+  expect desk.screen.contains("couldn't be written")
+    and desk.app.hall().pairs[1].sheet is :unprinted
+}
