@@ -1,9 +1,9 @@
 // The questions that a change needs answered, and how the answers are read.
 import unicode
 import ./change { Change }
-import ./hall { Capacity, PairId, Rack }
+import ./hall { Capacity, PairId, Rack, Settings }
 import ./tile { Tile }
-import ./units { Length, Name, meters }
+import ./units { Length, Name, PositiveLength, meters }
 
 // If `text` is left empty, the answer is `usual`.
 pub data Field { label: Text, text: Text = "", usual: Text = "" }
@@ -14,6 +14,7 @@ pub type Purpose =
   | capacity(List<Tile>)
   | new_pair(from: Tile, to: Tile)
   | customer(PairId)
+  | settings
 
 pub data Form { title: Text, purpose: Purpose, fields: List<Field> }
 pub data Invalid { message: Text }
@@ -49,8 +50,30 @@ pub fn for_customer(id: PairId, usual: Name) -> Form {
   Form { title: "Pair {id}", purpose: :customer(id), fields: [Field { label: "Customer", usual }] }
 }
 
+pub fn for_settings(settings: Settings) -> Form {
+  Form {
+    title: "Settings",
+    purpose: :settings,
+    fields: [
+      Field { label: "Tile size (m)", usual: meters(settings.tile_size) },
+      Field { label: "Tray height (m)", usual: meters(settings.tray_height) },
+      Field { label: "Slack per end (m)", usual: meters(settings.slack) },
+      Field {
+        label: "Stock lengths (m)",
+        text: settings.stock.map(length => meters(length)).join(" "),
+      },
+    ],
+  }
+}
+
 pub fn Form.to_change(self) -> Change {
   match @purpose {
+    :settings => :set_settings(Settings {
+      tile_size: @fields[0].positive_length(),
+      tray_height: @fields[1].positive_length(),
+      slack: @fields[2].length(),
+      stock: @fields[3].stock(),
+    })
     :new_pair(from, to) => :add_pair(@fields[0].name(), from, to)
     :customer(id) => :rename_customer(id, @fields[0].name())
     :new_tray(line) => :lay_tray(line, @fields[0].capacity())
@@ -76,4 +99,20 @@ fn Field.length(self) -> Length {
 fn Field.capacity(self) -> Capacity {
   number = @answer().to_int() else fail @invalid("a whole number")
   Capacity.of(number) else fail @invalid("1 or more")
+}
+
+fn Field.positive_length(self) -> PositiveLength {
+  PositiveLength.of(@length()) else fail @invalid("more than 0")
+}
+
+fn Field.stock(self) -> List<PositiveLength> {
+  problem = @invalid("meters with spaces between them, such as 2.5 5 10")
+  var lengths = List<PositiveLength>()
+  for word in @answer().words() {
+    length = units.read_meters(word.trim_suffix(",")) else fail problem
+    lengths.push_unique(PositiveLength.of(length) else fail problem)
+  }
+
+  if lengths.is_empty() { fail problem }
+  lengths.sorted()
 }

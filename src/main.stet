@@ -8,12 +8,16 @@ import terminal
 import extra/term_ui as ui
 import ./app { App }
 import ./plan { Plan }
+import ./sample
 import ./store
 import ./view
 
 // Routes each customer's pair of cables through separate trays. The hall's plan and its pull sheets
 // are kept in FOLDER, which is made if it isn't there.
-data Options { folder: cli.File }
+data Options {
+  folder: cli.File,
+  sample: Bool,  // if FOLDER has no plan yet, start with a small hall to try
+}
 
 Options is cli.Cli { folder as "FOLDER" }
 
@@ -45,10 +49,16 @@ fn run_on_screen(edit app: App) -> ui.Ending {
   ending
 }
 
+fn first_plan(folder: Path, is_sample: Bool) -> Plan {
+  first = if is_sample { sample.plan() } else { Plan.empty() }
+  store.save(folder, first)
+  first
+}
+
 fn run(options: Options) -> ui.Ending {
   folder = options.folder.path()
   _lock = store.lock(folder)
-  var app = App.new(folder, store.load(folder) else Plan.empty())
+  var app = App.new(folder, store.load(folder) else first_plan(folder, options.sample))
   run_on_screen(edit app)
 }
 

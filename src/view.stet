@@ -10,6 +10,7 @@ import ./look
 import ./panels
 import ./tile { Direction }
 
+const help: Str = embed "help.txt"
 const long_stride = 5
 const sidebar_width = 34
 
@@ -65,6 +66,8 @@ fn browsing_keys(edit app: App) {
   if ui.is_pressed(:enter) { app.show_outage() }
   if ui.is_pressed(:char('p'), help: "print") { app.print_sheets(Clock.now()) }
   if ui.is_pressed(:char('u'), help: "undo") { app.undo() }
+  if ui.is_pressed(:char('s')) { app.dialog = :form(form.for_settings(app.hall().settings)) }
+  if ui.is_pressed(:char('?'), help: "help") { app.dialog = :reader("Keys", help) }
   if ui.is_pressed(:char('q'), help: "quit") { ui.quit() }
 }
 

@@ -221,3 +221,22 @@ test "sheets that can't be written don't count as printed" {
   expect desk.screen.contains("couldn't be written")
     and desk.app.hall().pairs[1].sheet is :unprinted
 }
+
+test "the settings decide which lengths are picked" {
+  var desk = Desk.new()
+  desk.press("{one_tray}s0.5\t3\t0\t\x158, 4.9 5.25\r")
+  expect desk.screen.contains("5.25 m cable for 5 m")
+  expect desk.app.hall().settings.stock == [4900, 5250, 8000]
+}
+
+test "stock lengths that can't be read are refused" {
+  var desk = Desk.new()
+  desk.press("s\t\t\t\x15{each("", "2,5", "3 0", "3 m")}\r")
+  expect desk.screen.contains("Stock lengths (m): type meters") and desk.app.history.is_empty()
+}
+
+test "? lists the keys" {
+  var desk = Desk.new()
+  desk.press("?")
+  expect desk.screen.contains("place a rack")
+}

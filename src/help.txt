@@ -1,0 +1,24 @@
+The floor
+  arrows, h j k l   move the cursor, or with Shift five tiles
+  r                 place a rack, or edit its name and panel height
+  R                 remove the rack
+  t                 lay a tray: move along it, then press Enter
+  c, x              change capacities, or erase trays, in the same way
+  Enter             list everyone who has a cable in this tray
+  s                 set the tile size, tray height, slack and stock
+
+Pairs
+  e                 mark one end on a rack, and then the other
+  n, N, Tab         select the next or the previous pair
+  g                 go to its racks
+  a, b              mark cable A or B as installed, or as taken out
+  o                 look for shorter routes for its planned cables
+  m, D              rename its customer, or remove the pair
+  v, p              view its pull sheet, or write all the sheets
+
+  u undo    q quit    Every change is saved as it's made.
+
+The map
+  ━━━ cable A    ═══ cable B    ━!━ both    yellow: a full tray
+  A tray serves a rack that's under it, or on one of the four tiles
+  beside it. Trays join only where one line was drawn through both.
