@@ -46,7 +46,7 @@ fn show_form(edit filled: Form) -> Answer {
 fn show_reader(title: Str, text: Str) -> Answer {
   var answer = Answer.waiting
   lines = text.lines()
-  ui.dialog("reader", title, width: :fixed(78), height: :percent(100), () => {
+  ui.dialog("reader", title, width: :percent(100), height: :percent(100), () => {
     ui.scroll_list("lines", lines.size, at => ui.text(lines[at]))
     ui.label("Up, Down, Page Up and Page Down scroll  Esc close", style: muted)
     for key in [tui.Key.escape, tui.Key.enter, tui.Key.char('q')] {

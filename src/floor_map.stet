@@ -1,9 +1,9 @@
 // The hall seen from above, with a ruler along two edges.
 import extra/term_ui as ui
-import extra/tui { Frame, Style }
+import extra/tui { Frame, Run, Style }
 import ./app { App, Pen }
-import ./hall { Hall }
 import ./look { muted }
+import ./pair { Cable }
 import ./tile { Column, Direction, Row, Tile }
 
 const tile_width = 3
@@ -11,8 +11,6 @@ const ruler_width = 4
 const ruler_height = 1
 
 const cursor_style = Style { color: :black, background: :yellow }
-
-data Cell { text: Text, style: Style }
 
 pub fn show(edit app: App) {
   ui.with_size((width, height) => {
@@ -49,7 +47,7 @@ fn draw(edit frame: Frame, app: App, columns: Int, rows: Int) {
 
       here = Tile { column, row }
       cell = cell_at(app, marked, here)
-      frame.put(x, y, cell.text, if here == app.cursor { cursor_style } else { cell.style })
+      frame.put_row(x, y, if here == app.cursor { restyled(cell, cursor_style) } else { cell })
 
       // The terminal's own cursor still shows when colors are off.
       if here == app.cursor { frame.cursor = (x + 1, y) }
@@ -61,80 +59,97 @@ fn draw(edit frame: Frame, app: App, columns: Int, rows: Int) {
 // routes and racks.
 data Highlights {
   line: Set<Tile> = Set(),
-  a: Set<Tile> = Set(),
-  b: Set<Tile> = Set(),
+  a: Map<Tile, Ways> = Map(),
+  b: Map<Tile, Ways> = Map(),
   ends: List<Tile> = [],
+}
+
+// A bit for each way that a line leaves a tile: north 1, east 2, south 4 and west 8. It's also the
+// position of that shape in each set of lines.
+type Ways = Int where 0 <= it < 16
+
+const light_lines = "□╵╶└╷│┌├╴┘─┴┐┤┬┼".char_list()
+const heavy_lines = "■╹╺┗╻┃┏┣╸┛━┻┓┫┳╋".char_list()
+const double_lines = "▣║═╚║║╔╠═╝═╩╗╣╦╬".char_list()
+
+fn bit(direction: Direction) -> Ways { 1 << Int(direction) }
+
+fn ways_out(here: Tile, leads_to: fn(Tile) -> Bool) -> Ways {
+  Direction.all.filter(way => here.neighbor(way) is some(next) and leads_to(next)).sum(bit)
 }
 
 fn highlights(app: App) -> Highlights {
   if app.mode is :pairing(from) { return Highlights { ends: [from] } }
-  var marked = Highlights {}
-  if app.mode is :drawing(_, line) { marked.line = Set.of(line) }
-  pair = app.hall().pairs[app.selected else return marked]
-  if pair.a is some(cable) { marked.a = Set.of(cable.route) }
-  if pair.b is some(cable) { marked.b = Set.of(cable.route) }
-  marked.ends = [pair.from, pair.to]
-  marked
+  line = if app.mode is :drawing(_, tiles) { Set.of(tiles) } else { Set<Tile>() }
+  pair = app.hall().pairs[app.selected else return Highlights { line }]
+  Highlights { line, a: course(pair.a), b: course(pair.b), ends: [pair.from, pair.to] }
 }
 
-fn cell_at(app: App, marked: Highlights, here: Tile) -> Cell {
+fn course(cable: Cable?) -> Map<Tile, Ways> {
+  var shapes = Map<Tile, Ways>()
+  route = (cable else return shapes).route
+  for i, here in route {
+    shapes[here] = ways_out(here, next => route.get(i - 1) == next or route.get(i + 1) == next)
+  }
+
+  shapes
+}
+
+fn cell_at(app: App, marked: Highlights, here: Tile) -> List<Run> {
   hall = app.hall()
-  if marked.line.has(here) and app.mode is :drawing(pen, _) { return pen_cell(pen) }
-  rack_style = Style {
+  if marked.line.has(here) and app.mode is :drawing(pen, _) { return [pen_mark(pen)] }
+  rack = hall.racks.get(here) else {
+    if hall.trays.has(here) { return tray_cell(app, marked, here) }
+    return [Run { text: " · ", style: muted }]
+  }
+
+  style = Style {
     color: if marked.ends.has(here) { :green } else { rack_shade(here) },
     reverse: true,
   }
 
-  if not hall.trays.has(here) {
-    rack = hall.racks.get(here) else return Cell { text: " · ", style: muted }
-    return Cell { text: rack_label(rack.name), style: rack_style }
-  }
-
-  // The lines differ as well as the colors, for a terminal or a reader that can't tell those apart.
-  cell = match (marked.a.has(here), marked.b.has(here)) {
-    (true, true) => Cell {
-      text: tray_text(hall, here, heavy_lines, middle: '!'),
-      style: look.alarm,
-    }
-    (true, false) => Cell { text: tray_text(hall, here, heavy_lines), style: look.cable(:a) }
-    (false, true) => Cell { text: tray_text(hall, here, double_lines), style: look.cable(:b) }
-    (false, false) => {
-      is_full = app.plan.loads.get(here) == hall.capacity(here)
-      Cell {
-        text: tray_text(hall, here, light_lines),
-        style: if is_full { look.caution } else { Style {} },
-      }
-    }
-  }
-
-  if hall.racks.has(here) { Cell { ..cell, style: rack_style } } else { cell }
+  if hall.trays.has(here) { return restyled(tray_cell(app, marked, here), style) }
+  [Run { text: rack_label(rack.name), style }]
 }
 
-table pen_cell(pen: Pen) -> Cell {
-  :lay          => Cell { text: "+++", style: Style { color: :green, bold: true } }
-  :set_capacity => Cell { text: "###", style: Style { color: :green, bold: true } }
-  :erase        => Cell { text: "xxx", style: Style { color: :red, bold: true } }
+fn restyled(runs: [Run], style: Style) -> List<Run> {
+  runs.map(run => Run { text: run.text, style })
 }
 
-// A glyph's position has a bit for each way that it's joined: north 1, east 2, south 4 and west 8.
-const light_lines = "□╵╶└╷│┌├╴┘─┴┐┤┬┼".char_list()
-const heavy_lines = "■╹╺┗╻┃┏┣╸┛━┻┓┫┳╋".char_list()
-const double_lines = "▣║═╚║║╔╠═╝═╩╗╣╦╬".char_list()
-const east_bit = 2
-const west_bit = 8
+table pen_mark(pen: Pen) -> Run {
+  :lay          => Run { text: "+++", style: Style { color: :green, bold: true } }
+  :set_capacity => Run { text: "###", style: Style { color: :green, bold: true } }
+  :erase        => Run { text: "xxx", style: look.alarm }
+}
 
-fn tray_text(hall: Hall, here: Tile, lines: [Char], middle: Char? = none) -> Text {
-  var joints = 0
-  for direction in Direction.all {
-    if here.neighbor(direction) is some(next) and hall.are_joined(here, next) {
-      joints += 1 << Int(direction)
-    }
+// The cables differ in their lines as well as their colors, for anyone who can't see the colors.
+fn tray_cell(app: App, marked: Highlights, here: Tile) -> List<Run> {
+  joints = ways_out(here, next => app.hall().are_joined(here, next))
+  (a, b) = (marked.a.get(here), marked.b.get(here))
+  is_full = app.plan.loads.get(here) == app.hall().capacity(here)
+  bare = if is_full { look.caution } else { Style {} }
+  middle = match (a, b) {
+    (some(_), some(_)) => Run { text: "!", style: look.alarm }
+    (some(ways), none) => Run { text: "{heavy_lines[ways]}", style: look.cable(:a) }
+    (none, some(ways)) => Run { text: "{double_lines[ways]}", style: look.cable(:b) }
+    (none, none) => Run { text: "{light_lines[joints]}", style: bare }
   }
 
-  arm = lines[east_bit | west_bit]
-  left = if (joints & west_bit) != 0 { arm } else { ' ' }
-  right = if (joints & east_bit) != 0 { arm } else { ' ' }
-  "{left}{middle else lines[joints]}{right}"
+  [arm(:west, joints, a, b, bare), middle, arm(:east, joints, a, b, bare)]
+}
+
+// The part of a tray's cell that's to one side of its middle.
+fn arm(side: Direction, joints: Ways, a: Ways?, b: Ways?, bare: Style) -> Run {
+  match (goes(a, side), goes(b, side)) {
+    (true, true) => Run { text: "━", style: look.alarm }
+    (true, false) => Run { text: "━", style: look.cable(:a) }
+    (false, true) => Run { text: "═", style: look.cable(:b) }
+    (false, false) => Run { text: if goes(joints, side) { "─" } else { " " }, style: bare }
+  }
+}
+
+fn goes(line: Ways?, direction: Direction) -> Bool {
+  line is some(ways) and (ways & bit(direction)) != 0
 }
 
 // Names in a row tend to differ at their ends, so a long one loses its start.

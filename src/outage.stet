@@ -13,7 +13,7 @@ pub fn pairs_hit(hall: Hall, segment: Tile, impact: Impact) -> List<PairId> {
 table heading(impact: Impact) -> Str {
   :loses_service         => "would lose service"
   :loses_service_for_now => "would lose the only installed link"
-  :loses_one_link        => "would keep the other link"
+  :loses_one_link        => "would keep one link"
   :untouched             => "wouldn't notice"
 }
 

@@ -10,7 +10,7 @@ test "each pair in a segment is listed once, with the worst hit first" {
   expect groups(hall, at("C1")).map(group => "{group.heading}: {group.members.join(", ")}") == [
     "2 pairs would lose service: 3 Acme, 5 Acme",
     "1 pair would lose the only installed link: 2 Acme",
-    "1 pair would keep the other link: 1 Acme",
+    "1 pair would keep one link: 1 Acme",
   ]
   expect groups(hall, at("C2")).is_empty()
 }

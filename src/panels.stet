@@ -38,10 +38,10 @@ pub fn under_cursor(app: App) {
   })
 }
 
-// If this is cut short, the headings still give the counts, and Enter shows it all.
+// The worst hit come first, since the panel may not have room for everyone.
 fn outage_summary(app: App) {
   groups = outage.groups(app.hall(), app.cursor)
-  ui.label("Without it:")
+  ui.label("Without it (Enter lists all):", style: look.muted)
   if groups.all(group => group.impact is :loses_one_link) {
     ui.label("nobody would lose service", style: look.good)
   }
@@ -51,7 +51,7 @@ fn outage_summary(app: App) {
       group.heading,
       style: if group.impact is :loses_one_link { look.caution } else { look.alarm },
     )
-    ui.text(group.members.join(", "))
+    for member in group.members { ui.label("  {member}") }
   }
 }
 

@@ -147,7 +147,7 @@ test "the cursor on a tray shows who would lose service without it" {
   expect desk.screen.contains("1 pair would lose service") and not desk.screen.contains("nobody")
   desk.press("llj{second_tray}")
   expect desk.screen.contains("nobody would lose service")
-  expect desk.screen.contains("1 pair would keep the other link")
+  expect desk.screen.contains("1 pair would keep one link")
 }
 
 test "Enter lists a tray's customers when there are too many for the panel" {
@@ -239,4 +239,28 @@ test "? lists the keys" {
   var desk = Desk.new()
   desk.press("?")
   expect desk.screen.contains("place a rack")
+}
+
+test "a route is drawn only along the branches that it takes" {
+  var desk = Desk.new()
+  desk.press("{one_tray}{second_tray}lltjj\r\r")
+  expect desk.screen.contains(" ═════════════ ") and desk.screen.contains(" │ ")
+}
+
+test "a screen of any size can be drawn" (columns: u8, rows: u8) {
+  var desk = Desk.new()
+  desk.press("{one_tray}k{each("", "s", "v")}")
+  desk.session.resize((columns % 100, rows % 40))
+  desk.press("j")
+}
+
+const any_key = "hjklhjklhjklrrRttcxeenNgomDabvpus?y2\r\r\r\r\t\x1b"
+
+test "whatever is typed, the screen shows what's saved" (choices: List<u8>) {
+  var desk = Desk.new()
+  desk.press("{one_tray}{second_tray}")
+  for choice in choices.first_items(40) { desk.press("{Char(any_key[choice % any_key.size])}") }
+  expect desk.is_saved()
+  expect desk.app.selected is some(id) and desk.app.hall().pairs.has(id)
+    or desk.app.hall().pairs.is_empty()
 }
