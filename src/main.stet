@@ -62,7 +62,7 @@ fn run(options: Options) -> ui.Ending {
   run_on_screen(edit app)
 }
 
-fn main() -> u8 {
+pub fn main() -> u8 {
   options = cli.read<Options>("cablepaths") catch e { return cli.report(e) }
   ending = run(options) catch e { return io.report(1, "cablepaths: {e}") }
   match ending {

@@ -1,0 +1,59 @@
+// These tests run the real main on a simulated machine, which can lose power or run it twice.
+import extra/tui
+import server/scenarios { HostProcess, becomes_true, power_loss, set_disk_fault, start_command }
+import ./main
+
+fn shows(window: HostProcess, text: Str) -> Bool {
+  becomes_true(2s, () => {
+    var pane = tui.Pane.new(80, 24, 0)
+    _ = pane.push(window.terminal_output().bytes)
+    pane.frame(0).text().contains(text)
+  })
+}
+
+fn open_sample() -> HostProcess {
+  window = start_command("hall --sample", has_terminal: true)
+  expect shows(window, "3 of 4 pairs protected")
+  window
+}
+
+test "a change that was shown survives a power cut, and --sample doesn't replace it"
+    with scenarios {
+  scenarios.run(main.main, autostart: false, () => {
+    first = open_sample()
+    first.type_text("mAcme Trust\r")
+    expect shows(first, "Pair 1: Acme Trust")
+    power_loss()
+    expect shows(open_sample(), "Pair 1: Acme Trust")
+  })
+}
+
+test "a power cut during a save leaves the old plan or the new one" with scenarios {
+  scenarios.run(main.main, autostart: false, () => {
+    first = open_sample()
+    set_disk_fault(:slow(10ms), optional: true)
+    first.type_text("mAcme Trust\r")
+    scenarios.wait(5ms * each(0..24))
+    power_loss()
+    set_disk_fault(:ok)
+    second = open_sample()
+    expect shows(second, "Pair 1: Acme Bank") or shows(second, "Pair 1: Acme Trust")
+  })
+}
+
+test "of two windows that open one hall together, only one gets it" with scenarios {
+  scenarios.run(main.main, autostart: false, () => {
+    windows = [start_command("hall", has_terminal: true), start_command("hall", has_terminal: true)]
+    expect becomes_true(2s, () => windows.any(window => window.exit_code() == 1))
+    (winner, loser) = if windows[0].exit_code() is none {
+      (windows[0], windows[1])
+    } else {
+      (windows[1], windows[0])
+    }
+
+    expect (loser.stderr() + loser.terminal_output()).contains("open in another window")
+    winner.type_text("rq")
+    expect winner.wait_for_exit(2s) == 0
+    expect shows(start_command("hall", has_terminal: true), "Rack 01")
+  })
+}
