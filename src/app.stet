@@ -119,7 +119,7 @@ fn App.replace_plan(edit self, take next: Frozen<Plan>) -> Bool {
 
 // A change may hurt pairs that aren't on the screen.
 fn side_effects(before: Hall, after: Hall) -> Text {
-  var unprotected = List<PairId>(), withdrawn = List<PairId>()
+  var unprotected = List<PairId>(), unrouted = List<PairId>(), withdrawn = List<PairId>()
   for id, was in before.pairs {
     now = after.pairs.get(id) else {
       if was.sheet is not :unprinted { withdrawn.push(id) }
@@ -128,10 +128,16 @@ fn side_effects(before: Hall, after: Hall) -> Text {
 
     if was == now { continue }
     if was.status() is :protected and now.status() is not :protected { unprotected.push(id) }
+    if Side.all.any(side => was.cable(side) is not none and now.cable(side) is none) {
+      unrouted.push(id)
+    }
+
     if was.sheet is :current and now.sheet is :outdated { withdrawn.push(id) }
   }
 
-  mention("No longer protected", unprotected) + mention("Take back the printed sheet", withdrawn)
+  mention("No longer protected", unprotected)
+    + mention("Lost a route", unrouted)
+    + mention("Take back the printed sheet", withdrawn)
 }
 
 fn mention(news: Str, ids: [PairId]) -> Text {

@@ -264,3 +264,10 @@ test "whatever is typed, the screen shows what's saved" (choices: List<u8>) {
   expect desk.app.selected is some(id) and desk.app.hall().pairs.has(id)
     or desk.app.hall().pairs.is_empty()
 }
+
+test "a pair that loses a route is named, even if it wasn't protected" {
+  var desk = Desk.new()
+  desk.press("{one_tray}kc\r1\r")
+  expect desk.screen.contains("Set the capacity to 1. Lost a route: pair 1.")
+  expect desk.screen.contains("ONE CABLE")
+}
