@@ -7,6 +7,9 @@
 - **What should happen when there are no two separate routes?** Here the pair still gets its cables,
   on routes that share as few segments as can be found, and the screen and its pull sheet say that
   it isn't protected. The other choice would be to leave it with no cables.
+- **Who gets a tray that's nearly full?** Installed cables, then cables that already have a route,
+  then the pairs in the order they were added. No pair is moved to make room for another, so a pair
+  may go unprotected where rearranging them all would have served it.
 
 ## Rules that must always hold
 1. A pair is called protected only when its two routes share no tray segment.
@@ -16,3 +19,32 @@
 5. Every route can be pulled: it follows joined trays, from one of its racks to the other.
 6. A tray's outage list leaves out nobody who would lose service without it.
 7. A change that the screen shows as made is saved.
+
+## Other rules
+- The floor runs from A1 to ZZ999. Lengths are exact to the millimeter, up to 10 km.
+- A tray serves a rack that's under it, or on one of the four tiles beside it. A cable can't reach
+  its rack from the segment over the pair's other rack.
+- Segments are joined only where one line was drawn through both. Drawing over a segment keeps its
+  capacity.
+- All trays are at one height, and no rack's panel may be above it.
+- A route's length is the rise from one panel, the run between the middles of the racks' tiles, the
+  drop to the other panel, and the slack at each end.
+- A pair's routes share as few segments as they can, and are then as short in total as they can be.
+  If no stock length reaches along one of them, cable A takes the shortest route, and B keeps away
+  from it if the stock allows. That can miss two separate routes of more even lengths.
+- A protected pair's planned cables move only when one's route is erased, has no room or outgrows
+  the stock, or on `o`. Any other pair is tried again after each change, and moves if that gives it
+  more cables or fewer shared segments.
+- A change is refused if it would leave an installed cable without a tray, without room or too short.
+  An installed cable keeps its length even if that's no longer stocked.
+- A pair with an installed cable can't be removed, and nor can a rack that a pair ends at.
+- "Protected" is about the routes, whether or not they're installed yet. The outage list says
+  separately when a tray holds a pair's only installed cable.
+- Racks have different names. A removed pair's number isn't used again.
+- Only pairs with a cable left to pull get a sheet. If such a pair's routes or lengths change after
+  printing, it's flagged until the next print, and marking its cables as installed asks first.
+- Undo goes back 100 changes, but not past a print or the start of the session.
+- A change that can't be saved isn't made. If the disk fails at the very end of a save, the file may
+  hold that change all the same, until the next save.
+- A hall is open in one window at a time. plan.json is read only at the start, so don't edit it
+  meanwhile. One that's damaged or breaks a rule is refused and left alone.
