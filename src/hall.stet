@@ -2,7 +2,7 @@
 // breaks the rules. Only a Plan is known to keep them.
 import json { Json }
 import ./pair { Pair, Route }
-import ./tile { Tile }
+import ./tile { Tile, apart }
 import ./units { Length, Name, PositiveLength }
 
 pub data Settings {
@@ -42,9 +42,14 @@ pub fn Hall.capacity(self, segment: Tile) -> Int {
 }
 
 pub fn Hall.are_joined(self, one: Tile, other: Tile) -> Bool {
+  claim result == has_joint(@trays, one, other)
+
+  // No cable has to cross a gap, and a joint works in both directions.
   claim if result {
-    one.distance(other) == 1 and @trays.has(one) and @trays.has(other)
+    apart(one, other) == 1 and @trays.has(one) and @trays.has(other)
   }
+
+  claim result == has_joint(@trays, other, one)
 
   (some(first), some(second)) = (@trays.get(one), @trays.get(other)) else return false
   match (other.column - one.column, other.row - one.row) {
@@ -59,17 +64,49 @@ pub fn Hall.are_joined(self, one: Tile, other: Tile) -> Bool {
 // A cable drops to a rack from the segment over it, or from one of the four beside that. It can't
 // use the one over its other rack, or a single tray over two neighbors would count as two routes.
 pub fn can_drop(segment: Tile, rack: Tile, other_rack: Tile) -> Bool {
+  claim result == serves(segment, rack, other_rack)
+
   segment.distance(rack) <= 1 and segment != other_rack
 }
 
 // Whether installers could pull a cable for this pair along this route.
 pub fn Hall.can_pull(self, pair: Pair, route: Route) -> Bool {
+  claim result == @is_pullable(pair, route)
+
   @racks.has(pair.from)
     and @racks.has(pair.to)
     and @trays.has(route[0])
     and can_drop(route[0], pair.from, pair.to)
     and can_drop(route[route.size - 1], pair.to, pair.from)
     and every i in 1..route.size { @are_joined(route[i - 1], route[i]) }
+}
+
+// The claims' own account of a route that can be pulled. It calls none of the code above, so that a
+// slip there can't change it too.
+pub spec fn Hall.is_pullable(self, pair: Pair, route: Route) -> Bool {
+  @racks.has(pair.from)
+    and @racks.has(pair.to)
+    and serves(route[0], pair.from, pair.to)
+    and serves(route[route.size - 1], pair.to, pair.from)
+    and (every i in 0..route.size { @trays.has(route[i]) })
+    and every i in 1..route.size { has_joint(@trays, route[i - 1], route[i]) }
+}
+
+pub spec fn has_joint(trays: Map<Tile, Tray>, one: Tile, other: Tile) -> Bool {
+  leads_on(trays, one, other) or leads_on(trays, other, one)
+}
+
+spec fn leads_on(trays: Map<Tile, Tray>, first: Tile, next: Tile) -> Bool {
+  tray = trays.get(first) else return false
+  is_east = next.row == first.row and next.column == first.column + 1
+  is_south = next.column == first.column and next.row == first.row + 1
+  trays.has(next) and ((is_east and tray.joins_east) or (is_south and tray.joins_south))
+}
+
+spec fn serves(segment: Tile, rack: Tile, other_rack: Tile) -> Bool {
+  is_in_row = segment.row == rack.row and -1 <= segment.column - rack.column <= 1
+  is_in_column = segment.column == rack.column and -1 <= segment.row - rack.row <= 1
+  (is_in_row or is_in_column) and segment != other_rack
 }
 
 // The parts of a route's length, in millimeters.

@@ -15,6 +15,19 @@ test "a route follows joined trays from one rack to the other" {
   expect not hall.can_pull(pair, line("A3 E3"))
 }
 
+test "trays that lie side by side aren't joined, whichever way they run" {
+  hall = hall_with("", each(["A1 B1", "A2 B2"], ["A1 A2", "B1 B2"]))
+  joined = [("A1", "B1"), ("A1", "A2"), ("A1", "B2"), ("A1", "A1")].count(
+    ((one, other)) => hall.are_joined(at(one), at(other))
+  )
+  expect joined == 1
+}
+
+test "a cable drops from over its rack or beside it, but not across a corner" {
+  around = line("A1 C1 C3 A3 A2 B2").filter(segment => can_drop(segment, at("B2"), at("C2")))
+  expect around == [at("B1"), at("B3"), at("A2"), at("B2")]
+}
+
 test "a route of one segment needs a tray there" {
   expect hall_with("A1 C1", ["B1"]).can_pull(between("A1", "C1"), line("B1"))
   expect not hall_with("A1 C1", []).can_pull(between("A1", "C1"), line("B1"))

@@ -2,7 +2,7 @@
 // the code that edits and routes a Hall doesn't have to be trusted with them.
 import ./hall { Hall, PairId }
 import ./pair { Cable, Pair, Side }
-import ./tile { Tile }
+import ./tile { Tile, apart }
 
 // `loads` says how many cables lie in each segment that has any.
 pub type Plan { pub readonly hall: Hall, pub readonly loads: Map<Tile, Int> }
@@ -133,11 +133,6 @@ spec fn reaches(hall: Hall, pair: Pair, cable: Cable?) -> Bool {
   route = laid.route
   tiles = apart(pair.from, route[0]) + (route.size - 1) + apart(route[route.size - 1], pair.to)
   heights = 2 * hall.settings.tray_height - from.panel_height - to.panel_height
-  hall.can_pull(pair, route)
+  hall.is_pullable(pair, route)
     and laid.length >= tiles * hall.settings.tile_size + heights + 2 * hall.settings.slack
-}
-
-spec fn apart(one: Tile, other: Tile) -> Int {
-  max(one.column - other.column, other.column - one.column)
-    + max(one.row - other.row, other.row - one.row)
 }

@@ -46,5 +46,12 @@ fn letter(capital: u8) -> Int { Int(capital) - Int('A') }
 
 // How many tiles apart two tiles are, going along rows and columns.
 pub fn Tile.distance(self, other: Tile) -> Size {
+  claim result == apart(self, other)
+
   (@column - other.column).abs() + (@row - other.row).abs()
+}
+
+pub spec fn apart(one: Tile, other: Tile) -> Int {
+  max(one.column - other.column, other.column - one.column)
+    + max(one.row - other.row, other.row - one.row)
 }
