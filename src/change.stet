@@ -1,10 +1,10 @@
 // Everything that the engineer can do to a plan.
 import unicode
-import ./hall { Capacity, Hall, PairId, Rack, Settings, Tray }
+import ./hall { Capacity, Hall, PairId, Rack, Settings, Tray, has_joint }
 import ./pair { Cable, Pair, Side }
 import ./plan { Fault, Plan }
 import ./routing
-import ./tile { Tile }
+import ./tile { Tile, apart }
 import ./units { Name }
 
 pub type Change =
@@ -52,6 +52,7 @@ pub Refusal is Shown {
 // Returns the plan after the change, with its planned cables routed.
 pub fn apply(plan: Plan, change: Change) -> Plan fails Refusal {
   claim if succeeds { leaves_installed_cables(plan.hall, change, result.hall) }
+  claim if succeeds { joins_as_drawn(plan.hall.trays, change, result.hall.trays) }
 
   var draft = copy plan.hall
   edit_hall(edit draft, change)
@@ -74,6 +75,31 @@ spec fn leaves_installed_cables(before: Hall, change: Change, after: Hall) -> Bo
   }
 }
 
+// Only a line that's drawn through two segments joins them, and only erasing one parts them.
+spec fn joins_as_drawn(before: Map<Tile, Tray>, change: Change, after: Map<Tile, Tray>) -> Bool {
+  every one: Tile, other: Tile {
+    has_joint(after, one, other) == match change {
+      :lay_tray(line, _) => has_joint(before, one, other) or is_step(line, one, other)
+      :remove_tray(line) => has_joint(before, one, other) and not (line.has(one) or line.has(other))
+      else => has_joint(before, one, other)
+    }
+  }
+}
+
+spec fn has_same_joints(after: Map<Tile, Tray>, before: Map<Tile, Tray>) -> Bool {
+  every one: Tile, other: Tile {
+    has_joint(after, one, other) == has_joint(before, one, other)
+  }
+}
+
+spec fn is_step(line: [Tile], one: Tile, other: Tile) -> Bool {
+  any i in 1..line.size { links(line[i - 1], line[i], one, other) }
+}
+
+spec fn links(start: Tile, end: Tile, one: Tile, other: Tile) -> Bool {
+  apart(start, end) == 1 and ((start, end) == (one, other) or (start, end) == (other, one))
+}
+
 fn as_built(take hall: Hall) -> Hall {
   for _, edit pair in hall.pairs { pair = pair.without_planned_cables() }
   hall
@@ -81,15 +107,14 @@ fn as_built(take hall: Hall) -> Hall {
 
 fn edit_hall(edit hall: Hall, change: Change) {
   claim if succeeds { leaves_installed_cables(old hall, change, hall) }
+  claim if succeeds { joins_as_drawn((old hall).trays, change, hall.trays) }
 
   match change {
     :put_rack(place, rack) => put_rack(edit hall.racks, place, rack)
     :remove_rack(place) => _ = hall.racks.swap_remove(place) else fail Refusal.no_rack(place)
     :lay_tray(tiles, capacity) => lay_tray(edit hall.trays, tiles, capacity)
-    :set_capacity(tiles, capacity) => for segment in tiles {
-      if edit hall.trays.get(segment) is some(tray) { tray.capacity = capacity }
-    }
-    :remove_tray(tiles) => for segment in tiles { remove_segment(edit hall.trays, segment) }
+    :set_capacity(tiles, capacity) => set_capacity(edit hall.trays, tiles, capacity)
+    :remove_tray(tiles) => remove_tray(edit hall.trays, tiles)
     :set_settings(settings) => hall.settings = settings
     :add_pair(customer, from, to) => add_pair(edit hall, Pair { customer, from, to })
     :rename_customer(id, customer) => {
@@ -121,18 +146,79 @@ fn put_rack(edit racks: Map<Tile, Rack>, place: Tile, rack: Rack) {
 }
 
 fn lay_tray(edit trays: Map<Tile, Tray>, tiles: [Tile], capacity: Capacity) {
-  for segment in tiles { _ = trays.get_or_insert(segment, Tray { capacity }) }
-  for i in 1..tiles.size {
-    for (one, other) in [(tiles[i - 1], tiles[i]), (tiles[i], tiles[i - 1])] {
-      if one.neighbor(:east) == other { trays[one].joins_east = true }
-      if one.neighbor(:south) == other { trays[one].joins_south = true }
+  claim every one: Tile, other: Tile {
+    has_joint(trays, one, other) == (has_joint(old trays, one, other) or is_step(tiles, one, other))
+  }
+
+  for at, segment in tiles {
+    invariant at == 0 or trays.has(tiles[at - 1])
+    invariant every one: Tile, other: Tile {
+      has_joint(trays, one, other)
+        == (has_joint(old trays, one, other) or is_step(tiles[..at], one, other))
     }
+
+    add_segment(edit trays, segment, capacity)
+    if at > 0 { join(edit trays, tiles[at - 1], segment) }
   }
 }
 
-// Its joints go too, so that a tray that's drawn here later isn't joined to these by accident.
-fn remove_segment(edit trays: Map<Tile, Tray>, segment: Tile) {
-  trays.swap_remove(segment)
+// A file may have a joint that leads to bare floor, which a new segment there mustn't inherit.
+fn add_segment(edit trays: Map<Tile, Tray>, segment: Tile, capacity: Capacity) {
+  claim every each: Tile {
+    trays.has(each) == (each == segment or (old trays).has(each))
+  }
+
+  claim has_same_joints(trays, old trays)
+
+  if trays.has(segment) { return }
+  clear_joints_to(edit trays, segment)
+  trays[segment] = Tray { capacity }
+}
+
+fn join(edit trays: Map<Tile, Tray>, start: Tile, end: Tile) {
+  require trays.has(start), trays.has(end)
+
+  claim trays.has(end)
+  claim every one: Tile, other: Tile {
+    has_joint(trays, one, other)
+      == (has_joint(old trays, one, other) or links(start, end, one, other))
+  }
+
+  if start.neighbor(:east) == end { trays[start].joins_east = true }
+  if start.neighbor(:south) == end { trays[start].joins_south = true }
+  if start.neighbor(:west) == end { trays[end].joins_east = true }
+  if start.neighbor(:north) == end { trays[end].joins_south = true }
+}
+
+fn set_capacity(edit trays: Map<Tile, Tray>, tiles: [Tile], capacity: Capacity) {
+  claim has_same_joints(trays, old trays)
+
+  for segment in tiles {
+    invariant has_same_joints(trays, old trays)
+
+    if edit trays.get(segment) is some(tray) { tray.capacity = capacity }
+  }
+}
+
+fn remove_tray(edit trays: Map<Tile, Tray>, tiles: [Tile]) {
+  claim every one: Tile, other: Tile {
+    has_joint(trays, one, other)
+      == (has_joint(old trays, one, other) and not (tiles.has(one) or tiles.has(other)))
+  }
+
+  for at, segment in tiles {
+    invariant every one: Tile, other: Tile {
+      has_joint(trays, one, other)
+        == (has_joint(old trays, one, other)
+          and not (tiles[..at].has(one) or tiles[..at].has(other)))
+    }
+
+    trays.swap_remove(segment)
+    clear_joints_to(edit trays, segment)
+  }
+}
+
+fn clear_joints_to(edit trays: Map<Tile, Tray>, segment: Tile) {
   if segment.neighbor(:west) is some(west) and trays.has(west) { trays[west].joins_east = false }
   if segment.neighbor(:north) is some(north) and trays.has(north) {
     trays[north].joins_south = false

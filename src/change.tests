@@ -24,6 +24,14 @@ test "planned cables leave a tray that's removed, and come back when it's mended
   expect first_pair([cut, :lay_tray(line("C3 C5"), 1)]).status() == :exposed
 }
 
+test "a new tray isn't joined by a loose end that a file had" {
+  var hall = hall_with("", ["A2", "B1"])
+  hall.trays[at("A2")].joins_east = true
+  hall.trays[at("B1")].joins_south = true
+  drawn = apply(Plan.of(hall), :lay_tray(line("B2 C2"), 1)).hall
+  expect not drawn.are_joined(at("B2"), at(each("A2", "B1")))
+}
+
 test "drawing over a tray doesn't change its capacity" {
   hall = after([:lay_tray(line("C1 C2"), 3)]).hall
   expect hall.capacity(at("C1")) == 9 and hall.capacity(at("C2")) == 3
@@ -107,6 +115,36 @@ fn any_change(edit rng: random.Rng, hall: Hall) -> Change {
   }
 }
 
+// What she has drawn, kept apart from the hall: every step of a line, in both directions.
+type Drawing { steps: Set<(Tile, Tile)> = Set() }
+
+fn Drawing.follow(edit self, change: Change) {
+  if change is :remove_tray(erased) {
+    @steps.retain(((one, other)) => not erased.has(one) and not erased.has(other))
+  }
+
+  if change is :lay_tray(drawn, _) {
+    for i in 1..drawn.size {
+      @steps.extend([(drawn[i - 1], drawn[i]), (drawn[i], drawn[i - 1])])
+    }
+  }
+}
+
+fn expect_joints(hall: Hall, drawing: Drawing) {
+  for one, _ in hall.trays {
+    for other, _ in hall.trays {
+      expect hall.are_joined(one, other) == drawing.steps.has((one, other))
+    }
+  }
+
+  for _, pair in hall.pairs {
+    for route in [pair.a, pair.b].filter_map(cable => cable?.route) {
+      expect route[0] != pair.to and route[route.size - 1] != pair.from
+      for i in 1..route.size { expect drawing.steps.has((route[i - 1], route[i])) }
+    }
+  }
+}
+
 // The spec's rules, worked out from the routes alone.
 fn expect_rules(hall: Hall) {
   var occupied = List<Tile>()
@@ -145,10 +183,12 @@ fn loses_its_stock(hall: Hall, id: PairId, change: Change) -> Bool {
 }
 
 test "any day's work keeps the rules, and moves no protected pair without cause" (seed: u64) {
-  var rng = random.new(seed), current = Plan.empty()
+  var rng = random.new(seed), current = Plan.empty(), drawing = Drawing {}
   for _ in 0..60 {
     change = any_change(edit rng, current.hall)
     next = apply(current, change) catch _ { continue }
+    drawing.follow(change)
+    expect_joints(next.hall, drawing)
     expect_rules(next.hall)
     if change is :lay_tray(_, _) | :add_pair(_, _, _) | :install(_, _) | :uninstall(_, _) {
       for id, pair in current.hall.pairs {

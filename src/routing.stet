@@ -11,6 +11,8 @@ pub fn settle(edit hall: Hall, afresh: PairId? = none) {
     hall.pairs.get(id) is some(after) and after.keeps_installed(before)
   }
 
+  claim identical(hall, Hall { ..old hall, pairs: hall.pairs })
+
   proposals = propose(hall, afresh)
   for id, edit pair in hall.pairs { pair.adopt(proposals[id]) }
 }
