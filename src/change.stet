@@ -1,5 +1,4 @@
 // Everything that the engineer can do to a plan.
-import unicode
 import ./hall { Capacity, Hall, PairId, Rack, Settings, Tray, has_joint }
 import ./pair { Cable, Pair, Side }
 import ./plan { Fault, Plan }
@@ -26,9 +25,7 @@ pub type Change =
 pub type Refusal =
   // The racks and installed cables would break a rule, wherever the planned cables went.
   | breaks_rule(Fault)
-  | name_taken(Name)
   | no_rack(Tile)
-  | same_rack
   | no_pair(PairId)
   | no_cable(PairId, Side)
   | has_installed_cable(PairId)
@@ -38,10 +35,10 @@ pub Refusal is Shown {
     match self {
       :breaks_rule(:panel_above_trays(rack)) => "{Fault.panel_above_trays(rack)}"
       :breaks_rule(:missing_rack(id)) => "pair {id} ends at that rack"
+      :breaks_rule(:name_taken(name)) => "another rack is called {name}"
+      :breaks_rule(:same_rack(_)) => "a pair needs two different racks"
       :breaks_rule(fault) => "{fault}, and installed cables stay put"
-      :name_taken(name) => "another rack is called {name}"
       :no_rack(place) => "there's no rack at {place}"
-      :same_rack => "a pair needs two different racks"
       :no_pair(id) => "there's no pair {id}"
       :no_cable(id, side) => "cable {id}{side.letter} has no route"
       :has_installed_cable(id) => "pair {id} has an installed cable"
@@ -110,7 +107,7 @@ fn edit_hall(edit hall: Hall, change: Change) {
   claim if succeeds { joins_as_drawn((old hall).trays, change, hall.trays) }
 
   match change {
-    :put_rack(place, rack) => put_rack(edit hall.racks, place, rack)
+    :put_rack(place, rack) => hall.racks[place] = rack
     :remove_rack(place) => _ = hall.racks.swap_remove(place) else fail Refusal.no_rack(place)
     :lay_tray(tiles, capacity) => lay_tray(edit hall.trays, tiles, capacity)
     :set_capacity(tiles, capacity) => set_capacity(edit hall.trays, tiles, capacity)
@@ -133,16 +130,6 @@ fn edit_hall(edit hall: Hall, change: Change) {
       pair.sheet = if pair.has_planned_cable() { :current } else { :unprinted }
     }
   }
-}
-
-// Installers find a rack by its name, so no two may have the same.
-fn put_rack(edit racks: Map<Tile, Rack>, place: Tile, rack: Rack) {
-  key = unicode.name_key(rack.name)
-  if racks.any((other, each) => other != place and unicode.name_key(each.name) == key) {
-    fail Refusal.name_taken(rack.name)
-  }
-
-  racks[place] = rack
 }
 
 fn lay_tray(edit trays: Map<Tile, Tray>, tiles: [Tile], capacity: Capacity) {
@@ -226,7 +213,6 @@ fn clear_joints_to(edit trays: Map<Tile, Tray>, segment: Tile) {
 }
 
 fn add_pair(edit hall: Hall, take pair: Pair) {
-  if pair.from == pair.to { fail Refusal.same_rack }
   for end in [pair.from, pair.to] {
     if not hall.racks.has(end) { fail Refusal.no_rack(end) }
   }

@@ -76,13 +76,13 @@ test "a protected pair takes a shortcut only when she asks" {
 test "racks have different names, and stay while a pair needs them" {
   expect after([
     :put_rack(at("C2"), Rack { name: "a2", panel_height: 0 }),
-  ]) fails Refusal.name_taken(_)
+  ]) fails Refusal.breaks_rule(:name_taken(_))
   expect after([:remove_rack(at("A2"))]) fails Refusal.breaks_rule(:missing_rack(1))
   expect after([:remove_pair(1), :remove_rack(at("A2"))]).hall.racks.size == 1
 }
 
 test "a pair joins two racks, under a number that was never used before" {
-  expect after([:add_pair("Bolt", at("A2"), at("A2"))]) fails Refusal.same_rack
+  expect after([:add_pair("Bolt", at("A2"), at("A2"))]) fails Refusal.breaks_rule(:same_rack(_))
   expect after([:add_pair("Bolt", at("A2"), at("B2"))]) fails Refusal.no_rack(_)
   expect after([:remove_pair(1), :add_pair("Bolt", at("A2"), at("E2"))]).hall.pairs.keys() == [2]
 }

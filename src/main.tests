@@ -45,3 +45,13 @@ test "a file that isn't a plan is left alone" {
   expect main() == 1 and Log.lines.any(line => line.contains("doesn't hold a plan"))
   expect io.read_text("hall/plan.json") == "shopping list"
 }
+
+test "a file that breaks a rule is left alone, and the fault is named" {
+  run_as_written()
+  racks = `"A1":{"name":"01","panel_height":0},"B1":{"name":"01","panel_height":0}`
+  text = `{"racks":{` + racks + `}}`
+  io.make_folders("hall")
+  io.save("hall/plan.json", text)
+  expect main() == 1 and Log.lines.any(line => line.contains("two racks would be called 01"))
+  expect io.read_text("hall/plan.json") == text
+}

@@ -42,6 +42,29 @@ test "a file that was edited to break a rule is refused" {
   expect load("hall") fails Unusable.breaks_rule(:broken_route(7, :a))
 }
 
+test "a file with two racks of one name is refused, however it's spelled" {
+  _ = saved_plan()
+  edit_file(`"name":"E2"`, each(`"name":"A2"`, `"name":"a2"`, `"name":" A2 "`))
+  expect load("hall") fails Unusable.breaks_rule(:name_taken(_))
+}
+
+test "a file with a pair whose ends are one rack is refused, even if it has no cables" {
+  _ = saved_plan()
+  edit_file(`"pairs":[`, `"pairs":[[3,{"customer":"Bolt","from":"A2","to":"A2"}],`)
+  expect load("hall") fails Unusable.breaks_rule(:same_rack(3))
+}
+
+test "a file that lists a pair or a tile twice is refused, so that neither is dropped" {
+  _ = saved_plan()
+  (from, to) = each(
+    (`"pairs":[`, `"pairs":[[7,{"customer":"Bolt","from":"A2","to":"E2"}],`),
+    (`"racks":{`, `"racks":{"A2":{"name":"01","panel_height":2000},`),
+    (`"racks":{`, `"racks":{"A02":{"name":"01","panel_height":2000},`),
+  )
+  edit_file(from, to)
+  expect load("hall") fails Unusable.not_a_plan(_)
+}
+
 test "a file that isn't a plan of this version is refused" {
   _ = saved_plan()
   (from, to) = each(
