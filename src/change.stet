@@ -122,6 +122,9 @@ fn edit_hall(edit hall: Hall, change: Change) {
       pair = hall.pairs.get(id) else fail Refusal.no_pair(id)
       if pair.is_installed(:a) or pair.is_installed(:b) { fail Refusal.has_installed_cable(id) }
       hall.pairs.retain((other, _) => other != id)
+
+      // A file that was edited by hand may not have counted this number.
+      hall.next_pair_id = max(hall.next_pair_id, id + 1)
     }
     :reroute(id) => if not hall.pairs.has(id) { fail Refusal.no_pair(id) }
     :install(id, side) => mark(edit hall, id, side, is_installed: true)

@@ -1,5 +1,5 @@
 import random
-import ./fixtures { at, hall_with, line }
+import ./fixtures { at, between, hall_with, line, planned }
 
 const north = "A1 E1"
 const south = "A3 A4 E4 E3"
@@ -85,6 +85,20 @@ test "a pair joins two racks, under a number that was never used before" {
   expect after([:add_pair("Bolt", at("A2"), at("A2"))]) fails Refusal.breaks_rule(:same_rack(_))
   expect after([:add_pair("Bolt", at("A2"), at("B2"))]) fails Refusal.no_rack(_)
   expect after([:remove_pair(1), :add_pair("Bolt", at("A2"), at("E2"))]).hall.pairs.keys() == [2]
+}
+
+test "a removed pair's number isn't used again, even if a file hadn't counted it" {
+  var hall = hall_with("A2 E2", [north, south])
+  hall.pairs[1] = between("A2", "E2")
+  emptied = apply(Plan.of(hall), :remove_pair(1))
+  expect apply(emptied, :add_pair("Bolt", at("A2"), at("E2"))).hall.pairs.keys() == [2]
+}
+
+test "a file's route that doubles back moves when its tray has room for only one pass" {
+  var hall = hall_with("A2 E2", [north, south])
+  hall.pairs[1] = between("A2", "E2", planned("A1 C1 B1 E1"), planned(south))
+  narrowed = apply(Plan.of(hall), :set_capacity(line("B1"), 1))
+  expect narrowed.hall.pairs[1].a?.route == line(north)
 }
 
 // A floor of 4 by 4 tiles, where things get in each other's way.

@@ -53,10 +53,9 @@ fn for_cables(pair: Pair, is_installed: Bool, action: fn(Route)) {
 fn keep_if_possible(hall: Hall, edit search: Search, edit pair: Pair, side: Side) {
   cable = pair.cable(side) else return
   if cable.is_installed { return }
-  is_open = hall.can_pull(pair, cable.route) and search.has_room(cable.route)
-  kept = if is_open { cable_along(hall, pair, cable.route) } else { none }
-  if kept is some(laid) { search.occupy(laid.route) }
-  pair.set_cable(side, kept)
+  kept = if hall.can_pull(pair, cable.route) { cable_along(hall, pair, cable.route) } else { none }
+  stays = kept is not none and search.occupy_if_room(cable.route)
+  pair.set_cable(side, if stays { kept } else { none })
 }
 
 // Moves a pair's planned cables, if that gives it more cables or fewer shared segments.

@@ -50,6 +50,14 @@ pub fn Search.occupy(edit self, route: Route) {
   for segment in route { @segments[segment] -= 1 }
 }
 
+// A route from a file may double back, and then it needs room for each pass.
+pub fn Search.occupy_if_room(edit self, route: Route) -> Bool {
+  @occupy(route)
+  fits = route.all(segment => @segments[segment] >= 0)
+  if not fits { @vacate(route) }
+  fits
+}
+
 pub fn Search.vacate(edit self, route: Route) {
   for segment in route { @segments[segment] += 1 }
 }
