@@ -249,7 +249,8 @@ pub fn App.go_to_end(edit self, id: PairId) {
 pub fn App.show_outage(edit self) {
   groups = outage.groups(@hall(), @cursor)
   if groups.is_empty() { return @tell("No cable runs over {@cursor}.") }
-  lists = groups.map(group => "{group.heading}:\n  {group.members.join("\n  ")}")
+  lists =
+    groups.map(group => "{group.heading()}:{group.members.map(member => "\n  {member}").join("")}")
   @dialog = :reader("Without the tray at {@cursor}", lists.join("\n\n"))
 }
 

@@ -143,16 +143,19 @@ fn impact_of_one_cut(is_cut_cable_installed: Bool, other: Cable?) -> Impact {
   :loses_one_link
 }
 
-spec fn is_cut(cable: Cable?, segment: Tile) -> Bool { cable is some(it) and it.route.has(segment) }
+pub spec fn is_cut(cable: Cable?, segment: Tile) -> Bool {
+  cable is some(it) and it.route.has(segment)
+}
+
 spec fn is_live(cable: Cable?) -> Bool { cable is some(it) and it.is_installed }
 
-spec fn is_cut_off(pair: Pair, segment: Tile) -> Bool {
+pub spec fn is_cut_off(pair: Pair, segment: Tile) -> Bool {
   (pair.a is not none or pair.b is not none)
     and (pair.a is none or is_cut(pair.a, segment))
     and (pair.b is none or is_cut(pair.b, segment))
 }
 
-spec fn is_cut_off_today(pair: Pair, segment: Tile) -> Bool {
+pub spec fn is_cut_off_today(pair: Pair, segment: Tile) -> Bool {
   (is_live(pair.a) or is_live(pair.b))
     and (not is_live(pair.a) or is_cut(pair.a, segment))
     and (not is_live(pair.b) or is_cut(pair.b, segment))

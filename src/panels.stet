@@ -42,13 +42,11 @@ pub fn under_cursor(app: App) {
 fn outage_summary(app: App) {
   groups = outage.groups(app.hall(), app.cursor)
   ui.label("Without it (Enter lists all):", style: look.muted)
-  if groups.all(group => group.impact is :loses_one_link) {
-    ui.label("nobody would lose service", style: look.good)
-  }
+  if outage.is_harmless(groups) { ui.label("nobody would lose service", style: look.good) }
 
   for group in groups {
     ui.text(
-      group.heading,
+      group.heading(),
       style: if group.impact is :loses_one_link { look.caution } else { look.alarm },
     )
     for member in group.members { ui.label("  {member}") }
