@@ -1,3 +1,5 @@
+import random
+import ./brute_force { any_hall, best_score, crowd, install_anywhere, longest_stock, score }
 import ./fixtures { between, hall_with, installed, line, planned }
 import ./plan { Plan }
 
@@ -68,4 +70,41 @@ test "a route that no stock length reaches isn't used" {
 
   hall.settings.stock = [6000]
   expect settled(hall, [pair])[0].status() == :no_cables
+}
+
+fn routed(take hall: Hall) -> Hall {
+  settle(edit hall)
+  Plan.of(hall).hall
+}
+
+test "with ample stock, a pair gets the best cables that there's room for" (seed: u64) {
+  var rng = random.new(seed), hall = any_hall(edit rng)
+  crowd(edit rng, edit hall)
+  if rng.choice(Side.all) is some(side) and rng.below(2) == 0 {
+    install_anywhere(edit rng, edit hall, 1, side)
+  }
+
+  after = routed(hall)
+  expect score(after, 1) == best_score(after, 1, longest_stock(after))
+}
+
+test "an installed cable gets a separate companion if the stock reaches along any" (seed: u64) {
+  var rng = random.new(seed), hall = any_hall(edit rng)
+  install_anywhere(edit rng, edit hall, 1, each(Side.all))
+  crowd(edit rng, edit hall)
+  expect_best_with_any_stock(hall)
+}
+
+// Tries each length that some route needs as the only stock, and a millimeter less than the least.
+fn expect_best_with_any_stock(take hall: Hall) {
+  lengths = Set.of(brute_force.all_ways(hall, hall.pairs[1]).map(way => way.needed)).keys()
+  for longest in lengths + [(lengths.min() else return) - 1] {
+    hall.settings.stock = [longest]
+    after = routed(hall)
+    (got, best) = (score(after, 1), best_score(after, 1, longest))
+    expect got.missing == best.missing and got.is_protected() == best.is_protected()
+
+    // Only cables that must share a segment may fall short of the best, when stock is the limit.
+    if best.shared == 0 { expect got == best }
+  }
 }

@@ -1,0 +1,183 @@
+// A slow model of routing, which tries every route on a small floor. It's written from the notes,
+// and calls none of the code that it checks.
+import random
+import ./fixtures { between, hall_with }
+import ./hall { Hall, PairId }
+import ./pair { Cable, Pair, Side }
+import ./tile { Tile }
+
+const floor_size = 7
+
+// `segments` has a bit for each tile of the route. `needed` is the length of cable that it takes.
+pub data Way { route: List<Tile>, segments: u64, needed: Int }
+
+fn bit(segment: Tile) -> u64 { u64(1) << (segment.row * floor_size + segment.column) }
+
+fn gap(one: Tile, other: Tile) -> Int {
+  (one.column - other.column).abs() + (one.row - other.row).abs()
+}
+
+pub fn way_along(hall: Hall, pair: Pair, route: [Tile]) -> Way {
+  steps = gap(pair.from, route[0]) + route.size - 1 + gap(route[route.size - 1], pair.to)
+  ends = [pair.from, pair.to].sum(
+    rack => hall.settings.tray_height - hall.racks[rack].panel_height + hall.settings.slack
+  )
+  Way { route, segments: route.sum(bit), needed: steps * hall.settings.tile_size + ends }
+}
+
+// Every route between a pair's racks that doesn't cross itself, however full the trays are.
+pub fn all_ways(hall: Hall, pair: Pair) -> List<Way> {
+  var next_to = Map<Tile, List<Tile>>(), open = List<List<Tile>>(), found = List<Way>()
+  for here, _ in hall.trays {
+    next_to[here] =
+      hall.trays.keys().filter(next => leads(hall, here, next) or leads(hall, next, here))
+    if gap(here, pair.from) <= 1 and here != pair.to { open.push([here]) }
+  }
+
+  while open.pop() is some(route) {
+    last = route[route.size - 1]
+    if gap(last, pair.to) <= 1 and last != pair.from { found.push(way_along(hall, pair, route)) }
+    for next in next_to[last] {
+      if not route.has(next) { open.push(route + [next]) }
+    }
+  }
+
+  found
+}
+
+fn leads(hall: Hall, here: Tile, next: Tile) -> Bool {
+  step = (next.column - here.column, next.row - here.row)
+  (step == (1, 0) and hall.trays[here].joins_east)
+    or (step == (0, 1) and hall.trays[here].joins_south)
+}
+
+// The room in a segment that the other pairs leave for this one.
+pub fn room_for(hall: Hall, id: PairId, segment: Tile) -> Int {
+  others = hall.pairs.filter_map((other, pair) => if other == id { none } else { pair })
+  cables = others.flat_map(pair => [pair.a, pair.b].filter_map(cable => cable))
+  hall.trays[segment].capacity - cables.count(cable => cable.route.has(segment))
+}
+
+// How many cables a pair lacks, how many segments they share, and their length in all. Less is
+// better, in that order.
+pub data Score { missing: Int, shared: Int, needed: Int }
+
+Score is Ordered
+
+pub fn Score.is_protected(self) -> Bool { @missing == 0 and @shared == 0 }
+
+// Stands for a side that has no cable.
+const no_way = Way { route: [], segments: 0, needed: 0 }
+
+fn score_of(a: Way, b: Way) -> Score {
+  Score {
+    missing: Int(a.segments == 0) + Int(b.segments == 0),
+    shared: (a.segments & b.segments).count_ones(),
+    needed: a.needed + b.needed,
+  }
+}
+
+pub fn score(hall: Hall, id: PairId) -> Score {
+  pair = hall.pairs[id]
+  ways = [pair.a, pair.b].map(cable => if cable is some(laid) {
+    way_along(hall, pair, laid.route)
+  } else {
+    no_way
+  })
+
+  score_of(ways[0], ways[1])
+}
+
+// The best that could be done for a pair, with no new cable above `longest`, if its installed
+// cables and all the other pairs' cables stay where they are.
+pub fn best_score(hall: Hall, id: PairId, longest: Int) -> Score {
+  pair = hall.pairs[id]
+  var full = u64(0), fits_one = u64(0)
+  for segment, _ in hall.trays {
+    room = room_for(hall, id, segment)
+    if room <= 0 { full |= bit(segment) }
+    if room == 1 { fits_one |= bit(segment) }
+  }
+
+  open = all_ways(hall, pair).filter(way => way.needed <= longest and (way.segments & full) == 0)
+  choices = [pair.a, pair.b].map(cable => if cable is some(laid) and laid.is_installed {
+    [way_along(hall, pair, laid.route)]
+  } else {
+    open + [no_way]
+  })
+
+  var best = Score { missing: 3, shared: 0, needed: 0 }
+  for a in choices[0] {
+    for b in choices[1] {
+      if (a.segments & b.segments & fits_one) == 0 and score_of(a, b) < best {
+        best = score_of(a, b)
+      }
+    }
+  }
+
+  best
+}
+
+pub fn longest_stock(hall: Hall) -> Int { hall.settings.stock.max() else 0 }
+
+fn any_tile(edit rng: random.Rng) -> Tile {
+  Tile { column: rng.below(floor_size), row: rng.below(floor_size) }
+}
+
+fn any_tile_near(edit rng: random.Rng, rack: Tile) -> Tile {
+  loop {
+    near = any_tile(edit rng)
+    if gap(near, rack) <= 1 { return near }
+  }
+}
+
+// Two racks, and a few winding trays of small capacities from near one to near the other. Pair 1
+// joins the racks, and has no cables.
+pub fn any_hall(edit rng: random.Rng) -> Hall {
+  from = any_tile(edit rng)
+  var to = from
+  while to == from { to = any_tile(edit rng) }
+
+  var lines = List<Text>()
+  for _ in 0..2 + rng.below(2) {
+    (start, end) = (any_tile_near(edit rng, from), any_tile_near(edit rng, to))
+    via = any_tile(edit rng)
+    bends = (Tile { ..start, row: via.row }, Tile { ..via, row: end.row })
+    lines.push("{start} {bends.0} {via} {bends.1} {end}")
+  }
+
+  var hall = hall_with("{from} {to}", lines.map(corners => corners[..]))
+  for _, edit tray in hall.trays { tray.capacity = 1 + rng.below(3) }
+  hall.pairs[1] = Pair { customer: "Acme", from, to }
+  hall
+}
+
+// Installs a cable on any route that has room, however long or badly chosen that is.
+pub fn install_anywhere(edit rng: random.Rng, edit hall: Hall, id: PairId, side: Side) {
+  pair = hall.pairs[id]
+  open = hall.trays.keys().filter(segment => {
+    own = [pair.a, pair.b].count(cable => cable is some(laid) and laid.route.has(segment))
+    room_for(hall, id, segment) > own
+  })
+
+  way = rng.choice(
+    all_ways(hall, pair).filter(each => each.route.all(segment => open.has(segment)))
+  ) else return
+  hall.pairs[id].set_cable(side, Cable { route: way.route, length: way.needed, is_installed: true })
+}
+
+// Sometimes adds a pair 2 between the same racks, whose installed cables take up room.
+pub fn crowd(edit rng: random.Rng, edit hall: Hall) {
+  if rng.below(3) > 0 { return }
+  hall.pairs[2] = Pair { ..hall.pairs[1], a: none, b: none }
+  install_anywhere(edit rng, edit hall, 2, :a)
+  install_anywhere(edit rng, edit hall, 2, :b)
+}
+
+test "the model finds what can be seen by eye" {
+  var hall = hall_with("A2 E2", ["A1 E1", "A3 A4 E4 E3"])
+  hall.pairs[1] = between("A2", "E2")
+  expect best_score(hall, 1, 7400) == Score { missing: 0, shared: 0, needed: 6200 + 7400 }
+  expect best_score(hall, 1, 7399) == Score { missing: 0, shared: 5, needed: 6200 + 6200 }
+  expect best_score(hall, 1, 6199) == Score { missing: 2, shared: 0, needed: 0 }
+}
