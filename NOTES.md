@@ -30,8 +30,12 @@
 - A route's length is the rise from one panel, the run between the middles of the racks' tiles, the
   drop to the other panel, and the slack at each end.
 - A pair's routes share as few segments as they can, and are then as short in total as they can be.
-  If no stock length reaches along one of them, cable A takes the shortest route, and B keeps away
-  from it if the stock allows. That can miss two separate routes of more even lengths.
+  If no stock length reaches along one of them, it gets the shortest two separate routes that the
+  stock does reach. If there are none, cable A takes the shortest route, unless that leaves no room
+  for B. A second cable shares as little as it can with the first, or takes the shortest route if the
+  stock doesn't reach that far.
+- The search for routes that the stock reaches stops after a set amount of work, so in a large hall
+  it can miss them.
 - A protected pair's planned cables move only when one's route is erased, has no room or outgrows
   the stock, or on `o`. Any other pair is tried again after each change, and moves if that gives it
   more cables or fewer shared segments.

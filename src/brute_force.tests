@@ -1,7 +1,7 @@
 // A slow model of routing, which tries every route on a small floor. It's written from the notes,
 // and calls none of the code that it checks.
 import random
-import ./fixtures { between, hall_with }
+import ./fixtures { between, hall_with, uneven_trays }
 import ./hall { Hall, PairId }
 import ./pair { Cable, Pair, Side }
 import ./tile { Tile }
@@ -149,6 +149,18 @@ pub fn any_hall(edit rng: random.Rng) -> Hall {
   var hall = hall_with("{from} {to}", lines.map(corners => corners[..]))
   for _, edit tray in hall.trays { tray.capacity = 1 + rng.below(3) }
   hall.pairs[1] = Pair { customer: "Acme", from, to }
+  hall
+}
+
+// Few random halls have separate routes more even than the shortest two, so this varies one that
+// has.
+pub fn any_uneven_hall(edit rng: random.Rng) -> Hall {
+  (start, end) = (any_tile(edit rng), any_tile(edit rng))
+  extra = "{start} {Tile { ..start, row: end.row }} {end}"
+  var hall = hall_with("B3 F6", uneven_trays + [extra[..]])
+  for _, edit tray in hall.trays { tray.capacity = 1 + rng.below(3) }
+  hall.trays.swap_remove(any_tile(edit rng))
+  hall.pairs[1] = if rng.below(2) == 0 { between("B3", "F6") } else { between("F6", "B3") }
   hall
 }
 

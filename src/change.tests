@@ -1,4 +1,5 @@
 import random
+import ./brute_force
 import ./fixtures { at, between, hall_with, line, planned }
 
 const north = "A1 E1"
@@ -217,5 +218,13 @@ test "any day's work keeps the rules, and moves no protected pair without cause"
     routing.settle(edit again)
     expect again == next.hall
     current = next
+  }
+
+  // By the end of the day, no pair could have another cable, or separate routes, if it moved alone.
+  hall = current.hall
+  for id, pair in hall.pairs {
+    if pair.status() is :protected { continue }
+    best = brute_force.best_score(hall, id, brute_force.longest_stock(hall))
+    expect not best.is_protected() and best.missing == brute_force.score(hall, id).missing
   }
 }

@@ -46,3 +46,7 @@ pub fn hall_with(racks: Str, lines: [Str], capacity: Capacity = 9) -> Hall {
 pub fn between(from: Str, to: Str, a: Cable? = none, b: Cable? = none) -> Pair {
   Pair { customer: "Acme", from: at(from), to: at(to), a, b }
 }
+
+// Between racks at B3 and F6, the two shortest separate routes need 6.8 m and 9.2 m. Another two
+// need 8 m each.
+pub const uneven_trays: [Str] = ["A3 A7 F7", "C3 G3 G5 F5", "A6 E6 E3"]

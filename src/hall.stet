@@ -127,6 +127,15 @@ pub fn Hall.measure(self, pair: Pair, route: Route) -> Measure {
   }
 }
 
+// How many tiles a cable of this length can run, once its drops and slack are taken off.
+pub fn Hall.max_steps(self, pair: Pair, length: Int) -> Int {
+  require @racks.has(pair.from), @racks.has(pair.to)
+
+  panels = @racks[pair.from].panel_height + @racks[pair.to].panel_height
+  ends = 2 * (@settings.tray_height + @settings.slack) - panels
+  (length - ends).floor_div(@settings.tile_size)
+}
+
 // The shortest stock length that reaches.
 pub fn Settings.stock_for(self, needed: Int) -> PositiveLength? {
   claim (result is none) == every length in @stock { length < needed }

@@ -1,5 +1,6 @@
 // Gives every pair the best cables that there's room for, and disturbs as few as it can. Earlier
 // pairs come first. This is a search, so its answer is only used once `Plan.of` has accepted it.
+import ./fitting { Goal }
 import ./hall { Hall, PairId }
 import ./pair { Cable, Pair, Route, Side }
 import ./search { Search }
@@ -96,10 +97,25 @@ fn with_best_cables(hall: Hall, edit search: Search, pair: Pair) -> Pair {
   // No stock length reaches along one of those, so start again from the shortest route of all.
   shortest = search.one_route(pair) else return pair
   a = cable_along(hall, pair, shortest) else return pair
+
+  // The stock may still reach along two separate routes of more even lengths.
+  if routes is [one, other] and not one.any(segment => other.has(segment)) {
+    if fitted(hall, search, pair, :separate) is some(protected) { return protected }
+  }
+
   search.occupy(a.route)
   b = companion(hall, search, pair, a)
   search.vacate(a.route)
+
+  // The shortest route may take the room that a second cable needs.
+  if b is none and fitted(hall, search, pair, :any_two) is some(served) { return served }
   Pair { ..pair, a, b }
+}
+
+fn fitted(hall: Hall, search: Search, pair: Pair, goal: Goal) -> Pair? {
+  longest = try hall.settings.stock.max()
+  :found(a, b) = fitting.routes(hall, search, pair, longest, goal) else return none
+  Pair { ..pair, a: cable_along(hall, pair, a), b: cable_along(hall, pair, b) }
 }
 
 // A second cable that keeps away from the first, or takes the shortest route if that's too far.

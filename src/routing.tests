@@ -1,6 +1,8 @@
 import random
-import ./brute_force { any_hall, best_score, crowd, install_anywhere, longest_stock, score }
-import ./fixtures { between, hall_with, installed, line, planned }
+import ./brute_force {
+  any_hall, any_uneven_hall, best_score, crowd, install_anywhere, longest_stock, score,
+}
+import ./fixtures { between, hall_with, installed, line, planned, uneven_trays }
 import ./plan { Plan }
 
 const north = "A1 E1"
@@ -107,4 +109,26 @@ fn expect_best_with_any_stock(take hall: Hall) {
     // Only cables that must share a segment may fall short of the best, when stock is the limit.
     if best.shared == 0 { expect got == best }
   }
+}
+
+test "a new pair gets separate routes if the stock reaches along any two" (seed: u64) {
+  var rng = random.new(seed)
+  var hall = if each(true, false) { any_hall(edit rng) } else { any_uneven_hall(edit rng) }
+  crowd(edit rng, edit hall)
+  expect_best_with_any_stock(hall)
+}
+
+test "two routes of even lengths are found where the shortest two outgrow the stock" {
+  var hall = hall_with("B3 F6", uneven_trays)
+  hall.settings.stock = [8000]
+  pair = settled(hall, [between("B3", "F6")])[0]
+  expect pair.status() == :protected and pair.a?.length == 8000 and pair.b?.length == 8000
+}
+
+test "a pair gets two cables where the shortest route would leave no room for a second" {
+  // The last tray is the only way into the rack that the stock reaches, so both have to share it.
+  var hall = hall_with("A4 I4", ["B4 H4", "C4 C3 G3 G4", "A5 E5 E4", "G3 G1 J1 J4"], capacity: 1)
+  for segment in line("G4 H4") { hall.trays[segment].capacity = 2 }
+  hall.settings.stock = [8600]
+  expect settled(hall, [between("A4", "I4")])[0].status() == :exposed
 }

@@ -3,7 +3,7 @@
 // Taking the shortest route first can block the only way for a second, so both are found together,
 // as the cheapest flow of two cables. Each segment is an entrance and an exit, with two edges
 // between them: a cheap one for the first cable, and a very dear one for the second.
-import graph { Network }
+import graph { Graph, Network }
 import ./hall { Hall, can_drop }
 import ./pair { Pair, Route }
 import ./tile { Direction, Tile }
@@ -14,8 +14,12 @@ const segment_cost = 8
 const reach_cost = 9
 
 // `segments` has the room that's left in each. A segment's position there numbers its nodes, and
-// its two edges. The joints' edges come after those.
-pub type Search { segments: Map<Tile, Int>, edges: List<(Int, Int)> }
+// its two edges. The joints' edges come after those. `joints` has them too, between positions.
+pub type Search {
+  pub readonly segments: Map<Tile, Int>,
+  pub readonly joints: Graph,
+  edges: List<(Int, Int)>,
+}
 
 fn entrance(position: Int) -> Int { 2 * position }
 fn exit(position: Int) -> Int { 2 * position + 1 }
@@ -29,17 +33,21 @@ pub fn Search.new(hall: Hall) -> Search {
     segments[segment] = tray.capacity
   }
 
+  var joints = Graph.new()
   for position in 0..segments.size {
     segment = segments.key_at(position)
     for direction in Direction.all {
       next = segment.neighbor(direction) else continue
       if hall.are_joined(segment, next) and segments.position(next) is some(next_position) {
         edges.push((exit(position), entrance(next_position)))
+        joints.add(next_position)
       }
     }
+
+    joints.end_node()
   }
 
-  Search { segments, edges }
+  Search { segments, joints, edges }
 }
 
 pub fn Search.has_room(self, route: Route) -> Bool {
