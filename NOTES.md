@@ -35,7 +35,10 @@
   for B. A second cable shares as little as it can with the first, or takes the shortest route if the
   stock doesn't reach that far.
 - The search for routes that the stock reaches stops after a set amount of work, so in a large hall
-  it can miss them.
+  it can miss them. The reason that's shown then says that it gave up, and names a length that's enough.
+- The reason shown for an unprotected pair is the first of these that's at fault: the trays as drawn,
+  its installed cables, a full tray, the stock. A length that it says is needed is the least that
+  would protect the pair, in the room that the other pairs leave.
 - A protected pair's planned cables move only when one's route is erased, has no room or outgrows
   the stock, or on `o`. Any other pair is tried again after each change, and moves if that gives it
   more cables or fewer shared segments.

@@ -1,28 +1,35 @@
 // Why a pair isn't protected, so that the engineer knows what to change.
+import ./fitting
 import ./hall { Hall, PairId }
-import ./pair { Route, Side }
+import ./pair { Pair, Route, Side }
 import ./search { Search }
 import ./tile { Tile }
 import ./units { meters }
 
 pub type Obstacle =
   | no_tray(rack: Text)
+  | over_other_rack(rack: Text)
   | not_connected
   | bottleneck(Tile)
   | full(Tile)
+  // No shorter cable would do, in the room that the other pairs leave.
   | no_stock(needed: Int)
+  // The search was cut short, so a shorter cable than this might do too.
+  | gave_up(enough: Int)
   | installed
-  // Only a file that was edited by hand leaves a pair like this.
+  // Only a file that was edited by hand, or routed by an earlier version, leaves a pair like this.
   | not_routed
 
 pub Obstacle is Shown {
   fn text(self) -> Text {
     match self {
       :no_tray(rack) => "No tray is over or beside rack {rack}."
+      :over_other_rack(rack) => "The only tray beside rack {rack} is over its other rack."
       :not_connected => "The trays at its two racks aren't joined."
       :bottleneck(segment) => "Every route passes {segment}. Draw another way."
       :full(segment) => "The tray at {segment} is full."
       :no_stock(needed) => "Separate routes need a {meters(needed)} m cable."
+      :gave_up(enough) => "The search gave up. A {meters(enough)} m cable would do."
       :installed => "An installed cable would have to move."
       :not_routed => "Press o to route it."
     }
@@ -36,16 +43,28 @@ pub fn find(hall: Hall, id: PairId) -> Obstacle? {
   if pair.status() is :protected { return none }
   for (rack, other_rack) in [(pair.from, pair.to), (pair.to, pair.from)] {
     if not search.drops(rack, other_rack).any(segment => hall.trays.has(segment)) {
-      return :no_tray(hall.racks[rack].name)
+      name = hall.racks[rack].name
+      is_beside = rack.distance(other_rack) == 1 and hall.trays.has(other_rack)
+      return if is_beside { :over_other_rack(name) } else { :no_tray(name) }
     }
   }
 
   var roomy = copy hall
   for _, edit tray in roomy.trays { tray.capacity = 2 }
-  ideal = Search.new(roomy).two_routes(pair)
-  [a, b] = ideal else return :not_connected
+  empty = Search.new(roomy)
+  [a, b] = empty.two_routes(pair) else return :not_connected
   if first_shared(a, b) is some(segment) { return :bottleneck(segment) }
 
+  crowded = without(hall, id)
+  match Side.all.filter(side => pair.is_installed(side)).filter_map(side => pair.cable(side)) {
+    [] => for_both_cables(hall, crowded, pair, ideal: a[..] + b[..])
+    [fixed] => for_second_cable(hall, empty, crowded, pair, fixed.route)
+    else => :installed
+  }
+}
+
+// The room that the other pairs leave.
+fn without(hall: Hall, id: PairId) -> Search {
   var crowded = Search.new(hall)
   for other, neighbor in hall.pairs {
     for side in Side.all {
@@ -53,15 +72,55 @@ pub fn find(hall: Hall, id: PairId) -> Obstacle? {
     }
   }
 
-  possible = crowded.two_routes(pair)
-  if not (possible is [first, second] and first_shared(first, second) is none) {
-    blocked = (a[..] + b[..]).first_where(segment => not crowded.has_room([segment]))
-    return :full(blocked else panic("the ideal routes would do if they had room"))
+  crowded
+}
+
+fn for_both_cables(hall: Hall, crowded: Search, pair: Pair, ideal: [Tile]) -> Obstacle {
+  [a, b] = crowded.two_routes(pair) else return first_full(crowded, ideal)
+  if first_shared(a, b) is not none { return first_full(crowded, ideal) }
+
+  enough = max(hall.measure(pair, a).total(), hall.measure(pair, b).total())
+  longest = hall.settings.stock.max() else 0
+  if enough <= longest { return :not_routed }
+
+  // Two routes of more even lengths may need less. The router looks for them in the same way.
+  match fitting.routes(hall, crowded, pair, longest, :separate) {
+    :found(_, _) => return :not_routed
+    :gave_up => return :gave_up(enough)
+    :impossible => {}
   }
 
-  needed = max(hall.measure(pair, possible[0]).total(), hall.measure(pair, possible[1]).total())
-  if hall.settings.stock_for(needed) is none { return :no_stock(needed) }
-  if pair.is_installed(:a) or pair.is_installed(:b) { :installed } else { :not_routed }
+  var needed = enough
+  loop {
+    match fitting.routes(hall, crowded, pair, needed - 1, :separate) {
+      :found(_, longer) => needed = hall.measure(pair, longer).total()
+      :gave_up => return :gave_up(enough)
+      :impossible => return :no_stock(needed)
+    }
+  }
+}
+
+fn for_second_cable(
+  hall: Hall,
+  empty: Search,
+  crowded: Search,
+  pair: Pair,
+  installed: Route,
+) -> Obstacle {
+  ideal = apart_from(empty, pair, installed) else return :installed
+  possible = apart_from(crowded, pair, installed) else return first_full(crowded, ideal)
+  needed = hall.measure(pair, possible).total()
+  if hall.settings.stock_for(needed) is none { :no_stock(needed) } else { :not_routed }
+}
+
+fn apart_from(search: Search, pair: Pair, installed: Route) -> Route? {
+  route = try search.one_route(pair, avoiding: installed)
+  if first_shared(route, installed) is none { route } else { none }
+}
+
+fn first_full(crowded: Search, ideal: [Tile]) -> Obstacle {
+  blocked = ideal.first_where(segment => not crowded.has_room([segment]))
+  :full(blocked else panic("the ideal routes would do if they had room"))
 }
 
 fn first_shared(a: Route, b: Route) -> Tile? {

@@ -1,5 +1,11 @@
-import ./fixtures { at, between, hall_with, installed, planned }
+import random
+import ./brute_force {
+  all_ways, any_hall, any_uneven_hall, best_score, crowd, install_anywhere, longest_stock, room_for,
+}
+import ./fixtures { at, between, hall_with, installed, planned, uneven_trays }
+import ./hall { Settings }
 import ./pair { Pair }
+import ./routing
 
 const north = "A1 E1"
 const south = "A3 A4 E4 E3"
@@ -32,4 +38,127 @@ test "installed cables may share a tray" {
   hall = hall_with("A2 E2", [north, south])
   expect obstacle_for(hall, between("A2", "E2", installed(north), installed(north))) == :installed
   expect obstacle_for(hall, between("A2", "E2", installed(north), installed(south))) is none
+}
+
+test "the length that's asked for is the least that would do" {
+  var hall = hall_with("B3 F6", uneven_trays)
+  hall.settings.stock = [7000]
+  expect obstacle_for(hall, between("B3", "F6")) == :no_stock(8000)
+}
+
+test "beside an installed cable, only the other one's route counts" {
+  var hall = hall_with("A2 E2", [north, south])
+  hall.settings.stock = [6000]
+  expect obstacle_for(hall, between("A2", "E2", installed(south))) == :no_stock(6200)
+
+  // No longer cable would help here, since the installed one uses both ways.
+  hall = Hall { ..hall_with("A2 E2", [north, south, "C1 C4"]), settings: hall.settings }
+  expect obstacle_for(hall, between("A2", "E2", installed("A1 C1 C4 E4 E3"))) == :installed
+}
+
+test "a tray over the other rack isn't said to be missing" {
+  hall = hall_with("B1 C1", ["C1 D1"])
+  expect "{obstacle_for(hall, between("B1", "C1")) else panic("it has no routes")}"
+    == "The only tray beside rack B1 is over its other rack."
+}
+
+const any_length = 1_000_000
+
+fn could_be_protected(hall: Hall, longest: Int) -> Bool {
+  best_score(hall, 1, longest).is_protected()
+}
+
+fn with_room(take hall: Hall) -> Hall {
+  for _, edit tray in hall.trays { tray.capacity = 9 }
+  hall
+}
+
+fn is_protected_after_o(take hall: Hall) -> Bool {
+  routing.settle(edit hall, afresh: 1)
+  hall.pairs[1].status() is :protected
+}
+
+// Holds what's said of pair 1 to what brute force finds.
+fn expect_true_reason(hall: Hall) {
+  pair = hall.pairs[1]
+  reason = find(hall, 1) else {
+    expect brute_force.score(hall, 1).is_protected()
+    return
+  }
+
+  ways = all_ways(hall, pair)
+  match reason {
+    :no_tray(rack) => expect trays_at(hall, at(rack)).is_empty()
+    :over_other_rack(rack) =>
+      expect trays_at(hall, at(rack)) == [pair.from, pair.to].filter(end => end != at(rack))
+    :not_connected => {
+      expect ways.is_empty()
+      expect [pair.from, pair.to].all(end => not trays_at(hall, end).is_empty())
+    }
+    :bottleneck(segment) => expect not ways.is_empty() and ways.all(way => way.route.has(segment))
+    :full(segment) => {
+      expect room_for(hall, 1, segment) == 0 and ways.any(way => way.route.has(segment))
+      expect not could_be_protected(hall, any_length)
+      expect could_be_protected(with_room(hall), any_length)
+    }
+    :no_stock(needed) => {
+      expect needed > longest_stock(hall) and not could_be_protected(hall, needed - 1)
+      expect is_protected_after_o(Hall { ..hall, settings: Settings { stock: [needed] } })
+    }
+    :installed => {
+      var freed = with_room(hall)
+      expect not could_be_protected(freed, any_length)
+      freed.pairs[1] = Pair { ..pair, a: none, b: none }
+      expect could_be_protected(freed, any_length)
+    }
+    :not_routed => expect is_protected_after_o(hall)
+    :gave_up(_) => panic("a small floor is searched in full")
+  }
+}
+
+fn trays_at(hall: Hall, rack: Tile) -> List<Tile> {
+  hall.trays.keys().filter(segment => segment.distance(rack) <= 1)
+}
+
+test "the reason that's given is true, before the pair is routed and after" (seed: u64) {
+  var rng = random.new(seed)
+  var hall = if each(true, false) { any_hall(edit rng) } else { any_uneven_hall(edit rng) }
+  for _ in 0..rng.below(3) {
+    if rng.choice(hall.trays.keys()) is some(segment) { hall.trays.swap_remove(segment) }
+  }
+
+  for side in Side.all {
+    if rng.below(4) == 0 { install_anywhere(edit rng, edit hall, 1, side) }
+  }
+
+  crowd(edit rng, edit hall)
+  hall.settings.stock = [3000 + 500 * rng.below(16)]
+  expect_true_reason(hall)
+  routing.settle(edit hall)
+  expect_true_reason(hall)
+  expect find(hall, 1) != :not_routed
+}
+
+// Rows of trays across a large hall, and a cross tray at every tenth tile.
+fn large_hall(racks: Str) -> Hall {
+  var lines = List<Text>()
+  for row in 1..=60 {
+    if row % 3 != 2 { lines.push("A{row} CV{row}") }
+  }
+
+  for column in 0..100 by 10 {
+    lines.push("{Tile { column, row: 0 }} {Tile { column, row: 59 }}")
+  }
+
+  hall_with(racks, lines.map(corners => corners[..]))
+}
+
+test "where the search gives up, it says so, and names a length that's enough" {
+  var hall = large_hall("BR47 O29")
+  hall.settings.stock = [47_600]
+  hall.pairs[1] = between("BR47", "O29")
+  routing.settle(edit hall)
+  expect hall.pairs[1].status() == :exposed and find(hall, 1) == :gave_up(48_800)
+  hall.settings.stock = [48_800]
+  expect is_protected_after_o(hall)
 }

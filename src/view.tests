@@ -2,6 +2,7 @@
 
 import io
 import system { FakeDisk }
+import ./obstacle
 import ./plan { Plan }
 import ./store
 
@@ -255,6 +256,19 @@ test "stock lengths that can't be read are refused" {
   expect desk.screen.contains("Stock lengths (m): type meters") and desk.app.history.is_empty()
 }
 
+test "the reason for an exposed pair follows the stock, until that protects it" {
+  var desk = Desk.new()
+
+  // Racks at B3 and F6, and the trays of `fixtures.uneven_trays`.
+  desk.press("jjlrllllJkkrk")
+  desk.press("tlkkhhhh\r\rhhtjjjjlllll\r\rHktllllkkk\r\r")
+  desk.press("s\t\t\t\x157\rhhhelllljjjeAcme\r")
+  expect desk.screen.contains("EXPOSED")
+    and desk.screen.contains("Separate routes need a 8 m cable.")
+  desk.press("s\t\t\t\x158\r")
+  expect desk.screen.contains("1 of 1 pair protected") and not desk.screen.contains("Separate")
+}
+
 test "? lists the keys" {
   var desk = Desk.new()
   desk.press("?")
@@ -281,6 +295,10 @@ test "whatever is typed, the screen shows what's saved" (choices: List<u8>) {
   desk.press("{one_tray}{second_tray}")
   for choice in choices.first_items(40) { desk.press("{Char(any_key[choice % any_key.size])}") }
   expect desk.is_saved()
+  if desk.app.selected is some(id) {
+    expect desk.app.obstacle == obstacle.find(desk.app.hall(), id)
+  }
+
   expect desk.app.selected is some(id) and desk.app.hall().pairs.has(id)
     or desk.app.hall().pairs.is_empty()
 }
