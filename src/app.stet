@@ -31,24 +31,29 @@ pub type Dialog =
 // `plan` is the plan as it was before the change that `summary` tells of.
 pub data UndoStep { plan: Frozen<Plan>, summary: Text }
 
-pub data App {
-  folder: Path,
+pub type App {
+  pub folder: Path,
   // This is replaced only once its replacement is saved, so there's never unsaved work to lose.
-  plan: Frozen<Plan>,
-  history: List<UndoStep> = [],
-  cursor: Tile = tile.corner,
+  pub readonly plan: Frozen<Plan>,
+  pub history: List<UndoStep> = [],
+  pub cursor: Tile = tile.corner,
   // The tile at the top left of the map.
-  origin: Tile = tile.corner,
+  pub origin: Tile = tile.corner,
   // This is none only if there are no pairs.
-  selected: PairId? = none,
+  pub selected: PairId? = none,
   // Why the selected pair isn't protected. It takes a search, so it isn't found for every frame.
-  obstacle: Obstacle? = none,
-  mode: Mode = :browsing,
-  dialog: Dialog? = none,
-  notice: Notice = Notice {},
+  pub obstacle: Obstacle? = none,
+  pub mode: Mode = :browsing,
+  pub dialog: Dialog? = none,
+  pub notice: Notice = Notice {},
   // The capacity that was typed last, which the next tray is offered.
-  last_capacity: Capacity = usual_capacity,
+  pub last_capacity: Capacity = usual_capacity,
 }
+  // The plan on the screen changes only to the one that was saved last.
+  claim every method {
+    identical(@plan, old @plan)
+      or (last store.save(_, saved) returned _ and identical(saved, @plan.value))
+  }
 
 pub fn App.new(folder: Path, take plan: Plan) -> App {
   var app = App { folder, plan: Frozen.of(plan) }

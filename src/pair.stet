@@ -28,6 +28,8 @@ pub data Pair {
 }
 
 pub fn Pair.cable(self, side: Side) -> read Cable? {
+  claim result == if side is :a { @a } else { @b }
+
   match side {
     :a => @a
     :b => @b
@@ -42,6 +44,8 @@ pub fn Pair.set_cable(edit self, side: Side, take cable: Cable?) {
 }
 
 pub fn Pair.is_installed(self, side: Side) -> Bool {
+  claim result == is_live(if side is :a { @a } else { @b })
+
   @cable(side) is some(cable) and cable.is_installed
 }
 
@@ -56,6 +60,7 @@ pub fn Pair.runs_through(self, side: Side, segment: Tile) -> Bool {
 // The pair as it stands in the hall today.
 pub fn Pair.without_planned_cables(self) -> Pair {
   claim result.keeps_installed(self)
+  claim (is_live(@a) or result.a is none) and (is_live(@b) or result.b is none)
 
   var bare = copy self
   if not @is_installed(:a) { bare.a = none }
@@ -66,6 +71,7 @@ pub fn Pair.without_planned_cables(self) -> Pair {
 // Takes a router's proposal, except on a side whose cable is installed.
 pub fn Pair.adopt(edit self, proposal: Pair) {
   claim @keeps_installed(old self)
+  claim (is_live(old @a) or @a == proposal.a) and (is_live(old @b) or @b == proposal.b)
   claim if @sheet is :current { @a == old @a and @b == old @b }
 
   for side in [Side.a, Side.b] {

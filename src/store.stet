@@ -35,6 +35,8 @@ pub fn load(folder: Path) -> Plan? {
 }
 
 pub fn save(folder: Path, plan: Plan) {
+  claim if succeeds { io.save returned _ }
+
   io.save("{folder}/{plan_file}", "{json.encode(plan.hall)}\n")
 }
 
