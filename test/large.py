@@ -71,8 +71,14 @@ def run(keys):
         return json.load(file)
 
 
+def are_joined(hall, one, other):
+    first, second = sorted([one, other], key=PLACES.get)
+    joint = "joins_east" if PLACES[first][1] == PLACES[second][1] else "joins_south"
+    return apart(one, other) == 1 and hall["trays"][first].get(joint, False)
+
+
 def check(hall):
-    """Checks the capacities and the lengths. Returns the numbers of the protected pairs."""
+    """Checks the joints, capacities and lengths. Returns the numbers of the protected pairs."""
     settings, loads, protected = hall["settings"], collections.Counter(), set()
     for number, pair in hall["pairs"]:
         cables = [pair[side] for side in "ab" if side in pair]
@@ -82,6 +88,7 @@ def check(hall):
             steps = [apart(one, other) for one, other in zip(path, path[1:])]
             drops = 2 * (settings["tray_height"] - 2000 + settings["slack"])
             assert max(steps) <= 1
+            assert all(are_joined(hall, *step) for step in zip(path[1:-1], path[2:-1]))
             assert cable["length"] >= sum(steps) * settings["tile_size"] + drops
         if len(cables) == 2 and not set(cables[0]["route"]) & set(cables[1]["route"]):
             protected.add(number)
@@ -117,3 +124,10 @@ for page in pages:
     number = int(page.split()[3].rstrip(","))
     assert ("\nProtected:" in page) == (number in protected)
     assert ("NOT PROTECTED" in page) == (number not in protected)
+
+# With 30 m as the only stock, many pairs need the search for routes of even lengths. Without that
+# search, 698 are protected.
+with open("hall/plan.json", "w") as file:
+    json.dump({**large_hall(), "settings": {"stock": [30_000]}}, file)
+
+assert len(check(run("o"))) >= 718
