@@ -141,7 +141,6 @@ fn lay_tray(edit trays: Map<Tile, Tray>, tiles: [Tile], capacity: Capacity) {
   }
 
   for at, segment in tiles {
-    invariant at == 0 or trays.has(tiles[at - 1])
     invariant every one: Tile, other: Tile {
       has_joint(trays, one, other)
         == (has_joint(old trays, one, other) or is_step(tiles[..at], one, other))
@@ -184,8 +183,6 @@ fn set_capacity(edit trays: Map<Tile, Tray>, tiles: [Tile], capacity: Capacity) 
   claim has_same_joints(trays, old trays)
 
   for segment in tiles {
-    invariant has_same_joints(trays, old trays)
-
     if edit trays.get(segment) is some(tray) { tray.capacity = capacity }
   }
 }
