@@ -32,13 +32,14 @@
 - A pair's routes share as few segments as they can, and are then as short in total as they can be.
   If no stock length reaches along one of them, it gets the shortest two separate routes that the
   stock does reach. If there are none, cable A takes the shortest route, unless that leaves no room
-  for B. A second cable shares as little as it can with the first, or takes the shortest route if the
-  stock doesn't reach that far.
+  for B. A second cable shares as little as it can with the first, or takes the shortest route if
+  the stock doesn't reach that far.
 - The search for routes that the stock reaches stops after a set amount of work, so in a large hall
-  it can miss them. The reason that's shown then says that it gave up, and names a length that's enough.
-- The reason shown for an unprotected pair is the first of these that's at fault: the trays as drawn,
-  its installed cables, a full tray, the stock. A length that it says is needed is the least that
-  would protect the pair, in the room that the other pairs leave.
+  it can miss them, or the shortest of them. If it gives up on separate routes, the reason that's
+  shown says so, and names a length that's enough.
+- The reason shown for an unprotected pair is the first of these that's at fault: the trays as
+  drawn, its installed cables, a full tray, the stock. A length that it says is needed is the least
+  that would protect the pair, in the room that the other pairs leave.
 - A protected pair's planned cables move only when one's route is erased, has no room or outgrows
   the stock, or on `o`. Any other pair is tried again after each change, and moves if that gives it
   more cables or fewer shared segments.
@@ -47,11 +48,13 @@
 - A pair with an installed cable can't be removed, and nor can a rack that a pair ends at.
 - "Protected" is about the routes, whether or not they're installed yet. The outage list says
   separately when a tray holds a pair's only installed cable.
-- Racks have different names. A removed pair's number isn't used again.
+- Racks have different names, whatever their case, and a pair's ends are two different racks.
+- A removed pair's number isn't used again.
 - Only pairs with a cable left to pull get a sheet. If such a pair's routes or lengths change after
   printing, it's flagged until the next print, and marking its cables as installed asks first.
 - Undo goes back 100 changes, but not past a print or the start of the session.
 - A change that can't be saved isn't made. If the disk fails at the very end of a save, the file may
   hold that change all the same, until the next save.
 - A hall is open in one window at a time. plan.json is read only at the start, so don't edit it
-  meanwhile. One that's damaged or breaks a rule is refused and left alone.
+  meanwhile. One that's damaged or breaks a rule is refused and left alone. That includes the rules
+  on racks' names and a pair's ends. Its routes are used as saved, until the next change.
