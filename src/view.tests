@@ -228,6 +228,22 @@ test "a route that moves after its sheet was printed isn't taken as pulled witho
   expect desk.app.hall().pairs[1].is_installed(:b) and not desk.screen.contains("reprint")
 }
 
+test "a sheet that says to leave a cable is called back when that cable is taken out" {
+  var desk = Desk.new()
+  desk.press("{one_tray}{second_tray}ap")
+  expect io.read_text("hall/pull-sheets.txt").contains("Cable 1A: 7 m, ALREADY INSTALLED")
+  desk.press("ay")
+  expect desk.screen.contains("Take back the printed sheet: pair 1.")
+    and desk.screen.contains("reprint")
+}
+
+test "a sheet is called back when its rack's name, its customer or its slack changes" {
+  var desk = Desk.new()
+  desk.press("{one_tray}{second_tray}p{each("krCore\r", "mBolt\r", "s\t\t0.7\r")}")
+  expect desk.screen.contains("Take back the printed sheet: pair 1.")
+    and desk.screen.contains("reprint")
+}
+
 test "removing a pair calls back its sheet" {
   var desk = Desk.new()
   desk.press("{one_tray}pD")
