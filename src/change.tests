@@ -1,6 +1,7 @@
 import random
 import ./brute_force
 import ./fixtures { at, between, hall_with, line, planned }
+import ./sheets
 
 const north = "A1 E1"
 const south = "A3 A4 E4 E3"
@@ -226,5 +227,55 @@ test "any day's work keeps the rules, and moves no protected pair without cause"
     if pair.status() is :protected { continue }
     best = brute_force.best_score(hall, id, brute_force.longest_stock(hall))
     expect not best.is_protected() and best.missing == brute_force.score(hall, id).missing
+  }
+}
+
+// Adds printing, and the changes that move no cable.
+fn any_desk_work(edit rng: random.Rng, hall: Hall) -> Change {
+  id = rng.choice(hall.pairs.keys()) else 1
+  place = rng.choice(hall.racks.keys()) else at("A1")
+  match rng.below(12) {
+    0..=2 => :mark_printed
+    3 => :rename_customer(id, "Customer {rng.below(2)}")
+    4 => :put_rack(place, Rack { name: "{place}.{rng.below(2)}", panel_height: 2000 })
+    5 => :set_settings(Settings {
+      ..hall.settings,
+      tile_size: 590 + 10 * rng.below(2),
+      slack: 490 + 10 * rng.below(2),
+    })
+    else => any_change(edit rng, hall)
+  }
+}
+
+// Whether a pair's sheet would read as it did, apart from the cables that were pulled by it.
+fn reads_as_printed(printed: Plan, take hall: Hall, id: PairId) -> Bool {
+  for side in Side.all {
+    if hall.pairs[id].is_installed(side) and not printed.hall.pairs[id].is_installed(side) {
+      mark(edit hall, id, side, is_installed: false)
+    }
+  }
+
+  sheets.for_pair(Plan.of(hall), id) == sheets.for_pair(printed, id)
+}
+
+test "a sheet is flagged when it stops saying what the plan does, and not before" (seed: u64) {
+  var rng = random.new(seed), current = after([:mark_printed]), printed = copy current
+  for _ in 0..60 {
+    change = any_desk_work(edit rng, current.hall)
+    next = apply(current, change) catch _ { continue }
+    if change is :mark_printed { printed = next }
+    for id, pair in next.hall.pairs {
+      is_on_paper = printed.hall.pairs.get(id) is some(was) and was.has_planned_cable()
+      expect is_on_paper == (pair.sheet is not :unprinted)
+      if pair.sheet is :current and pair.has_planned_cable() {
+        expect reads_as_printed(printed, next.hall, id)
+      }
+
+      if pair.sheet is :outdated and current.hall.pairs[id].sheet is :current {
+        expect not reads_as_printed(current, next.hall, id)
+      }
+    }
+
+    current = next
   }
 }
