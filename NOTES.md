@@ -50,8 +50,10 @@
   separately when a tray holds a pair's only installed cable.
 - Racks have different names, whatever their case, and a pair's ends are two different racks.
 - A removed pair's number isn't used again.
-- Only pairs with a cable left to pull get a sheet. If such a pair's routes or lengths change after
-  printing, it's flagged until the next print, and marking its cables as installed asks first.
+- Only pairs with a cable left to pull get a sheet. If anything on a sheet changes after printing,
+  or one of its cables is taken out, the pair is flagged until the next print, and marking its cables
+  as installed asks first. Pulling a cable doesn't flag it, and nor does a new name or height once
+  there's nothing left to pull.
 - Undo goes back 100 changes, but not past a print or the start of the session.
 - A change that can't be saved isn't made. If the disk fails at the very end of a save, the file may
   hold that change all the same, until the next save.

@@ -3,6 +3,7 @@ import ./hall { Capacity, Hall, PairId, Rack, Settings, Tray, has_joint }
 import ./pair { Cable, Pair, Side }
 import ./plan { Fault, Plan }
 import ./routing
+import ./sheets
 import ./tile { Tile, apart }
 import ./units { Name }
 
@@ -50,11 +51,13 @@ pub Refusal is Shown {
 pub fn apply(plan: Plan, change: Change) -> Plan fails Refusal {
   claim if succeeds { leaves_installed_cables(plan.hall, change, result.hall) }
   claim if succeeds { joins_as_drawn(plan.hall.trays, change, result.hall.trays) }
+  claim if succeeds { sheets.flags_moved_cables(plan.hall, result.hall) }
 
   var draft = copy plan.hall
   edit_hall(edit draft, change)
   _ = Plan.of(as_built(draft)) catch fault { fail Refusal.breaks_rule(fault) }
   routing.settle(edit draft, afresh: if change is :reroute(id) { id } else { none })
+  sheets.flag_outdated(plan.hall, edit draft)
   Plan.of(draft) catch fault { panic("the router broke a rule: {fault}") }
 }
 

@@ -13,8 +13,8 @@ pub table Side | letter: Str {
   b            | "B"
 }
 
-// Whether the installers may hold a pull sheet for a pair, and whether it still has the right
-// cables.
+// Whether the installers may hold a pull sheet for a pair, and whether it still says what the plan
+// does.
 pub type Sheet = unprinted | current | outdated
 
 // `from` and `to` are where its racks stand. A side has no cable if no route was found for it.
@@ -72,12 +72,9 @@ pub fn Pair.without_planned_cables(self) -> Pair {
 pub fn Pair.adopt(edit self, proposal: Pair) {
   claim @keeps_installed(old self)
   claim (is_live(old @a) or @a == proposal.a) and (is_live(old @b) or @b == proposal.b)
-  claim if @sheet is :current { @a == old @a and @b == old @b }
 
   for side in [Side.a, Side.b] {
-    if @is_installed(side) or @cable(side) == proposal.cable(side) { continue }
-    @set_cable(side, proposal.cable(side))
-    if @sheet is :current { @sheet = :outdated }
+    if not @is_installed(side) { @set_cable(side, proposal.cable(side)) }
   }
 }
 
