@@ -2,6 +2,7 @@
 
 import io
 import system { FakeDisk }
+import ./fixtures { between, hall_with, planned }
 import ./obstacle
 import ./plan { Plan }
 import ./store
@@ -257,6 +258,16 @@ test "sheets that can't be written don't count as printed" {
   desk.press("p")
   expect desk.screen.contains("couldn't be written")
     and desk.app.hall().pairs[1].sheet is :unprinted
+}
+
+test "p prints the routes that are on the screen, even if the router could do better" {
+  var desk = Desk.new(), hall = hall_with("A2 E2", ["A1 E1", "A3 E3"])
+  hall.pairs[1] = between("A2", "E2", planned("A1 E1"), planned("A1 E1"))
+  hall.pairs[2] = between("A2", "E2")
+  desk.app = App.new("hall", Plan.of(hall))
+  desk.press("p")
+  expect io.read_text("hall/pull-sheets.txt").count("PULL SHEET") == 1
+  expect desk.screen.contains("Wrote 1 pull sheet ") and desk.screen.contains("EXPOSED")
 }
 
 test "the settings decide which lengths are picked" {
