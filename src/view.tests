@@ -1,10 +1,14 @@
 // A Session runs the view with no terminal.
 
 import io
+import random
 import system { FakeDisk }
+import ./brute_force
 import ./fixtures { between, hall_with, planned }
 import ./obstacle
+import ./pair { Side }
 import ./plan { Plan }
+import ./sheets
 import ./store
 
 with Fs, Disk, FileInfo, FileControl = FakeDisk.new()
@@ -268,6 +272,25 @@ test "p prints the routes that are on the screen, even if the router could do be
   desk.press("p")
   expect io.read_text("hall/pull-sheets.txt").count("PULL SHEET") == 1
   expect desk.screen.contains("Wrote 1 pull sheet ") and desk.screen.contains("EXPOSED")
+}
+
+test "the sheets that p writes are those of the plan that it leaves, whatever was opened" (
+  seed: u64,
+) {
+  var rng = random.new(seed), desk = Desk.new(), hall = brute_force.any_hall(edit rng)
+  brute_force.crowd(edit rng, edit hall)
+  for side in Side.all {
+    if rng.below(2) == 0 { brute_force.install_anywhere(edit rng, edit hall, 1, side) }
+  }
+
+  if edit hall.pairs[1].a is some(cable) { cable.is_installed = rng.below(2) == 0 }
+  desk.app = App.new("hall", Plan.of(hall))
+  desk.press("p")
+  expect io.read_text("hall/pull-sheets.txt")
+    == sheets.all(desk.app.plan.value, "hall", Clock.now())
+  for _, pair in desk.app.hall().pairs {
+    expect pair.sheet == if pair.has_planned_cable() { :current } else { :unprinted }
+  }
 }
 
 test "the settings decide which lengths are picked" {
