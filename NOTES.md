@@ -59,4 +59,5 @@
   hold that change all the same, until the next save.
 - A hall is open in one window at a time. plan.json is read only at the start, so don't edit it
   meanwhile. One that's damaged or breaks a rule is refused and left alone. That includes the rules
-  on racks' names and a pair's ends. Its routes are used as saved, until the next change.
+  on racks' names and a pair's ends. Its routes are used as saved, and printed so too, until the
+  next change.

@@ -56,7 +56,12 @@ pub fn apply(plan: Plan, change: Change) -> Plan fails Refusal {
   var draft = copy plan.hall
   edit_hall(edit draft, change)
   _ = Plan.of(as_built(draft)) catch fault { fail Refusal.breaks_rule(fault) }
-  routing.settle(edit draft, afresh: if change is :reroute(id) { id } else { none })
+
+  // Printing records the routes that are on paper, so it mustn't move them.
+  if change is not :mark_printed {
+    routing.settle(edit draft, afresh: if change is :reroute(id) { id } else { none })
+  }
+
   sheets.flag_outdated(plan.hall, edit draft)
   Plan.of(draft) catch fault { panic("the router broke a rule: {fault}") }
 }
