@@ -264,6 +264,16 @@ test "sheets that can't be written don't count as printed" {
     and desk.app.hall().pairs[1].sheet is :unprinted
 }
 
+test "a print that the plan can't record leaves no sheets to hand out, and keeps undo" {
+  var desk = Desk.new()
+  desk.press(one_tray)
+  io.remove("hall/plan.json")
+  io.make_folders("hall/plan.json")
+  desk.press("p")
+  expect desk.screen.contains("couldn't be saved") and not io.exists("hall/pull-sheets.txt")
+  expect desk.app.history.size == 4
+}
+
 test "p prints the routes that are on the screen, even if the router could do better" {
   var desk = Desk.new(), hall = hall_with("A2 E2", ["A1 E1", "A3 E3"])
   hall.pairs[1] = between("A2", "E2", planned("A1 E1"), planned("A1 E1"))
