@@ -274,6 +274,22 @@ test "a print that the plan can't record leaves no sheets to hand out, and keeps
   expect desk.app.history.size == 4
 }
 
+test "wherever the disk fails in a print, there are sheets only if the plan knows of them" {
+  var desk = Desk.new()
+  desk.press(one_tray)
+  steps_that_work = each(0..=20)
+  Fs.failing_changes = [steps_that_work]
+  desk.press("p")
+  is_done = desk.screen.contains("Wrote 1 pull sheet")
+  expect io.exists("hall/pull-sheets.txt") == is_done
+  expect (desk.app.hall().pairs[1].sheet is :current) == is_done
+  expect desk.app.history.is_empty() == is_done
+  if is_done { expect desk.is_saved() }
+
+  // The last try gets past every step.
+  if steps_that_work == 20 { expect is_done and not Fs.failing_changes.is_empty() }
+}
+
 test "p prints the routes that are on the screen, even if the router could do better" {
   var desk = Desk.new(), hall = hall_with("A2 E2", ["A1 E1", "A3 E3"])
   hall.pairs[1] = between("A2", "E2", planned("A1 E1"), planned("A1 E1"))
