@@ -54,6 +54,8 @@
   or one of its cables is taken out, the pair is flagged until the next print, and marking its cables
   as installed asks first. Pulling a cable doesn't flag it, and nor does a new name or height once
   there's nothing left to pull.
+- A print that fails, or that the plan can't record, leaves no new sheets. If the program is killed
+  before it says "Wrote", the plan may not know of the sheets in the file, so print again.
 - Undo goes back 100 changes, but not past a print or the start of the session.
 - A change that can't be saved isn't made. If the disk fails at the very end of a save, the file may
   hold that change all the same, until the next save.

@@ -264,18 +264,27 @@ pub fn App.show_sheet(edit self, id: PairId) {
 }
 
 pub fn App.print_sheets(edit self, now: Moment) {
-  store.save_sheets(@folder, sheets.all(@plan.value, @folder.display(), now)) catch error {
-    return @warn("The pull sheets couldn't be written: {error}")
+  pages = sheets.all(@plan.value, @folder.display(), now)
+  store.save_sheets(@folder, pages) catch error {
+    @warn("The pull sheets couldn't be written: {error}")
+    return @withdraw_sheets(pages)
   }
 
+  if not @perform(:mark_printed) { return @withdraw_sheets(pages) }
+
   // Undo would forget which routes are on paper.
-  is_recorded = @perform(:mark_printed)
   @history.clear()
-  if not is_recorded { return }
   count = @hall().pairs.count((_, pair) => pair.has_planned_cable())
   @tell(
     "Wrote {count.with_noun("pull sheet", "pull sheets")} to {@folder.display()}/{store.sheets_file}."
   )
+}
+
+// Sheets that the plan doesn't know of would never be flagged.
+fn App.withdraw_sheets(edit self, pages: Str) {
+  store.withdraw_sheets(@folder, pages) catch _ {
+    @warn("{@notice.text}. Don't hand out {store.sheets_file}.")
+  }
 }
 
 // Asks first wherever a slip could make the plan differ from what's in the trays.

@@ -41,3 +41,10 @@ pub fn save(folder: Path, plan: Plan) {
 }
 
 pub fn save_sheets(folder: Path, sheets: Str) { io.save("{folder}/{sheets_file}", sheets) }
+
+// Removes the file if it holds these sheets, as it may even after a save that failed.
+pub fn withdraw_sheets(folder: Path, sheets: Str) {
+  path: Path = "{folder}/{sheets_file}"
+  held = io.read(path) catch io.Error { reason: :missing, .. } { return }
+  if held == sheets.bytes { io.remove(path) }
+}

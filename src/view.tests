@@ -274,6 +274,15 @@ test "a print that the plan can't record leaves no sheets to hand out, and keeps
   expect desk.app.history.size == 4
 }
 
+test "a print that can't be written leaves the earlier sheets alone" {
+  var desk = Desk.new()
+  desk.press("{one_tray}p{second_tray}")
+  earlier = io.read_text("hall/pull-sheets.txt")
+  Fs.free_bytes = 0
+  desk.press("p")
+  expect io.read_text("hall/pull-sheets.txt") == earlier and desk.screen.contains("reprint")
+}
+
 test "wherever the disk fails in a print, there are sheets only if the plan knows of them" {
   var desk = Desk.new()
   desk.press(one_tray)
