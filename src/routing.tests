@@ -64,6 +64,14 @@ test "room that a later pair leaves goes to an earlier one" {
   expect pairs[1].status() == :protected and pairs[0].status() == :one_cable
 }
 
+test "room that a pair leaves goes to the first that's waiting, not to the next after it" {
+  hall = hall_with("A2 E2 C2", ["A1 E1", "A3 B3 B4 E4 E3"], capacity: 2)
+  waiting = between("A2", "C2")
+  together = between("A2", "E2", planned(north), planned(north))
+  statuses = settled(hall, [waiting, together, waiting]).map(each => each.status())
+  expect statuses == [:one_cable, :protected, :no_cables]
+}
+
 test "a route that no stock length reaches isn't used" {
   var hall = two_ways()
   hall.settings.stock = [7000]
