@@ -3,6 +3,7 @@ import ./brute_force {
   any_hall, any_uneven_hall, best_score, crowd, install_anywhere, longest_stock, score,
 }
 import ./fixtures { between, hall_with, installed, line, planned, uneven_trays }
+import ./hall { Rack }
 import ./plan { Plan }
 
 const north = "A1 E1"
@@ -124,6 +125,31 @@ test "a new pair gets separate routes if the stock reaches along any two" (seed:
   var hall = if each(true, false) { any_hall(edit rng) } else { any_uneven_hall(edit rng) }
   crowd(edit rng, edit hall)
   expect_best_with_any_stock(hall)
+}
+
+// Pair 2 was routed while a segment was missing, so it may move now, and leave room for others.
+test "a pair at the back of the queue costs the earlier ones nothing" (seed: u64) {
+  var rng = random.new(seed), hall = any_hall(edit rng)
+  mover = hall.pairs[1]
+  for _, edit tray in hall.trays { tray.capacity = 2 + rng.below(2) }
+  for gap, _ in hall.trays {
+    var broken = copy hall, mended = copy hall
+    broken.trays.swap_remove(gap)
+    queue = [any_pair(edit rng, edit mended), settled(broken, [mover])[0]]
+      + List.filled_by(rng.below(3), _ => any_pair(edit rng, edit mended))
+    last = if rng.below(2) == 0 { queue[0] } else { any_pair(edit rng, edit mended) }
+    expect settled(mended, queue + [last])[..queue.size] == settled(mended, queue)[..]
+  }
+}
+
+// Puts racks under two of the trays, and returns a pair between them.
+fn any_pair(edit rng: random.Rng, edit hall: Hall) -> Pair {
+  ends = rng.sample(Set.of(hall.trays.keys() + hall.racks.keys()).keys(), 2)
+  for place in ends {
+    hall.racks[place] = Rack { name: "{place}", panel_height: 2000 }
+  }
+
+  Pair { customer: "Bolt", from: ends[0], to: ends[1] }
 }
 
 test "two routes of even lengths are found where the shortest two outgrow the stock" {
