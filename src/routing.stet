@@ -4,6 +4,7 @@ import ./fitting { Goal }
 import ./hall { Hall, PairId }
 import ./pair { Cable, Pair, Route, Side }
 import ./search { Search }
+import ./tile { Tile }
 
 // The hall's racks and installed cables have to keep the rules already. The pair `afresh` is
 // searched for again even if it's protected, in case there's a shorter way.
@@ -30,16 +31,34 @@ fn propose(hall: Hall, afresh: PairId?) -> Map<PairId, Pair> {
 
   if afresh is some(id) { reroute(hall, edit search, edit pairs[id]) }
 
-  // A pair that moves may leave room for an earlier one. Each move improves a pair, so this ends.
+  // Each move improves a pair, so this ends.
   var has_moved = true
   while has_moved {
     has_moved = false
     for _, edit pair in pairs {
-      if improve(hall, edit search, edit pair) { has_moved = true }
+      if pair.status() is :protected { continue }
+      tight = tight_spots(search, pair)
+      if not improve(hall, edit search, edit pair) { continue }
+      has_moved = true
+
+      // Room that it leaves is offered from the front of the queue.
+      if tight.any(((segment, room)) => search.segments[segment] > room) { break }
     }
   }
 
   pairs
+}
+
+// The segments of a pair's planned cables that have no room for another pair, and the room in each.
+fn tight_spots(search: Search, pair: Pair) -> List<(Tile, Int)> {
+  var found = List<(Tile, Int)>()
+  for_cables(pair, is_installed: false, route => {
+    for segment in route {
+      if search.segments[segment] < 2 { found.push((segment, search.segments[segment])) }
+    }
+  })
+
+  found
 }
 
 fn for_cables(pair: Pair, is_installed: Bool, action: fn(Route)) {
@@ -61,7 +80,7 @@ fn keep_if_possible(hall: Hall, edit search: Search, edit pair: Pair, side: Side
 
 // Moves a pair's planned cables, if that gives it more cables or fewer shared segments.
 fn improve(hall: Hall, edit search: Search, edit pair: Pair) -> Bool {
-  if pair.status() is :protected or Side.all.all(side => pair.is_installed(side)) { return false }
+  if Side.all.all(side => pair.is_installed(side)) { return false }
 
   before = shortfall(pair)
   replan(hall, edit search, edit pair, candidate => shortfall(candidate) < before)
