@@ -3,6 +3,7 @@
 // A flow can only limit the two routes' total. So here each cable takes its own shortest route, and
 // wherever they clash, first one and then the other is barred from that segment. That misses
 // nothing, but the choices can multiply, so it stops after a set amount of work, and says so.
+import graph { Graph }
 import ./hall { Hall }
 import ./pair { Pair, Route }
 import ./search { Search, drops }
@@ -75,6 +76,32 @@ pub fn routes(
   (a, b) = best else return if open.is_empty() { :impossible } else { :gave_up }
   walks = [a.walk, b.walk].sorted_by(walk => walk.steps)
   :found(route_of(search, walks[0]), route_of(search, walks[1]))
+}
+
+// Segments that no cable of `length` can get around, or none if it has no route at all. This is
+// much quicker than finding routes.
+pub fn choke_points(hall: Hall, search: Search, pair: Pair, length: Int) -> List<Tile>? {
+  (starts, ends) = (reaches(search, pair.from, pair.to), reaches(search, pair.to, pair.from))
+  (so_far, to_go) = (distances(search, starts), distances(search, ends))
+  max_steps = hall.max_steps(pair, length)
+  (source, sink) = (search.segments.size, search.segments.size + 1)
+  in_range = Graph.filled_by(sink + 1, (edit graph, node) => {
+    if node == source { graph.add_all(starts.keys()) }
+    if node >= source { return }
+    (some(before), some(after)) = (so_far[node], to_go[node]) else return
+    if before + after > max_steps { return }
+    for next in search.joints.successors(node) { graph.add(next) }
+    if ends.has(node) { graph.add(sink) }
+  })
+
+  dominators = in_range.dominators(source)
+  var found = List<Tile>(), node = try dominators.immediate_dominator(sink)
+  while node != source {
+    found.push(search.segments.key_at(node))
+    node = dominators.immediate_dominator(node) else panic("it's on the way from the source")
+  }
+
+  found
 }
 
 fn total(both: (Choice, Choice)) -> Int { both.0.walk.steps + both.1.walk.steps }

@@ -40,3 +40,23 @@ test "it agrees with brute force, for every length of cable" (seed: u64, goal: G
     if goal is :separate { expect first.needed + second.needed == best.needed }
   }
 }
+
+test "every route that a cable reaches along passes the choke points" (seed: u64) {
+  var rng = random.new(seed)
+  hall = if each(true, false) { any_hall(edit rng) } else { any_uneven_hall(edit rng) }
+  pair = hall.pairs[1]
+  ways = all_ways(hall, pair)
+  for length in Set.of(ways.flat_map(way => [way.needed - 1, way.needed])) {
+    reached = ways.filter(way => way.needed <= length)
+    chokes = choke_points(hall, Search.new(hall), pair, length)
+    expect (chokes is none) == reached.is_empty()
+    for segment in chokes else [] { expect reached.all(way => way.route.has(segment)) }
+  }
+}
+
+test "a way round that's too long doesn't clear a choke point" {
+  hall = hall_with("A2 G2", ["A1 G1", "C1 C4 E4 E1"])
+  (search, pair) = (Search.new(hall), between("A2", "G2"))
+  expect choke_points(hall, search, pair, 11_000) == line("G1 E1") + line("C1 A1")
+  expect choke_points(hall, search, pair, 10_999) == line("G1 A1")
+}

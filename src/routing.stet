@@ -83,8 +83,26 @@ fn improve(hall: Hall, edit search: Search, edit pair: Pair) -> Bool {
   if Side.all.all(side => pair.is_installed(side)) { return false }
 
   before = shortfall(pair)
+  if least_shortfall(hall, edit search, pair) >= before { return false }
   replan(hall, edit search, edit pair, candidate => shortfall(candidate) < before)
   shortfall(pair) < before
+}
+
+// No new routes could do better than this. Waiting pairs are tried often, so it saves many
+// searches.
+fn least_shortfall(hall: Hall, edit search: Search, pair: Pair) -> (Int, Int) {
+  // An installed cable may be longer than the stock, and its companion takes only one search.
+  if Side.all.any(side => pair.is_installed(side)) { return (0, 0) }
+
+  for_cables(pair, is_installed: false, route => search.vacate(route))
+  least = match fitting.choke_points(hall, search, pair, hall.settings.stock.max() else 0) {
+    none => (2, 0)
+    some(shared) if shared.all(segment => search.segments[segment] >= 2) => (0, shared.size)
+    some(_) => (1, 0)
+  }
+
+  for_cables(pair, is_installed: false, route => search.occupy(route))
+  least
 }
 
 // Moves a pair's planned cables to the best routes, unless that leaves it less well protected.
