@@ -51,6 +51,12 @@ test "a new rack is numbered, and is as tall as the one before" {
   expect desk.is_saved()
 }
 
+test "a new rack is as tall as the newest one, after an older one is removed" {
+  var desk = Desk.new()
+  desk.press("rlrlrr\t1.2\rhhRlllr")
+  expect desk.screen.contains("Rack 04, panel at 1.2 m")
+}
+
 test "a form stays open until it's right or canceled" {
   var desk = Desk.new()
   desk.press("rr\ttall\r")
