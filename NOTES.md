@@ -49,6 +49,7 @@
 - "Protected" is about the routes, whether or not they're installed yet. The outage list says
   separately when a tray holds a pair's only installed cable.
 - Racks have different names, whatever their case, and a pair's ends are two different racks.
+- A new rack gets the panel height of the newest one that's still there.
 - A removed pair's number isn't used again.
 - Only pairs with a cable left to pull get a sheet. If anything on a sheet changes after printing,
   or one of its cables is taken out, the pair is flagged until the next print, and marking its cables

@@ -116,7 +116,10 @@ fn edit_hall(edit hall: Hall, change: Change) {
 
   match change {
     :put_rack(place, rack) => hall.racks[place] = rack
-    :remove_rack(place) => _ = hall.racks.swap_remove(place) else fail Refusal.no_rack(place)
+    :remove_rack(place) => {
+      if not hall.racks.has(place) { fail Refusal.no_rack(place) }
+      hall.racks.retain((other, _) => other != place)
+    }
     :lay_tray(tiles, capacity) => lay_tray(edit hall.trays, tiles, capacity)
     :set_capacity(tiles, capacity) => set_capacity(edit hall.trays, tiles, capacity)
     :remove_tray(tiles) => remove_tray(edit hall.trays, tiles)
