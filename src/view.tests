@@ -255,6 +255,12 @@ test "a sheet is called back when its rack's name, its customer or its slack cha
     and desk.screen.contains("reprint")
 }
 
+test "o leaves a printed pair alone if there are no shorter routes" {
+  var desk = Desk.new()
+  desk.press("{one_tray}b{second_tray}bypo")
+  expect desk.screen.contains("Nothing changed.") and not desk.screen.contains("reprint")
+}
+
 test "removing a pair calls back its sheet" {
   var desk = Desk.new()
   desk.press("{one_tray}pD")
