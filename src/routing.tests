@@ -127,6 +127,22 @@ test "a new pair gets separate routes if the stock reaches along any two" (seed:
   expect_best_with_any_stock(hall)
 }
 
+test "a pair that's routed afresh moves only to better routes" (seed: u64) {
+  var rng = random.new(seed), hall = any_hall(edit rng)
+  for side in Side.all { install_anywhere(edit rng, edit hall, 1, side) }
+  for side in Side.all {
+    cable = hall.pairs[1].cable(side) else continue
+    hall.pairs[1].set_cable(side, Cable { ..cable, is_installed: rng.below(4) == 0 })
+  }
+
+  hall.settings.stock = [each(7000, 9000, 50_000)]
+  before = routed(hall)
+  var after = copy before
+  settle(edit after, afresh: 1)
+  expect after == before or score(after, 1) < score(before, 1)
+  if longest_stock(hall) == 50_000 { expect score(after, 1) == best_score(after, 1, 50_000) }
+}
+
 // Pair 2 was routed while a segment was missing, so it may move now, and leave room for others.
 test "a pair at the back of the queue costs the earlier ones nothing" (seed: u64) {
   var rng = random.new(seed), hall = any_hall(edit rng)
