@@ -41,7 +41,7 @@
   drawn, its installed cables, a full tray, the stock. A length that it says is needed is the least
   that would protect the pair, in the room that the other pairs leave.
 - A protected pair's planned cables move only when one's route is erased, has no room or outgrows
-  the stock, or on `o`. Any other pair is tried again after each change, and moves if that gives it
+  the stock, or when `o` finds shorter routes. Any other pair is tried again after each change, and moves if that gives it
   more cables or fewer shared segments.
 - A change is refused if it would leave an installed cable without a tray, without room or too short.
   An installed cable keeps its length even if that's no longer stocked.

@@ -105,10 +105,18 @@ fn least_shortfall(hall: Hall, edit search: Search, pair: Pair) -> (Int, Int) {
   least
 }
 
-// Moves a pair's planned cables to the best routes, unless that leaves it less well protected.
+// Moves a pair's planned cables, if that protects it better, or as well with shorter routes.
 fn reroute(hall: Hall, edit search: Search, edit pair: Pair) {
-  before = shortfall(pair)
-  replan(hall, edit search, edit pair, candidate => shortfall(candidate) <= before)
+  before = (shortfall(pair), total_length(hall, pair))
+  replan(hall, edit search, edit pair, candidate => {
+    (shortfall(candidate), total_length(hall, candidate)) < before
+  })
+}
+
+fn total_length(hall: Hall, pair: Pair) -> Int {
+  Side.all
+    .filter_map(side => pair.cable(side))
+    .sum(cable => hall.measure(pair, cable.route).total())
 }
 
 fn replan(hall: Hall, edit search: Search, edit pair: Pair, is_wanted: fn(Pair) -> Bool) {
