@@ -129,6 +129,10 @@ fn legs(route: Route) -> List<Leg> {
 // Flags each printed sheet that a change has made wrong.
 pub fn flag_outdated(before: Hall, edit after: Hall) {
   claim flags_moved_cables(before, after)
+  claim identical(after, Hall { ..old after, pairs: after.pairs })
+  claim every id, was in (old after).pairs {
+    after.pairs.get(id) is some(now) and now.keeps_installed(was)
+  }
 
   wrong = Set.of(after.pairs.filter_map((id, now) => {
     was = try before.pairs.get(id)
