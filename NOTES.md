@@ -10,6 +10,22 @@
 - **Who gets a tray that's nearly full?** Installed cables, then cables that already have a route,
   then the pairs in the order they were added. No pair is moved to make room for another, so a pair
   may go unprotected where rearranging them all would have served it.
+- **Does a link between two trays that lie side by side have a capacity?** Here only segments do. A
+  line from one to the other adds no segment, so the capacity that's typed for it is dropped without
+  a word, and a link of 1 can carry six cables. The other choices would be a capacity for each joint,
+  or lowering the segments that are drawn over.
+- **Should a printed route stay put?** Here it's still just planned, so it may move, and the pair is
+  flagged. If the installers have already pulled it, the plan can't record where it really lies once
+  it's too late to undo the move. The other choice would be to hold it like an installed cable.
+- **How hard should it try for an exposed pair when the stock is the limit?** If the best routes are
+  too long, both cables may take the same one, though a detour within the stock would share less: 19
+  segments in place of 13 in one small hall. In a large hall where the search gave up, they shared
+  all 72. Doing better takes a longer search after every change.
+- **Should undo ask before it takes back "installed"?** Here it doesn't, though `a` and `b` do, so one
+  `u` too many leaves a real cable free to be rerouted. The notice says what was undone.
+- **What if plan.json or its folder is replaced while the hall is open?** Here the next change saves
+  over it without a word, and a replaced folder also lets in a second window. The other choice would
+  be to refuse to save over a file that the program didn't write.
 
 ## Rules that must always hold
 1. A pair is called protected only when its two routes share no tray segment.
@@ -41,8 +57,8 @@
   drawn, its installed cables, a full tray, the stock. A length that it says is needed is the least
   that would protect the pair, in the room that the other pairs leave.
 - A protected pair's planned cables move only when one's route is erased, has no room or outgrows
-  the stock, or when `o` finds shorter routes. Any other pair is tried again after each change, and moves if that gives it
-  more cables or fewer shared segments.
+  the stock, or when `o` finds shorter routes. Any other pair is tried again after each change, and
+  moves if that gives it more cables or fewer shared segments.
 - A change is refused if it would leave an installed cable without a tray, without room or too short.
   An installed cable keeps its length even if that's no longer stocked.
 - A pair with an installed cable can't be removed, and nor can a rack that a pair ends at.
