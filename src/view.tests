@@ -4,10 +4,11 @@ import io
 import random
 import system { FakeDisk }
 import ./brute_force
-import ./fixtures { between, hall_with, planned }
+import ./fixtures { at, between, hall_with, planned }
 import ./obstacle
 import ./pair { Side }
 import ./plan { Plan }
+import ./sample
 import ./sheets
 import ./store
 
@@ -405,4 +406,103 @@ test "a pair that loses a route is named, even if it wasn't protected" {
   desk.press("{one_tray}kc\r1\r")
   expect desk.screen.contains("Set the capacity to 1. Lost a route: pair 1.")
   expect desk.screen.contains("ONE CABLE")
+}
+
+// Starts the program on what's in the folder.
+fn Desk.open() -> Desk {
+  plan = store.load("hall") else panic("there's no plan to open")
+  Desk { app: App.new("hall", plan), session: ui.Session.new((80, 24)) }
+}
+
+fn Desk.sample() -> Desk {
+  io.make_folders("hall")
+  store.save("hall", sample.plan())
+  Desk.open()
+}
+
+fn Desk.press_at(edit self, place: Str, keys: Str) {
+  @app.cursor = at(place)
+  @press(keys)
+}
+
+fn Desk.question(self) -> Text? {
+  if @app.dialog is some(:question(text, _)) { text } else { none }
+}
+
+// In the sample, this gives pair 3 a second way, from J9 by J12 to H12.
+fn Desk.lay_new_tray(edit self) { @press_at("J9", "tjjjhh\r\r") }
+
+test "a printed pair keeps its routes when better ones appear, so she can record what was pulled" {
+  var desk = Desk.sample()
+  desk.press("pnn")
+  printed = copy desk.app.hall().pairs
+  desk.lay_new_tray()
+  expect desk.app.hall().pairs == printed and desk.app.dialog is none
+  expect desk.screen.contains("3 of 4 pairs protected") and not desk.screen.contains("reprint")
+
+  desk.press_at("G10", "ab")
+  expect desk.app.dialog is none
+    and Side.all.all(side => desk.app.hall().pairs[3].is_installed(side))
+  expect desk.screen.contains("1 pair would lose service")
+  expect desk.screen.contains("│  3 Cirrus Health")
+}
+
+test "a pair is still held after its sheet is flagged for a name, and the hall is reopened" {
+  var desk = Desk.sample()
+  desk.press("pnnmCirrus Care\r")
+  printed = desk.app.hall().pairs[3]
+  desk = Desk.open()
+  desk.lay_new_tray()
+  expect desk.app.hall().pairs[3] == printed and desk.screen.contains("reprint")
+}
+
+test "a pair that was never printed takes better routes at once" {
+  var desk = Desk.sample()
+  desk.lay_new_tray()
+  expect desk.screen.contains("4 of 4 pairs protected")
+}
+
+test "o asks before it moves a held pair, and undo holds it again" {
+  var desk = Desk.sample()
+  desk.press("pnn")
+  desk.lay_new_tray()
+  (held, saved) = (copy desk.app.hall().pairs[3], io.read("hall/plan.json"))
+  desk.press("o")
+  expect desk.question() is some(text) and text.contains("pair 3?")
+  desk.press("n")
+  expect io.read("hall/plan.json") == saved and desk.is_saved()
+
+  desk.press("oy")
+  moved = desk.app.hall().pairs[3]
+  expect Side.all.count(side => moved.runs_through(side, at("H12"))) == 1
+  expect moved.status() is :protected and moved.sheet is :outdated
+
+  desk.press("u")
+  expect desk.app.hall().pairs[3] == held and held.status() is :exposed and held.sheet is :current
+  desk.press_at("A1", "r")
+  expect desk.app.hall().pairs[3] == held
+}
+
+test "erasing a held cable's tray asks first, and releases just that pair" {
+  var desk = Desk.sample()
+  desk.press("p")
+  printed = copy desk.app.hall()
+  desk.press_at("K7", "x\r")
+  expect desk.question() is some(text) and text.contains("pair 4?")
+  expect desk.screen.contains("already pulled as installed")
+  desk.press("n")
+  expect desk.app.hall() == printed and desk.is_saved() and desk.app.mode is :browsing
+
+  desk.press("x\ry")
+  pairs = desk.app.hall().pairs
+  expect not desk.app.hall().trays.has(at("K7")) and desk.app.mode is :browsing
+  expect pairs[4].status() is :protected and pairs[4].sheet is :outdated
+  expect pairs[2] == printed.pairs[2] and pairs[3] == printed.pairs[3]
+}
+
+test "a change that an installed cable rules out is refused with no question about held ones" {
+  var desk = Desk.sample()
+  desk.press("p")
+  desk.press_at("E2", "x\r")
+  expect desk.screen.contains("cable 2A would have no tray to follow") and desk.app.dialog is none
 }
