@@ -6,7 +6,7 @@ import system { FakeDisk }
 import ./brute_force
 import ./fixtures { at, between, hall_with, planned }
 import ./obstacle
-import ./pair { Side }
+import ./pair { Pair, Side }
 import ./plan { Plan }
 import ./sample
 import ./sheets
@@ -505,4 +505,95 @@ test "a change that an installed cable rules out is refused with no question abo
   desk.press("p")
   desk.press_at("E2", "x\r")
   expect desk.screen.contains("cable 2A would have no tray to follow") and desk.app.dialog is none
+}
+
+// Does one piece of work somewhere in the sample, and leaves any question unanswered.
+fn Desk.do_anything(edit self, edit rng: random.Rng) {
+  hall = copy @app.hall()
+  (tray, rack) = (pick(edit rng, hall.trays.keys()), pick(edit rng, hall.racks.keys()))
+  @press("n".repeat(rng.below(3)))
+  match rng.below(16) {
+    0 | 1 => @press("p")
+    2 | 3 => {
+      start = pick(edit rng, ["{tray}", "J9"])
+      @press_at(start, "t{pick(edit rng, ["jjjhh", "jjj", "kkk", "ll"])}\r")
+      if @app.dialog is some(:form(_)) { @press("{1 + rng.below(3)}\r") }
+    }
+    4 => @press_at("{tray}", "x\r")
+    5 | 6 => @press_at("{pick(edit rng, ["{tray}", "G10"])}", "c\r{1 + rng.below(4)}\r")
+    7 => @press_at("{rack}", "r\t{pick(edit rng, ["1", "2", "2.8"])}\r")
+    8 => @press("s\t\t{pick(edit rng, ["0", "0.5", "0.7"])}\r")
+    9 => @press("s\t\t\t\x15{pick(edit rng, ["7 10 15", "6 7 8 9 10 12 15", "10 20"])}\r")
+    10 => @press("o")
+    11 | 12 => @press(pick(edit rng, ["a", "b"]))
+    13 => @press("u")
+    14 => @press(pick(edit rng, ["mCo {rng.below(9)}\r", "D"]))
+    else => {
+      @press_at("{rack}", "e")
+      @press_at("{pick(edit rng, hall.racks.keys())}", "e")
+      if @app.dialog is not none { @press("Echo\r") }
+    }
+  }
+}
+
+fn pick<T: Copy>(edit rng: random.Rng, choices: [T]) -> T { choices[rng.below(choices.size)] }
+
+// Leaves a form or a line that was refused.
+fn Desk.back_out(edit self) {
+  for _ in 0..2 { @press("\x1b") }
+}
+
+// The numbers in a question that ends like "Release pairs 2, 3?".
+fn pairs_named(question: Str) -> List<Int> {
+  (_, some(list)) = question.cut_text("Release pair") else return []
+  list.words().filter_map(word => word.trim_chars(ascii_set(",?")).to_int())
+}
+
+// Each cable that the pair had has the same route and length.
+fn has_kept_cables(was: Pair, now: Pair) -> Bool {
+  Side.all.all(side => {
+    cable = was.cable(side) else return true
+    now.cable(side)?.route == cable.route and now.cable(side)?.length == cable.length
+  })
+}
+
+test "whatever she does, a held pair's cables change only if she says yes to its number" (
+  seed: u64,
+) {
+  var rng = random.new(seed), desk = Desk.sample()
+  desk.press("p")
+
+  // The pairs that the notes say are held, as they were when last seen, and the same for each undo.
+  var held = copy desk.app.hall().pairs, past = List<Map<PairId, Pair>>()
+  held.retain((_, pair) => pair.has_planned_cable())
+  for _ in 0..20 {
+    before = copy desk.app.hall()
+    desk.do_anything(edit rng)
+    var released = List<Int>()
+    if desk.question() is some(text) {
+      is_yes = rng.below(2) == 0
+      if is_yes { released = pairs_named(text) }
+      desk.press(if is_yes { "y" } else { "n" })
+      expect is_yes or desk.app.hall() == before
+    }
+
+    pairs = copy desk.app.hall().pairs
+    is_printed = desk.app.notice.text.starts_with("Wrote")
+    if desk.app.notice.text.starts_with("Undone") { held = past.pop() else panic("it was done") }
+    if desk.app.history.size > past.size { past.push(held) }
+    for id in released {
+      expect not has_kept_cables(held[id], pairs[id]) and pairs[id].sheet is :outdated
+    }
+
+    held.retain((id, _) => pairs.has(id) and not released.has(id))
+    for id, was in held { expect has_kept_cables(was, pairs[id]) }
+    for id, pair in pairs {
+      if is_printed or held.has(id) { held[id] = pair }
+    }
+
+    held.retain((_, pair) => pair.has_planned_cable())
+    desk.back_out()
+    if rng.below(10) == 0 { desk = Desk.open() }
+    past.truncate(desk.app.history.size)
+  }
 }
