@@ -141,7 +141,8 @@ fn edit_hall(edit hall: Hall, change: Change) {
     :install(id, side) => mark(edit hall, id, side, is_installed: true)
     :uninstall(id, side) => mark(edit hall, id, side, is_installed: false)
     :mark_printed => for _, edit pair in hall.pairs {
-      pair.sheet = if pair.has_planned_cable() { :current } else { :unprinted }
+      pair.is_held = pair.has_planned_cable()
+      pair.sheet = if pair.is_held { :current } else { :unprinted }
     }
   }
 }
@@ -239,4 +240,5 @@ fn mark(edit hall: Hall, id: PairId, side: Side, is_installed: Bool) {
   edit pair = hall.pairs.get(id) else fail Refusal.no_pair(id)
   cable = pair.cable(side) else fail Refusal.no_cable(id, side)
   pair.set_cable(side, Cable { ..cable, is_installed })
+  if not pair.has_planned_cable() { pair.is_held = false }
 }

@@ -75,6 +75,13 @@ test "a protected pair takes a shortcut only when she asks" {
   expect first_pair([shortcut, :install(1, :a), :reroute(1)]).b?.route == line("B2 D2")
 }
 
+test "a print holds a pair until it has nothing left to pull" {
+  (print, pull_a, pull_b) = (Change.mark_printed, Change.install(1, :a), Change.install(1, :b))
+  expect not first_pair([]).is_held and not first_pair([pull_a, pull_b, print]).is_held
+  expect first_pair([print, pull_a, :rename_customer(1, "Bolt"), :uninstall(1, :a)]).is_held
+  expect not first_pair([print, pull_a, pull_b, :uninstall(1, :a)]).is_held
+}
+
 test "racks have different names, and stay while a pair needs them" {
   expect after([
     :put_rack(at("C2"), Rack { name: "a2", panel_height: 0 }),

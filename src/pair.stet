@@ -1,4 +1,5 @@
 // A customer's two cables, and what the loss of one tray segment would do to them.
+import json { Json }
 import ./tile { Tile }
 import ./units { Name, PositiveLength }
 
@@ -25,7 +26,32 @@ pub data Pair {
   a: Cable? = none,
   b: Cable? = none,
   sheet: Sheet = :unprinted,
+  // The installers may be pulling its planned cables, even if its sheet has been flagged since.
+  is_held: Bool = false,
 }
+
+pub Pair is Json {
+  version = 2
+
+  fn upgrade(take old: PairV1) -> Pair {
+    PairV1 { customer, from, to, a, b, sheet } = take old
+    var pair = Pair { customer, from, to, a, b, sheet }
+    pair.is_held = sheet is :current and pair.has_planned_cable()
+    pair
+  }
+}
+
+// A pair as it was saved before there were holds.
+data PairV1 {
+  customer: Name,
+  from: Tile,
+  to: Tile,
+  a: Cable? = none,
+  b: Cable? = none,
+  sheet: Sheet = :unprinted,
+}
+
+pub PairV1 is Json
 
 pub fn Pair.cable(self, side: Side) -> read Cable? {
   claim result == if side is :a { @a } else { @b }

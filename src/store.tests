@@ -28,6 +28,17 @@ test "a plan reads back as it was, even if it could be routed better" {
   expect load("hall")?.hall == kept.hall
 }
 
+test "in a file from before holds, a pair is held if it has an unflagged sheet and a cable to pull" {
+  _ = saved_plan()
+  (sheet, is_pulled) = (each("unprinted", "current", "outdated"), each(true, false))
+  cable = `{"route":["A3","B3","C3","D3","E3"],"length":7000,"is_installed":` + "{is_pulled}}"
+  pair = `{"customer":"Bolt","from":"A2","to":"E2","a":` + cable + `,"sheet":"` + sheet + `"}`
+  edit_file(`"pairs":[`, `"pairs":[[3,` + pair + "],")
+  opened = load("hall")?.hall.pairs[3] else panic("it was saved")
+  expect opened.is_held == (sheet == "current" and not is_pulled)
+  expect opened.sheet.name == sheet and opened.a?.length == 7000
+}
+
 test "a file that was edited to break a rule is refused" {
   _ = saved_plan()
   edit_file(`"capacity":2`, `"capacity":1`)
