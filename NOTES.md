@@ -1,6 +1,8 @@
 # Notes
 
 ## Open questions
+- **Should `D` ask before it removes a held pair?** The ticket on holds doesn't list it. Here it
+  doesn't ask. It says to take back the sheet, and undo brings the pair back, held.
 - **How long is a tray segment?** The spec doesn't say. Here it's the piece of tray over one floor
   tile, so a crossing or a junction is a segment too, and two cables that meet there aren't
   protected. Two cables may use different segments of one long run of tray.
@@ -14,9 +16,6 @@
   line from one to the other adds no segment, so the capacity that's typed for it is dropped without
   a word, and a link of 1 can carry six cables. The other choices would be a capacity for each joint,
   or lowering the segments that are drawn over.
-- **Should a printed route stay put?** Here it's still just planned, so it may move, and the pair is
-  flagged. If the installers have already pulled it, the plan can't record where it really lies once
-  it's too late to undo the move. The other choice would be to hold it like an installed cable.
 - **How hard should it try for an exposed pair when the stock is the limit?** If the best routes are
   too long, both cables may take the same one, though a detour within the stock would share less: 19
   segments in place of 13 in one small hall. In a large hall where the search gave up, they shared
@@ -35,6 +34,7 @@
 5. Every route can be pulled: it follows joined trays, from one of its racks to the other.
 6. A tray's outage list leaves out nobody who would lose service without it.
 7. A change that the screen shows as made is saved.
+8. A held pair's cables never change route or length unless she has said yes.
 
 ## Other rules
 - The floor runs from A1 to ZZ999. Lengths are exact to the millimeter, up to 10 km.
@@ -58,7 +58,7 @@
   that would protect the pair, in the room that the other pairs leave.
 - A protected pair's planned cables move only when one's route is erased, has no room or outgrows
   the stock, or when `o` finds shorter routes. Any other pair is tried again after each change, and
-  moves if that gives it more cables or fewer shared segments.
+  moves if that gives it more cables or fewer shared segments. A held pair has to be released first.
 - A change is refused if it would leave an installed cable without a tray, without room or too short.
   An installed cable keeps its length even if that's no longer stocked.
 - A pair with an installed cable can't be removed, and nor can a rack that a pair ends at.
@@ -71,6 +71,17 @@
   or one of its cables is taken out, the pair is flagged until the next print, and marking its cables
   as installed asks first. Pulling a cable doesn't flag it, and nor does a new name or height once
   there's nothing left to pull.
+- Printing holds every pair that gets a sheet. Its planned cables keep their routes and lengths, even
+  if better ones appear. It may gain a missing cable, which is then held too, though undo can take
+  that back. A cable that's taken out of a held pair is held as it was, even at a length that's no
+  longer stocked.
+- A change asks first if a held cable would lose its tray or its room, become too short or have its
+  length taken out of the stock, and so does `o` if it finds better routes. The question names every
+  such pair. No changes nothing, and drops the form or the line. Yes releases just those pairs, and
+  undo holds them again. A change that's refused anyway asks nothing.
+- A hold also ends when the pair has nothing left to pull. Nothing else ends it: not a flag, nor
+  reopening the hall. In a file from before holds, the pairs with unflagged sheets and something to
+  pull are held.
 - A print that fails, or that the plan can't record, leaves no new sheets. If the program is killed
   before it says "Wrote", the plan may not know of the sheets in the file, so print again.
 - Undo goes back 100 changes, but not past a print or the start of the session.

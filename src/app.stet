@@ -26,7 +26,10 @@ pub type Mode = browsing | drawing(Pen, List<Tile>) | pairing(from: Tile)
 pub type Dialog =
   | form(Form)
   | reader(title: Text, text: Text)
-  | question(text: Text, if_yes: Change)
+  | question(text: Text, if_yes: Consent)
+
+// What a yes agrees to.
+pub type Consent = change(Change, releasing: List<PairId>)
 
 // `plan` is the plan as it was before the change that `summary` tells of.
 pub data UndoStep { plan: Frozen<Plan>, summary: Text }
@@ -81,10 +84,15 @@ pub fn App.move(edit self, direction: Direction, steps: Size) {
   }
 }
 
-// Makes a change and saves it. If either can't be done, it says why and returns false.
-pub fn App.perform(edit self, wanted: Change) -> ignorable Bool {
-  next = change.apply(@plan.value, wanted) catch refusal {
-    @warn("Can't do that: {refusal}.")
+// Makes a change and saves it. If either can't be done, or it has to ask first, it returns false.
+pub fn App.perform(edit self, wanted: Change, releasing: [PairId] = []) -> ignorable Bool {
+  next = change.apply(@plan.value, wanted, releasing) catch refusal {
+    if refusal is :held(ids) {
+      @ask_to_release(ids, wanted)
+    } else {
+      @warn("Can't do that: {refusal}.")
+    }
+
     return false
   }
 
@@ -100,6 +108,16 @@ pub fn App.perform(edit self, wanted: Change) -> ignorable Bool {
   @history.push(step)
   if @history.size > max_undo_steps { _ = @history.remove(0) }
   true
+}
+
+// This ends the form or the line, so that after a no she can mark cables as installed.
+fn App.ask_to_release(edit self, ids: [PairId], wanted: Change) {
+  advice = "Mark any cable that's already pulled as installed first."
+  @mode = :browsing
+  @dialog = :question(
+    "This would change cables on a printed sheet.\n{advice}\n\nRelease {pair_numbers(ids)}?",
+    :change(wanted, releasing: ids),
+  )
 }
 
 pub fn App.undo(edit self) {
@@ -147,9 +165,12 @@ fn side_effects(before: Hall, after: Hall) -> Text {
 
 fn mention(news: Str, ids: [PairId]) -> Text {
   if ids.is_empty() { return "" }
-  named = ids.first_items(max_pairs_named).map(id => "{id}").join(", ")
   rest = if ids.size > max_pairs_named { " and {ids.size - max_pairs_named} more" } else { "" }
-  " {news}: {if ids.size == 1 { "pair" } else { "pairs" }} {named}{rest}."
+  " {news}: {pair_numbers(ids.first_items(max_pairs_named))}{rest}."
+}
+
+fn pair_numbers(ids: [PairId]) -> Text {
+  "{if ids.size == 1 { "pair" } else { "pairs" }} {ids.map(id => "{id}").join(", ")}"
 }
 
 fn summary(done: Change, after: Hall) -> Text {
@@ -174,9 +195,9 @@ pub fn App.accept_dialog(edit self) {
   dialog = @dialog else return
   match dialog {
     :form(filled) => @submit(filled)
-    :question(_, wanted) => {
-      @perform(wanted)
+    :question(_, :change(wanted, releasing)) => {
       @dialog = none
+      @finish(wanted, releasing)
     }
     :reader(_, _) => @dialog = none
   }
@@ -185,7 +206,12 @@ pub fn App.accept_dialog(edit self) {
 // A form stays open until what's in it is accepted.
 fn App.submit(edit self, filled: Form) {
   wanted = filled.to_change() catch invalid { return @warn(invalid.message) }
-  if not @perform(wanted) { return }
+  @finish(wanted, releasing: [])
+}
+
+// Makes the change that a form or a question was about.
+fn App.finish(edit self, wanted: Change, releasing: [PairId]) {
+  if not @perform(wanted, releasing) { return }
   if wanted is :lay_tray(_, capacity) | :set_capacity(_, capacity) { @last_capacity = capacity }
   if wanted is :add_pair(_, _, _) { @select(@hall().pairs.keys().last()) }
   @dialog = none
@@ -294,12 +320,12 @@ pub fn App.toggle_installed(edit self, id: PairId, side: Side) {
   if pair.is_installed(side) {
     @dialog = :question(
       "Cable {label} is installed. Has it been taken out, so that it may be rerouted?",
-      :uninstall(id, side),
+      :change(:uninstall(id, side), releasing: []),
     )
   } else if pair.sheet is :outdated and pair.cable(side) is not none {
     @dialog = :question(
       "Pair {id} has changed since its sheet was printed. Was cable {label} pulled as the screen shows it now?",
-      :install(id, side),
+      :change(:install(id, side), releasing: []),
     )
   } else {
     @perform(:install(id, side))

@@ -30,6 +30,8 @@ pub type Refusal =
   | no_pair(PairId)
   | no_cable(PairId, Side)
   | has_installed_cable(PairId)
+  // It can be done once she agrees to release these pairs.
+  | held(List<PairId>)
 
 pub Refusal is Shown {
   fn text(self) -> Text {
@@ -43,12 +45,14 @@ pub Refusal is Shown {
       :no_pair(id) => "there's no pair {id}"
       :no_cable(id, side) => "cable {id}{side.letter} has no route"
       :has_installed_cable(id) => "pair {id} has an installed cable"
+      :held(ids) => "printed sheets hold {ids.size.with_noun("pair", "pairs")}"
     }
   }
 }
 
-// Returns the plan after the change, with its planned cables routed.
-pub fn apply(plan: Plan, change: Change) -> Plan fails Refusal {
+// Returns the plan after the change, with its planned cables routed. `agreed` has the held pairs
+// that she has said may be released.
+pub fn apply(plan: Plan, change: Change, agreed: [PairId] = []) -> Plan fails Refusal {
   claim if succeeds { leaves_installed_cables(plan.hall, change, result.hall) }
   claim if succeeds { joins_as_drawn(plan.hall.trays, change, result.hall.trays) }
   claim if succeeds { sheets.flags_moved_cables(plan.hall, result.hall) }
@@ -56,6 +60,10 @@ pub fn apply(plan: Plan, change: Change) -> Plan fails Refusal {
   var draft = copy plan.hall
   edit_hall(edit draft, change)
   _ = Plan.of(as_built(draft)) catch fault { fail Refusal.breaks_rule(fault) }
+
+  in_the_way = held_in_the_way(plan.hall, change, draft)
+  if not in_the_way.all(id => agreed.has(id)) { fail Refusal.held(in_the_way) }
+  for id in in_the_way { draft.pairs[id].is_held = false }
 
   // Printing records the routes that are on paper, so it mustn't move them.
   if change is not :mark_printed {
@@ -103,6 +111,11 @@ spec fn is_step(line: [Tile], one: Tile, other: Tile) -> Bool {
 
 spec fn links(start: Tile, end: Tile, one: Tile, other: Tile) -> Bool {
   apart(start, end) == 1 and ((start, end) == (one, other) or (start, end) == (other, one))
+}
+
+fn held_in_the_way(before: Hall, change: Change, draft: Hall) -> List<PairId> {
+  :reroute(id) = change else return routing.dislodged(draft, before.settings.stock)
+  if draft.pairs[id].is_held and routing.has_better_routes(draft, id) { [id] } else { [] }
 }
 
 fn as_built(take hall: Hall) -> Hall {

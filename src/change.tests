@@ -82,6 +82,43 @@ test "a print holds a pair until it has nothing left to pull" {
   expect not first_pair([print, pull_a, pull_b, :uninstall(1, :a)]).is_held
 }
 
+test "a held cable keeps its route and length where shorter ones would do" {
+  printed = first_pair([:mark_printed])
+  easier = each(
+    Change.lay_tray(line("B2 D2"), 9),
+    :set_settings(Settings { stock: [6500, 7000, 8000, 10_000] }),
+    :set_settings(Settings { slack: 0 }),
+  )
+  pair = first_pair([:mark_printed, easier])
+  expect pair.a == printed.a and pair.b == printed.b and pair.is_held
+}
+
+test "a held pair gains a missing cable, which is then held too" {
+  printed: List<Change> = [:remove_tray(line("C4")), :set_capacity(line("C1"), 1), :mark_printed]
+  mend = Change.lay_tray(line("B4 D4"), 1)
+  expect first_pair(printed).status() == :one_cable
+  pair = first_pair(printed + [mend])
+  expect pair.status() == :protected and pair.a == first_pair(printed).a and pair.sheet == :outdated
+  expect after(printed + [mend, :remove_tray(line("C4"))]) fails Refusal.held([1])
+}
+
+test "a held pair gets the room before an earlier one that isn't held, and a later one that is" {
+  var hall = hall_with("A2 E2", [north, south])
+  for id in 1..=3 {
+    hall.pairs[id] = Pair { ..between("A2", "E2", planned(north), planned(south)), is_held: id > 1 }
+  }
+
+  narrowed = apply(Plan.of(hall), :set_capacity(line("C1"), 2)).hall
+  expect narrowed.pairs.values().map(pair => pair.status()) == [:exposed, :protected, :protected]
+  expect apply(Plan.of(hall), :set_capacity(line("C1"), 1)) fails Refusal.held([3])
+}
+
+test "a cable that's taken out of a held pair keeps a length that was already out of stock" {
+  restock = Change.set_settings(Settings { stock: [10_000] })
+  pair = first_pair([:mark_printed, :install(1, :a), restock, :uninstall(1, :a)])
+  expect pair.a?.length == 7000 and pair.is_held
+}
+
 test "racks have different names, and stay while a pair needs them" {
   expect after([
     :put_rack(at("C2"), Rack { name: "a2", panel_height: 0 }),
@@ -265,11 +302,15 @@ fn reads_as_printed(printed: Plan, take hall: Hall, id: PairId) -> Bool {
   sheets.for_pair(Plan.of(hall), id) == sheets.for_pair(printed, id)
 }
 
+fn apply_saying_yes(current: Plan, change: Change) -> Plan {
+  apply(current, change) catch Refusal.held(ids) { apply(current, change, ids) }
+}
+
 test "a sheet is flagged when it stops saying what the plan does, and not before" (seed: u64) {
   var rng = random.new(seed), current = after([:mark_printed]), printed = copy current
   for _ in 0..60 {
     change = any_desk_work(edit rng, current.hall)
-    next = apply(current, change) catch _ { continue }
+    next = apply_saying_yes(current, change) catch _ { continue }
     if change is :mark_printed { printed = next }
     for id, pair in next.hall.pairs {
       is_on_paper = printed.hall.pairs.get(id) is some(was) and was.has_planned_cable()
@@ -280,6 +321,43 @@ test "a sheet is flagged when it stops saying what the plan does, and not before
 
       if pair.sheet is :outdated and current.hall.pairs[id].sheet is :current {
         expect not reads_as_printed(current, next.hall, id)
+      }
+    }
+
+    current = next
+  }
+}
+
+// Whether a held pair's cables could have stayed as they were, beside the installed and held ones.
+fn could_have_stayed(before: Hall, take hall: Hall, id: PairId) -> Bool {
+  was = before.pairs[id]
+  for _, edit pair in hall.pairs {
+    if not pair.is_held { pair = pair.without_planned_cables() }
+  }
+
+  hall.pairs[id] = was
+  _ = Plan.of(hall) catch _ { return false }
+  Side.all.all(side => {
+    cable = was.cable(side) else return true
+    cable.is_installed
+      or hall.settings.stock.has(cable.length)
+      or not before.settings.stock.has(cable.length)
+  })
+}
+
+test "a pair is released only if it can't stay, or if o finds it better routes" (seed: u64) {
+  var rng = random.new(seed)
+  var current = after([:add_pair("Bolt", at("A2"), at("E2")), :mark_printed])
+  for _ in 0..60 {
+    change = any_desk_work(edit rng, current.hall)
+    next = apply_saying_yes(current, change) catch _ { continue }
+    for id, pair in next.hall.pairs {
+      is_released = current.hall.pairs.get(id)?.is_held == true and not pair.is_held
+      if not is_released or change is :install(_, _) { continue }
+      if change == :reroute(id) {
+        expect brute_force.score(next.hall, id) < brute_force.score(current.hall, id)
+      } else {
+        expect not could_have_stayed(current.hall, next.hall, id)
       }
     }
 

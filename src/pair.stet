@@ -75,6 +75,11 @@ pub fn Pair.is_installed(self, side: Side) -> Bool {
   @cable(side) is some(cable) and cable.is_installed
 }
 
+// Whether the router has to leave this side's cable as it is.
+pub fn Pair.is_fixed(self, side: Side) -> Bool {
+  @cable(side) is some(cable) and (cable.is_installed or @is_held)
+}
+
 pub fn Pair.has_planned_cable(self) -> Bool {
   Side.all.any(side => @cable(side) is some(cable) and not cable.is_installed)
 }
@@ -94,13 +99,14 @@ pub fn Pair.without_planned_cables(self) -> Pair {
   bare
 }
 
-// Takes a router's proposal, except on a side whose cable is installed.
+// Takes a router's proposal, except on a side whose cable is installed or held.
 pub fn Pair.adopt(edit self, proposal: Pair) {
   claim @keeps_installed(old self)
-  claim (is_live(old @a) or @a == proposal.a) and (is_live(old @b) or @b == proposal.b)
+  claim (old self).is_fixed(:a) or @a == proposal.a
+  claim (old self).is_fixed(:b) or @b == proposal.b
 
   for side in [Side.a, Side.b] {
-    if not @is_installed(side) { @set_cable(side, proposal.cable(side)) }
+    if not @is_fixed(side) { @set_cable(side, proposal.cable(side)) }
   }
 }
 

@@ -6,8 +6,8 @@ import ./pair { Cable, Pair, Route, Side }
 import ./search { Search }
 import ./tile { Tile }
 
-// The hall's racks and installed cables have to keep the rules already. The pair `afresh` is
-// searched for again even if it's protected, in case there's a shorter way.
+// The hall's racks, and its installed and held cables, have to keep the rules already. The pair
+// `afresh` is searched for again even if it's protected, in case there's a shorter way.
 pub fn settle(edit hall: Hall, afresh: PairId? = none) {
   claim every id, before in (old hall).pairs {
     hall.pairs.get(id) is some(after) and after.keeps_installed(before)
@@ -19,12 +19,60 @@ pub fn settle(edit hall: Hall, afresh: PairId? = none) {
   for id, edit pair in hall.pairs { pair.adopt(proposals[id]) }
 }
 
-fn propose(hall: Hall, afresh: PairId?) -> Map<PairId, Pair> {
-  var search = Search.new(hall), pairs = copy hall.pairs
+// The held pairs with a cable that has lost its tray or its room, has become too short, or has a
+// length that was in `old_stock` and is gone. Installed cables get the room first, then earlier
+// pairs.
+pub fn dislodged(hall: Hall, old_stock: [Int]) -> List<PairId> {
+  var search = around_installed(hall, hall.pairs), found = List<PairId>()
+  dropped = old_stock.filter(length => not hall.settings.stock.has(length))
+  for id, pair in hall.pairs {
+    if not pair.is_held { continue }
+    cables = Side.all.filter_map(side => pair.cable(side)).filter(cable => not cable.is_installed)
+    can_stay = cables.all(cable => {
+      hall.can_pull(pair, cable.route)
+        and cable.length >= hall.measure(pair, cable.route).total()
+        and not dropped.has(cable.length)
+    })
+
+    if not (can_stay and search.occupy_if_room(cables.flat_map(cable => cable.route[..]))) {
+      found.push(id)
+    }
+  }
+
+  found
+}
+
+// Whether routing a pair afresh would move it, if it weren't held. The hall has to keep the rules.
+pub fn has_better_routes(hall: Hall, id: PairId) -> Bool {
+  var search = around_installed(hall, hall.pairs), moved = copy hall.pairs[id]
+  for _, pair in hall.pairs {
+    for_cables(pair, is_installed: false, route => search.occupy(route))
+  }
+
+  reroute(hall, edit search, edit moved)
+  moved != hall.pairs[id]
+}
+
+fn around_installed(hall: Hall, pairs: Map<PairId, Pair>) -> Search {
+  var search = Search.new(hall)
   for _, pair in pairs {
     for_cables(pair, is_installed: true, route => search.occupy(route))
   }
 
+  search
+}
+
+// The search treats a held cable as installed, since it may be by now.
+fn pin_held_cables(edit pair: Pair) {
+  if not pair.is_held { return }
+  if edit pair.a is some(cable) { cable.is_installed = true }
+  if edit pair.b is some(cable) { cable.is_installed = true }
+}
+
+fn propose(hall: Hall, afresh: PairId?) -> Map<PairId, Pair> {
+  var pairs = copy hall.pairs
+  for _, edit pair in pairs { pin_held_cables(edit pair) }
+  var search = around_installed(hall, pairs)
   for _, edit pair in pairs {
     for side in Side.all { keep_if_possible(hall, edit search, edit pair, side) }
   }
@@ -107,6 +155,8 @@ fn least_shortfall(hall: Hall, edit search: Search, pair: Pair) -> (Int, Int) {
 
 // Moves a pair's planned cables, if that protects it better, or as well with shorter routes.
 fn reroute(hall: Hall, edit search: Search, edit pair: Pair) {
+  if Side.all.all(side => pair.is_installed(side)) { return }
+
   before = (shortfall(pair), total_length(hall, pair))
   replan(hall, edit search, edit pair, candidate => {
     (shortfall(candidate), total_length(hall, candidate)) < before

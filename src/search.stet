@@ -54,19 +54,20 @@ pub fn Search.has_room(self, route: Route) -> Bool {
   route.all(segment => @segments.get(segment) is some(room) and room > 0)
 }
 
-pub fn Search.occupy(edit self, route: Route) {
+pub fn Search.occupy(edit self, route: [Tile]) {
   for segment in route { @segments[segment] -= 1 }
 }
 
-// A route from a file may double back, and then it needs room for each pass.
-pub fn Search.occupy_if_room(edit self, route: Route) -> Bool {
+// A segment that comes twice, as in a route from a file that doubles back, needs room for each
+// pass.
+pub fn Search.occupy_if_room(edit self, route: [Tile]) -> Bool {
   @occupy(route)
   fits = route.all(segment => @segments[segment] >= 0)
   if not fits { @vacate(route) }
   fits
 }
 
-pub fn Search.vacate(edit self, route: Route) {
+pub fn Search.vacate(edit self, route: [Tile]) {
   for segment in route { @segments[segment] += 1 }
 }
 

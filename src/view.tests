@@ -231,7 +231,7 @@ test "p writes the sheets that v shows, and can't be undone" {
 
 test "a route that moves after its sheet was printed isn't taken as pulled without asking" {
   var desk = Desk.new()
-  desk.press("{one_tray}p{second_tray}")
+  desk.press("{one_tray}p{second_tray}oy")
   expect desk.screen.contains("Take back the printed sheet: pair 1.")
     and desk.screen.contains("reprint")
   desk.press("b")
@@ -289,7 +289,7 @@ test "a print that the plan can't record leaves no sheets to hand out, and keeps
 
 test "a print that can't be written leaves the earlier sheets alone" {
   var desk = Desk.new()
-  desk.press("{one_tray}p{second_tray}")
+  desk.press("{one_tray}p{second_tray}oy")
   earlier = io.read_text("hall/pull-sheets.txt")
   Fs.free_bytes = 0
   desk.press("p")
@@ -488,8 +488,8 @@ test "erasing a held cable's tray asks first, and releases just that pair" {
   desk.press("p")
   printed = copy desk.app.hall()
   desk.press_at("K7", "x\r")
-  expect desk.question() is some(text) and text.contains("pair 4?")
-  expect desk.screen.contains("already pulled as installed")
+  expect desk.question() is some(text) and text.contains("already pulled as installed first")
+  expect desk.screen.contains("Release pair 4?")
   desk.press("n")
   expect desk.app.hall() == printed and desk.is_saved() and desk.app.mode is :browsing
 
@@ -498,6 +498,35 @@ test "erasing a held cable's tray asks first, and releases just that pair" {
   expect not desk.app.hall().trays.has(at("K7")) and desk.app.mode is :browsing
   expect pairs[4].status() is :protected and pairs[4].sheet is :outdated
   expect pairs[2] == printed.pairs[2] and pairs[3] == printed.pairs[3]
+}
+
+test "a capacity, a height or a setting asks too, if a held cable can't stay as it is" {
+  var desk = Desk.new()
+  desk.press("{one_tray}{second_tray}p")
+  printed = copy desk.app.hall()
+  keys = each("r\t0.5\r", "s1\r", "s\t4\r", "s\t\t1\r", "s\t\t\t\x158\r")
+  desk.press_at("A2", "{keys}n")
+  expect desk.app.hall() == printed and desk.app.dialog is none
+  desk.press("{keys}y")
+  expect desk.app.hall().pairs[1].a?.length is some(length) and length > 7000
+  expect desk.screen.contains("Take back the printed")
+
+  desk = Desk.sample()
+  desk.press_at("G10", "pc\r1\r")
+  expect desk.question() is some(text) and pairs_named(text) == [3]
+  desk.press("y")
+  expect desk.app.hall().pairs[3].status() is :one_cable and desk.app.last_capacity == 1
+}
+
+test "the question names every pair, and scrolls if there are too many for the screen" {
+  var desk = Desk.new(), hall = hall_with("A2 E2", ["A1 E1"], capacity: 300)
+  for id in 1..=300 { hall.pairs[id] = between("A2", "E2", planned("A1 E1")) }
+  desk.app = App.new("hall", Plan.of(hall))
+  desk.press("px\r")
+  expect desk.question() is some(text) and pairs_named(text) == hall.pairs.keys()
+  expect desk.screen.contains("Release pairs 1, 2, 3,")
+  desk.press("\x1b[6~\x1b[6~")
+  expect desk.screen.contains("300?") and desk.screen.contains("y yes  n no")
 }
 
 test "a change that an installed cable rules out is refused with no question about held ones" {
@@ -592,6 +621,7 @@ test "whatever she does, a held pair's cables change only if she says yes to its
     }
 
     held.retain((_, pair) => pair.has_planned_cable())
+    for id, pair in pairs { expect pair.is_held == held.has(id) }
     desk.back_out()
     if rng.below(10) == 0 { desk = Desk.open() }
     past.truncate(desk.app.history.size)
