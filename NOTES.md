@@ -55,7 +55,8 @@
   shown says so, and names a length that's enough.
 - The reason shown for an unprotected pair is the first of these that's at fault: the trays as
   drawn, its installed cables, a full tray, the stock. A length that it says is needed is the least
-  that would protect the pair, in the room that the other pairs leave.
+  that would protect the pair, in the room that the other pairs leave. If `o` would protect a held
+  pair, the reason is its printed sheet, and points to `o`.
 - A protected pair's planned cables move only when one's route is erased, has no room or outgrows
   the stock, or when `o` finds shorter routes. Any other pair is tried again after each change, and
   moves if that gives it more cables or fewer shared segments. A held pair has to be released first.

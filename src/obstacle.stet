@@ -17,6 +17,8 @@ pub type Obstacle =
   // The search was cut short, so a shorter cable than this might do too.
   | gave_up(enough: Int)
   | installed
+  // Nothing else is in the way.
+  | held
   // Only a file that was edited by hand, or routed by an earlier version, leaves a pair like this.
   | not_routed
 
@@ -31,6 +33,7 @@ pub Obstacle is Shown {
       :no_stock(needed) => "Separate routes need a {meters(needed)} m cable."
       :gave_up(enough) => "The search gave up. A {meters(enough)} m cable would do."
       :installed => "An installed cable would have to move."
+      :held => "It's held by its printed sheet. Press o to protect it."
       :not_routed => "Press o to route it."
     }
   }
@@ -75,17 +78,22 @@ fn without(hall: Hall, id: PairId) -> Search {
   crowded
 }
 
+// The reason for a pair that routing afresh would protect.
+fn left_as_it_is(pair: Pair) -> Obstacle {
+  if pair.is_held { :held } else { :not_routed }
+}
+
 fn for_both_cables(hall: Hall, crowded: Search, pair: Pair, ideal: [Tile]) -> Obstacle {
   [a, b] = crowded.two_routes(pair) else return first_full(crowded, ideal)
   if first_shared(a, b) is not none { return first_full(crowded, ideal) }
 
   enough = max(hall.measure(pair, a).total(), hall.measure(pair, b).total())
   longest = hall.settings.stock.max() else 0
-  if enough <= longest { return :not_routed }
+  if enough <= longest { return left_as_it_is(pair) }
 
   // Two routes of more even lengths may need less. The router looks for them in the same way.
   match fitting.routes(hall, crowded, pair, longest, :separate) {
-    :found(_, _) => return :not_routed
+    :found(_, _) => return left_as_it_is(pair)
     :gave_up => return :gave_up(enough)
     :impossible => {}
   }
@@ -110,7 +118,7 @@ fn for_second_cable(
   ideal = apart_from(empty, pair, installed) else return :installed
   possible = apart_from(crowded, pair, installed) else return first_full(crowded, ideal)
   needed = hall.measure(pair, possible).total()
-  if hall.settings.stock_for(needed) is none { :no_stock(needed) } else { :not_routed }
+  if hall.settings.stock_for(needed) is none { :no_stock(needed) } else { left_as_it_is(pair) }
 }
 
 fn apart_from(search: Search, pair: Pair, installed: Route) -> Route? {

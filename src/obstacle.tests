@@ -2,9 +2,11 @@ import random
 import ./brute_force {
   all_ways, any_hall, any_uneven_hall, best_score, crowd, install_anywhere, longest_stock, room_for,
 }
+import ./change
 import ./fixtures { at, between, hall_with, installed, planned, uneven_trays }
 import ./hall { Settings }
-import ./pair { Pair }
+import ./pair { Cable, Pair }
+import ./plan { Plan }
 import ./routing
 
 const north = "A1 E1"
@@ -73,9 +75,9 @@ fn with_room(take hall: Hall) -> Hall {
   hall
 }
 
-fn is_protected_after_o(take hall: Hall) -> Bool {
-  routing.settle(edit hall, afresh: 1)
-  hall.pairs[1].status() is :protected
+// She says yes if she's asked.
+fn is_protected_after_o(hall: Hall) -> Bool {
+  change.apply(Plan.of(hall), :reroute(1), agreed: [1]).hall.pairs[1].status() is :protected
 }
 
 // Holds what's said of pair 1 to what brute force finds.
@@ -111,7 +113,8 @@ fn expect_true_reason(hall: Hall) {
       freed.pairs[1] = Pair { ..pair, a: none, b: none }
       expect could_be_protected(freed, any_length)
     }
-    :not_routed => expect is_protected_after_o(hall)
+    :held => expect pair.is_held and is_protected_after_o(hall)
+    :not_routed => expect not pair.is_held and is_protected_after_o(hall)
     :gave_up(_) => panic("a small floor is searched in full")
   }
 }
@@ -137,6 +140,24 @@ test "the reason that's given is true, before the pair is routed and after" (see
   routing.settle(edit hall)
   expect_true_reason(hall)
   expect find(hall, 1) != :not_routed
+}
+
+test "a held pair's reason is its sheet exactly when o would protect it" (seed: u64) {
+  var rng = random.new(seed)
+  var hall = if each(true, false) { any_hall(edit rng) } else { any_uneven_hall(edit rng) }
+  for side in Side.all { install_anywhere(edit rng, edit hall, 1, side) }
+  for side in Side.all {
+    cable = hall.pairs[1].cable(side) else continue
+    hall.pairs[1].set_cable(side, Cable { ..cable, is_installed: rng.below(4) == 0 })
+  }
+
+  crowd(edit rng, edit hall)
+  hall.settings.stock = [5000 + 500 * rng.below(16)]
+  printed = change.apply(Plan.of(hall), :mark_printed).hall
+  if printed.pairs[1].is_held and printed.pairs[1].status() is not :protected {
+    expect (find(printed, 1) == :held) == is_protected_after_o(printed)
+    expect_true_reason(printed)
+  }
 }
 
 // Rows of trays across a large hall, and a cross tray at every tenth tile.

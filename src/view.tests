@@ -439,6 +439,7 @@ test "a printed pair keeps its routes when better ones appear, so she can record
   desk.lay_new_tray()
   expect desk.app.hall().pairs == printed and desk.app.dialog is none
   expect desk.screen.contains("3 of 4 pairs protected") and not desk.screen.contains("reprint")
+  expect desk.screen.contains("held by its printed sheet. Press o")
 
   desk.press_at("G10", "ab")
   expect desk.app.dialog is none
