@@ -54,6 +54,8 @@ pub Refusal is Shown {
 // that she has said may be released.
 pub fn apply(plan: Plan, change: Change, agreed: [PairId] = []) -> Plan fails Refusal {
   claim if succeeds { leaves_installed_cables(plan.hall, change, result.hall) }
+  claim if succeeds { leaves_held_cables(plan.hall, change, agreed, result.hall) }
+  claim if succeeds and change is :mark_printed { holds_all_with_work(result.hall) }
   claim if succeeds { joins_as_drawn(plan.hall.trays, change, result.hall.trays) }
   claim if succeeds { sheets.flags_moved_cables(plan.hall, result.hall) }
 
@@ -61,16 +63,20 @@ pub fn apply(plan: Plan, change: Change, agreed: [PairId] = []) -> Plan fails Re
   edit_hall(edit draft, change)
   _ = Plan.of(as_built(draft)) catch fault { fail Refusal.breaks_rule(fault) }
 
-  in_the_way = held_in_the_way(plan.hall, change, draft)
-  if not in_the_way.all(id => agreed.has(id)) { fail Refusal.held(in_the_way) }
-  for id in in_the_way { draft.pairs[id].is_held = false }
-
   // Printing records the routes that are on paper, so it mustn't move them.
   if change is not :mark_printed {
+    in_the_way = held_in_the_way(plan.hall, change, draft)
+    release(edit draft.pairs, in_the_way, agreed)
+    prove leaves_installed_cables(plan.hall, change, draft)
+    prove leaves_held_cables(plan.hall, change, agreed, draft)
     routing.settle(edit draft, afresh: if change is :reroute(id) { id } else { none })
   }
 
+  prove leaves_installed_cables(plan.hall, change, draft)
+  prove leaves_held_cables(plan.hall, change, agreed, draft)
   sheets.flag_outdated(plan.hall, edit draft)
+  prove leaves_installed_cables(plan.hall, change, draft)
+  prove leaves_held_cables(plan.hall, change, agreed, draft)
   Plan.of(draft) catch fault { panic("the router broke a rule: {fault}") }
 }
 
@@ -87,6 +93,22 @@ spec fn leaves_installed_cables(before: Hall, change: Change, after: Hall) -> Bo
     }
   }
 }
+
+// A held pair stays as it is, unless she has agreed to release it or the change is to remove it.
+spec fn leaves_held_cables(before: Hall, change: Change, agreed: [PairId], after: Hall) -> Bool {
+  every id, was in before.pairs {
+    not was.is_held
+      or agreed.has(id)
+      or (change is :remove_pair(named) and named == id)
+      or (after.pairs.get(id) is some(now) and now.keeps_hold(was))
+  }
+}
+
+spec fn holds_all_with_work(hall: Hall) -> Bool {
+  every _, pair in hall.pairs { pair.is_held == (is_planned(pair.a) or is_planned(pair.b)) }
+}
+
+spec fn is_planned(cable: Cable?) -> Bool { cable is some(it) and not it.is_installed }
 
 // Only a line that's drawn through two segments joins them, and only erasing one parts them.
 spec fn joins_as_drawn(before: Map<Tile, Tray>, change: Change, after: Map<Tile, Tray>) -> Bool {
@@ -118,6 +140,15 @@ fn held_in_the_way(before: Hall, change: Change, draft: Hall) -> List<PairId> {
   if draft.pairs[id].is_held and routing.has_better_routes(draft, id) { [id] } else { [] }
 }
 
+fn release(edit pairs: Map<PairId, Pair>, ids: [PairId], agreed: [PairId]) {
+  claim every id, was in old pairs {
+    pairs.get(id) is some(now) and now.keeps_installed(was) and (agreed.has(id) or now == was)
+  }
+
+  if not ids.all(id => agreed.has(id)) { fail Refusal.held(ids) }
+  for id in ids { pairs[id].is_held = false }
+}
+
 fn as_built(take hall: Hall) -> Hall {
   for _, edit pair in hall.pairs { pair = pair.without_planned_cables() }
   hall
@@ -125,6 +156,8 @@ fn as_built(take hall: Hall) -> Hall {
 
 fn edit_hall(edit hall: Hall, change: Change) {
   claim if succeeds { leaves_installed_cables(old hall, change, hall) }
+  claim if succeeds { leaves_held_cables(old hall, change, [], hall) }
+  claim if change is :mark_printed { holds_all_with_work(hall) }
   claim if succeeds { joins_as_drawn((old hall).trays, change, hall.trays) }
 
   match change {

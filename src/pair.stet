@@ -102,6 +102,7 @@ pub fn Pair.without_planned_cables(self) -> Pair {
 // Takes a router's proposal, except on a side whose cable is installed or held.
 pub fn Pair.adopt(edit self, proposal: Pair) {
   claim @keeps_installed(old self)
+  claim if (old self).is_held { @is_held and @keeps_hold(old self) }
   claim (old self).is_fixed(:a) or @a == proposal.a
   claim (old self).is_fixed(:b) or @b == proposal.b
 
@@ -116,6 +117,18 @@ pub spec fn Pair.keeps_installed(self, before: Pair) -> Bool {
     and @to == before.to
     and (not is_live(before.a) or @a == before.a)
     and (not is_live(before.b) or @b == before.b)
+}
+
+// Each cable that it had has the same route and length, and it's held until they're all pulled.
+pub spec fn Pair.keeps_hold(self, before: Pair) -> Bool {
+  lies_as(@a, before.a)
+    and lies_as(@b, before.b)
+    and (@is_held or ((before.a is none or is_live(@a)) and (before.b is none or is_live(@b))))
+}
+
+spec fn lies_as(now: Cable?, before: Cable?) -> Bool {
+  was = before else return true
+  now is some(cable) and cable.route == was.route and cable.length == was.length
 }
 
 // The segments that carry both cables.

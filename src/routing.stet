@@ -5,12 +5,17 @@ import ./hall { Hall, PairId }
 import ./pair { Cable, Pair, Route, Side }
 import ./search { Search }
 import ./tile { Tile }
+import ./units { PositiveLength }
 
 // The hall's racks, and its installed and held cables, have to keep the rules already. The pair
 // `afresh` is searched for again even if it's protected, in case there's a shorter way.
 pub fn settle(edit hall: Hall, afresh: PairId? = none) {
   claim every id, before in (old hall).pairs {
     hall.pairs.get(id) is some(after) and after.keeps_installed(before)
+  }
+
+  claim every id, before in (old hall).pairs {
+    if before.is_held { hall.pairs[id].is_held and hall.pairs[id].keeps_hold(before) }
   }
 
   claim identical(hall, Hall { ..old hall, pairs: hall.pairs })
@@ -22,7 +27,7 @@ pub fn settle(edit hall: Hall, afresh: PairId? = none) {
 // The held pairs with a cable that has lost its tray or its room, has become too short, or has a
 // length that was in `old_stock` and is gone. Installed cables get the room first, then earlier
 // pairs.
-pub fn dislodged(hall: Hall, old_stock: [Int]) -> List<PairId> {
+pub fn dislodged(hall: Hall, old_stock: [PositiveLength]) -> List<PairId> {
   var search = around_installed(hall, hall.pairs), found = List<PairId>()
   dropped = old_stock.filter(length => not hall.settings.stock.has(length))
   for id, pair in hall.pairs {

@@ -130,8 +130,9 @@ fn legs(route: Route) -> List<Leg> {
 pub fn flag_outdated(before: Hall, edit after: Hall) {
   claim flags_moved_cables(before, after)
   claim identical(after, Hall { ..old after, pairs: after.pairs })
+  claim after.pairs.keys() == (old after).pairs.keys()
   claim every id, was in (old after).pairs {
-    after.pairs.get(id) is some(now) and now.keeps_installed(was)
+    after.pairs.get(id) is some(now) and now == Pair { ..was, sheet: now.sheet }
   }
 
   wrong = Set.of(after.pairs.filter_map((id, now) => {
