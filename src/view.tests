@@ -101,6 +101,25 @@ test "trays that are drawn side by side stay apart, and get the last capacity" {
   expect desk.screen.count(" ╶─────╴ ") == 2 and desk.screen.contains("Tray with 0 of 7 cables")
 }
 
+test "a line that adds no segment asks for no capacity, and says how to change one" {
+  var desk = Desk.new()
+  desk.press_at("B2", "tll\r6\r")
+  desk.press_at("D3", "tll\r6\r")
+  desk.press_at("D2", "tj\r")
+  expect desk.app.dialog is none and desk.app.mode is :browsing
+  expect desk.app.hall().are_joined(at("D2"), at("D3")) and desk.is_saved()
+  expect desk.screen.contains("The segments keep their capacities, and c changes them.")
+
+  desk.press_at("B2", "tlll\r")
+  expect desk.screen.contains("Capacity (cables)")
+  desk.press("1\r")
+  for segment, tray in desk.app.hall().trays {
+    expect tray.capacity == if segment == at("E2") { 1 } else { 6 }
+  }
+
+  expect desk.app.hall().trays.size == 7
+}
+
 test "a line can change capacities, erase or be dropped" {
   var desk = Desk.new()
   desk.press("tlll\r\rch\r0\r")
