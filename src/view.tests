@@ -120,6 +120,25 @@ test "a line that adds no segment asks for no capacity, and says how to change o
   expect desk.app.hall().trays.size == 7
 }
 
+test "every capacity that she's asked for goes to a segment, and no other gets one" (seed: u64) {
+  var rng = random.new(seed), desk = Desk.new()
+  for typed in 1..=12 {
+    before = copy desk.app.hall().trays
+    desk.press(pick(edit rng, ["t", "t", "c"]))
+    for _ in 0..rng.below(4) { desk.press(pick(edit rng, ["h", "j", "k", "l"])) }
+    desk.press("\r")
+    is_asked = desk.app.dialog is not none
+    if is_asked { desk.press("{typed}\r") }
+    trays = copy desk.app.hall().trays
+    expect is_asked == trays.any((_, tray) => tray.capacity == typed)
+    for segment, tray in trays {
+      expect tray.capacity == typed or tray.capacity == before.get(segment)?.capacity
+    }
+
+    desk.back_out()
+  }
+}
+
 test "a line can change capacities, erase or be dropped" {
   var desk = Desk.new()
   desk.press("tlll\r\rch\r0\r")
