@@ -12,10 +12,6 @@
 - **Who gets a tray that's nearly full?** Installed cables, then cables that already have a route,
   then the pairs in the order they were added. No pair is moved to make room for another, so a pair
   may go unprotected where rearranging them all would have served it.
-- **Does a link between two trays that lie side by side have a capacity?** Here only segments do. A
-  line from one to the other adds no segment, so the capacity that's typed for it is dropped without
-  a word, and a link of 1 can carry six cables. The other choices would be a capacity for each joint,
-  or lowering the segments that are drawn over.
 - **How hard should it try for an exposed pair when the stock is the limit?** If the best routes are
   too long, both cables may take the same one, though a detour within the stock would share less: 19
   segments in place of 13 in one small hall. In a large hall where the search gave up, they shared
@@ -41,7 +37,7 @@
 - A tray serves a rack that's under it, or on one of the four tiles beside it. A cable can't reach
   its rack from the segment over the pair's other rack.
 - Segments are joined only where one line was drawn through both. Drawing over a segment keeps its
-  capacity.
+  capacity. A line that adds no segment asks for none, and says that `c` changes them.
 - All trays are at one height, and no rack's panel may be above it.
 - A route's length is the rise from one panel, the run between the middles of the racks' tiles, the
   drop to the other panel, and the slack at each end.

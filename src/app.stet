@@ -101,7 +101,7 @@ pub fn App.perform(edit self, wanted: Change, releasing: [PairId] = []) -> ignor
     return true
   }
 
-  step = UndoStep { plan: @plan, summary: summary(wanted, next.hall) }
+  step = UndoStep { plan: @plan, summary: summary(wanted, @hall(), next.hall) }
   if not @replace_plan(Frozen.of(next)) { return false }
   harm = side_effects(step.plan.hall, @hall())
   if harm.is_empty() { @tell("{step.summary}.") } else { @warn("{step.summary}.{harm}") }
@@ -173,10 +173,11 @@ fn pair_numbers(ids: [PairId]) -> Text {
   "{if ids.size == 1 { "pair" } else { "pairs" }} {ids.map(id => "{id}").join(", ")}"
 }
 
-fn summary(done: Change, after: Hall) -> Text {
+fn summary(done: Change, before: Hall, after: Hall) -> Text {
   match done {
     :put_rack(place, rack) => "Rack {rack.name} is at {place}"
     :remove_rack(place) => "Removed the rack at {place}"
+    :lay_tray(_, _) if after.trays.size == before.trays.size => "Joined the trays"
     :lay_tray(_, _) => "Laid a tray"
     :set_capacity(_, capacity) => "Set the capacity to {capacity}"
     :remove_tray(_) => "Erased a tray"
@@ -223,6 +224,7 @@ pub fn App.start_line(edit self, pen: Pen) { @mode = :drawing(pen, [@cursor]) }
 pub fn App.finish_line(edit self) {
   :drawing(pen, line) = @mode else return
   match pen {
+    :lay if line.all(segment => @hall().trays.has(segment)) => @join_trays(line)
     :lay => @dialog = :form(form.for_new_tray(line, @last_capacity))
     :set_capacity => {
       tray = line.filter_map(segment => @hall().trays.get(segment)?.capacity).first()
@@ -231,6 +233,13 @@ pub fn App.finish_line(edit self) {
     }
     :erase => if @perform(:remove_tray(line)) { @mode = :browsing }
   }
+}
+
+// Only segments have capacities, so a line that adds none has nothing to ask.
+fn App.join_trays(edit self, line: List<Tile>) {
+  if not @perform(:lay_tray(line, @last_capacity)) { return }
+  @notice.text.add(" The segments keep their capacities, and c changes them.")
+  @mode = :browsing
 }
 
 // Racks come in rows, so a new one is placed at once, and is like the newest so far.

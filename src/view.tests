@@ -108,7 +108,9 @@ test "a line that adds no segment asks for no capacity, and says how to change o
   desk.press_at("D2", "tj\r")
   expect desk.app.dialog is none and desk.app.mode is :browsing
   expect desk.app.hall().are_joined(at("D2"), at("D3")) and desk.is_saved()
-  expect desk.screen.contains("The segments keep their capacities, and c changes them.")
+  expect desk.screen.contains(
+    "Joined the trays. The segments keep their capacities, and c changes them."
+  )
 
   desk.press_at("B2", "tlll\r")
   expect desk.screen.contains("Capacity (cables)")
