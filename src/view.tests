@@ -668,3 +668,23 @@ test "whatever she does, a held pair's cables change only if she says yes to its
     past.truncate(desk.app.history.size)
   }
 }
+
+test "undo asks before it takes back an installed cable, and not otherwise" {
+  var desk = Desk.sample()
+  desk.press_at("A1", "nbru")
+  expect desk.app.dialog is none and not desk.app.hall().racks.has(at("A1"))
+  desk.press("u")
+  expect desk.question() is some(text) and text.contains("2B")
+  desk.press(each("n", "\x1b"))
+  expect desk.app.hall().pairs[2].is_installed(:b) and desk.app.history.size == 1
+  expect desk.is_saved()
+
+  desk.press("uy")
+  expect desk.screen.contains("Undone: Marked cable 2B as installed.") and desk.app.dialog is none
+  expect desk.app.hall().pairs[2].b?.is_installed == false and desk.app.history.is_empty()
+  expect desk.is_saved()
+
+  // Taking back "taken out" frees nothing.
+  desk.press("ayu")
+  expect desk.app.dialog is none and desk.app.hall().pairs[2].is_installed(:a)
+}
