@@ -688,3 +688,40 @@ test "undo asks before it takes back an installed cable, and not otherwise" {
   desk.press("ayu")
   expect desk.app.dialog is none and desk.app.hall().pairs[2].is_installed(:a)
 }
+
+fn installed_labels(desk: Desk) -> List<Text> {
+  var labels = List<Text>()
+  for id, pair in desk.app.hall().pairs {
+    for side in Side.all {
+      if pair.is_installed(side) { labels.push("{id}{side.letter}") }
+    }
+  }
+
+  labels
+}
+
+test "whatever she does, a cable stops being installed only if she says yes to its label" (
+  seed: u64,
+) {
+  var rng = random.new(seed), desk = Desk.sample()
+  for _ in 0..20 {
+    (before, steps) = (installed_labels(desk), desk.app.history.size)
+    is_undo = rng.below(3) == 0
+    if is_undo { desk.press("u") } else { desk.do_anything(edit rng) }
+    (question, is_yes) = (desk.question(), rng.below(2) == 0)
+    if question is not none {
+      desk.press(if is_yes { "y" } else { "n" })
+    }
+
+    freed = before.filter(label => not installed_labels(desk).has(label))
+    for label in freed {
+      expect is_yes and question is some(text) and text.contains(" {label} ")
+    }
+
+    if is_undo and question is not none {
+      expect (freed.size, desk.app.history.size) == if is_yes { (1, steps - 1) } else { (0, steps) }
+    }
+
+    desk.back_out()
+  }
+}
