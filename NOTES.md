@@ -16,8 +16,6 @@
   too long, both cables may take the same one, though a detour within the stock would share less: 19
   segments in place of 13 in one small hall. In a large hall where the search gave up, they shared
   all 72. Doing better takes a longer search after every change.
-- **Should undo ask before it takes back "installed"?** Here it doesn't, though `a` and `b` do, so one
-  `u` too many leaves a real cable free to be rerouted. The notice says what was undone.
 - **What if plan.json or its folder is replaced while the hall is open?** Here the next change saves
   over it without a word, and a replaced folder also lets in a second window. The other choice would
   be to refuse to save over a file that the program didn't write.
@@ -31,6 +29,7 @@
 6. A tray's outage list leaves out nobody who would lose service without it.
 7. A change that the screen shows as made is saved.
 8. A held pair's cables never change route or length unless she has said yes.
+9. A cable never stops being installed unless she has said yes.
 
 ## Other rules
 - The floor runs from A1 to ZZ999. Lengths are exact to the millimeter, up to 10 km.
@@ -81,7 +80,8 @@
   pull are held.
 - A print that fails, or that the plan can't record, leaves no new sheets. If the program is killed
   before it says "Wrote", the plan may not know of the sheets in the file, so print again.
-- Undo goes back 100 changes, but not past a print or the start of the session.
+- Undo goes back 100 changes, but not past a print or the start of the session. It asks first, naming
+  the cable, only if it would take back "installed". No leaves the plan and the history as they were.
 - A change that can't be saved isn't made. If the disk fails at the very end of a save, the file may
   hold that change all the same, until the next save.
 - A hall is open in one window at a time. plan.json is read only at the start, so don't edit it

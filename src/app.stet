@@ -29,7 +29,7 @@ pub type Dialog =
   | question(text: Text, if_yes: Consent)
 
 // What a yes agrees to.
-pub type Consent = change(Change, releasing: List<PairId>)
+pub type Consent = change(Change, releasing: List<PairId>) | undo
 
 // `plan` is the plan as it was before the change that `summary` tells of.
 pub data UndoStep { plan: Frozen<Plan>, summary: Text }
@@ -121,7 +121,40 @@ fn App.ask_to_release(edit self, ids: [PairId], wanted: Change) {
 }
 
 pub fn App.undo(edit self) {
+  claim keeps_installed((old @plan).hall, @plan.hall)
+
   step = @history.last() else return @warn("There's nothing to undo.")
+  (id, side) = first_freed(@hall(), step.plan.hall) else return @go_back()
+  @dialog = :question(
+    "Cable {id}{side.letter} is marked as installed. Undo that, so that it may be rerouted?",
+    :undo,
+  )
+}
+
+// A cable that's installed in `now`, and isn't in `next`.
+fn first_freed(now: Hall, next: Hall) -> (PairId, Side)? {
+  claim (result is none) == keeps_installed(now, next)
+
+  for id, pair in now.pairs {
+    for side in [Side.a, Side.b] {
+      stays = next.pairs.get(id) is some(other) and other.is_installed(side)
+      if pair.is_installed(side) and not stays { return (id, side) }
+    }
+  }
+
+  none
+}
+
+spec fn keeps_installed(before: Hall, after: Hall) -> Bool {
+  every id, was in before.pairs {
+    every side: Side {
+      not was.is_installed(side) or (after.pairs.get(id) is some(now) and now.is_installed(side))
+    }
+  }
+}
+
+fn App.go_back(edit self) {
+  step = @history.last() else panic("there's something to undo")
   if not @replace_plan(step.plan) { return }
   @tell("Undone: {step.summary}.")
   _ = @history.pop()
@@ -196,9 +229,12 @@ pub fn App.accept_dialog(edit self) {
   dialog = @dialog else return
   match dialog {
     :form(filled) => @submit(filled)
-    :question(_, :change(wanted, releasing)) => {
+    :question(_, consent) => {
       @dialog = none
-      @finish(wanted, releasing)
+      match consent {
+        :change(wanted, releasing) => @finish(wanted, releasing)
+        :undo => @go_back()
+      }
     }
     :reader(_, _) => @dialog = none
   }
