@@ -725,3 +725,19 @@ test "whatever she does, a cable stops being installed only if she says yes to i
     desk.back_out()
   }
 }
+
+test "a plan that's replaced while the hall is open isn't saved over" {
+  var desk = Desk.sample()
+  replacement = io.read_text("hall/plan.json").replace("Acme Bank", "Acme Trust")
+  io.save("hall/plan.json", replacement)
+  for key in ["r", "p"] {
+    desk.press(key)
+    expect desk.screen.contains("Quit and reopen") and not desk.app.hall().racks.has(at("A1"))
+    expect io.read_text("hall/plan.json") == replacement and io.list_names("hall") == ["plan.json"]
+  }
+
+  desk = Desk.open()
+  desk.press("r")
+  expect desk.screen.contains("Pair 1: Acme Trust") and desk.app.hall().racks.has(at("A1"))
+  expect desk.is_saved()
+}
