@@ -741,3 +741,35 @@ test "a plan that's replaced while the hall is open isn't saved over" {
   expect desk.screen.contains("Pair 1: Acme Trust") and desk.app.hall().racks.has(at("A1"))
   expect desk.is_saved()
 }
+
+fn folder_contents() -> List<(Text, List<u8>)> {
+  io.list_names("hall").map(name => (copy name, io.read("hall/{name}")))
+}
+
+test "whatever is put in plan.json, and whatever she does next, the folder is left alone" (
+  seed: u64,
+) {
+  var rng = random.new(seed), desk = Desk.sample()
+  backup = io.read_text("hall/plan.json")
+  desk.press("r")
+  for _ in 0..rng.below(6) {
+    desk.back_out()
+    desk.do_anything(edit rng)
+  }
+
+  // A question may be open by now. The backup is a file that this window read itself.
+  ours = io.read_text("hall/plan.json")
+  theirs = pick(edit rng, [backup, "{ours} ", ours.replace("NET", "WAN"), "", "shopping list"])
+  if theirs == ours { return }
+  io.save("hall/plan.json", theirs)
+  desk.app.notice = Notice {}
+  (contents, hall, steps) = (folder_contents(), copy desk.app.hall(), desk.app.history.size)
+  for _ in 0..6 {
+    if desk.question() is not none { desk.press("y") }
+    expect folder_contents() == contents
+    expect desk.app.hall() == hall and desk.app.history.size == steps
+    expect desk.app.notice.is_warning or desk.app.notice.text.is_empty()
+    desk.back_out()
+    desk.do_anything(edit rng)
+  }
+}
