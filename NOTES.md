@@ -16,9 +16,6 @@
   too long, both cables may take the same one, though a detour within the stock would share less: 19
   segments in place of 13 in one small hall. In a large hall where the search gave up, they shared
   all 72. Doing better takes a longer search after every change.
-- **What if plan.json or its folder is replaced while the hall is open?** Here the next change saves
-  over it without a word, and a replaced folder also lets in a second window. The other choice would
-  be to refuse to save over a file that the program didn't write.
 
 ## Rules that must always hold
 1. A pair is called protected only when its two routes share no tray segment.
@@ -30,6 +27,7 @@
 7. A change that the screen shows as made is saved.
 8. A held pair's cables never change route or length unless she has said yes.
 9. A cable never stops being installed unless she has said yes.
+10. A plan that was put in the folder before her key press is never saved over.
 
 ## Other rules
 - The floor runs from A1 to ZZ999. Lengths are exact to the millimeter, up to 10 km.
@@ -84,7 +82,10 @@
   the cable, only if it would take back "installed". No leaves the plan and the history as they were.
 - A change that can't be saved isn't made. If the disk fails at the very end of a save, the file may
   hold that change all the same, until the next save.
-- A hall is open in one window at a time. plan.json is read only at the start, so don't edit it
-  meanwhile. One that's damaged or breaks a rule is refused and left alone. That includes the rules
-  on racks' names and a pair's ends. Its routes are used as saved, and printed so too, until the
-  next change.
+- A hall is open in one window at a time, unless its folder is replaced meanwhile.
+- While plan.json holds anything but what this window last read or wrote, every change, undo and
+  print is refused, the folder is left alone, and she's told to quit and reopen. An earlier copy of
+  the same plan counts as replaced too. A missing file is written again, but not a missing folder.
+- A plan.json that's damaged or breaks a rule isn't opened, and is left alone. That includes the
+  rules on racks' names and a pair's ends. Its routes are used as saved, and printed so too, until
+  the next change.

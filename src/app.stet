@@ -7,7 +7,7 @@ import ./outage
 import ./pair { Side }
 import ./plan { Plan }
 import ./sheets
-import ./store
+import ./store { PlanFile }
 import ./tile { Direction, Tile }
 import ./units { Length }
 
@@ -35,7 +35,7 @@ pub type Consent = change(Change, releasing: List<PairId>) | undo
 pub data UndoStep { plan: Frozen<Plan>, summary: Text }
 
 pub type App {
-  pub folder: Path,
+  pub readonly file: PlanFile,
   // This is replaced only once its replacement is saved, so there's never unsaved work to lose.
   pub readonly plan: Frozen<Plan>,
   pub history: List<UndoStep> = [],
@@ -55,11 +55,11 @@ pub type App {
   // The plan on the screen changes only to the one that was saved last.
   claim every method {
     identical(@plan, old @plan)
-      or (last store.save(_, saved) returned _ and identical(saved, @plan.value))
+      or (last PlanFile.save(_, saved) returned _ and identical(saved, @plan.value))
   }
 
-pub fn App.new(folder: Path, take plan: Plan) -> App {
-  var app = App { folder, plan: Frozen.of(plan) }
+pub fn App.new(take file: PlanFile, take plan: Plan) -> App {
+  var app = App { file, plan: Frozen.of(plan) }
   app.select(app.hall().pairs.keys().first())
   app
 }
@@ -97,6 +97,7 @@ pub fn App.perform(edit self, wanted: Change, releasing: [PairId] = []) -> ignor
   }
 
   if next.hall == @hall() {
+    if not @keep_file() { return false }
     @tell("Nothing changed.")
     return true
   }
@@ -161,7 +162,7 @@ fn App.go_back(edit self) {
 }
 
 fn App.replace_plan(edit self, take next: Frozen<Plan>) -> Bool {
-  store.save(@folder, next.value) catch error {
+  @file.save(next.value) catch error {
     @warn("Not done, because it couldn't be saved: {error}")
     return false
   }
@@ -169,6 +170,16 @@ fn App.replace_plan(edit self, take next: Frozen<Plan>) -> Bool {
   @plan = next
   is_still_there = @selected is some(id) and @hall().pairs.has(id)
   @select(if is_still_there { @selected } else { @hall().pairs.keys().last() })
+
+  true
+}
+
+// For an action that may not save the plan, and still mustn't go ahead if that isn't in its file.
+fn App.keep_file(edit self) -> Bool {
+  @file.keep(@plan.value) catch error {
+    @warn("Not done, because it couldn't be saved: {error}")
+    return false
+  }
 
   true
 }
@@ -335,8 +346,11 @@ pub fn App.show_sheet(edit self, id: PairId) {
 }
 
 pub fn App.print_sheets(edit self, now: Moment) {
-  pages = sheets.all(@plan.value, @folder.display(), now)
-  store.save_sheets(@folder, pages) catch error {
+  claim before store.save_sheets(_, _) { last PlanFile.keep(_, _) returned _ }
+
+  if not @keep_file() { return }
+  pages = sheets.all(@plan.value, @file.folder.display(), now)
+  store.save_sheets(@file.folder, pages) catch error {
     @warn("The pull sheets couldn't be written: {error}")
     return @withdraw_sheets(pages)
   }
@@ -347,13 +361,13 @@ pub fn App.print_sheets(edit self, now: Moment) {
   @history.clear()
   count = @hall().pairs.count((_, pair) => pair.has_planned_cable())
   @tell(
-    "Wrote {count.with_noun("pull sheet", "pull sheets")} to {@folder.display()}/{store.sheets_file}."
+    "Wrote {count.with_noun("pull sheet", "pull sheets")} to {@file.folder.display()}/{store.sheets_file}."
   )
 }
 
 // Sheets that the plan doesn't know of would never be flagged.
 fn App.withdraw_sheets(edit self, pages: Str) {
-  store.withdraw_sheets(@folder, pages) catch _ {
+  store.withdraw_sheets(@file.folder, pages) catch _ {
     @warn("{@notice.text}. Don't hand out {store.sheets_file}.")
   }
 }

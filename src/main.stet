@@ -9,7 +9,7 @@ import extra/term_ui as ui
 import ./app { App }
 import ./plan { Plan }
 import ./sample
-import ./store
+import ./store { PlanFile }
 import ./view
 
 // Routes each customer's pair of cables through separate trays. The hall's plan and its pull sheets
@@ -49,16 +49,18 @@ fn run_on_screen(edit app: App) -> ui.Ending {
   ending
 }
 
-fn first_plan(folder: Path, is_sample: Bool) -> Plan {
+fn first_plan(edit file: PlanFile, is_sample: Bool) -> Plan {
   first = if is_sample { sample.plan() } else { Plan.empty() }
-  store.save(folder, first)
+  file.save(first)
   first
 }
 
 fn run(options: Options) -> ui.Ending {
   folder = options.folder.path()
   _lock = store.lock(folder)
-  var app = App.new(folder, store.load(folder) else first_plan(folder, options.sample))
+  var file = PlanFile.new(folder)
+  plan = file.load() else first_plan(edit file, options.sample)
+  var app = App.new(file, plan)
   run_on_screen(edit app)
 }
 

@@ -12,7 +12,7 @@ pub fn title(app: App) {
   pairs = app.hall().pairs
   protected = pairs.count((_, pair) => pair.status() is :protected)
   ui.row(gap: 2, () => {
-    ui.label(app.folder.display(), style: Style { bold: true }, width: :fill)
+    ui.label(app.file.folder.display(), style: Style { bold: true }, width: :fill)
     if pairs.is_empty() { return }
     ui.label(
       "{protected} of {pairs.size.with_noun("pair", "pairs")} protected",

@@ -57,3 +57,20 @@ test "of two windows that open one hall together, only one gets it" with scenari
     expect shows(start_command("hall", has_terminal: true), "Rack 01")
   })
 }
+
+test "a hall whose plan is replaced refuses changes until it's reopened" with scenarios {
+  scenarios.run(main.main, autostart: false, () => {
+    first = open_sample()
+    ours = scenarios.read_file("hall/plan.json") else panic("it's saved at the start")
+    theirs = ours.replace("Acme Bank", "Acme Trust")
+    scenarios.write_file("hall/plan.json", theirs)
+    first.type_text("r")
+    expect shows(first, "Quit and reopen")
+    first.type_text("q")
+    expect first.wait_for_exit(2s) == 0 and scenarios.read_file("hall/plan.json") == theirs
+
+    second = open_sample()
+    second.type_text("r")
+    expect shows(second, "Pair 1: Acme Trust") and shows(second, "is at A1")
+  })
+}

@@ -27,17 +27,60 @@ pub fn lock(folder: Path) -> io.Lock {
   io.lock("{folder}/", 0s) catch io.Error { reason: :busy, .. } { fail Unusable.in_use }
 }
 
+// The lock keeps out other windows, but not an editor or a copy.
+pub type PlanFile {
+  pub readonly folder: Path,
+  // What this window last read or wrote there. After a save that failed, it may be either of two.
+  ours: List<Frozen<List<u8>>> = [],
+}
+
+pub data Replaced {}
+
+pub Replaced is Shown {
+  fn text(self) -> Text { "{plan_file} was replaced. Quit and reopen." }
+}
+
+pub fn PlanFile.new(folder: Path) -> PlanFile { PlanFile { folder } }
+
+fn PlanFile.contents(self) -> Frozen<List<u8>>? {
+  found = io.read("{@folder}/{plan_file}") catch io.Error { reason: :missing, .. } { return none }
+  Frozen.of(found)
+}
+
 // Returns none for a new hall. The routes are used as they were saved.
-pub fn load(folder: Path) -> Plan? {
-  saved = io.read("{folder}/{plan_file}") catch io.Error { reason: :missing, .. } { return none }
-  hall = json.decode_saved<Hall>(saved) catch error { fail Unusable.not_a_plan(error) }
+pub fn PlanFile.load(edit self) -> Plan? {
+  saved = try @contents()
+  @ours = [saved]
+  hall = json.decode_saved<Hall>(saved.value) catch error { fail Unusable.not_a_plan(error) }
   Plan.of(hall) catch fault { fail Unusable.breaks_rule(fault) }
 }
 
-pub fn save(folder: Path, plan: Plan) {
+pub fn PlanFile.save(edit self, plan: Plan) {
   claim if succeeds { io.save returned _ }
 
-  io.save("{folder}/{plan_file}", "{json.encode(plan.hall)}\n")
+  // It has just looked, and found no file or one of its own.
+  claim before io.save(_, _, _) {
+    last PlanFile.contents(_) returned found
+      and (found is none or (old @ours).any(each => each == found))
+  }
+
+  next = Frozen.of("{json.encode(plan.hall)}\n".into_bytes())
+  @ours = if @check() is some(found) { [found, next] } else { [next] }
+  io.save("{@folder}/{plan_file}", next.value)
+  @ours = [next]
+}
+
+// Makes sure that the plan that was saved last hasn't been replaced, and writes it again if it's
+// gone.
+pub fn PlanFile.keep(edit self, plan: Plan) {
+  if @check() is none { @save(plan) }
+}
+
+// Returns what's in the file, so long as it's this window's.
+fn PlanFile.check(self) -> Frozen<List<u8>>? {
+  found = try @contents()
+  if not @ours.has(found) { fail Replaced {} }
+  found
 }
 
 pub fn save_sheets(folder: Path, sheets: Str) { io.save("{folder}/{sheets_file}", sheets) }

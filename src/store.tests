@@ -8,8 +8,15 @@ fn saved_plan() -> Plan {
   hall.pairs[7] = between("A2", "E2", installed("A1 E1"), planned("A1 E1"))
   io.make_folders("hall")
   kept = Plan.of(hall)
-  save("hall", kept)
+  io.remove("hall/plan.json")
+  var file = PlanFile.new("hall")
+  file.save(kept)
   kept
+}
+
+fn load(folder: Path) -> Plan? {
+  var file = PlanFile.new(folder)
+  file.load()
 }
 
 fn edit_file(from: Str, to: Str) {

@@ -10,7 +10,7 @@ import ./pair { Pair, Side }
 import ./plan { Plan }
 import ./sample
 import ./sheets
-import ./store
+import ./store { PlanFile }
 
 with Fs, Disk, FileInfo, FileControl = FakeDisk.new()
 
@@ -18,10 +18,13 @@ data Desk { app: App, session: ui.Session, screen: Text = "" }
 
 fn Desk.new() -> Desk {
   io.make_folders("hall")
-  Desk { app: App.new("hall", Plan.empty()), session: ui.Session.new((80, 24)) }
+  Desk { app: App.new(PlanFile.new("hall"), Plan.empty()), session: ui.Session.new((80, 24)) }
 }
 
-fn Desk.is_saved(self) -> Bool { (store.load("hall") else Plan.empty()).hall == @app.hall() }
+fn Desk.is_saved(self) -> Bool {
+  var file = PlanFile.new("hall")
+  (file.load() else Plan.empty()).hall == @app.hall()
+}
 
 fn Desk.press(edit self, keys: Str) {
   @session.send_keys(keys, uses_alt: false)
@@ -356,7 +359,7 @@ test "p prints the routes that are on the screen, even if the router could do be
   var desk = Desk.new(), hall = hall_with("A2 E2", ["A1 E1", "A3 E3"])
   hall.pairs[1] = between("A2", "E2", planned("A1 E1"), planned("A1 E1"))
   hall.pairs[2] = between("A2", "E2")
-  desk.app = App.new("hall", Plan.of(hall))
+  desk.app = App.new(PlanFile.new("hall"), Plan.of(hall))
   desk.press("p")
   expect io.read_text("hall/pull-sheets.txt").count("PULL SHEET") == 1
   expect desk.screen.contains("Wrote 1 pull sheet ") and desk.screen.contains("EXPOSED")
@@ -372,7 +375,7 @@ test "the sheets that p writes are those of the plan that it leaves, whatever wa
   }
 
   if edit hall.pairs[1].a is some(cable) { cable.is_installed = rng.below(2) == 0 }
-  desk.app = App.new("hall", Plan.of(hall))
+  desk.app = App.new(PlanFile.new("hall"), Plan.of(hall))
   desk.press("p")
   expect io.read_text("hall/pull-sheets.txt")
     == sheets.all(desk.app.plan.value, "hall", Clock.now())
@@ -450,13 +453,15 @@ test "a pair that loses a route is named, even if it wasn't protected" {
 
 // Starts the program on what's in the folder.
 fn Desk.open() -> Desk {
-  plan = store.load("hall") else panic("there's no plan to open")
-  Desk { app: App.new("hall", plan), session: ui.Session.new((80, 24)) }
+  var file = PlanFile.new("hall")
+  plan = file.load() else panic("there's no plan to open")
+  Desk { app: App.new(file, plan), session: ui.Session.new((80, 24)) }
 }
 
 fn Desk.sample() -> Desk {
   io.make_folders("hall")
-  store.save("hall", sample.plan())
+  var file = PlanFile.new("hall")
+  file.save(sample.plan())
   Desk.open()
 }
 
@@ -541,7 +546,7 @@ test "erasing a held cable's tray asks first, and releases just that pair" {
   expect pairs[2] == printed.pairs[2] and pairs[3] == printed.pairs[3]
 }
 
-test "a capacity, a height or a setting asks too, if a held cable can't stay as it is" {
+test "a height or a setting asks too, if a held cable can't stay as it is" {
   var desk = Desk.new()
   desk.press("{one_tray}{second_tray}p")
   printed = copy desk.app.hall()
@@ -551,8 +556,10 @@ test "a capacity, a height or a setting asks too, if a held cable can't stay as 
   desk.press("{keys}y")
   expect desk.app.hall().pairs[1].a?.length is some(length) and length > 7000
   expect desk.screen.contains("Take back the printed")
+}
 
-  desk = Desk.sample()
+test "a capacity asks too, if a held cable would have no room" {
+  var desk = Desk.sample()
   desk.press_at("G10", "pc\r1\r")
   expect desk.question() is some(text) and pairs_named(text) == [3]
   desk.press("y")
@@ -562,7 +569,7 @@ test "a capacity, a height or a setting asks too, if a held cable can't stay as 
 test "the question names every pair, and scrolls if there are too many for the screen" {
   var desk = Desk.new(), hall = hall_with("A2 E2", ["A1 E1"], capacity: 300)
   for id in 1..=300 { hall.pairs[id] = between("A2", "E2", planned("A1 E1")) }
-  desk.app = App.new("hall", Plan.of(hall))
+  desk.app = App.new(PlanFile.new("hall"), Plan.of(hall))
   desk.press("px\r")
   expect desk.question() is some(text) and pairs_named(text) == hall.pairs.keys()
   expect desk.screen.contains("Release pairs 1, 2, 3,")
@@ -740,6 +747,26 @@ test "a plan that's replaced while the hall is open isn't saved over" {
   desk.press("r")
   expect desk.screen.contains("Pair 1: Acme Trust") and desk.app.hall().racks.has(at("A1"))
   expect desk.is_saved()
+}
+
+test "a plan.json that's gone is written again, even if the plan doesn't change" {
+  var desk = Desk.sample()
+  desk.press("p{each("", "r")}")
+  io.remove("hall/plan.json")
+  desk.press(each("p", "o", "lr"))
+  expect desk.is_saved() and not desk.app.notice.is_warning
+}
+
+test "wherever a save fails, what it leaves in the file doesn't count as a replacement" {
+  var desk = Desk.sample()
+  for _ in 0..2 {
+    Fs.failing_changes = [each(0..=8)]
+    desk.press("rl")
+  }
+
+  Fs.failing_changes = []
+  desk.press("r")
+  expect desk.app.hall().racks.has(at("C1")) and desk.is_saved()
 }
 
 fn folder_contents() -> List<(Text, List<u8>)> {
