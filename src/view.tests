@@ -800,3 +800,13 @@ test "whatever is put in plan.json, and whatever she does next, the folder is le
     desk.do_anything(edit rng)
   }
 }
+
+test "a pair is refused with an ordinary message when the numbers have run out" {
+  var desk = Desk.sample()
+  (pairs, saved) = (copy desk.app.hall().pairs, io.read_text("hall/plan.json"))
+  io.save("hall/plan.json", saved.replace(`"next_pair_id":5`, `"next_pair_id":9223372036854775807`))
+  desk = Desk.open()
+  desk.press_at("D3", "eleEcho\r")
+  expect desk.screen.contains("Can't do that: there are no pair numbers left.")
+  expect desk.app.hall().pairs == pairs and desk.is_saved()
+}
