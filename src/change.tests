@@ -140,6 +140,31 @@ test "a removed pair's number isn't used again, even if a file hadn't counted it
   expect apply(emptied, :add_pair("Bolt", at("A2"), at("E2"))).hall.pairs.keys() == [2]
 }
 
+test "whatever numbers a file has, pairs come and go without a panic, and no number comes back" (
+  removals: List<Bool>,
+) {
+  last = Int.max_value()
+  var hall = hall_with("A2 E2", [north, south])
+  hall.next_pair_id = each(1, last - 2, last - 1, last)
+  for id in [each(1, last - 2, last - 1), each(2, last)] { hall.pairs[id] = between("A2", "E2") }
+  var current = Plan.of(hall), used = Set.of(hall.pairs.keys())
+  for is_removal in removals.first_items(6) {
+    if is_removal and current.hall.pairs.keys().last() is some(id) {
+      current = apply(current, :remove_pair(id))
+      continue
+    }
+
+    current = apply(current, :add_pair("Bolt", at("A2"), at("E2"))) catch _ {
+      for id in current.hall.next_pair_id..last { expect used.has(id) }
+      continue
+    }
+
+    added = current.hall.pairs.key_at(current.hall.pairs.size - 1)
+    expect not used.has(added)
+    used.add(added)
+  }
+}
+
 test "a file's route that doubles back moves when its tray has room for only one pass" {
   var hall = hall_with("A2 E2", [north, south])
   hall.pairs[1] = between("A2", "E2", planned("A1 C1 B1 E1"), planned(south))
