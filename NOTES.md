@@ -60,7 +60,8 @@
   separately when a tray holds a pair's only installed cable.
 - Racks have different names, whatever their case, and a pair's ends are two different racks.
 - A new rack gets the panel height of the newest one that's still there.
-- A removed pair's number isn't used again.
+- A removed pair's number isn't used again. Once next_pair_id is the largest integer, adding a pair
+  is refused.
 - Only pairs with a cable left to pull get a sheet. If anything on a sheet changes after printing,
   or one of its cables is taken out, the pair is flagged until the next print, and marking its cables
   as installed asks first. Pulling a cable doesn't flag it, and nor does a new name or height once

@@ -30,6 +30,7 @@ pub type Refusal =
   | no_pair(PairId)
   | no_cable(PairId, Side)
   | has_installed_cable(PairId)
+  | no_numbers_left
   // It can be done once she agrees to release these pairs.
   | held(List<PairId>)
 
@@ -45,6 +46,7 @@ pub Refusal is Shown {
       :no_pair(id) => "there's no pair {id}"
       :no_cable(id, side) => "cable {id}{side.letter} has no route"
       :has_installed_cable(id) => "pair {id} has an installed cable"
+      :no_numbers_left => "there are no pair numbers left"
       :held(ids) => "printed sheets hold {ids.size.with_noun("pair", "pairs")}"
     }
   }
@@ -180,8 +182,9 @@ fn edit_hall(edit hall: Hall, change: Change) {
       if pair.is_installed(:a) or pair.is_installed(:b) { fail Refusal.has_installed_cable(id) }
       hall.pairs.retain((other, _) => other != id)
 
-      // A file that was edited by hand may not have counted this number.
-      hall.next_pair_id = max(hall.next_pair_id, id + 1)
+      // A file that was edited by hand may not have counted this number. The largest is never
+      // given out, so counting up to that one is enough.
+      hall.next_pair_id = max(hall.next_pair_id, id.checked_add(1) else id)
     }
     :reroute(id) => if not hall.pairs.has(id) { fail Refusal.no_pair(id) }
     :install(id, side) => mark(edit hall, id, side, is_installed: true)
@@ -277,10 +280,12 @@ fn add_pair(edit hall: Hall, take pair: Pair) {
 
   // A file that was edited by hand may have used the next number.
   var id = hall.next_pair_id
-  while hall.pairs.has(id) { id += 1 }
+  while hall.pairs.has(id) { id = number_after(id) }
+  hall.next_pair_id = number_after(id)
   hall.pairs[id] = pair
-  hall.next_pair_id = id + 1
 }
+
+fn number_after(id: PairId) -> PairId { id.checked_add(1) else fail Refusal.no_numbers_left }
 
 fn mark(edit hall: Hall, id: PairId, side: Side, is_installed: Bool) {
   edit pair = hall.pairs.get(id) else fail Refusal.no_pair(id)
