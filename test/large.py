@@ -125,6 +125,20 @@ for page in pages:
     assert ("\nProtected:" in page) == (number in protected)
     assert ("NOT PROTECTED" in page) == (number not in protected)
 
+# The print holds nearly every pair. Erasing the same span of the next cross tray asks first, and
+# after a yes only the pairs that ran through it have changed.
+to_next_span = "LLLLJJJJJJjx\r"
+assert run(to_next_span + "n") == cut
+released = run(to_next_span + "y")
+check(released)
+(erased,) = set(cut["trays"]) - set(released["trays"])
+for (_, was), (_, now) in zip(cut["pairs"], released["pairs"]):
+    cables = {side: was[side] for side in "ab" if side in was}
+    if any(erased in cable["route"] for cable in cables.values()):
+        assert not now["is_held"] and now["sheet"] == "outdated"
+    else:
+        assert now["is_held"] == was["is_held"] and all(now[side] == cables[side] for side in cables)
+
 # With 30 m as the only stock, many pairs need the search for routes of even lengths. Without that
 # search, 698 are protected.
 with open("hall/plan.json", "w") as file:
