@@ -3,19 +3,8 @@
 ## Open questions
 - **Should `D` ask before it removes a held pair?** The ticket on holds doesn't list it. Here it
   doesn't ask. It says to take back the sheet, and undo brings the pair back, held.
-- **How long is a tray segment?** The spec doesn't say. Here it's the piece of tray over one floor
-  tile, so a crossing or a junction is a segment too, and two cables that meet there aren't
-  protected. Two cables may use different segments of one long run of tray.
-- **What should happen when there are no two separate routes?** Here the pair still gets its cables,
-  on routes that share as few segments as can be found, and the screen and its pull sheet say that
-  it isn't protected. The other choice would be to leave it with no cables.
-- **Who gets a tray that's nearly full?** Installed cables, then cables that already have a route,
-  then the pairs in the order they were added. No pair is moved to make room for another, so a pair
-  may go unprotected where rearranging them all would have served it.
-- **How hard should it try for an exposed pair when the stock is the limit?** If the best routes are
-  too long, both cables may take the same one, though a detour within the stock would share less: 19
-  segments in place of 13 in one small hall. In a large hall where the search gave up, they shared
-  all 72. Doing better takes a longer search after every change.
+- **Should undo ask before it takes away a cable that a held pair has gained since the print?** Here
+  it doesn't, since that cable was never on a sheet, and only undoing "installed" is meant to ask.
 
 ## Rules that must always hold
 1. A pair is called protected only when its two routes share no tray segment.
@@ -31,6 +20,8 @@
 
 ## Other rules
 - The floor runs from A1 to ZZ999. Lengths are exact to the millimeter, up to 10 km.
+- A segment is the piece of tray over one tile, so a crossing or a junction is one too, and two
+  cables that meet there aren't protected. Two cables may use different segments of one long tray.
 - A tray serves a rack that's under it, or on one of the four tiles beside it. A cable can't reach
   its rack from the segment over the pair's other rack.
 - Segments are joined only where one line was drawn through both. Drawing over a segment keeps its
@@ -43,6 +34,11 @@
   stock does reach. If there are none, cable A takes the shortest route, unless that leaves no room
   for B. A second cable shares as little as it can with the first, or takes the shortest route if
   the stock doesn't reach that far.
+- A pair with no separate routes still gets cables, and the screen and its sheet say that it isn't
+  protected. When the stock is the limit, they needn't share the fewest segments.
+- Room is first come, first served: installed cables, then held ones, then others that already have
+  a route, then the pairs in the order they were added. No pair is moved to make room for another,
+  so a pair may go unprotected where rearranging them all would have served it.
 - The search for routes that the stock reaches stops after a set amount of work, so in a large hall
   it can miss them, or the shortest of them. If it gives up on separate routes, the reason that's
   shown says so, and names a length that's enough.
@@ -67,9 +63,8 @@
   as installed asks first. Pulling a cable doesn't flag it, and nor does a new name or height once
   there's nothing left to pull.
 - Printing holds every pair that gets a sheet. Its planned cables keep their routes and lengths, even
-  if better ones appear. It may gain a missing cable, which is then held too, though undo can take
-  that back. A cable that's taken out of a held pair is held as it was, even at a length that's no
-  longer stocked.
+  if better ones appear. It may gain a missing cable, which is then held too. A cable that's taken
+  out of a held pair is held as it was, even at a length that's no longer stocked.
 - A change asks first if a held cable would lose its tray or its room, become too short or have its
   length taken out of the stock, and so does `o` if it finds better routes. The question names every
   such pair. No changes nothing, and drops the form or the line. Yes releases just those pairs, and
