@@ -73,11 +73,16 @@ pub fn PlanFile.save(edit self, plan: Plan) {
 // Makes sure that the plan that was saved last hasn't been replaced, and writes it again if it's
 // gone.
 pub fn PlanFile.keep(edit self, plan: Plan) {
+  claim if succeeds { PlanFile.check returned _ }
+
   if @check() is none { @save(plan) }
 }
 
 // Returns what's in the file, so long as it's this window's.
 fn PlanFile.check(self) -> Frozen<List<u8>>? {
+  claim if succeeds { last PlanFile.contents(_) returned found and found == result }
+  claim if succeeds and result is some(found) { @ours.has(found) }
+
   found = try @contents()
   if not @ours.has(found) { fail Replaced {} }
   found
