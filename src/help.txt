@@ -14,7 +14,7 @@ Pairs
   a, b              mark cable A or B as installed, or as taken out
   o                 look for shorter routes for its planned cables
   m, D              rename its customer, or remove the pair
-  v, p              view its pull sheet, or write all the sheets
+  v, p              view its pull sheet, or write all and hold their routes
 
   u undo    q quit    Every change is saved as it's made.
 
