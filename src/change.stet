@@ -78,7 +78,6 @@ pub fn apply(plan: Plan, change: Change, agreed: [PairId] = []) -> Plan fails Re
   prove leaves_held_cables(plan.hall, change, agreed, draft)
   sheets.flag_outdated(plan.hall, edit draft)
   prove leaves_installed_cables(plan.hall, change, draft)
-  prove leaves_held_cables(plan.hall, change, agreed, draft)
   Plan.of(draft) catch fault { panic("the router broke a rule: {fault}") }
 }
 
