@@ -1,20 +1,21 @@
 # Notes
 
 ## Open questions
-- **Should `D` ask before it removes a held pair?** The ticket on holds doesn't list it. Here it
-  doesn't ask. It says to take back the sheet, and undo brings the pair back, held.
-- **Should undo ask before it takes away a cable that a held pair has gained since the print?** Here
-  it doesn't, since that cable was never on a sheet, and only undoing "installed" is meant to ask.
+- **Should `o` shorten a pair that's too close, when no routes keep its gap?** Here it doesn't. The
+  ticket says that such a pair keeps its separate routes, and shorter ones may be closer still.
+- **Should a fully installed pair be flagged when its gap, approach or clearance changes?** Here it
+  isn't, as with a new name, since it would get no new sheet. It's still shown as TOO CLOSE.
 
 ## Rules that must always hold
-1. A pair is called protected only when its two routes share no tray segment.
+1. A pair is called protected, on the screen or on a new sheet, only when its two routes share no
+   tray segment and keep its gap.
 2. No tray holds more cables than its capacity.
 3. No chosen cable is shorter than its route, with the drops at both ends.
-4. An installed cable is never rerouted automatically.
+4. An installed cable is never rerouted automatically, whatever the gap or the approach.
 5. Every route can be pulled: it follows joined trays, from one of its racks to the other.
 6. A tray's outage list leaves out nobody who would lose service without it.
 7. A change that the screen shows as made is saved.
-8. A held pair's cables never change route or length unless she has said yes.
+8. A held pair's cables never change route or length, or are removed, unless she has said yes.
 9. A cable never stops being installed unless she has said yes.
 10. A plan that was put in the folder before her key press is never saved over.
 
@@ -29,11 +30,25 @@
 - All trays are at one height, and no rack's panel may be above it.
 - A route's length is the rise from one panel, the run between the middles of the racks' tiles, the
   drop to the other panel, and the slack at each end.
-- A pair's routes share as few segments as they can, and are then as short in total as they can be.
-  If no stock length reaches along one of them, it gets the shortest two separate routes that the
-  stock does reach. If there are none, cable A takes the shortest route, unless that leaves no room
-  for B. A second cable shares as little as it can with the first, or takes the shortest route if
-  the stock doesn't reach that far.
+- The hall's gap is 0 and its approach 1.5 m, at first and in a file from before gaps. A pair has
+  the hall's gap unless `d` gave it its own, which may be 0. Typing "hall" there gives that up.
+- Distances are straight lines between the middles of tiles. A segment isn't counted if it's no
+  farther than the approach from either of the pair's racks. A pair's clearance is the least distance
+  from a counted segment of one cable to one of the other. It keeps its gap if that's at least the
+  gap, or if there's nothing to measure.
+- A pair with separate routes that doesn't keep its gap is TOO CLOSE. One that shares a segment is
+  EXPOSED, even within the approach.
+- The clearance is shown rounded down to the millimeter, with cable A's tile and then B's. Of equal
+  places, it's the first along A. If the pair is too close, the map marks both tiles with `*`, which
+  goes before a rack's name if `z` is showing that.
+- A pair gets the shortest two routes in total that are separate, keep its gap, and fit the room and
+  the stock. Beside an installed or held cable, the other keeps away from it. If there are none, it
+  keeps any separate routes that it has, or else is routed as if it had no gap.
+- With no gap, a pair's routes share as few segments as they can, and are then as short in total as
+  they can be. If no stock length reaches along one of them, it gets the shortest two separate routes
+  that the stock does reach. If there are none, cable A takes the shortest route, unless that leaves
+  no room for B. A second cable shares as little as it can with the first, or takes the shortest
+  route if the stock doesn't reach that far.
 - A pair with no separate routes still gets cables, and the screen and its sheet say that it isn't
   protected. When the stock is the limit, they needn't share the fewest segments.
 - Room is first come, first served: installed cables, then held ones, then others that already have
@@ -42,16 +57,24 @@
 - The search for routes that the stock reaches stops after a set amount of work, so in a large hall
   it can miss them, or the shortest of them. If it gives up on separate routes, the reason that's
   shown says so, and names a length that's enough.
+- The search for routes that keep a gap misses nothing in a hall like the sample. In a large one it
+  may settle for longer routes, or give up. The reason then says so, and never that there's no way.
 - The reason shown for an unprotected pair is the first of these that's at fault: the trays as
   drawn, its installed cables, a full tray, the stock. A length that it says is needed is the least
   that would protect the pair, in the room that the other pairs leave. If `o` would protect a held
   pair, the reason is its printed sheet, and points to `o`.
 - A protected pair's planned cables move only when one's route is erased, has no room or outgrows
-  the stock, or when `o` finds shorter routes. Any other pair is tried again after each change, and
-  moves if that gives it more cables or fewer shared segments. A held pair has to be released first.
+  the stock, when it stops keeping its gap, or when `o` finds shorter routes. So lowering a gap moves
+  none. Any other pair is tried again after each change, and moves if that gives it more cables, fewer
+  shared segments or its gap. A held pair has to be released first.
+- A change that only leaves installed or held cables too close is made without a question. The notice
+  names the pairs that are no longer protected.
 - A change is refused if it would leave an installed cable without a tray, without room or too short.
   An installed cable keeps its length even if that's no longer stocked.
-- A pair with an installed cable can't be removed, and nor can a rack that a pair ends at.
+- A pair with an installed cable can't be removed, and nor can a rack that a pair ends at. Removing a
+  held pair asks first.
+- `f` stays on the selected pair if that's the only one that isn't protected. `z` also works while a
+  line or a pair is being marked, and isn't saved.
 - "Protected" is about the routes, whether or not they're installed yet. The outage list says
   separately when a tray holds a pair's only installed cable.
 - Racks have different names, whatever their case, and a pair's ends are two different racks.
@@ -60,8 +83,9 @@
   is refused.
 - Only pairs with a cable left to pull get a sheet. If anything on a sheet changes after printing,
   or one of its cables is taken out, the pair is flagged until the next print, and marking its cables
-  as installed asks first. Pulling a cable doesn't flag it, and nor does a new name or height once
-  there's nothing left to pull.
+  as installed asks first. Pulling a cable doesn't flag it, and nor does a new name, height or gap
+  once there's nothing left to pull.
+- The sheet of a pair with a gap above 0 gives that, the approach and the clearance. No other does.
 - Printing holds every pair that gets a sheet. Its planned cables keep their routes and lengths, even
   if better ones appear. It may gain a missing cable, which is then held too. A cable that's taken
   out of a held pair is held as it was, even at a length that's no longer stocked.
@@ -76,6 +100,7 @@
   before it says "Wrote", the plan may not know of the sheets in the file, so print again.
 - Undo goes back 100 changes, but not past a print or the start of the session. It asks first, naming
   the cable, only if it would take back "installed". No leaves the plan and the history as they were.
+  It doesn't ask before it takes away a cable that a held pair has gained since the print.
 - A change that can't be saved isn't made. If the disk fails at the very end of a save, the file may
   hold that change all the same, until the next save.
 - A hall is open in one window at a time, unless its folder is replaced meanwhile.
