@@ -114,11 +114,15 @@ pub fn App.perform(edit self, wanted: Change, releasing: [PairId] = []) -> ignor
 // This ends the form or the line, so that after a no she can mark cables as installed.
 fn App.ask_to_release(edit self, ids: [PairId], wanted: Change) {
   advice = "Mark any cable that's already pulled as installed first."
+  (warning, verb) = if wanted is :remove_pair(_) {
+    ("The installers may be pulling this pair from its printed sheet.", "Remove")
+  } else {
+    ("This would change cables on a printed sheet.", "Release")
+  }
+
   @mode = :browsing
-  @dialog = :question(
-    "This would change cables on a printed sheet.\n{advice}\n\nRelease {pair_numbers(ids)}?",
-    :change(wanted, releasing: ids),
-  )
+  @dialog =
+    :question("{warning}\n{advice}\n\n{verb} {pair_numbers(ids)}?", :change(wanted, releasing: ids))
 }
 
 pub fn App.undo(edit self) {

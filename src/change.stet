@@ -56,13 +56,13 @@ pub Refusal is Shown {
 // that she has said may be released.
 pub fn apply(plan: Plan, change: Change, agreed: [PairId] = []) -> Plan fails Refusal {
   claim if succeeds { leaves_installed_cables(plan.hall, change, result.hall) }
-  claim if succeeds { leaves_held_cables(plan.hall, change, agreed, result.hall) }
+  claim if succeeds { leaves_held_cables(plan.hall, agreed, result.hall) }
   claim if succeeds and change is :mark_printed { holds_all_with_work(result.hall) }
   claim if succeeds { joins_as_drawn(plan.hall.trays, change, result.hall.trays) }
   claim if succeeds { sheets.flags_moved_cables(plan.hall, result.hall) }
 
   var draft = copy plan.hall
-  edit_hall(edit draft, change)
+  edit_hall(edit draft, change, agreed)
   _ = Plan.of(as_built(draft)) catch fault { fail Refusal.breaks_rule(fault) }
 
   // Printing records the routes that are on paper, so it mustn't move them.
@@ -70,12 +70,12 @@ pub fn apply(plan: Plan, change: Change, agreed: [PairId] = []) -> Plan fails Re
     in_the_way = held_in_the_way(plan.hall, change, draft)
     release(edit draft.pairs, in_the_way, agreed)
     prove leaves_installed_cables(plan.hall, change, draft)
-    prove leaves_held_cables(plan.hall, change, agreed, draft)
+    prove leaves_held_cables(plan.hall, agreed, draft)
     routing.settle(edit draft, afresh: if change is :reroute(id) { id } else { none })
   }
 
   prove leaves_installed_cables(plan.hall, change, draft)
-  prove leaves_held_cables(plan.hall, change, agreed, draft)
+  prove leaves_held_cables(plan.hall, agreed, draft)
   sheets.flag_outdated(plan.hall, edit draft)
   prove leaves_installed_cables(plan.hall, change, draft)
   Plan.of(draft) catch fault { panic("the router broke a rule: {fault}") }
@@ -95,13 +95,10 @@ spec fn leaves_installed_cables(before: Hall, change: Change, after: Hall) -> Bo
   }
 }
 
-// A held pair stays as it is, unless she has agreed to release it or the change is to remove it.
-spec fn leaves_held_cables(before: Hall, change: Change, agreed: [PairId], after: Hall) -> Bool {
+// A held pair stays as it is, unless she has agreed to release it.
+spec fn leaves_held_cables(before: Hall, agreed: [PairId], after: Hall) -> Bool {
   every id, was in before.pairs {
-    not was.is_held
-      or agreed.has(id)
-      or (change is :remove_pair(named) and named == id)
-      or (after.pairs.get(id) is some(now) and now.keeps_hold(was))
+    not was.is_held or agreed.has(id) or (after.pairs.get(id) is some(now) and now.keeps_hold(was))
   }
 }
 
@@ -155,9 +152,9 @@ fn as_built(take hall: Hall) -> Hall {
   hall
 }
 
-fn edit_hall(edit hall: Hall, change: Change) {
+fn edit_hall(edit hall: Hall, change: Change, agreed: [PairId]) {
   claim if succeeds { leaves_installed_cables(old hall, change, hall) }
-  claim if succeeds { leaves_held_cables(old hall, change, [], hall) }
+  claim if succeeds { leaves_held_cables(old hall, agreed, hall) }
   claim if change is :mark_printed { holds_all_with_work(hall) }
   claim if succeeds { joins_as_drawn((old hall).trays, change, hall.trays) }
 
@@ -179,6 +176,7 @@ fn edit_hall(edit hall: Hall, change: Change) {
     :remove_pair(id) => {
       pair = hall.pairs.get(id) else fail Refusal.no_pair(id)
       if pair.is_installed(:a) or pair.is_installed(:b) { fail Refusal.has_installed_cable(id) }
+      if pair.is_held and not agreed.has(id) { fail Refusal.held([id]) }
       hall.pairs.retain((other, _) => other != id)
 
       // A file that was edited by hand may not have counted this number. The largest is never

@@ -307,8 +307,23 @@ test "o leaves a printed pair alone if there are no shorter routes" {
 
 test "removing a pair calls back its sheet" {
   var desk = Desk.new()
-  desk.press("{one_tray}pD")
+  desk.press("{one_tray}pDy")
   expect desk.screen.contains("Removed pair 1. Take back the printed sheet: pair 1.")
+}
+
+test "D asks before it removes a held pair, unless an installed cable rules that out" {
+  var desk = Desk.sample()
+  desk.press("pnD")
+  expect desk.screen.contains("pair 2 has an installed cable") and desk.app.dialog is none
+  printed = copy desk.app.hall()
+  desk.press("nnD")
+  expect desk.screen.contains("Remove pair 4?")
+  desk.press(each("n", "\x1b"))
+  expect desk.app.hall() == printed and desk.is_saved()
+  desk.press("Dy")
+  expect desk.app.hall().pairs.keys() == [1, 2, 3]
+  desk.press("u")
+  expect desk.app.hall() == printed
 }
 
 test "sheets that can't be written don't count as printed" {
@@ -621,8 +636,8 @@ fn Desk.back_out(edit self) {
 }
 
 // The numbers in a question that ends like "Release pairs 2, 3?".
-fn pairs_named(question: Str) -> List<Int> {
-  (_, some(list)) = question.cut_text("Release pair") else return []
+fn pairs_named(question: Str, verb: Str = "Release") -> List<Int> {
+  (_, some(list)) = question.cut_text("{verb} pair") else return []
   list.words().filter_map(word => word.trim_chars(ascii_set(",?")).to_int())
 }
 
@@ -646,10 +661,13 @@ test "whatever she does, a held pair's cables change only if she says yes to its
   for _ in 0..20 {
     before = copy desk.app.hall()
     desk.do_anything(edit rng)
-    var released = List<Int>()
+    var released = List<Int>(), removed = List<Int>()
     if desk.question() is some(text) {
       is_yes = rng.below(2) == 0
-      if is_yes { released = pairs_named(text) }
+      if is_yes {
+        (released, removed) = (pairs_named(text), pairs_named(text, "Remove"))
+      }
+
       desk.press(if is_yes { "y" } else { "n" })
       expect is_yes or desk.app.hall() == before
     }
@@ -662,7 +680,8 @@ test "whatever she does, a held pair's cables change only if she says yes to its
       expect not has_kept_cables(held[id], pairs[id]) and pairs[id].sheet is :outdated
     }
 
-    held.retain((id, _) => pairs.has(id) and not released.has(id))
+    for id in removed { expect held.has(id) and not pairs.has(id) }
+    held.retain((id, _) => not removed.has(id) and not released.has(id))
     for id, was in held { expect has_kept_cables(was, pairs[id]) }
     for id, pair in pairs {
       if is_printed or held.has(id) { held[id] = pair }
