@@ -46,6 +46,8 @@ pub type App {
   pub selected: PairId? = none,
   // Why the selected pair isn't protected. It takes a search, so it isn't found for every frame.
   pub obstacle: Obstacle? = none,
+  // Whether a rack that's under a tray is drawn as its name, in place of the tray.
+  pub shows_covered_racks: Bool = false,
   pub mode: Mode = :browsing,
   pub dialog: Dialog? = none,
   pub notice: Notice = Notice {},

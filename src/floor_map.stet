@@ -108,7 +108,10 @@ fn cell_at(app: App, marked: Highlights, here: Tile) -> List<Run> {
     reverse: true,
   }
 
-  if hall.trays.has(here) { return restyled(tray_cell(app, marked, here), style) }
+  if hall.trays.has(here) and not app.shows_covered_racks {
+    return restyled(tray_cell(app, marked, here), style)
+  }
+
   [Run { text: rack_label(rack.name), style }]
 }
 

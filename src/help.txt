@@ -5,6 +5,7 @@ The floor
   t                 lay a tray: move along it, then press Enter
   c, x              change capacities, or erase trays, in the same way
   Enter             list everyone who has a cable in this tray
+  z                 show the racks that are under trays, or the trays again
   s                 set the tile size, tray height, slack and stock
 
 Pairs

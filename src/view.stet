@@ -46,6 +46,7 @@ pub fn show(edit app: App) {
   })
 
   cursor_keys(edit app)
+  if ui.is_pressed(:char('z')) { app.shows_covered_racks = not app.shows_covered_racks }
   match app.mode {
     :browsing => browsing_keys(edit app)
     :drawing(pen, _) => drawing_keys(edit app, pen)

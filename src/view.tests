@@ -444,7 +444,7 @@ test "a screen of any size can be drawn" (columns: u8, rows: u8) {
   desk.press("j")
 }
 
-const any_key = "hjklhjklhjklrrRttcxeenNgomDabvpus?y2\r\r\r\r\t\x1b"
+const any_key = "hjklhjklhjklrrRttcxeenNgomDabvpusz?y2\r\r\r\r\t\x1b"
 
 test "whatever is typed, the screen shows what's saved" (choices: List<u8>) {
   var desk = Desk.new()
@@ -828,4 +828,17 @@ test "a pair is refused with an ordinary message when the numbers have run out" 
   desk.press_at("D3", "eleEcho\r")
   expect desk.screen.contains("Can't do that: there are no pair numbers left.")
   expect desk.app.hall().pairs == pairs and desk.is_saved()
+}
+
+test "z switches the racks that are under trays between the tray and their names" {
+  var desk = Desk.sample()
+  desk.press_at("D3", "tllllll\r\r")
+  saved = io.read("hall/plan.json")
+  expect desk.screen.lines()[4].contains("NET ╶─────────────────╴ ")
+  desk.press("z")
+  expect desk.screen.lines()[4].contains("NET 11 12 13 14 15 16 17")
+  expect io.read("hall/plan.json") == saved
+  desk.press("z")
+  expect desk.screen.lines()[4].contains("NET ╶─────────────────╴ ")
+  expect io.read("hall/plan.json") == saved and desk.app.history.size == 1
 }
