@@ -333,6 +333,19 @@ pub fn App.select_next(edit self, step: Int) {
   @select(pairs.key_at((position + step).floor_mod(pairs.size)))
 }
 
+// Goes round the list too, as far as the selected pair itself.
+pub fn App.select_unprotected(edit self) {
+  pairs = @hall().pairs
+  selected = @selected else return @tell("There are no pairs yet.")
+  position = pairs.position(selected) else panic("the selected pair exists")
+  for step in 1..=pairs.size {
+    id = pairs.key_at((position + step) % pairs.size)
+    if pairs[id].status() is not :protected { return @select(id) }
+  }
+
+  @tell("Every pair is protected.")
+}
+
 // Goes to one of the pair's racks, and the next time to the other.
 pub fn App.go_to_end(edit self, id: PairId) {
   pair = @hall().pairs[id]

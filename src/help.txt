@@ -11,6 +11,7 @@ The floor
 Pairs
   e                 mark one end on a rack, and then the other
   n, N, Tab         select the next or the previous pair
+  f                 select the next pair that isn't protected
   g                 go to its racks
   a, b              mark cable A or B as installed, or as taken out
   o                 look for shorter routes for its planned cables

@@ -64,6 +64,7 @@ fn browsing_keys(edit app: App) {
   if ui.is_pressed(:char('x'), help: "erase") { app.start_line(:erase) }
   if ui.is_pressed(:char('e'), help: "ends") { app.mark_end() }
   if app.selected is some(id) { pair_keys(edit app, id) }
+  if ui.is_pressed(:char('f')) { app.select_unprotected() }
   if ui.is_pressed(:enter) { app.show_outage() }
   if ui.is_pressed(:char('p'), help: "print") { app.print_sheets(Clock.now()) }
   if ui.is_pressed(:char('u'), help: "undo") { app.undo() }

@@ -444,7 +444,7 @@ test "a screen of any size can be drawn" (columns: u8, rows: u8) {
   desk.press("j")
 }
 
-const any_key = "hjklhjklhjklrrRttcxeenNgomDabvpusz?y2\r\r\r\r\t\x1b"
+const any_key = "hjklhjklhjklrrRttcxeenNgomDabvpuszf?y2\r\r\r\r\t\x1b"
 
 test "whatever is typed, the screen shows what's saved" (choices: List<u8>) {
   var desk = Desk.new()
@@ -841,4 +841,17 @@ test "z switches the racks that are under trays between the tray and their names
   desk.press("z")
   expect desk.screen.lines()[4].contains("NET ╶─────────────────╴ ")
   expect io.read("hall/plan.json") == saved and desk.app.history.size == 1
+}
+
+test "f goes round to a pair that isn't protected, or says that there's none" {
+  var desk = Desk.sample()
+  desk.press("{each("", "nn", "N")}f")
+  expect desk.app.selected == 3 and desk.screen.contains("Every route passes")
+  desk.lay_new_tray()
+  desk.press("nf")
+  expect desk.app.selected == 4 and desk.screen.contains("Every pair is protected.")
+
+  desk = Desk.new()
+  desk.press("f")
+  expect desk.screen.contains("There are no pairs yet.")
 }
