@@ -2,6 +2,7 @@
 import extra/term_ui as ui
 import extra/tui { Style }
 import ./app { App }
+import ./clearance
 import ./hall { Hall, PairId }
 import ./look
 import ./outage
@@ -114,6 +115,7 @@ pub fn selected_pair(app: App) {
       })
     }
 
+    ui.text("Clearance: {clearance.text(clearance.of(pair, hall.settings))}")
     if app.obstacle is some(obstacle) { ui.text("{obstacle}", style: look.caution) }
     if has_stale_sheet(pair) {
       ui.text("Its printed sheet is out of date.", style: look.alarm)

@@ -51,6 +51,12 @@ pub fn Tile.distance(self, other: Tile) -> Size {
   (@column - other.column).abs() + (@row - other.row).abs()
 }
 
+// The square of the distance in a straight line, in tiles.
+pub fn Tile.squared_distance(self, other: Tile) -> Int {
+  (across, down) = (@column - other.column, @row - other.row)
+  across * across + down * down
+}
+
 pub spec fn apart(one: Tile, other: Tile) -> Int {
   max(one.column - other.column, other.column - one.column)
     + max(one.row - other.row, other.row - one.row)

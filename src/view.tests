@@ -855,3 +855,16 @@ test "f goes round to a pair that isn't protected, or says that there's none" {
   desk.press("f")
   expect desk.screen.contains("There are no pairs yet.")
 }
+
+test "the selected pair shows its clearance, outside the approach that s sets" {
+  var desk = Desk.sample()
+  desk.press("")
+  expect desk.screen.contains("3 of 4 pairs protected")
+  expect desk.screen.contains("Clearance: 1.897 m, at E7 and F4")
+  desk.press("n")
+  expect desk.screen.contains("Clearance: 1.2 m, at F2 and F4")
+  desk.press("s\t\t\t\t2\r")
+  expect desk.screen.contains("Clearance: nothing to measure") and desk.is_saved()
+  desk.press("u")
+  expect desk.screen.contains("Clearance: 1.2 m, at F2 and F4")
+}
