@@ -199,8 +199,11 @@ fn side_effects(before: Hall, after: Hall) -> Text {
       continue
     }
 
-    if was == now { continue }
-    if was.status() is :protected and now.status() is not :protected { unprotected.push(id) }
+    if was == now and before.settings == after.settings { continue }
+    if was.status(before.settings) is :protected and now.status(after.settings) is not :protected {
+      unprotected.push(id)
+    }
+
     if Side.all.any(side => was.cable(side) is not none and now.cable(side) is none) {
       unrouted.push(id)
     }
@@ -340,7 +343,7 @@ pub fn App.select_unprotected(edit self) {
   position = pairs.position(selected) else panic("the selected pair exists")
   for step in 1..=pairs.size {
     id = pairs.key_at((position + step) % pairs.size)
-    if pairs[id].status() is not :protected { return @select(id) }
+    if pairs[id].status(@hall().settings) is not :protected { return @select(id) }
   }
 
   @tell("Every pair is protected.")

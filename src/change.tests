@@ -1,6 +1,6 @@
 import random
 import ./brute_force
-import ./fixtures { at, between, hall_with, line, planned }
+import ./fixtures { at, between, hall_with, line, no_gap, planned }
 import ./sheets
 
 const north = "A1 E1"
@@ -19,11 +19,11 @@ fn first_pair(changes: List<Change>) -> Pair { after(changes).hall.pairs[1] }
 
 test "planned cables leave a tray that's removed, and come back when it's mended" {
   cut = Change.remove_tray(line("C4"))
-  expect first_pair([cut]).status() == :exposed
-  expect first_pair([cut, :lay_tray(line("B4 D4"), 1)]).status() == :protected
+  expect first_pair([cut]).status(no_gap) == :exposed
+  expect first_pair([cut, :lay_tray(line("B4 D4"), 1)]).status(no_gap) == :protected
 
   // Drawn across the gap, it isn't joined to the old ends.
-  expect first_pair([cut, :lay_tray(line("C3 C5"), 1)]).status() == :exposed
+  expect first_pair([cut, :lay_tray(line("C3 C5"), 1)]).status(no_gap) == :exposed
 }
 
 test "a new tray isn't joined by a loose end that a file had" {
@@ -96,9 +96,11 @@ test "a held cable keeps its route and length where shorter ones would do" {
 test "a held pair gains a missing cable, which is then held too" {
   printed: List<Change> = [:remove_tray(line("C4")), :set_capacity(line("C1"), 1), :mark_printed]
   mend = Change.lay_tray(line("B4 D4"), 1)
-  expect first_pair(printed).status() == :one_cable
+  expect first_pair(printed).status(no_gap) == :one_cable
   pair = first_pair(printed + [mend])
-  expect pair.status() == :protected and pair.a == first_pair(printed).a and pair.sheet == :outdated
+  expect pair.status(no_gap) == :protected
+    and pair.a == first_pair(printed).a
+    and pair.sheet == :outdated
   expect after(printed + [mend, :remove_tray(line("C4"))]) fails Refusal.held([1])
 }
 
@@ -109,7 +111,8 @@ test "a held pair gets the room before an earlier one that isn't held, and a lat
   }
 
   narrowed = apply(Plan.of(hall), :set_capacity(line("C1"), 2)).hall
-  expect narrowed.pairs.values().map(pair => pair.status()) == [:exposed, :protected, :protected]
+  expect narrowed.pairs.values().map(pair => pair.status(no_gap))
+    == [:exposed, :protected, :protected]
   expect apply(Plan.of(hall), :set_capacity(line("C1"), 1)) fails Refusal.held([3])
 }
 
@@ -277,7 +280,11 @@ test "any day's work keeps the rules, and moves no protected pair without cause"
     expect_rules(next.hall)
     if change is :lay_tray(_, _) | :add_pair(_, _, _) | :install(_, _) | :uninstall(_, _) {
       for id, pair in current.hall.pairs {
-        if pair.status() is not :protected or loses_its_stock(current.hall, id, change) { continue }
+        if pair.status(current.hall.settings) is not :protected
+            or loses_its_stock(current.hall, id, change) {
+          continue
+        }
+
         expect next.hall.pairs[id].a?.route == pair.a?.route
         expect next.hall.pairs[id].b?.route == pair.b?.route
       }
@@ -293,7 +300,7 @@ test "any day's work keeps the rules, and moves no protected pair without cause"
   // By the end of the day, no pair could have another cable, or separate routes, if it moved alone.
   hall = current.hall
   for id, pair in hall.pairs {
-    if pair.status() is :protected { continue }
+    if pair.status(hall.settings) is :protected { continue }
     best = brute_force.best_score(hall, id, brute_force.longest_stock(hall))
     expect not best.is_protected() and best.missing == brute_force.score(hall, id).missing
   }

@@ -16,6 +16,20 @@ fn counted_segments(pair: Pair, settings: Settings, cable: Cable?) -> List<Tile>
   laid.route.filter(segment => is_counted(pair, settings, segment))
 }
 
+// Two counted segments are too close if the square of their distance, in tiles, is less than this.
+pub fn least_square(pair: Pair, settings: Settings) -> Int {
+  gap = pair.gap(settings)
+  (gap * gap).ceil_div(settings.tile_size * settings.tile_size)
+}
+
+pub fn keeps_gap(pair: Pair, settings: Settings) -> Bool {
+  least = least_square(pair, settings)
+  if least == 0 { return true }
+  under_b = counted_segments(pair, settings, pair.b)
+  counted_segments(pair, settings, pair.a)
+    .all(a => under_b.all(b => a.squared_distance(b) >= least))
+}
+
 // `length` is rounded down to the millimeter. It's between cable A at `a` and cable B at `b`.
 pub data Clearance { length: Int, a: Tile, b: Tile }
 

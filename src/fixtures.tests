@@ -1,7 +1,9 @@
 // Short ways to write tiles, cables and halls in tests.
-import ./hall { Capacity, Hall, Rack, Tray }
+import ./hall { Capacity, Hall, Rack, Settings, Tray }
 import ./pair { Cable, Pair }
 import ./tile { Tile }
+
+pub const no_gap = Settings {}
 
 pub fn at(name: Str) -> Tile { Tile.read(name) else panic("{name} isn't a tile") }
 

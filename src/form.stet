@@ -62,6 +62,7 @@ pub fn for_settings(settings: Settings) -> Form {
         label: "Stock lengths (m)",
         text: settings.stock.map(length => meters(length)).join(" "),
       },
+      Field { label: "Gap (m)", usual: meters(settings.gap) },
       Field { label: "Approach (m)", usual: meters(settings.approach) },
     ],
   }
@@ -74,7 +75,8 @@ pub fn Form.to_change(self) -> Change {
       tray_height: @fields[1].positive_length(),
       slack: @fields[2].length(),
       stock: @fields[3].stock(),
-      approach: @fields[4].length(),
+      gap: @fields[4].length(),
+      approach: @fields[5].length(),
     })
     :new_pair(from, to) => :add_pair(@fields[0].name(), from, to)
     :customer(id) => :rename_customer(id, @fields[0].name())

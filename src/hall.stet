@@ -12,6 +12,8 @@ pub data Settings {
   slack: Length = 500,
   // The lengths that can be ordered.
   stock: List<PositiveLength> = [3, 5, 7, 10, 15, 20, 25, 30, 40, 50, 75, 100].map(m => m * 1000),
+  // How far apart a pair's cables have to stay, unless it has a gap of its own.
+  gap: Length = 0,
   // Within this distance of either of its racks, a pair's cables may come together.
   approach: Length = 1500,
 }

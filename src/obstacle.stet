@@ -43,7 +43,7 @@ pub Obstacle is Shown {
 // fault.
 pub fn find(hall: Hall, id: PairId) -> Obstacle? {
   pair = hall.pairs[id]
-  if pair.status() is :protected { return none }
+  if pair.status(hall.settings) is :protected { return none }
   for (rack, other_rack) in [(pair.from, pair.to), (pair.to, pair.from)] {
     if not search.drops(rack, other_rack).any(segment => hall.trays.has(segment)) {
       name = hall.racks[rack].name

@@ -77,7 +77,8 @@ fn with_room(take hall: Hall) -> Hall {
 
 // She says yes if she's asked.
 fn is_protected_after_o(hall: Hall) -> Bool {
-  change.apply(Plan.of(hall), :reroute(1), agreed: [1]).hall.pairs[1].status() is :protected
+  change.apply(Plan.of(hall), :reroute(1), agreed: [1]).hall.pairs[1].status(hall.settings)
+    is :protected
 }
 
 // Holds what's said of pair 1 to what brute force finds.
@@ -154,7 +155,7 @@ test "a held pair's reason is its sheet exactly when o would protect it" (seed: 
   crowd(edit rng, edit hall)
   hall.settings.stock = [5000 + 500 * rng.below(16)]
   printed = change.apply(Plan.of(hall), :mark_printed).hall
-  if printed.pairs[1].is_held and printed.pairs[1].status() is not :protected {
+  if printed.pairs[1].is_held and printed.pairs[1].status(hall.settings) is not :protected {
     expect (find(printed, 1) == :held) == is_protected_after_o(printed)
     expect_true_reason(printed)
   }
@@ -179,7 +180,7 @@ test "where the search gives up, it says so, and names a length that's enough" {
   hall.settings.stock = [47_600]
   hall.pairs[1] = between("BR47", "O29")
   routing.settle(edit hall)
-  expect hall.pairs[1].status() == :exposed and find(hall, 1) == :gave_up(48_800)
+  expect hall.pairs[1].status(hall.settings) == :exposed and find(hall, 1) == :gave_up(48_800)
   hall.settings.stock = [48_800]
   expect is_protected_after_o(hall)
 }

@@ -1,7 +1,9 @@
 // A customer's two cables, and what the loss of one tray segment would do to them.
 import json { Json }
+import ./clearance
+import ./hall { Settings }
 import ./tile { Tile }
-import ./units { Name, PositiveLength }
+import ./units { Length, Name, PositiveLength }
 
 // The tray segments that a cable lies in, in order.
 pub type Route = List<Tile> where 1 <= it.size <= tile.column_count * tile.row_count
@@ -28,6 +30,8 @@ pub data Pair {
   sheet: Sheet = :unprinted,
   // The installers may be pulling its planned cables, even if its sheet has been flagged since.
   is_held: Bool = false,
+  // This is none if it has the hall's gap.
+  own_gap: Length? = none,
 }
 
 pub Pair is Json {
@@ -88,6 +92,8 @@ pub fn Pair.runs_through(self, side: Side, segment: Tile) -> Bool {
   @cable(side) is some(cable) and cable.route.has(segment)
 }
 
+pub fn Pair.gap(self, settings: Settings) -> Length { @own_gap else settings.gap }
+
 // The pair as it stands in the hall today.
 pub fn Pair.without_planned_cables(self) -> Pair {
   claim result.keeps_installed(self)
@@ -144,18 +150,20 @@ pub fn Pair.shared_segments(self) -> List<Tile> {
 
 pub table Status | label: Str {
   protected      | "protected"
+  too_close      | "TOO CLOSE"
   exposed        | "EXPOSED"
   one_cable      | "ONE CABLE"
   no_cables      | "NO CABLES"
 }
 
 // Whatever calls a pair protected, on the screen or on paper, asks this.
-pub fn Pair.status(self) -> Status {
-  claim (result is :protected)
+pub fn Pair.status(self, settings: Settings) -> Status {
+  claim (result is :protected | :too_close)
     == (@a is some(a) and @b is some(b) and every segment in a.route { not b.route.has(segment) })
 
   match (@a, @b) {
-    (some(_), some(_)) => if @shared_segments().is_empty() { :protected } else { :exposed }
+    (some(_), some(_)) if not @shared_segments().is_empty() => :exposed
+    (some(_), some(_)) => if clearance.keeps_gap(self, settings) { :protected } else { :too_close }
     (none, none) => :no_cables
     else => :one_cable
   }
@@ -210,8 +218,8 @@ pub spec fn is_cut_off_today(pair: Pair, segment: Tile) -> Bool {
 }
 
 // The promise to the customer: no one accident cuts off a pair that's called protected.
-pub proof fn protected_pair_survives(pair: Pair, accident: Tile) {
-  require pair.status() is :protected
+pub proof fn protected_pair_survives(pair: Pair, settings: Settings, accident: Tile) {
+  require pair.status(settings) is :protected
 
   claim not is_cut_off(pair, accident)
   claim if is_live(pair.a) and is_live(pair.b) { not is_cut_off_today(pair, accident) }

@@ -1,20 +1,34 @@
-import ./fixtures { at, installed, line, planned }
+import ./fixtures { at, installed, line, no_gap, planned }
 
 fn pair_of(a: Cable?, b: Cable?) -> Pair {
   Pair { customer: "Acme", from: at("A2"), to: at("E2"), a, b }
 }
 
 test "a pair is protected only if it has two routes that never meet" {
-  expect pair_of(planned("A1 E1"), planned("A3 E3")).status() == :protected
-  expect pair_of(planned("A1 E1"), planned("A1 E1")).status() == :exposed
-  expect pair_of(planned("A1 E1"), none).status() == :one_cable
-  expect pair_of(none, planned("A1 E1")).status() == :one_cable
-  expect pair_of(none, none).status() == :no_cables
+  expect pair_of(planned("A1 E1"), planned("A3 E3")).status(no_gap) == :protected
+  expect pair_of(planned("A1 E1"), planned("A1 E1")).status(no_gap) == :exposed
+  expect pair_of(planned("A1 E1"), none).status(no_gap) == :one_cable
+  expect pair_of(none, planned("A1 E1")).status(no_gap) == :one_cable
+  expect pair_of(none, none).status(no_gap) == :no_cables
+}
+
+test "separate routes are too close if their clearance is less than the pair's gap, or the hall's" {
+  pair = Pair { ..pair_of(planned("A1 J1"), planned("A3 J3")), to: at("J2") }
+  expect pair.status(Settings { gap: 1200 }) == :protected
+  expect pair.status(Settings { gap: 1201 }) == :too_close
+  expect Pair { ..pair, own_gap: 1201 }.status(no_gap) == :too_close
+  expect Pair { ..pair, own_gap: 0 }.status(Settings { gap: 1201 }) == :protected
+  expect pair.status(Settings { gap: 10_000_000, approach: 3000 }) == :protected
+}
+
+test "a segment that's shared within the approach still exposes a pair" {
+  pair = pair_of(planned("A1 E1"), planned("A1 A3 E3"))
+  expect pair.status(Settings { gap: 2000, approach: 9000 }) == :exposed
 }
 
 test "routes that only cross still share a segment" {
   crossed = pair_of(planned("A2 E2"), planned("C1 C3"))
-  expect crossed.status() == :exposed and crossed.shared_segments() == line("C2")
+  expect crossed.status(no_gap) == :exposed and crossed.shared_segments() == line("C2")
   expect crossed.impact(at("C2")) == :loses_service
   expect crossed.impact(at("B2")) == :loses_one_link
   expect crossed.impact(at("A1")) == :untouched

@@ -11,7 +11,7 @@ import ./units { meters }
 
 pub fn title(app: App) {
   pairs = app.hall().pairs
-  protected = pairs.count((_, pair) => pair.status() is :protected)
+  protected = pairs.count((_, pair) => pair.status(app.hall().settings) is :protected)
   ui.row(gap: 2, () => {
     ui.label(app.file.folder.display(), style: Style { bold: true }, width: :fill)
     if pairs.is_empty() { return }
@@ -63,7 +63,7 @@ pub fn pair_list(app: App) {
     ui.with_size((_, rows) => {
       first = position - position % max(rows, 1)
       for at in first..min(first + rows, pairs.size) {
-        pair_row(pairs.key_at(at), pairs.value_at(at), is_selected: at == position)
+        pair_row(app.hall(), pairs.key_at(at), is_selected: at == position)
       }
     })
   })
@@ -81,8 +81,9 @@ fn first_steps(hall: Hall) -> Str {
   "Press e on one rack, and then on another, to mark the ends of a pair."
 }
 
-fn pair_row(id: PairId, pair: Pair, is_selected: Bool) {
-  status = pair.status()
+fn pair_row(hall: Hall, id: PairId, is_selected: Bool) {
+  pair = hall.pairs[id]
+  status = pair.status(hall.settings)
   ui.row(gap: 1, style: Style { reverse: is_selected }, () => {
     ui.label("{id} {pair.customer}", width: :fill)
     if has_stale_sheet(pair) { ui.label("reprint", style: look.alarm) }
@@ -102,10 +103,11 @@ pub fn selected_pair(app: App) {
   id = app.selected else return
   hall = app.hall()
   pair = hall.pairs[id]
+  (status, gap) = (pair.status(hall.settings), pair.gap(hall.settings))
   ui.panel("Pair {id}: {pair.customer}", () => {
     ui.row(gap: 1, () => {
       ui.label("Rack {hall.racks[pair.from].name} to rack {hall.racks[pair.to].name}", width: :fill)
-      ui.label(pair.status().label, style: status_style(pair.status()))
+      ui.label(status.label, style: status_style(status))
     })
 
     for side in Side.all {
@@ -115,6 +117,7 @@ pub fn selected_pair(app: App) {
       })
     }
 
+    if gap > 0 { ui.label("Gap: {meters(gap)} m") }
     ui.text("Clearance: {clearance.text(clearance.of(pair, hall.settings))}")
     if app.obstacle is some(obstacle) { ui.text("{obstacle}", style: look.caution) }
     if has_stale_sheet(pair) {

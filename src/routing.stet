@@ -89,7 +89,7 @@ fn propose(hall: Hall, afresh: PairId?) -> Map<PairId, Pair> {
   while has_moved {
     has_moved = false
     for _, edit pair in pairs {
-      if pair.status() is :protected { continue }
+      if pair.status(hall.settings) is :protected { continue }
       tight = tight_spots(search, pair)
       if not improve(hall, edit search, edit pair) { continue }
       has_moved = true

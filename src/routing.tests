@@ -2,7 +2,7 @@ import random
 import ./brute_force {
   any_hall, any_uneven_hall, best_score, crowd, install_anywhere, longest_stock, score,
 }
-import ./fixtures { between, hall_with, installed, line, planned, uneven_trays }
+import ./fixtures { between, hall_with, installed, line, no_gap, planned, uneven_trays }
 import ./hall { Rack }
 import ./plan { Plan }
 
@@ -25,13 +25,13 @@ test "a new pair gets separate routes and the shortest stock for each" {
 }
 
 test "with only one way, a pair is served but exposed" {
-  expect settled(hall_with("A2 E2", [north]), [between("A2", "E2")])[0].status() == :exposed
+  expect settled(hall_with("A2 E2", [north]), [between("A2", "E2")])[0].status(no_gap) == :exposed
 }
 
 test "earlier pairs get the room first" {
   pair = between("A2", "E2")
-  statuses =
-    settled(hall_with("A2 E2", [north], capacity: 3), [pair, pair, pair]).map(each => each.status())
+  statuses = settled(hall_with("A2 E2", [north], capacity: 3), [pair, pair, pair])
+    .map(each => each.status(no_gap))
   expect statuses == [:exposed, :one_cable, :no_cables]
 }
 
@@ -39,7 +39,7 @@ test "an installed cable keeps its room, even from an earlier pair" {
   earlier = between("A2", "E2", planned(north), planned(south))
   later = between("A2", "E2", installed(north))
   pairs = settled(two_ways(capacity: 1), [earlier, later])
-  expect pairs[1] == later and pairs[0].status() == :one_cable
+  expect pairs[1] == later and pairs[0].status(no_gap) == :one_cable
 }
 
 test "installed cables stay together when a second way opens, but a planned one moves" {
@@ -62,14 +62,14 @@ test "room that a later pair leaves goes to an earlier one" {
   waiting = between("A2", "C2")
   together = between("A2", "E2", planned(north), planned(north))
   pairs = settled(hall, [waiting, together])
-  expect pairs[1].status() == :protected and pairs[0].status() == :one_cable
+  expect pairs[1].status(no_gap) == :protected and pairs[0].status(no_gap) == :one_cable
 }
 
 test "room that a pair leaves goes to the first that's waiting, not to the next after it" {
   hall = hall_with("A2 E2 C2", ["A1 E1", "A3 B3 B4 E4 E3"], capacity: 2)
   waiting = between("A2", "C2")
   together = between("A2", "E2", planned(north), planned(north))
-  statuses = settled(hall, [waiting, together, waiting]).map(each => each.status())
+  statuses = settled(hall, [waiting, together, waiting]).map(each => each.status(no_gap))
   expect statuses == [:one_cable, :protected, :no_cables]
 }
 
@@ -80,7 +80,7 @@ test "a route that no stock length reaches isn't used" {
   expect pair.a?.route == line(north) and pair.b?.route == line(north)
 
   hall.settings.stock = [6000]
-  expect settled(hall, [pair])[0].status() == :no_cables
+  expect settled(hall, [pair])[0].status(no_gap) == :no_cables
 }
 
 fn routed(take hall: Hall) -> Hall {
@@ -172,7 +172,7 @@ test "two routes of even lengths are found where the shortest two outgrow the st
   var hall = hall_with("B3 F6", uneven_trays)
   hall.settings.stock = [8000]
   pair = settled(hall, [between("B3", "F6")])[0]
-  expect pair.status() == :protected and pair.a?.length == 8000 and pair.b?.length == 8000
+  expect pair.status(no_gap) == :protected and pair.a?.length == 8000 and pair.b?.length == 8000
 }
 
 test "a pair gets two cables where the shortest route would leave no room for a second" {
@@ -180,5 +180,5 @@ test "a pair gets two cables where the shortest route would leave no room for a 
   var hall = hall_with("A4 I4", ["B4 H4", "C4 C3 G3 G4", "A5 E5 E4", "G3 G1 J1 J4"], capacity: 1)
   for segment in line("G4 H4") { hall.trays[segment].capacity = 2 }
   hall.settings.stock = [8600]
-  expect settled(hall, [between("A4", "I4")])[0].status() == :exposed
+  expect settled(hall, [between("A4", "I4")])[0].status(no_gap) == :exposed
 }

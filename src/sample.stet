@@ -45,6 +45,7 @@ fn rack(column: Int, row: Int, name: Str) -> Change {
 }
 
 test "the sample has one pair to put right" {
-  expect plan().hall.pairs.values().map(pair => pair.status())
+  hall = plan().hall
+  expect hall.pairs.values().map(pair => pair.status(hall.settings))
     == [:protected, :protected, :exposed, :protected]
 }

@@ -2,7 +2,8 @@
 // to pull. They're plain text, with a form feed between pages.
 import time
 import unicode
-import ./hall { Hall, Measure, PairId }
+import ./clearance
+import ./hall { Hall, Measure, PairId, Settings }
 import ./pair { Cable, Pair, Route, Side }
 import ./plan { Plan }
 import ./tile { Direction, Tile }
@@ -49,7 +50,8 @@ pub fn for_pair(plan: Plan, id: PairId) -> Text {
   hall = plan.hall
   pair = hall.pairs[id]
   var page = "PULL SHEET: pair {id}, {pair.customer}\n"
-  page.add("From {rack_at(hall, pair.from)} to {rack_at(hall, pair.to)}\n{verdict(pair)}\n")
+  page.add("From {rack_at(hall, pair.from)} to {rack_at(hall, pair.to)}\n")
+  page.add("{verdict(pair, hall.settings)}\n{promise(pair, hall.settings)}")
   for side in Side.all {
     page.add("\nCable {id}{side.letter}: ")
     match pair.cable(side) {
@@ -63,13 +65,22 @@ pub fn for_pair(plan: Plan, id: PairId) -> Text {
 
 fn rack_at(hall: Hall, place: Tile) -> Text { "rack {hall.racks[place].name} at {place}" }
 
-fn verdict(pair: Pair) -> Text {
-  match pair.status() {
+fn verdict(pair: Pair, settings: Settings) -> Text {
+  match pair.status(settings) {
     :protected => "Protected: the two routes share no tray segment. Follow them exactly."
+    :too_close => "NOT PROTECTED: the two routes are closer than the gap."
     :exposed => "NOT PROTECTED: both cables run through {stretches(pair.shared_segments())}."
     :one_cable => "NOT PROTECTED: only one cable has a route."
     :no_cables => "NOT PROTECTED: neither cable has a route."
   }
+}
+
+// This is empty for a pair with no gap.
+fn promise(pair: Pair, settings: Settings) -> Text {
+  gap = pair.gap(settings)
+  if gap == 0 { return "" }
+  "Gap: {meters(gap)} m, outside an approach of {meters(settings.approach)} m to either rack\n"
+    + "Clearance: {clearance.text(clearance.of(pair, settings))}\n"
 }
 
 fn stretches(segments: [Tile]) -> Text {
@@ -173,12 +184,13 @@ fn is_same_or_pulled(was: Cable?, now: Cable?) -> Bool {
 }
 
 // What a sheet says besides its cables' routes and stock lengths.
-data Particulars { customer: Text, racks: List<Text>, measures: List<Measure> }
+data Particulars { customer: Text, racks: List<Text>, promise: Text, measures: List<Measure> }
 
 fn particulars(hall: Hall, pair: Pair) -> Particulars {
   Particulars {
     customer: pair.customer,
     racks: [rack_at(hall, pair.from), rack_at(hall, pair.to)],
+    promise: promise(pair, hall.settings),
     measures: Side.all.filter_map(side => hall.measure(pair, (try pair.cable(side)).route)),
   }
 }

@@ -74,3 +74,18 @@ test "the cover counts what's left to pull, and finished pairs get no page" {
   expect pages[1..].map(page => page.lines()[0])
     == ["PULL SHEET: pair 2, Acme", "PULL SHEET: pair 3, Acme"]
 }
+
+test "a sheet gives the gap, the approach and the clearance, if the pair has a gap" {
+  var hall = copy plan_with([between("A2", "E2", planned(north), planned(south))]).hall
+  hall.settings.approach = 1000
+  expect for_pair(Plan.of(hall), 1).lines()[3] == ""
+  hall.settings.gap = 1800
+  expect for_pair(Plan.of(hall), 1).lines()[2..5].join("\n") == """
+    Protected: the two routes share no tray segment. Follow them exactly.
+    Gap: 1.8 m, outside an approach of 1 m to either rack
+    Clearance: 1.8 m, at C1 and C4
+    """
+  hall.settings.gap = 1801
+  expect for_pair(Plan.of(hall), 1).lines()[2]
+    == "NOT PROTECTED: the two routes are closer than the gap."
+}

@@ -99,3 +99,10 @@ test "a hall is open in one window at a time" {
   _lock = lock("hall")
   expect lock("hall") fails Unusable.in_use
 }
+
+test "a file from before gaps opens with no gap, and an approach of 1.5 m" {
+  kept = saved_plan()
+  edit_file(`,"gap":0,"approach":1500`, "")
+  expect not io.read_text("hall/plan.json").contains("gap")
+  expect load("hall")?.hall == kept.hall
+}

@@ -536,10 +536,12 @@ test "o asks before it moves a held pair, and undo holds it again" {
   desk.press("oy")
   moved = desk.app.hall().pairs[3]
   expect Side.all.count(side => moved.runs_through(side, at("H12"))) == 1
-  expect moved.status() is :protected and moved.sheet is :outdated
+  expect moved.status(desk.app.hall().settings) is :protected and moved.sheet is :outdated
 
   desk.press("u")
-  expect desk.app.hall().pairs[3] == held and held.status() is :exposed and held.sheet is :current
+  expect desk.app.hall().pairs[3] == held
+    and held.status(desk.app.hall().settings) is :exposed
+    and held.sheet is :current
   desk.press_at("A1", "r")
   expect desk.app.hall().pairs[3] == held
 }
@@ -557,7 +559,7 @@ test "erasing a held cable's tray asks first, and releases just that pair" {
   desk.press("x\ry")
   pairs = desk.app.hall().pairs
   expect not desk.app.hall().trays.has(at("K7")) and desk.app.mode is :browsing
-  expect pairs[4].status() is :protected and pairs[4].sheet is :outdated
+  expect pairs[4].status(desk.app.hall().settings) is :protected and pairs[4].sheet is :outdated
   expect pairs[2] == printed.pairs[2] and pairs[3] == printed.pairs[3]
 }
 
@@ -578,7 +580,8 @@ test "a capacity asks too, if a held cable would have no room" {
   desk.press_at("G10", "pc\r1\r")
   expect desk.question() is some(text) and pairs_named(text) == [3]
   desk.press("y")
-  expect desk.app.hall().pairs[3].status() is :one_cable and desk.app.last_capacity == 1
+  expect desk.app.hall().pairs[3].status(desk.app.hall().settings) is :one_cable
+    and desk.app.last_capacity == 1
 }
 
 test "the question names every pair, and scrolls if there are too many for the screen" {
@@ -863,8 +866,31 @@ test "the selected pair shows its clearance, outside the approach that s sets" {
   expect desk.screen.contains("Clearance: 1.897 m, at E7 and F4")
   desk.press("n")
   expect desk.screen.contains("Clearance: 1.2 m, at F2 and F4")
-  desk.press("s\t\t\t\t2\r")
+  desk.press(approach("2"))
   expect desk.screen.contains("Clearance: nothing to measure") and desk.is_saved()
   desk.press("u")
   expect desk.screen.contains("Clearance: 1.2 m, at F2 and F4")
+}
+
+fn hall_gap(meters: Str) -> Text { "s\t\t\t\t{meters}\r" }
+fn approach(meters: Str) -> Text { "s\t\t\t\t\t{meters}\r" }
+
+test "a gap that installed and held cables don't keep is set without a question, and names them" {
+  var desk = Desk.sample()
+  desk.press("p")
+  printed = copy desk.app.hall().pairs
+  desk.press(hall_gap("2"))
+  expect desk.app.dialog is none
+    and desk.app.notice.text.contains("No longer protected: pairs 1, 2.")
+  expect desk.screen.contains("1 of 4 pairs protected") and desk.screen.contains("Gap: 2 m")
+  expect desk.screen.count("TOO CLOSE") == 3 and desk.is_saved()
+  for id, was in printed { expect has_kept_cables(was, desk.app.hall().pairs[id]) }
+}
+
+test "a new approach flags a sheet only if the pair has a gap" {
+  var desk = Desk.sample()
+  desk.press("p{approach("1.501")}")
+  expect not desk.screen.contains("reprint")
+  desk.press("{hall_gap("1")}p{approach("1.5")}")
+  expect desk.app.notice.text.contains("Take back the printed sheet: pairs 2, 3, 4.")
 }
