@@ -9,7 +9,7 @@ import ./plan { Plan }
 import ./sheets
 import ./store { PlanFile }
 import ./tile { Direction, Tile }
-import ./units { Length }
+import ./units { Length, meters }
 
 const max_undo_steps = 100
 const max_pairs_named = 8
@@ -237,6 +237,8 @@ fn summary(done: Change, before: Hall, after: Hall) -> Text {
     :set_settings(_) => "Changed the settings"
     :add_pair(customer, _, _) => "Added pair {after.next_pair_id - 1} for {customer}"
     :rename_customer(id, customer) => "Pair {id} is for {customer}"
+    :set_gap(id, some(gap)) => "Pair {id} has a gap of {meters(gap)} m"
+    :set_gap(id, none) => "Pair {id} has the hall's gap"
     :remove_pair(id) => "Removed pair {id}"
     :reroute(id) => "Rerouted pair {id}"
     :install(id, side) => "Marked cable {id}{side.letter} as installed"

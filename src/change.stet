@@ -5,7 +5,7 @@ import ./plan { Fault, Plan }
 import ./routing
 import ./sheets
 import ./tile { Tile, apart }
-import ./units { Name }
+import ./units { Length, Name }
 
 pub type Change =
   | put_rack(Tile, Rack)
@@ -17,6 +17,8 @@ pub type Change =
   | set_settings(Settings)
   | add_pair(customer: Name, from: Tile, to: Tile)
   | rename_customer(PairId, Name)
+  // With none, the pair has the hall's gap.
+  | set_gap(PairId, Length?)
   | remove_pair(PairId)
   | reroute(PairId)
   | install(PairId, Side)
@@ -172,6 +174,10 @@ fn edit_hall(edit hall: Hall, change: Change, agreed: [PairId]) {
     :rename_customer(id, customer) => {
       edit pair = hall.pairs.get(id) else fail Refusal.no_pair(id)
       pair.customer = customer
+    }
+    :set_gap(id, gap) => {
+      edit pair = hall.pairs.get(id) else fail Refusal.no_pair(id)
+      pair.own_gap = gap
     }
     :remove_pair(id) => {
       pair = hall.pairs.get(id) else fail Refusal.no_pair(id)

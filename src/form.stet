@@ -5,6 +5,9 @@ import ./hall { Capacity, PairId, Rack, Settings }
 import ./tile { Tile }
 import ./units { Length, Name, PositiveLength, meters }
 
+// What she types to return a pair to the hall's gap.
+const halls_gap = "hall"
+
 // If `text` is left empty, the answer is `usual`.
 pub data Field { label: Text, text: Text = "", usual: Text = "" }
 
@@ -14,6 +17,7 @@ pub type Purpose =
   | capacity(List<Tile>)
   | new_pair(from: Tile, to: Tile)
   | customer(PairId)
+  | gap(PairId)
   | settings
 
 pub data Form { title: Text, purpose: Purpose, fields: List<Field> }
@@ -50,6 +54,15 @@ pub fn for_customer(id: PairId, usual: Name) -> Form {
   Form { title: "Pair {id}", purpose: :customer(id), fields: [Field { label: "Customer", usual }] }
 }
 
+pub fn for_gap(id: PairId, own_gap: Length?, settings: Settings) -> Form {
+  usual: Text = if own_gap is some(gap) { meters(gap) } else { halls_gap }
+  Form {
+    title: "Gap for pair {id} (the hall's is {meters(settings.gap)} m)",
+    purpose: :gap(id),
+    fields: [Field { label: "Gap (m, or {halls_gap})", usual }],
+  }
+}
+
 pub fn for_settings(settings: Settings) -> Form {
   Form {
     title: "Settings",
@@ -80,6 +93,7 @@ pub fn Form.to_change(self) -> Change {
     })
     :new_pair(from, to) => :add_pair(@fields[0].name(), from, to)
     :customer(id) => :rename_customer(id, @fields[0].name())
+    :gap(id) => :set_gap(id, @fields[0].own_gap())
     :new_tray(line) => :lay_tray(line, @fields[0].capacity())
     :capacity(line) => :set_capacity(line, @fields[0].capacity())
     :rack(place) =>
@@ -98,6 +112,10 @@ fn Field.name(self) -> Name { Name.of(@answer()) else fail @invalid("a name") }
 
 fn Field.length(self) -> Length {
   units.read_meters(@answer()) else fail @invalid("meters, such as 2.4")
+}
+
+fn Field.own_gap(self) -> Length? {
+  if @answer().equals_no_case_ascii(halls_gap) { none } else { @length() }
 }
 
 fn Field.capacity(self) -> Capacity {

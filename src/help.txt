@@ -6,7 +6,7 @@ The floor
   c, x              change capacities, or erase trays, in the same way
   Enter             list everyone who has a cable in this tray
   z                 show the racks that are under trays, or the trays again
-  s                 set the tile size, tray height, slack and stock
+  s                 set the tile size, tray height, slack, stock, gap and approach
 
 Pairs
   e                 mark one end on a rack, and then the other
@@ -15,6 +15,7 @@ Pairs
   g                 go to its racks
   a, b              mark cable A or B as installed, or as taken out
   o                 look for shorter routes for its planned cables
+  d                 give it a gap of its own, or type "hall" for the hall's
   m, D              rename its customer, or remove the pair
   v, p              view its pull sheet, or write all and hold their routes
 

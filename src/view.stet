@@ -85,6 +85,10 @@ fn pair_keys(edit app: App, id: PairId) {
     app.dialog = :form(form.for_customer(id, app.hall().pairs[id].customer))
   }
 
+  if ui.is_pressed(:char('d')) {
+    app.dialog = :form(form.for_gap(id, app.hall().pairs[id].own_gap, app.hall().settings))
+  }
+
   if ui.is_pressed(:char('D')) { app.perform(:remove_pair(id)) }
 }
 

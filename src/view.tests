@@ -6,7 +6,7 @@ import system { FakeDisk }
 import ./brute_force
 import ./fixtures { at, between, hall_with, planned }
 import ./obstacle
-import ./pair { Pair, Side }
+import ./pair { Pair, Side, Status }
 import ./plan { Plan }
 import ./sample
 import ./sheets
@@ -444,7 +444,7 @@ test "a screen of any size can be drawn" (columns: u8, rows: u8) {
   desk.press("j")
 }
 
-const any_key = "hjklhjklhjklrrRttcxeenNgomDabvpuszf?y2\r\r\r\r\t\x1b"
+const any_key = "hjklhjklhjklrrRttcxeenNgomDabvpuszfd?y2\r\r\r\r\t\x1b"
 
 test "whatever is typed, the screen shows what's saved" (choices: List<u8>) {
   var desk = Desk.new()
@@ -894,3 +894,28 @@ test "a new approach flags a sheet only if the pair has a gap" {
   desk.press("{hall_gap("1")}p{approach("1.5")}")
   expect desk.app.notice.text.contains("Take back the printed sheet: pairs 2, 3, 4.")
 }
+
+test "d gives a pair its own gap or the hall's, which is saved and undone" {
+  var desk = Desk.sample()
+  desk.press("{hall_gap("2")}d1.897\r")
+  expect desk.screen.contains("Pair 1 has a gap of 1.897 m.") and desk.status(1) is :protected
+  desk.press("d1.898\r")
+  expect desk.screen.contains("No longer protected: pair 1.") and desk.is_saved()
+  desk.press("d\r")
+  expect desk.screen.contains("Nothing changed.") and desk.screen.contains("Gap: 1.898 m")
+  desk.press("dhall\r")
+  expect desk.screen.contains("Gap: 2 m") and desk.app.hall().pairs[1].own_gap is none
+  desk.press("d0\r")
+  expect not desk.screen.contains("Gap:") and desk.status(1) is :protected
+  desk.press("uu")
+  expect desk.screen.contains("Gap: 1.898 m") and desk.is_saved()
+}
+
+test "a gap or an approach that isn't a length is refused" {
+  var desk = Desk.sample()
+  typed = each("-1", "wide")
+  desk.press(each("nd{typed}\r", hall_gap(typed), approach(typed)))
+  expect desk.screen.contains("type meters") and desk.app.history.is_empty()
+}
+
+fn Desk.status(self, id: PairId) -> Status { @app.hall().pairs[id].status(@app.hall().settings) }
