@@ -2,13 +2,17 @@
 import extra/term_ui as ui
 import extra/tui { Frame, Run, Style }
 import ./app { App, Pen }
+import ./clearance
+import ./hall { Settings }
 import ./look { muted }
-import ./pair { Cable }
+import ./pair { Cable, Pair }
 import ./tile { Column, Direction, Row, Tile }
 
 const tile_width = 3
 const ruler_width = 4
 const ruler_height = 1
+
+const too_close_mark = "*"
 
 const cursor_style = Style { color: :black, background: :yellow }
 
@@ -56,12 +60,13 @@ fn draw(edit frame: Frame, app: App, columns: Int, rows: Int) {
 }
 
 // The tiles that stand out from the rest of the map: the line that's being drawn, and one pair's
-// routes and racks.
+// routes and racks, and where its cables are nearest if that's too close.
 data Highlights {
   line: Set<Tile> = Set(),
   a: Map<Tile, Ways> = Map(),
   b: Map<Tile, Ways> = Map(),
   ends: List<Tile> = [],
+  too_close: List<Tile> = [],
 }
 
 // A bit for each way that a line leaves a tile: north 1, east 2, south 4 and west 8. It's also the
@@ -82,7 +87,19 @@ fn highlights(app: App) -> Highlights {
   if app.mode is :pairing(from) { return Highlights { ends: [from] } }
   line = if app.mode is :drawing(_, tiles) { Set.of(tiles) } else { Set<Tile>() }
   pair = app.hall().pairs[app.selected else return Highlights { line }]
-  Highlights { line, a: course(pair.a), b: course(pair.b), ends: [pair.from, pair.to] }
+  Highlights {
+    line,
+    a: course(pair.a),
+    b: course(pair.b),
+    ends: [pair.from, pair.to],
+    too_close: too_close_at(pair, app.hall().settings),
+  }
+}
+
+fn too_close_at(pair: Pair, settings: Settings) -> List<Tile> {
+  if pair.status(settings) is not :too_close { return [] }
+  least = clearance.of(pair, settings) else panic("something is too close")
+  [least.a, least.b]
 }
 
 fn course(cable: Cable?) -> Map<Tile, Ways> {
@@ -112,7 +129,8 @@ fn cell_at(app: App, marked: Highlights, here: Tile) -> List<Run> {
     return restyled(tray_cell(app, marked, here), style)
   }
 
-  [Run { text: rack_label(rack.name), style }]
+  mark = if marked.too_close.has(here) { too_close_mark } else { "" }
+  [Run { text: mark + rack_label(rack.name, tile_width - mark.size), style }]
 }
 
 fn restyled(runs: [Run], style: Style) -> List<Run> {
@@ -132,6 +150,7 @@ fn tray_cell(app: App, marked: Highlights, here: Tile) -> List<Run> {
   is_full = app.plan.loads.get(here) == app.hall().capacity(here)
   bare = if is_full { look.caution } else { Style {} }
   middle = match (a, b) {
+    _ if marked.too_close.has(here) => Run { text: too_close_mark, style: look.alarm }
     (some(_), some(_)) => Run { text: "!", style: look.alarm }
     (some(ways), none) => Run { text: "{heavy_lines[ways]}", style: look.cable(:a) }
     (none, some(ways)) => Run { text: "{double_lines[ways]}", style: look.cable(:b) }
@@ -156,14 +175,14 @@ fn goes(line: Ways?, direction: Direction) -> Bool {
 }
 
 // Names in a row tend to differ at their ends, so a long one loses its start.
-fn rack_label(name: Str) -> Text {
+fn rack_label(name: Str, width: Int) -> Text {
   var label = ""
   for _, char in reverse name.char_list() {
-    if tui.display_width("{char}{label}") > tile_width { break }
+    if tui.display_width("{char}{label}") > width { break }
     label = "{char}{label}"
   }
 
-  " ".repeat(tile_width - tui.display_width(label)) + label
+  " ".repeat(width - tui.display_width(label)) + label
 }
 
 // Neighbors differ in shade, so that a row of racks doesn't look like one.

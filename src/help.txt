@@ -23,5 +23,7 @@ Pairs
 
 The map
   ━━━ cable A    ═══ cable B    ━!━ both    yellow: a full tray
+  ━*━ where the cables are nearest, if that's less than their gap
   A tray serves a rack that's under it, or on one of the four tiles
   beside it. Trays join only where one line was drawn through both.
+  A pair's cables must keep its gap, except within the approach to its racks.

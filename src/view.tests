@@ -11,6 +11,7 @@ import ./plan { Plan }
 import ./sample
 import ./sheets
 import ./store { PlanFile }
+import ./tile { Tile }
 
 with Fs, Disk, FileInfo, FileControl = FakeDisk.new()
 
@@ -919,3 +920,29 @@ test "a gap or an approach that isn't a length is refused" {
 }
 
 fn Desk.status(self, id: PairId) -> Status { @app.hall().pairs[id].status(@app.hall().settings) }
+
+// The tiles that have this mark on a map that hasn't scrolled.
+fn Desk.tiles_marked(self, mark: Char) -> Text {
+  var tiles = List<Text>()
+  for row, text in @screen.lines()[2..14] {
+    for x, char in text.char_list()[4..43] {
+      if char == mark { tiles.push("{Tile { column: x / 3, row }}") }
+    }
+  }
+
+  tiles.join(" ")
+}
+
+test "the map marks where a pair is nearest, only if that's too close, and even on a rack's name" {
+  var desk = Desk.sample()
+  desk.press("d1.897\r")
+  expect desk.tiles_marked('*') == ""
+  desk.press("d1.898\r")
+  expect desk.tiles_marked('*') == "F4 E7"
+  desk.press_at("F4", "r")
+  expect desk.tiles_marked('*') == "F4 E7"
+  desk.press("z")
+  expect desk.tiles_marked('*') == "F4 E7" and desk.screen.contains("*18")
+  desk.press("n")
+  expect desk.tiles_marked('*') == ""
+}
