@@ -8,8 +8,9 @@ import ./tile { Tile }
 
 const floor_size = 7
 
-// `segments` has a bit for each tile of the route. `needed` is the length of cable that it takes.
-pub data Way { route: List<Tile>, segments: u64, needed: Int }
+// `segments` has a bit for each tile of the route, and `too_near` for each where the other cable
+// would break the gap. `needed` is the length of cable that it takes.
+pub data Way { route: List<Tile>, segments: u64, too_near: u64, needed: Int }
 
 fn bit(segment: Tile) -> u64 { u64(1) << (segment.row * floor_size + segment.column) }
 
@@ -22,7 +23,29 @@ pub fn way_along(hall: Hall, pair: Pair, route: [Tile]) -> Way {
   ends = [pair.from, pair.to].sum(
     rack => hall.settings.tray_height - hall.racks[rack].panel_height + hall.settings.slack
   )
-  Way { route, segments: route.sum(bit), needed: steps * hall.settings.tile_size + ends }
+  Way {
+    route,
+    segments: route.sum(bit),
+    too_near: too_near(hall, pair, route),
+    needed: steps * hall.settings.tile_size + ends,
+  }
+}
+
+fn millimeters(hall: Hall, one: Tile, other: Tile) -> F64 {
+  across = F64((one.column - other.column) * hall.settings.tile_size)
+  down = F64((one.row - other.row) * hall.settings.tile_size)
+  (across * across + down * down).sqrt()
+}
+
+fn too_near(hall: Hall, pair: Pair, route: [Tile]) -> u64 {
+  promised = pair.own_gap else hall.settings.gap
+  if promised == 0 { return 0 }
+  counted = hall.trays.keys().filter(segment => {
+    [pair.from, pair.to].all(rack => millimeters(hall, segment, rack) > F64(hall.settings.approach))
+  })
+
+  own = route.filter(segment => counted.has(segment))
+  counted.filter(there => own.any(here => millimeters(hall, here, there) < F64(promised))).sum(bit)
 }
 
 // Every route between a pair's racks that doesn't cross itself, however full the trays are.
@@ -58,21 +81,22 @@ pub fn room_for(hall: Hall, id: PairId, segment: Tile) -> Int {
   hall.trays[segment].capacity - cables.count(cable => cable.route.has(segment))
 }
 
-// How many cables a pair lacks, how many segments they share, and their length in all. Less is
-// better, in that order.
-pub data Score { missing: Int, shared: Int, needed: Int }
+// How many cables a pair lacks, how many segments they share, whether separate ones are too close,
+// and their length in all. Less is better, in that order.
+pub data Score { missing: Int, shared: Int, is_too_close: Bool = false, needed: Int }
 
-Score is Ordered
+pub Score is Ordered
 
-pub fn Score.is_protected(self) -> Bool { @missing == 0 and @shared == 0 }
+pub fn Score.is_protected(self) -> Bool { @missing == 0 and @shared == 0 and not @is_too_close }
 
 // Stands for a side that has no cable.
-const no_way = Way { route: [], segments: 0, needed: 0 }
+const no_way = Way { route: [], segments: 0, too_near: 0, needed: 0 }
 
-fn score_of(a: Way, b: Way) -> Score {
+pub fn score_of(a: Way, b: Way) -> Score {
   Score {
     missing: Int(a.segments == 0) + Int(b.segments == 0),
     shared: (a.segments & b.segments).count_ones(),
+    is_too_close: (a.segments & b.segments) == 0 and (a.too_near & b.segments) != 0,
     needed: a.needed + b.needed,
   }
 }
@@ -164,6 +188,23 @@ pub fn any_uneven_hall(edit rng: random.Rng) -> Hall {
   hall
 }
 
+// Racks at B4 and F4, with trays that often offer near and far ways between them. Pair 1 has a gap,
+// which is sometimes a whole number of tiles, as the approach is.
+pub fn any_hall_with_gap(edit rng: random.Rng) -> Hall {
+  var lines: List<Text> = ["B1 B7", "F1 F7"]
+  for row in rng.sample([1, 2, 3, 4, 5, 6, 7], 3) { lines.push("B{row} F{row}") }
+  (start, end) = (any_tile(edit rng), any_tile(edit rng))
+  lines.push("{start} {Tile { ..start, row: end.row }} {end}")
+  var hall = hall_with("B4 F4", lines.map(corners => corners[..]))
+  for _, edit tray in hall.trays { tray.capacity = 1 + rng.below(3) }
+  hall.pairs[1] = between("B4", "F4")
+  if rng.below(3) == 0 { hall = any_hall(edit rng) }
+  hall.settings.gap = 600 + 300 * rng.below(9)
+  hall.settings.approach = 300 * rng.below(6)
+  if rng.below(2) == 0 { hall.pairs[1].own_gap = 601 + rng.below(2000) }
+  hall
+}
+
 // Installs a cable on any route that has room, however long or badly chosen that is.
 pub fn install_anywhere(edit rng: random.Rng, edit hall: Hall, id: PairId, side: Side) {
   pair = hall.pairs[id]
@@ -192,4 +233,16 @@ test "the model finds what can be seen by eye" {
   expect best_score(hall, 1, 7400) == Score { missing: 0, shared: 0, needed: 6200 + 7400 }
   expect best_score(hall, 1, 7399) == Score { missing: 0, shared: 5, needed: 6200 + 6200 }
   expect best_score(hall, 1, 6199) == Score { missing: 2, shared: 0, needed: 0 }
+}
+
+test "the model measures a gap as the eye does" {
+  var hall = hall_with("A2 G2", ["A1 G1", "A3 G3", "A3 A4 G4 G3"])
+  hall.pairs[1] = between("A2", "G2")
+  bests = [1200, 1201, 1801].map(promised => {
+    hall.settings.gap = promised
+    best = best_score(hall, 1, 20_000)
+    (best.is_protected(), best.needed)
+  })
+
+  expect bests == [(true, 7400 + 7400), (true, 7400 + 8600), (false, 7400 + 7400)]
 }

@@ -21,7 +21,7 @@ pub type Goal =
 pub type Outcome = found(Route, Route) | impossible | gave_up
 
 // Segments are known by their positions in the Search.
-data Walk { segments: List<Int>, steps: Int }
+pub data Walk { segments: List<Int>, steps: Int }
 data Choice { walk: Walk, barred: List<Int> = [] }
 
 // `starts` and `ends` say how far each of a rack's trays is from it, and `to_go` how far any
@@ -106,11 +106,11 @@ pub fn choke_points(hall: Hall, search: Search, pair: Pair, length: Int) -> List
 
 fn total(both: (Choice, Choice)) -> Int { both.0.walk.steps + both.1.walk.steps }
 
-fn route_of(search: Search, walk: Walk) -> Route {
+pub fn route_of(search: Search, walk: Walk) -> Route {
   walk.segments.map(position => search.segments.key_at(position))
 }
 
-fn reaches(search: Search, rack: Tile, other_rack: Tile) -> Map<Int, Int> {
+pub fn reaches(search: Search, rack: Tile, other_rack: Tile) -> Map<Int, Int> {
   var found = Map<Int, Int>()
   for segment in drops(rack, other_rack).filter(each => search.has_room([each])) {
     found[search.segments.position(segment) else panic("it has room")] = segment.distance(rack)
@@ -120,7 +120,7 @@ fn reaches(search: Search, rack: Tile, other_rack: Tile) -> Map<Int, Int> {
 }
 
 // `ends` has the nearest first. A segment that's full, or leads nowhere, has no distance.
-fn distances(search: Search, ends: Map<Int, Int>) -> List<Int?> {
+pub fn distances(search: Search, ends: Map<Int, Int>) -> List<Int?> {
   var found = List<Int?>.filled(search.segments.size, none), queue = Deque<(Int, Int)>()
   for segment, steps in ends {
     found[segment] = steps

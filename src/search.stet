@@ -71,6 +71,30 @@ pub fn Search.vacate(edit self, route: [Tile]) {
   for segment in route { @segments[segment] += 1 }
 }
 
+// Visits the position of each segment whose squared distance from `middle` is less than `square`.
+pub fn Search.for_each_near(self, middle: Tile, square: Int, visit: fn(Int)) {
+  radius = max(square - 1, 0).isqrt()
+  if 4 * square > @segments.size {
+    for position in 0..@segments.size {
+      if @segments.key_at(position).squared_distance(middle) < square { visit(position) }
+    }
+
+    return
+  }
+
+  for row in max(middle.row - radius, 0)..min(middle.row + radius + 1, tile.row_count) {
+    for column in max(middle.column - radius, 0)..min(
+      middle.column + radius + 1,
+      tile.column_count,
+    ) {
+      near = Tile { column, row }
+      if near.squared_distance(middle) < square and @segments.position(near) is some(position) {
+        visit(position)
+      }
+    }
+  }
+}
+
 // Two routes that share as few segments as they can, and are then as short in total as they can be.
 // There are fewer if the trays don't have room for two.
 pub fn Search.two_routes(self, pair: Pair) -> List<Route> { @routes(pair, 2, []) }

@@ -1,5 +1,5 @@
 import random
-import ./fixtures { between, hall_with, line }
+import ./fixtures { at, between, hall_with, line }
 import ./hall { Rack, Tray }
 
 test "two cables go opposite ways round a ring" {
@@ -83,4 +83,13 @@ test "the routes are as good as the best of all pairs of routes" (seed: u64, fro
   found = Search.new(hall).two_routes(pair).map(route => copy route[..])
   expect found.all(route => candidates.has(route))
   expect score(hall, pair, found) == best
+}
+
+test "the segments near a tile are found, in a small circle or a large one" {
+  search = Search.new(hall_with("", ["A1 Z1 Z3 A3 A5 Z5", "ZZ999 ZZ990"]))
+  (middle, square) = (at(each("A1", "M2", "ZZ999")), each(0..30))
+  var near = List<Tile>()
+  search.for_each_near(middle, square, position => near.push(search.segments.key_at(position)))
+  expected = search.segments.keys().filter(segment => segment.squared_distance(middle) < square)
+  expect near.size == expected.size and Set.of(near) == Set.of(expected)
 }

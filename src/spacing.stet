@@ -1,0 +1,191 @@
+// Finds separate routes that keep a pair's gap.
+//
+// As in fitting, each cable takes its own shortest route, and then their clashes are settled one at
+// a time. Either the first cable stays out of the segment where they clash, or it runs there, and
+// the second stays out of everything near. That misses nothing, but the choices can multiply, so it
+// stops after a set amount of work. To have something to show by then, it also tries each route
+// that it comes across with the best companion for it.
+import bitset { BitSet }
+import ./clearance
+import ./fitting { Outcome, Walk, distances, reaches, route_of }
+import ./hall { Hall, Settings }
+import ./pair { Pair, Route }
+import ./search { Search }
+import ./tile { Tile }
+
+// How many single routes one search may look for. An unprotected pair is tried again after every
+// change, and in a large hall there are more such pairs, and each route takes longer to find.
+fn usual_effort(search: Search) -> Int {
+  size = max(search.segments.size, 1)
+  max(1_000_000_000 / size / size, 100)
+}
+
+data Choice { walk: Walk, barred: BitSet }
+
+// `starts`, `ends` and `to_go` are as in fitting. `least_square` is as in clearance.
+type Finder {
+  search: read Search,
+  pair: read Pair,
+  settings: read Settings,
+  least_square: Int,
+  starts: Map<Int, Int>,
+  ends: Map<Int, Int>,
+  to_go: List<Int?>,
+  max_steps: Int,
+  effort: Int,
+  best: (Walk, Walk)? = none,
+}
+
+fn Finder.new(hall: Hall, search: Search, pair: Pair, length: Int, effort: Int) -> Finder {
+  ends = reaches(search, pair.to, pair.from)
+  Finder {
+    search,
+    pair,
+    settings: hall.settings,
+    least_square: clearance.least_square(pair, hall.settings),
+    starts: reaches(search, pair.from, pair.to),
+    ends,
+    to_go: distances(search, ends),
+    max_steps: hall.max_steps(pair, length),
+    effort,
+  }
+}
+
+// The shortest route that keeps away from `fixed`, and that a cable of `length` reaches along.
+pub fn route_beside(hall: Hall, search: Search, pair: Pair, length: Int, fixed: Route) -> Route? {
+  var finder = Finder(hall, search, pair, length, effort: 1)
+  segments = fixed.map(segment => search.segments.position(segment) else panic("it lies in trays"))
+  route_of(search, try finder.shortest(finder.with_all_near(BitSet.new(), segments), beside: 0))
+}
+
+// The two routes that are shortest in total, of those that a cable of `length` reaches along. If
+// the effort runs out after it has found two, they may not be the shortest.
+pub fn routes(hall: Hall, search: Search, pair: Pair, length: Int, effort: Int? = none) -> Outcome {
+  var finder = Finder(hall, search, pair, length, effort else usual_effort(search))
+  shortest = finder.choose(BitSet.new(), beside: 0) else return :impossible
+  var open = Heap<(Choice, Choice)>()
+  open.push((shortest, shortest), is_shorter)
+  finder.try_with_companion(shortest.walk, BitSet.new())
+  while finder.effort > 0 and open.pop(is_shorter) is some((a, b)) {
+    if not finder.would_be_best(a.walk, b.walk) { break }
+    at = finder.clash(a.walk, b.walk) else {
+      finder.best = (a.walk, b.walk)
+      break
+    }
+
+    var barred = copy a.barred
+    barred.add(a.walk.segments[at])
+    if finder.choose(barred, beside: b.walk.steps) is some(moved) {
+      finder.try_with_companion(moved.walk, b.barred)
+      open.push((moved, b), is_shorter)
+    }
+
+    // While the two are alike, it doesn't matter which one stays out.
+    if a == b { continue }
+    near = finder.with_all_near(b.barred, finder.stretch(a.walk, at))
+    if finder.choose(near, beside: a.walk.steps) is some(moved) {
+      finder.try_with_companion(moved.walk, a.barred)
+      open.push((a, moved), is_shorter)
+    }
+  }
+
+  (a, b) = finder.best else return if open.is_empty() { :impossible } else { :gave_up }
+  walks = [a, b].sorted_by(walk => walk.steps)
+  :found(route_of(search, walks[0]), route_of(search, walks[1]))
+}
+
+fn is_shorter(one: (Choice, Choice), other: (Choice, Choice)) -> Bool {
+  one.0.walk.steps + one.1.walk.steps < other.0.walk.steps + other.1.walk.steps
+}
+
+fn Finder.would_be_best(self, a: Walk, b: Walk) -> Bool { b.steps <= @limit(beside: a.steps) }
+
+// The most steps that a cable may take, if it's to beat the best so far with one of `beside` steps.
+fn Finder.limit(self, beside: Int) -> Int {
+  (a, b) = @best else return @max_steps
+  min(@max_steps, a.steps + b.steps - beside - 1)
+}
+
+fn Finder.try_with_companion(edit self, walk: Walk, barred: BitSet) {
+  if @shortest(@with_all_near(barred, walk.segments), beside: walk.steps) is some(companion) {
+    @best = (walk, companion)
+  }
+}
+
+fn Finder.tile(self, segment: Int) -> Tile { @search.segments.key_at(segment) }
+fn Finder.is_counted(self, place: Tile) -> Bool { clearance.is_counted(@pair, @settings, place) }
+
+// Where along `a` it shares a segment with `b`, or comes too close. The choices are fewest near the
+// racks, so a clash there is settled first.
+fn Finder.clash(self, a: Walk, b: Walk) -> Int? {
+  near_b = @with_all_near(BitSet.new(), b.segments)
+  first = try a.segments.find_where(segment => near_b.has(segment))
+  last = try a.segments.find_last_where(segment => near_b.has(segment))
+  if first + last < a.segments.size { first } else { last }
+}
+
+// The part of a walk that any route has to follow, if it runs through the segment at `at`.
+fn Finder.stretch(self, walk: Walk, at: Int) -> [Int] {
+  var first = at, last = at
+  while @only_leads_on(walk.segments[first]) { first -= 1 }
+  while @only_leads_on(walk.segments[last]) { last += 1 }
+  walk.segments[first..last + 1]
+}
+
+fn Finder.only_leads_on(self, segment: Int) -> Bool {
+  @search.joints.successors(segment).size == 2 and not (@starts.has(segment) or @ends.has(segment))
+}
+
+// Adds the segments that a cable can't use while the other one runs through `segments`.
+fn Finder.with_all_near(self, take barred: BitSet, segments: [Int]) -> BitSet {
+  for segment in segments {
+    barred.add(segment)
+    here = @tile(segment)
+    if not @is_counted(here) { continue }
+    @search.for_each_near(here, @least_square, near => {
+      if not barred.has(near) and @is_counted(@tile(near)) { barred.add(near) }
+    })
+  }
+
+  barred
+}
+
+fn Finder.choose(edit self, take barred: BitSet, beside: Int) -> Choice? {
+  Choice { walk: try @shortest(barred, beside), barred }
+}
+
+// This searches breadth first, since it often has to find out that there's no way at all.
+fn Finder.shortest(edit self, barred: BitSet, beside: Int) -> Walk? {
+  @effort -= 1
+  var came_from = List.filled(@search.segments.size, -1), queue = List<(Int, Int)>()
+  limit = @limit(beside)
+  for segment, steps in @starts {
+    if barred.has(segment) { continue }
+    came_from[segment] = segment
+    queue.push((segment, steps))
+  }
+
+  var at = 0
+  while queue.get(at) is some((segment, steps)) {
+    at += 1
+    to_go = @to_go[segment] else continue
+    if steps + to_go > limit { continue }
+    if to_go <= 1 and @ends.has(segment) {
+      var segments: List<Int> = [segment], last = segment
+      while came_from[last] != last {
+        last = came_from[last]
+        segments.push(last)
+      }
+
+      return Walk { segments: segments.reversed(), steps: steps + to_go }
+    }
+
+    for next in @search.joints.successors(segment) {
+      if came_from[next] >= 0 or barred.has(next) { continue }
+      came_from[next] = segment
+      queue.push((next, steps + 1))
+    }
+  }
+
+  none
+}
