@@ -185,7 +185,7 @@ fn any_change(edit rng: random.Rng, hall: Hall) -> Change {
   racks = hall.racks.keys()
   id = rng.choice(hall.pairs.keys()) else 1
   side = if rng.below(2) == 0 { Side.a } else { Side.b }
-  match rng.below(18) {
+  match rng.below(20) {
     0 | 1 => :put_rack(start, Rack { name: "{start}", panel_height: 1500 + 500 * rng.below(3) })
     2 => :remove_rack(start)
     3..=6 => :lay_tray(stroke, 1 + rng.below(4))
@@ -194,11 +194,14 @@ fn any_change(edit rng: random.Rng, hall: Hall) -> Change {
     9 => :set_settings(Settings {
       tray_height: 2400 + 200 * rng.below(3),
       stock: [4000, 4000 + 1000 * rng.below(6)],
+      gap: 700 * rng.below(3),
+      approach: 300 * rng.below(3),
     })
     10..=12 => :add_pair("Acme", rng.choice(racks) else start, rng.choice(racks) else end)
     13 => :remove_pair(id)
     14 => :reroute(id)
     15 | 16 => :install(id, side)
+    17 | 18 => :set_gap(id, if rng.below(3) == 0 { none } else { 700 * rng.below(3) })
     else => :uninstall(id, side)
   }
 }
@@ -290,6 +293,11 @@ test "any day's work keeps the rules, and moves no protected pair without cause"
       }
     }
 
+    for id, pair in next.hall.pairs {
+      is_protected = pair.status(next.hall.settings) is :protected
+      expect is_protected == brute_force.score(next.hall, id).is_protected()
+    }
+
     // The router has left nothing to do.
     var again = copy next.hall
     routing.settle(edit again)
@@ -297,7 +305,7 @@ test "any day's work keeps the rules, and moves no protected pair without cause"
     current = next
   }
 
-  // By the end of the day, no pair could have another cable, or separate routes, if it moved alone.
+  // By the end of the day, no pair could have another cable, or be protected, if it moved alone.
   hall = current.hall
   for id, pair in hall.pairs {
     if pair.status(hall.settings) is :protected { continue }

@@ -4,6 +4,7 @@ import ./fitting { Goal }
 import ./hall { Hall, PairId }
 import ./pair { Cable, Pair, Route, Side }
 import ./search { Search }
+import ./spacing
 import ./tile { Tile }
 import ./units { PositiveLength }
 
@@ -131,27 +132,29 @@ fn keep_if_possible(hall: Hall, edit search: Search, edit pair: Pair, side: Side
   pair.set_cable(side, if stays { kept } else { none })
 }
 
-// Moves a pair's planned cables, if that gives it more cables or fewer shared segments.
+// Moves a pair's planned cables, if that gives it more cables, fewer shared segments or its gap.
 fn improve(hall: Hall, edit search: Search, edit pair: Pair) -> Bool {
   if Side.all.all(side => pair.is_installed(side)) { return false }
 
-  before = shortfall(pair)
+  before = shortfall(hall, pair)
   if least_shortfall(hall, edit search, pair) >= before { return false }
-  replan(hall, edit search, edit pair, candidate => shortfall(candidate) < before)
-  shortfall(pair) < before
+  replan(hall, edit search, edit pair, candidate => shortfall(hall, candidate) < before)
+  shortfall(hall, pair) < before
 }
 
 // No new routes could do better than this. Waiting pairs are tried often, so it saves many
 // searches.
-fn least_shortfall(hall: Hall, edit search: Search, pair: Pair) -> (Int, Int) {
+fn least_shortfall(hall: Hall, edit search: Search, pair: Pair) -> Shortfall {
   // An installed cable may be longer than the stock, and its companion takes only one search.
-  if Side.all.any(side => pair.is_installed(side)) { return (0, 0) }
+  if Side.all.any(side => pair.is_installed(side)) { return Shortfall {} }
 
   for_cables(pair, is_installed: false, route => search.vacate(route))
   least = match fitting.choke_points(hall, search, pair, hall.settings.stock.max() else 0) {
-    none => (2, 0)
-    some(shared) if shared.all(segment => search.segments[segment] >= 2) => (0, shared.size)
-    some(_) => (1, 0)
+    none => Shortfall { missing: 2 }
+    some(shared) if shared.all(segment => search.segments[segment] >= 2) => Shortfall {
+      shared: shared.size,
+    }
+    some(_) => Shortfall { missing: 1 }
   }
 
   for_cables(pair, is_installed: false, route => search.occupy(route))
@@ -162,9 +165,9 @@ fn least_shortfall(hall: Hall, edit search: Search, pair: Pair) -> (Int, Int) {
 fn reroute(hall: Hall, edit search: Search, edit pair: Pair) {
   if Side.all.all(side => pair.is_installed(side)) { return }
 
-  before = (shortfall(pair), total_length(hall, pair))
+  before = (shortfall(hall, pair), total_length(hall, pair))
   replan(hall, edit search, edit pair, candidate => {
-    (shortfall(candidate), total_length(hall, candidate)) < before
+    (shortfall(hall, candidate), total_length(hall, candidate)) < before
   })
 }
 
@@ -176,16 +179,46 @@ fn total_length(hall: Hall, pair: Pair) -> Int {
 
 fn replan(hall: Hall, edit search: Search, edit pair: Pair, is_wanted: fn(Pair) -> Bool) {
   for_cables(pair, is_installed: false, route => search.vacate(route))
-  candidate = with_best_cables(hall, edit search, pair.without_planned_cables())
-  if is_wanted(candidate) { pair = candidate }
+  bare = pair.without_planned_cables()
+  if spaced(hall, search, bare) is some(candidate) {
+    if is_wanted(candidate) { pair = candidate }
+  } else if pair.status(hall.settings) is not :too_close {
+    candidate = with_best_cables(hall, edit search, bare)
+    if is_wanted(candidate) { pair = candidate }
+  }
+
   for_cables(pair, is_installed: false, route => search.occupy(route))
 }
 
-fn shortfall(pair: Pair) -> (Int, Int) {
-  (Side.all.count(side => pair.cable(side) is none), pair.shared_segments().size)
+// What a pair lacks, with the worst first.
+data Shortfall { missing: Int = 0, shared: Int = 0, is_too_close: Bool = false }
+
+Shortfall is Ordered
+
+fn shortfall(hall: Hall, pair: Pair) -> Shortfall {
+  Shortfall {
+    missing: Side.all.count(side => pair.cable(side) is none),
+    shared: pair.shared_segments().size,
+    is_too_close: pair.status(hall.settings) is :too_close,
+  }
 }
 
-// Fills in the sides that have no cable. It leaves `search` as it found it.
+// Fills in the sides that have no cable so as to keep the gap, if the pair has one and that can be
+// done.
+fn spaced(hall: Hall, search: Search, pair: Pair) -> Pair? {
+  if not spacing.is_needed(pair, hall.settings) { return none }
+  longest = try hall.settings.stock.max()
+  if (pair.a else pair.b) is some(fixed) {
+    route = try spacing.route_beside(hall, search, pair, longest, fixed.route)
+    cable = cable_along(hall, pair, route)
+    return Pair { ..pair, a: pair.a else cable, b: pair.b else cable }
+  }
+
+  :found(a, b) = spacing.routes(hall, search, pair, longest) else return none
+  Pair { ..pair, a: cable_along(hall, pair, a), b: cable_along(hall, pair, b) }
+}
+
+// Fills in the sides that have no cable, whatever the gap. It leaves `search` as it found it.
 fn with_best_cables(hall: Hall, edit search: Search, pair: Pair) -> Pair {
   if pair.a is some(a) { return Pair { ..pair, b: companion(hall, search, pair, a) } }
   if pair.b is some(b) { return Pair { ..pair, a: companion(hall, search, pair, b) } }

@@ -1,8 +1,9 @@
 import random
 import ./brute_force {
-  any_hall, any_uneven_hall, best_score, crowd, install_anywhere, longest_stock, score,
+  any_hall, any_hall_with_gap, any_uneven_hall, best_score, crowd, install_anywhere, longest_stock,
+  score,
 }
-import ./fixtures { between, hall_with, installed, line, no_gap, planned, uneven_trays }
+import ./fixtures { at, between, hall_with, installed, line, no_gap, planned, uneven_trays }
 import ./hall { Rack }
 import ./plan { Plan }
 
@@ -181,4 +182,61 @@ test "a pair gets two cables where the shortest route would leave no room for a 
   for segment in line("G4 H4") { hall.trays[segment].capacity = 2 }
   hall.settings.stock = [8600]
   expect settled(hall, [between("A4", "I4")])[0].status(no_gap) == :exposed
+}
+
+test "a pair keeps its gap if it can, and is otherwise routed as if it had none" (seed: u64) {
+  var rng = random.new(seed), hall = any_hall_with_gap(edit rng)
+  crowd(edit rng, edit hall)
+
+  // Pair 2 is only here to take up room, so it must have nothing left to route.
+  hall.pairs.retain((id, pair) => id == 1 or (pair.a is not none and pair.b is not none))
+  if rng.choice(Side.all) is some(side) and rng.below(3) == 0 {
+    install_anywhere(edit rng, edit hall, 1, side)
+  }
+
+  hall.settings.stock = [5000 + 600 * rng.below(12)]
+  after = routed(hall)
+  best = best_score(hall, 1, longest_stock(hall))
+  if best.is_protected() {
+    expect score(after, 1) == best
+    return
+  }
+
+  hall.pairs[1].own_gap = 0
+  expect routed(hall).pairs[1] == Pair { ..after.pairs[1], own_gap: 0 }
+}
+
+test "separate routes are left only for the best that keep the gap, even on o" (seed: u64) {
+  var rng = random.new(seed), hall = any_hall_with_gap(edit rng)
+  ways = brute_force.all_ways(hall, hall.pairs[1])
+  a = rng.choice(ways) else return
+  b = rng.choice(ways.filter(way => (way.segments & a.segments) == 0)) else return
+  hall.settings.stock = [max(a.needed, b.needed)]
+  hall.pairs[1].a = Cable {
+    route: a.route,
+    length: longest_stock(hall),
+    is_installed: rng.below(3) == 0,
+  }
+
+  hall.pairs[1].b = Cable { route: b.route, length: longest_stock(hall) }
+
+  (was, best, is_afresh) =
+    (score(hall, 1), best_score(hall, 1, longest_stock(hall)), each(true, false))
+  var after = copy hall
+  settle(edit after, afresh: if is_afresh { 1 } else { none })
+  if best.is_protected() and best < was and (is_afresh or was.is_too_close) {
+    expect score(after, 1) == best
+  } else {
+    expect after == hall
+  }
+}
+
+test "no pair is moved to make room for another's gap, which is kept once the room is free" {
+  var hall = hall_with("A2 G2", ["A1 G1", "A3 G3", "A3 A5 G5 G3"])
+  hall.trays[at("D5")].capacity = 1
+  hall.settings.stock = [10_000]
+  close = Pair { ..between("A2", "G2", planned("A1 G1"), planned("A3 G3")), own_gap: 2000 }
+  wide = between("A2", "G2", planned("A1 G1"), planned("A3 A5 G5 G3"))
+  expect settled(hall, [close, wide]) == [close, wide]
+  expect settled(hall, [close, close]).map(pair => pair.b) == [wide.b, close.b]
 }

@@ -13,6 +13,9 @@ import ./pair { Pair, Route }
 import ./search { Search }
 import ./tile { Tile }
 
+// Separate routes are always a tile apart, so it takes no search to keep a gap of that or less.
+pub fn is_needed(pair: Pair, settings: Settings) -> Bool { pair.gap(settings) > settings.tile_size }
+
 // How many single routes one search may look for. An unprotected pair is tried again after every
 // change, and in a large hall there are more such pairs, and each route takes longer to find.
 fn usual_effort(search: Search) -> Int {

@@ -4,9 +4,9 @@ import io
 import random
 import system { FakeDisk }
 import ./brute_force
-import ./fixtures { at, between, hall_with, planned }
+import ./fixtures { at, between, hall_with, line, planned }
 import ./obstacle
-import ./pair { Pair, Side, Status }
+import ./pair { Cable, Pair, Side, Status }
 import ./plan { Plan }
 import ./sample
 import ./sheets
@@ -608,7 +608,7 @@ fn Desk.do_anything(edit self, edit rng: random.Rng) {
   hall = copy @app.hall()
   (tray, rack) = (pick(edit rng, hall.trays.keys()), pick(edit rng, hall.racks.keys()))
   @press("n".repeat(rng.below(3)))
-  match rng.below(16) {
+  match rng.below(18) {
     0 | 1 => @press("p")
     2 | 3 => {
       start = pick(edit rng, ["{tray}", "J9"])
@@ -624,6 +624,8 @@ fn Desk.do_anything(edit self, edit rng: random.Rng) {
     11 | 12 => @press(pick(edit rng, ["a", "b"]))
     13 => @press("u")
     14 => @press(pick(edit rng, ["mCo {rng.below(9)}\r", "D"]))
+    15 => @press("d{pick(edit rng, ["0", "2", "3.1", "hall"])}\r")
+    16 => @press(pick(edit rng, [hall_gap("2"), hall_gap("0"), approach("0.6"), approach("2")]))
     else => {
       @press_at("{rack}", "e")
       @press_at("{pick(edit rng, hall.racks.keys())}", "e")
@@ -945,4 +947,56 @@ test "the map marks where a pair is nearest, only if that's too close, and even 
   expect desk.tiles_marked('*') == "F4 E7" and desk.screen.contains("*18")
   desk.press("n")
   expect desk.tiles_marked('*') == ""
+}
+
+// Cable 2B in the sample, and its way round by row 7.
+const along_row_4 = Cable { route: line("C4 I4"), length: 10_000 }
+const the_long_way = Cable { route: line("C4 B4 B7 L7 L4 I4"), length: 20_000 }
+
+fn Desk.pair(self, id: PairId) -> Pair { @app.hall().pairs[id] }
+
+test "a cable moves as soon as it's too close, and comes back only on o" {
+  var desk = Desk.sample()
+  fresh = desk.pair(2)
+  desk.press("nd1.2\r")
+  expect desk.status(2) is :protected and desk.pair(2) == Pair { ..fresh, own_gap: 1200 }
+  desk.press("d1.201\r")
+  expect desk.pair(2).a == fresh.a and desk.pair(2).b == the_long_way
+  expect desk.screen.contains("20 m cable for 15.8 m") and desk.screen.contains("Clearance: 3 m")
+  desk.press("d0\r")
+  expect desk.pair(2).b == the_long_way
+  desk.press("o")
+  expect desk.pair(2).a == fresh.a and desk.pair(2).b == along_row_4
+}
+
+test "the hall's gap moves the planned cables that it must, and leaves the rest" {
+  var desk = Desk.sample()
+  fresh = copy desk.app.hall().pairs
+  desk.press(hall_gap("2"))
+  expect desk.app.notice.text == "Changed the settings. No longer protected: pair 1."
+  expect [1, 2, 3, 4].map(id => desk.status(id)) == [:too_close, :protected, :exposed, :protected]
+  expect desk.pair(2).b == the_long_way and [1, 4].all(id => desk.pair(id) == fresh[id])
+  expect desk.screen.contains("2 of 4 pairs protected")
+  desk.press("f")
+  expect desk.app.selected == 3
+  desk.press("f")
+  expect desk.app.selected == 1
+
+  desk.press("d1.898\rdhall\r{approach("2")}")
+  for _ in 0..2 {
+    expect desk.status(1) is :protected and desk.screen.contains("Clearance: 2.545 m")
+    desk = Desk.open()
+    desk.press("")
+  }
+}
+
+test "a new pair keeps the hall's gap, unless there's nothing to measure" {
+  var desk = Desk.sample()
+  desk.press_at("D3", "{hall_gap("2")}elllllleEcho\r")
+  expect desk.pair(5).a?.route == line("D2 J2")
+  expect desk.pair(5).b?.route == line("D4 B4 B7 L7 L4 J4")
+  expect desk.status(5) is :protected and desk.screen.contains("Clearance: 3 m")
+  desk.press_at("E8", "ellllleFoxtrot\r")
+  expect desk.status(6) is :protected and desk.screen.count("7 m cable") == 2
+  expect desk.screen.contains("Clearance: nothing to measure")
 }
