@@ -3,6 +3,7 @@ import ./fitting
 import ./hall { Hall, PairId }
 import ./pair { Pair, Route, Side }
 import ./search { Search }
+import ./spacing
 import ./tile { Tile }
 import ./units { meters }
 
@@ -11,11 +12,15 @@ pub type Obstacle =
   | over_other_rack(rack: Text)
   | not_connected
   | bottleneck(Tile)
+  // The trays have separate routes, but none that keep the gap.
+  | too_narrow
   | full(Tile)
   // No shorter cable would do, in the room that the other pairs leave.
   | no_stock(needed: Int)
+  | no_stock_for_gap(needed: Int)
   // The search was cut short, so a shorter cable than this might do too.
   | gave_up(enough: Int)
+  | gave_up_on_gap
   | installed
   // Nothing else is in the way.
   | held
@@ -29,9 +34,12 @@ pub Obstacle is Shown {
       :over_other_rack(rack) => "The only tray beside rack {rack} is over its other rack."
       :not_connected => "The trays at its two racks aren't joined."
       :bottleneck(segment) => "Every route passes {segment}. Draw another way."
+      :too_narrow => "The trays as drawn can't keep its gap. Draw another way."
       :full(segment) => "The tray at {segment} is full."
       :no_stock(needed) => "Separate routes need a {meters(needed)} m cable."
+      :no_stock_for_gap(needed) => "Keeping its gap needs a {meters(needed)} m cable."
       :gave_up(enough) => "The search gave up. A {meters(enough)} m cable would do."
+      :gave_up_on_gap => "The search gave up. There may still be routes that keep its gap."
       :installed => "An installed cable would have to move."
       :held => "It's held by its printed sheet. Press o to protect it."
       :not_routed => "Press o to route it."
@@ -59,6 +67,7 @@ pub fn find(hall: Hall, id: PairId) -> Obstacle? {
   if first_shared(a, b) is some(segment) { return :bottleneck(segment) }
 
   crowded = without(hall, id)
+  if spacing.is_needed(pair, hall.settings) { return for_gap(hall, empty, crowded, pair) }
   match Side.all.filter(side => pair.is_installed(side)).filter_map(side => pair.cable(side)) {
     [] => for_both_cables(hall, crowded, pair, ideal: a[..] + b[..])
     [fixed] => for_second_cable(hall, empty, crowded, pair, fixed.route)
@@ -124,6 +133,50 @@ fn for_second_cable(
 fn apart_from(search: Search, pair: Pair, installed: Route) -> Route? {
   route = try search.one_route(pair, avoiding: installed)
   if first_shared(route, installed) is none { route } else { none }
+}
+
+// No route is this long.
+const any_length = tile.column_count * tile.row_count * 20_000_000
+
+// A search may give up, so this starts with the router's own, and then lifts one limit at a time.
+// The last one that has to go is the first at fault.
+fn for_gap(hall: Hall, empty: Search, crowded: Search, pair: Pair) -> Obstacle {
+  bare = pair.without_planned_cables()
+  if Side.all.any(side => not pair.is_installed(side)) {
+    match spacing.missing_routes(hall, crowded, bare, hall.settings.stock.max() else 0) {
+      :found(_) => return left_as_it_is(pair)
+      :gave_up => return :gave_up_on_gap
+      :impossible => {}
+    }
+
+    match spacing.missing_routes(hall, crowded, bare, any_length) {
+      :found(routes) => return stock_for_gap(hall, crowded, bare, routes)
+      :gave_up => return :gave_up_on_gap
+      :impossible => {}
+    }
+
+    match spacing.missing_routes(hall, empty, bare, any_length) {
+      :found(routes) => return first_full(crowded, routes.flat_map(route => route[..]))
+      :gave_up => return :gave_up_on_gap
+      :impossible => {}
+    }
+  }
+
+  match spacing.missing_routes(hall, empty, Pair { ..pair, a: none, b: none }, any_length) {
+    :found(_) => :installed
+    :gave_up => :gave_up_on_gap
+    :impossible => :too_narrow
+  }
+}
+
+// `enough` would protect the pair, and two routes of more even lengths may need less.
+fn stock_for_gap(hall: Hall, crowded: Search, bare: Pair, enough: [Route]) -> Obstacle {
+  needed = enough.map(route => hall.measure(bare, route).total()).max() else panic("one is missing")
+  match spacing.missing_routes(hall, crowded, bare, needed - 1) {
+    :found(shorter) => stock_for_gap(hall, crowded, bare, shorter)
+    :gave_up => :gave_up_on_gap
+    :impossible => :no_stock_for_gap(needed)
+  }
 }
 
 fn first_full(crowded: Search, ideal: [Tile]) -> Obstacle {

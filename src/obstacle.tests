@@ -1,6 +1,7 @@
 import random
 import ./brute_force {
-  all_ways, any_hall, any_uneven_hall, best_score, crowd, install_anywhere, longest_stock, room_for,
+  all_ways, any_hall, any_hall_with_gap, any_uneven_hall, best_score, crowd, install_anywhere,
+  longest_stock, room_for,
 }
 import ./change
 import ./fixtures { at, between, hall_with, installed, planned, uneven_trays }
@@ -58,13 +59,27 @@ test "beside an installed cable, only the other one's route counts" {
   expect obstacle_for(hall, between("A2", "E2", installed("A1 C1 C4 E4 E3"))) == :installed
 }
 
+test "a pair that's too close blames the trays, an installed cable, a full tray, and then the stock" {
+  var hall = hall_with("A2 G2", ["A1 G1", "A3 G3", "A3 A5 G5 G3"], capacity: 1)
+  hall.settings = Settings { gap: 2401, stock: [9000] }
+  hall.pairs[1] = between("A2", "G2", installed("A3 A5 G5 G3"))
+  hall.trays[at("A3")].capacity = 2
+  hall.trays[at("G3")].capacity = 2
+  var pair = between("A2", "G2", planned("A1 G1"), installed("A3 G3"))
+  expect obstacle_for(hall, pair) == :too_narrow
+  hall.settings.gap = 2400
+  expect obstacle_for(hall, pair) == :installed
+  pair.b = planned("A3 G3")
+  expect obstacle_for(hall, pair) == :full(at("A4"))
+  hall.pairs.clear()
+  expect obstacle_for(hall, pair) == :no_stock_for_gap(9800)
+}
+
 test "a tray over the other rack isn't said to be missing" {
   hall = hall_with("B1 C1", ["C1 D1"])
   expect "{obstacle_for(hall, between("B1", "C1")) else panic("it has no routes")}"
     == "The only tray beside rack B1 is over its other rack."
 }
-
-const any_length = 1_000_000
 
 fn could_be_protected(hall: Hall, longest: Int) -> Bool {
   best_score(hall, 1, longest).is_protected()
@@ -99,14 +114,24 @@ fn expect_true_reason(hall: Hall) {
       expect [pair.from, pair.to].all(end => not trays_at(hall, end).is_empty())
     }
     :bottleneck(segment) => expect not ways.is_empty() and ways.all(way => way.route.has(segment))
+    :too_narrow => {
+      var freed = with_room(hall)
+      freed.pairs[1] = Pair { ..pair, a: none, b: none }
+      expect not could_be_protected(freed, any_length)
+      freed.pairs[1].own_gap = 0
+      expect could_be_protected(freed, any_length)
+    }
     :full(segment) => {
       expect room_for(hall, 1, segment) == 0 and ways.any(way => way.route.has(segment))
       expect not could_be_protected(hall, any_length)
       expect could_be_protected(with_room(hall), any_length)
     }
-    :no_stock(needed) => {
+    :no_stock(needed) | :no_stock_for_gap(needed) => {
       expect needed > longest_stock(hall) and not could_be_protected(hall, needed - 1)
-      expect is_protected_after_o(Hall { ..hall, settings: Settings { stock: [needed] } })
+      expect is_protected_after_o(Hall {
+        ..hall,
+        settings: Settings { ..hall.settings, stock: [needed] },
+      })
     }
     :installed => {
       var freed = with_room(hall)
@@ -116,7 +141,7 @@ fn expect_true_reason(hall: Hall) {
     }
     :held => expect pair.is_held and is_protected_after_o(hall)
     :not_routed => expect not pair.is_held and is_protected_after_o(hall)
-    :gave_up(_) => panic("a small floor is searched in full")
+    :gave_up(_) | :gave_up_on_gap => panic("a small floor is searched in full")
   }
 }
 
@@ -124,9 +149,16 @@ fn trays_at(hall: Hall, rack: Tile) -> List<Tile> {
   hall.trays.keys().filter(segment => segment.distance(rack) <= 1)
 }
 
+fn each_kind_of_hall(edit rng: random.Rng) -> Hall {
+  match each(0..3) {
+    0 => any_hall(edit rng)
+    1 => any_uneven_hall(edit rng)
+    else => any_hall_with_gap(edit rng)
+  }
+}
+
 test "the reason that's given is true, before the pair is routed and after" (seed: u64) {
-  var rng = random.new(seed)
-  var hall = if each(true, false) { any_hall(edit rng) } else { any_uneven_hall(edit rng) }
+  var rng = random.new(seed), hall = each_kind_of_hall(edit rng)
   for _ in 0..rng.below(3) {
     if rng.choice(hall.trays.keys()) is some(segment) { hall.trays.swap_remove(segment) }
   }
@@ -144,8 +176,7 @@ test "the reason that's given is true, before the pair is routed and after" (see
 }
 
 test "a held pair's reason is its sheet exactly when o would protect it" (seed: u64) {
-  var rng = random.new(seed)
-  var hall = if each(true, false) { any_hall(edit rng) } else { any_uneven_hall(edit rng) }
+  var rng = random.new(seed), hall = each_kind_of_hall(edit rng)
   for side in Side.all { install_anywhere(edit rng, edit hall, 1, side) }
   for side in Side.all {
     cable = hall.pairs[1].cable(side) else continue

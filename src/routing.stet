@@ -208,14 +208,13 @@ fn shortfall(hall: Hall, pair: Pair) -> Shortfall {
 fn spaced(hall: Hall, search: Search, pair: Pair) -> Pair? {
   if not spacing.is_needed(pair, hall.settings) { return none }
   longest = try hall.settings.stock.max()
-  if (pair.a else pair.b) is some(fixed) {
-    route = try spacing.route_beside(hall, search, pair, longest, fixed.route)
-    cable = cable_along(hall, pair, route)
-    return Pair { ..pair, a: pair.a else cable, b: pair.b else cable }
+  :found(routes) = spacing.missing_routes(hall, search, pair, longest) else return none
+  var filled = copy pair
+  for i, side in Side.all.filter(each => pair.cable(each) is none) {
+    filled.set_cable(side, cable_along(hall, pair, routes[i]))
   }
 
-  :found(a, b) = spacing.routes(hall, search, pair, longest) else return none
-  Pair { ..pair, a: cable_along(hall, pair, a), b: cable_along(hall, pair, b) }
+  filled
 }
 
 // Fills in the sides that have no cable, whatever the gap. It leaves `search` as it found it.

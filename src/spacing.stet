@@ -7,7 +7,7 @@
 // that it comes across with the best companion for it.
 import bitset { BitSet }
 import ./clearance
-import ./fitting { Outcome, Walk, distances, reaches, route_of }
+import ./fitting { Walk, distances, reaches, route_of }
 import ./hall { Hall, Settings }
 import ./pair { Pair, Route }
 import ./search { Search }
@@ -22,6 +22,9 @@ fn usual_effort(search: Search) -> Int {
   size = max(search.segments.size, 1)
   max(1_000_000_000 / size / size, 100)
 }
+
+// The shorter route is first.
+pub type Outcome = found(List<Route>) | impossible | gave_up
 
 data Choice { walk: Walk, barred: BitSet }
 
@@ -54,47 +57,61 @@ fn Finder.new(hall: Hall, search: Search, pair: Pair, length: Int, effort: Int) 
   }
 }
 
-// The shortest route that keeps away from `fixed`, and that a cable of `length` reaches along.
-pub fn route_beside(hall: Hall, search: Search, pair: Pair, length: Int, fixed: Route) -> Route? {
-  var finder = Finder(hall, search, pair, length, effort: 1)
-  segments = fixed.map(segment => search.segments.position(segment) else panic("it lies in trays"))
-  route_of(search, try finder.shortest(finder.with_all_near(BitSet.new(), segments), beside: 0))
+// Routes for the sides that have no cable: the shortest in total, of those that a cable of `length`
+// reaches along. If the effort runs out after it has found some, they may not be the shortest.
+pub fn missing_routes(
+  hall: Hall,
+  search: Search,
+  pair: Pair,
+  length: Int,
+  effort: Int? = none,
+) -> Outcome {
+  require pair.a is none or pair.b is none
+
+  var finder = Finder(hall, search, pair, length, effort else usual_effort(search))
+  if (pair.a else pair.b) is some(fixed) {
+    finder.route_beside(fixed.route)
+  } else {
+    finder.two_routes()
+  }
 }
 
-// The two routes that are shortest in total, of those that a cable of `length` reaches along. If
-// the effort runs out after it has found two, they may not be the shortest.
-pub fn routes(hall: Hall, search: Search, pair: Pair, length: Int, effort: Int? = none) -> Outcome {
-  var finder = Finder(hall, search, pair, length, effort else usual_effort(search))
-  shortest = finder.choose(BitSet.new(), beside: 0) else return :impossible
+fn Finder.route_beside(edit self, fixed: Route) -> Outcome {
+  segments = fixed.map(segment => @search.segments.position(segment) else panic("it lies in trays"))
+  walk = @shortest(@with_all_near(BitSet.new(), segments), beside: 0) else return :impossible
+  :found([route_of(@search, walk)])
+}
+
+fn Finder.two_routes(edit self) -> Outcome {
+  shortest = @choose(BitSet.new(), beside: 0) else return :impossible
   var open = Heap<(Choice, Choice)>()
   open.push((shortest, shortest), is_shorter)
-  finder.try_with_companion(shortest.walk, BitSet.new())
-  while finder.effort > 0 and open.pop(is_shorter) is some((a, b)) {
-    if not finder.would_be_best(a.walk, b.walk) { break }
-    at = finder.clash(a.walk, b.walk) else {
-      finder.best = (a.walk, b.walk)
+  @try_with_companion(shortest.walk, BitSet.new())
+  while @effort > 0 and open.pop(is_shorter) is some((a, b)) {
+    if not @would_be_best(a.walk, b.walk) { break }
+    at = @clash(a.walk, b.walk) else {
+      @best = (a.walk, b.walk)
       break
     }
 
     var barred = copy a.barred
     barred.add(a.walk.segments[at])
-    if finder.choose(barred, beside: b.walk.steps) is some(moved) {
-      finder.try_with_companion(moved.walk, b.barred)
+    if @choose(barred, beside: b.walk.steps) is some(moved) {
+      @try_with_companion(moved.walk, b.barred)
       open.push((moved, b), is_shorter)
     }
 
     // While the two are alike, it doesn't matter which one stays out.
     if a == b { continue }
-    near = finder.with_all_near(b.barred, finder.stretch(a.walk, at))
-    if finder.choose(near, beside: a.walk.steps) is some(moved) {
-      finder.try_with_companion(moved.walk, a.barred)
+    near = @with_all_near(b.barred, @stretch(a.walk, at))
+    if @choose(near, beside: a.walk.steps) is some(moved) {
+      @try_with_companion(moved.walk, a.barred)
       open.push((a, moved), is_shorter)
     }
   }
 
-  (a, b) = finder.best else return if open.is_empty() { :impossible } else { :gave_up }
-  walks = [a, b].sorted_by(walk => walk.steps)
-  :found(route_of(search, walks[0]), route_of(search, walks[1]))
+  (a, b) = @best else return if open.is_empty() { :impossible } else { :gave_up }
+  :found([a, b].sorted_by(walk => walk.steps).map(walk => route_of(@search, walk)))
 }
 
 fn is_shorter(one: (Choice, Choice), other: (Choice, Choice)) -> Bool {

@@ -1000,3 +1000,44 @@ test "a new pair keeps the hall's gap, unless there's nothing to measure" {
   expect desk.status(6) is :protected and desk.screen.count("7 m cable") == 2
   expect desk.screen.contains("Clearance: nothing to measure")
 }
+
+test "a held pair stays too close, and its sheet says so, until she says yes to o" {
+  var desk = Desk.sample()
+  desk.press("pnd2\r")
+  expect desk.app.dialog is none and desk.pair(2).b == along_row_4
+  expect desk.status(2) is :too_close and desk.pair(2).sheet is :outdated
+  expect desk.screen.contains("held by its printed sheet. Press o")
+
+  desk.press("p")
+  page = io.read_text("hall/pull-sheets.txt").split('\x0c').list()[1]
+  for fact in ["pair 2", "NOT PROTECTED", "Gap: 2 m", "of 1.5 m", "1.2 m, at F2 and F4"] {
+    expect page.contains(fact)
+  }
+
+  desk.press("o")
+  expect desk.screen.contains("Release pair 2?") and desk.pair(2).b == along_row_4
+  desk.press("y")
+  expect desk.pair(2).b == the_long_way
+  expect desk.status(2) is :protected and desk.pair(2).sheet is :outdated
+}
+
+test "a pair that's too close names the length that it needs, and moves once that's in stock" {
+  var desk = Desk.sample()
+  desk.press("s\t\t\t\x153 5 7 10 15\rnd2\r")
+  expect desk.pair(2).b == along_row_4 and desk.status(2) is :too_close
+  expect desk.screen.contains("Keeping its gap needs a 15.8 m cable.")
+  desk.press("s\t\t\t 20\r")
+  expect desk.pair(2).b == the_long_way and desk.status(2) is :protected
+}
+
+test "both cables move for a gap, and neither does for one that the trays can't keep" {
+  var desk = Desk.sample()
+  fresh = desk.pair(4)
+  desk.press("Nd3.1\r")
+  expect desk.pair(4).a?.route == line("J4 L4 L9 E9")
+  expect desk.pair(4).b?.route == line("J2 B2 B7 E7")
+  expect desk.status(4) is :protected and desk.screen.contains("Clearance: 3.498 m")
+  desk.press("ud3.5\r{each("", "o")}")
+  expect desk.pair(4) == Pair { ..fresh, own_gap: 3500 } and desk.status(4) is :too_close
+  expect desk.screen.contains("The trays as drawn can't keep its gap.")
+}
