@@ -53,7 +53,8 @@
   protected. When the stock is the limit, they needn't share the fewest segments.
 - Room is first come, first served: installed cables, then held ones, then others that already have
   a route, then the pairs in the order they were added. No pair is moved to make room for another,
-  so a pair may go unprotected where rearranging them all would have served it.
+  so a pair may go unprotected where rearranging them all would have served it. Once 2,000 searches
+  for a gap have failed in one change, a pair that stays too close waits until the others have moved.
 - The search for routes that the stock reaches stops after a set amount of work, so in a large hall
   it can miss them, or the shortest of them. If it gives up on separate routes, the reason that's
   shown says so, and names a length that's enough.

@@ -75,32 +75,80 @@ fn pin_held_cables(edit pair: Pair) {
   if edit pair.b is some(cable) { cable.is_installed = true }
 }
 
-fn propose(hall: Hall, afresh: PairId?) -> Map<PairId, Pair> {
+fn propose(
+  hall: Hall,
+  afresh: PairId?,
+  spare_searches: Int = usual_spare_searches,
+) -> Map<PairId, Pair> {
   var pairs = copy hall.pairs
   for _, edit pair in pairs { pin_held_cables(edit pair) }
-  var search = around_installed(hall, pairs)
+  roomiest = around_installed(hall, pairs)
+  var search = copy roomiest
   for _, edit pair in pairs {
     for side in Side.all { keep_if_possible(hall, edit search, edit pair, side) }
   }
 
   if afresh is some(id) { reroute(hall, edit search, edit pairs[id]) }
 
+  var queue = Queue {
+    waiting: Set.of(pairs.keys().filter(id => may_improve(hall, roomiest, pairs[id]))),
+    spare_searches,
+  }
+
   // Each move improves a pair, so this ends.
-  var has_moved = true
-  while has_moved {
-    has_moved = false
-    for _, edit pair in pairs {
-      if pair.status(hall.settings) is :protected { continue }
+  while queue.serve(hall, edit search, edit pairs) and not queue.resting.is_empty() {
+    queue.resting.clear()
+  }
+
+  pairs
+}
+
+// A new gap can move most of a large hall's pairs, and each move may start the queue again. So
+// after this many searches that fail, a pair that stays too close rests until the others have
+// moved.
+const usual_spare_searches = 2000
+
+type Queue { waiting: Set<PairId>, spare_searches: Int, resting: Set<PairId> = Set() }
+
+// Moves the waiting pairs until none can do better, and returns whether any did.
+fn Queue.serve(edit self, hall: Hall, edit search: Search, edit pairs: Map<PairId, Pair>) -> Bool {
+  var moves = 0
+  loop {
+    moves_before = moves
+    for id, edit pair in pairs {
+      if not @waiting.has(id) or @resting.has(id) { continue }
       tight = tight_spots(search, pair)
-      if not improve(hall, edit search, edit pair) { continue }
-      has_moved = true
+      if not improve(hall, edit search, edit pair) {
+        if pair.status(hall.settings) is :too_close {
+          if @spare_searches > 0 { @spare_searches -= 1 } else { @resting.add(id) }
+        }
+
+        continue
+      }
+
+      moves += 1
+      if pair.status(hall.settings) is :protected { @waiting.swap_remove(id) }
 
       // Room that it leaves is offered from the front of the queue.
       if tight.any(((segment, room)) => search.segments[segment] > room) { break }
     }
-  }
 
-  pairs
+    if moves == moves_before { return moves > 0 }
+  }
+}
+
+// A pair that's too close doesn't wait for room, if it couldn't keep its gap with all that there
+// is.
+fn may_improve(hall: Hall, roomiest: Search, pair: Pair) -> Bool {
+  match pair.status(hall.settings) {
+    :protected => false
+    :too_close if Side.all.all(side => pair.is_installed(side)) => false
+    :too_close => {
+      (bare, longest) = (pair.without_planned_cables(), hall.settings.stock.max() else 0)
+      spacing.missing_routes(hall, roomiest, bare, longest) is not :impossible
+    }
+    :exposed | :one_cable | :no_cables => true
+  }
 }
 
 // The segments of a pair's planned cables that have no room for another pair, and the room in each.
@@ -147,6 +195,9 @@ fn improve(hall: Hall, edit search: Search, edit pair: Pair) -> Bool {
 fn least_shortfall(hall: Hall, edit search: Search, pair: Pair) -> Shortfall {
   // An installed cable may be longer than the stock, and its companion takes only one search.
   if Side.all.any(side => pair.is_installed(side)) { return Shortfall {} }
+
+  // Separate routes have no choke points to find.
+  if pair.status(hall.settings) is :too_close { return Shortfall {} }
 
   for_cables(pair, is_installed: false, route => search.vacate(route))
   least = match fitting.choke_points(hall, search, pair, hall.settings.stock.max() else 0) {

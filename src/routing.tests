@@ -4,7 +4,7 @@ import ./brute_force {
   score,
 }
 import ./fixtures { at, between, hall_with, installed, line, no_gap, planned, uneven_trays }
-import ./hall { Rack }
+import ./hall { Rack, Settings }
 import ./plan { Plan }
 
 const north = "A1 E1"
@@ -239,4 +239,22 @@ test "no pair is moved to make room for another's gap, which is kept once the ro
   wide = between("A2", "G2", planned("A1 G1"), planned("A3 A5 G5 G3"))
   expect settled(hall, [close, wide]) == [close, wide]
   expect settled(hall, [close, close]).map(pair => pair.b) == [wide.b, close.b]
+}
+
+// The mover has filled the only wide way between A2 and G2, and leaves it to keep its own gap.
+fn hall_with_mover() -> (Hall, Pair, Pair) {
+  var hall = hall_with("A2 G2 A6 G6", ["A1 G1", "A3 G3", "A3 A5 G5 G3", "A7 G7", "A7 A11 G11 G7"])
+  hall.trays[at("D5")].capacity = 1
+  hall.settings = Settings { gap: 2000, stock: [15_000] }
+  close = between("A2", "G2", planned("A1 G1"), planned("A3 G3"))
+  (hall, close, between("A6", "G6", planned("A5 G5"), planned("A7 G7")))
+}
+
+test "room that a pair leaves goes to the first that's too close, or at last to one that's resting" {
+  var (hall, close, mover) = hall_with_mover()
+  statuses = settled(hall, [close, mover, close]).map(pair => pair.status(hall.settings))
+  expect statuses == [:protected, :protected, :too_close]
+
+  hall.pairs = Map.of_pairs([(1, close), (2, mover)])
+  expect propose(hall, none, spare_searches: 0)[1].status(hall.settings) == :protected
 }
