@@ -215,3 +215,14 @@ test "where the search gives up, it says so, and names a length that's enough" {
   hall.settings.stock = [48_800]
   expect is_protected_after_o(hall)
 }
+
+// The two halves are joined only by two trays that lie side by side, far from either rack.
+test "where the search for a gap gives up, it says so, and not that there's no way" {
+  var hall = large_hall("E5 CF53")
+  hall.trays.retain((segment, _) => segment.column != 45 or segment.row is 29 | 30)
+  hall.settings.gap = 2000
+  hall.pairs[1] = between("E5", "CF53")
+  routing.settle(edit hall)
+  expect hall.pairs[1].status(hall.settings) == :too_close and find(hall, 1) == :gave_up_on_gap
+  expect "{Obstacle.gave_up_on_gap}".starts_with("The search gave up.")
+}
