@@ -160,6 +160,9 @@ pub table Status | label: Str {
 pub fn Pair.status(self, settings: Settings) -> Status {
   claim (result is :protected | :too_close)
     == (@a is some(a) and @b is some(b) and every segment in a.route { not b.route.has(segment) })
+  claim if result is :protected | :too_close {
+    (result is :protected) == clearance.stays_apart(self, settings, @own_gap else settings.gap)
+  }
 
   match (@a, @b) {
     (some(_), some(_)) if not @shared_segments().is_empty() => :exposed
