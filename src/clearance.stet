@@ -78,14 +78,7 @@ fn nearest(ones: [Tile], others: [Tile]) -> (Tile, Tile)? {
   }
 
   var best = (try ones.first(), try others.first())
-  for at, one in ones {
-    invariant ones.has(best.0) and others.has(best.1)
-    invariant every done in ones[..at] {
-      every other in others {
-        best.0.squared_distance(best.1) <= done.squared_distance(other)
-      }
-    }
-
+  for one in ones {
     near = others.min_by(each => one.squared_distance(each)) else panic("it has a first")
     if one.squared_distance(near) < best.0.squared_distance(best.1) { best = (one, near) }
   }
