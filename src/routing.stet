@@ -137,8 +137,7 @@ fn Queue.serve(edit self, hall: Hall, edit search: Search, edit pairs: Map<PairI
   }
 }
 
-// A pair that's too close doesn't wait for room, if it couldn't keep its gap with all that there
-// is.
+// A pair that's too close doesn't wait for room if no amount of it would help.
 fn may_improve(hall: Hall, roomiest: Search, pair: Pair) -> Bool {
   match pair.status(hall.settings) {
     :protected => false
