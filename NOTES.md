@@ -1,10 +1,9 @@
 # Notes
 
 ## Open questions
-- **Should `o` shorten a pair that's too close, when no routes keep its gap?** Here it doesn't. The
-  ticket says that such a pair keeps its separate routes, and shorter ones may be closer still.
-- **Should a fully installed pair be flagged when its gap, approach or clearance changes?** Here it
-  isn't, as with a new name, since it would get no new sheet. It's still shown as TOO CLOSE.
+- **Should a rack with an installed cable be movable, if that cable would still reach it?** Here it
+  isn't. A move gives the rack's pairs new routes, which rule 4 forbids, and even beside the same
+  segment the cable would end somewhere else. She can mark it as taken out, and then move the rack.
 
 ## Rules that must always hold
 1. A pair is called protected, on the screen or on a new sheet, only when its two routes share no
@@ -18,6 +17,8 @@
 8. A held pair's cables never change route or length, or are removed, unless she has said yes.
 9. A cable never stops being installed unless she has said yes.
 10. A plan that was put in the folder before her key press is never saved over.
+11. A move never loses a rack or a pair, or changes which two racks a pair connects.
+12. A move is made whole or not at all.
 
 ## Other rules
 - The floor runs from A1 to ZZ999. Lengths are exact to the millimeter, up to 10 km.
@@ -43,7 +44,8 @@
   goes before a rack's name if `z` is showing that.
 - A pair gets the shortest two routes in total that are separate, keep its gap, and fit the room and
   the stock. Beside an installed or held cable, the other keeps away from it. If there are none, it
-  keeps any separate routes that it has, or else is routed as if it had no gap.
+  keeps any separate routes that it has, which `o` doesn't shorten, or else is routed as if it had no
+  gap.
 - With no gap, a pair's routes share as few segments as they can, and are then as short in total as
   they can be. If no stock length reaches along one of them, it gets the shortest two separate routes
   that the stock does reach. If there are none, cable A takes the shortest route, unless that leaves
@@ -65,17 +67,24 @@
   that would protect the pair, in the room that the other pairs leave. If `o` would protect a held
   pair, the reason is its printed sheet, and points to `o`.
 - A protected pair's planned cables move only when one's route is erased, has no room or outgrows
-  the stock, when it stops keeping its gap, or when `o` finds shorter routes. So lowering a gap moves
-  none. Any other pair is tried again after each change, and moves if that gives it more cables, fewer
-  shared segments or its gap. A held pair has to be released first.
+  the stock, when it stops keeping its gap, when one of its racks is moved, or when `o` finds shorter
+  routes. So lowering a gap moves none. Any other pair is tried again after each change, and moves if
+  that gives it more cables, fewer shared segments or its gap. A held pair has to be released first.
 - A change that only leaves installed or held cables too close is made without a question. The notice
   names the pairs that are no longer protected.
 - A change is refused if it would leave an installed cable without a tray, without room or too short.
   An installed cable keeps its length even if that's no longer stocked.
 - A pair with an installed cable can't be removed, and nor can a rack that a pair ends at. Removing a
   held pair asks first.
+- A rack can be moved to any tile without a rack. It keeps its name, its panel height and its age, and
+  its pairs keep their numbers, customers and gaps. They give up their routes and are routed afresh, so
+  an earlier pair that was waiting for room may take what they leave. The notice names the rack, both
+  tiles, and every pair that's no longer protected or has lost a route.
+- A move is refused if one of the rack's pairs has an installed cable, and asks first if any is held,
+  even where the old routes would reach the new tile. After a refusal the rack is still picked up.
+  Putting it down on its own tile changes nothing, and so is neither refused for a cable nor asked about.
 - `f` stays on the selected pair if that's the only one that isn't protected. `z` also works while a
-  line or a pair is being marked, and isn't saved.
+  line or a pair is being marked or a rack is picked up, and isn't saved.
 - "Protected" is about the routes, whether or not they're installed yet. The outage list says
   separately when a tray holds a pair's only installed cable.
 - Racks have different names, whatever their case, and a pair's ends are two different racks.
@@ -84,16 +93,16 @@
   is refused.
 - Only pairs with a cable left to pull get a sheet. If anything on a sheet changes after printing,
   or one of its cables is taken out, the pair is flagged until the next print, and marking its cables
-  as installed asks first. Pulling a cable doesn't flag it, and nor does a new name, height or gap
-  once there's nothing left to pull.
+  as installed asks first. Pulling a cable doesn't flag it, and nor does a new name, height, gap or
+  approach once there's nothing left to pull.
 - The sheet of a pair with a gap above 0 gives that, the approach and the clearance. No other does.
 - Printing holds every pair that gets a sheet. Its planned cables keep their routes and lengths, even
   if better ones appear. It may gain a missing cable, which is then held too. A cable that's taken
   out of a held pair is held as it was, even at a length that's no longer stocked.
 - A change asks first if a held cable would lose its tray or its room, become too short or have its
   length taken out of the stock, and so does `o` if it finds better routes. The question names every
-  such pair. No changes nothing, and drops the form or the line. Yes releases just those pairs, and
-  undo holds them again. A change that's refused anyway asks nothing.
+  such pair. No changes nothing, and drops the form, the line or the move. Yes releases just those
+  pairs, and undo holds them again. A change that's refused anyway asks nothing.
 - A hold also ends when the pair has nothing left to pull. Nothing else ends it: not a flag, nor
   reopening the hall. In a file from before holds, the pairs with unflagged sheets and something to
   pull are held.
