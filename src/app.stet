@@ -230,6 +230,7 @@ fn summary(done: Change, before: Hall, after: Hall) -> Text {
   match done {
     :put_rack(place, rack) => "Rack {rack.name} is at {place}"
     :remove_rack(place) => "Removed the rack at {place}"
+    :move_rack(from, to) => "Moved rack {after.racks[to].name} from {from} to {to}"
     :lay_tray(_, _) if after.trays.size == before.trays.size => "Joined the trays"
     :lay_tray(_, _) => "Laid a tray"
     :set_capacity(_, capacity) => "Set the capacity to {capacity}"

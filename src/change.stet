@@ -10,6 +10,8 @@ import ./units { Length, Name }
 pub type Change =
   | put_rack(Tile, Rack)
   | remove_rack(Tile)
+  // Its pairs come with it, and are routed afresh.
+  | move_rack(from: Tile, to: Tile)
   // Joins each tile to the one before it. A segment that's already there keeps its capacity.
   | lay_tray(List<Tile>, Capacity)
   | set_capacity(List<Tile>, Capacity)
@@ -29,6 +31,7 @@ pub type Refusal =
   // The racks and installed cables would break a rule, wherever the planned cables went.
   | breaks_rule(Fault)
   | no_rack(Tile)
+  | tile_taken(Tile)
   | no_pair(PairId)
   | no_cable(PairId, Side)
   | has_installed_cable(PairId)
@@ -45,6 +48,7 @@ pub Refusal is Shown {
       :breaks_rule(:same_rack(_)) => "a pair needs two different racks"
       :breaks_rule(fault) => "{fault}, and installed cables stay put"
       :no_rack(place) => "there's no rack at {place}"
+      :tile_taken(place) => "there's already a rack at {place}"
       :no_pair(id) => "there's no pair {id}"
       :no_cable(id, side) => "cable {id}{side.letter} has no route"
       :has_installed_cable(id) => "pair {id} has an installed cable"
@@ -67,8 +71,7 @@ pub fn apply(plan: Plan, change: Change, agreed: [PairId] = []) -> Plan fails Re
   edit_hall(edit draft, change, agreed)
   _ = Plan.of(as_built(draft)) catch fault { fail Refusal.breaks_rule(fault) }
 
-  // Printing records the routes that are on paper, so it mustn't move them.
-  if change is not :mark_printed {
+  if is_routed(change) {
     in_the_way = held_in_the_way(plan.hall, change, draft)
     release(edit draft.pairs, in_the_way, agreed)
     prove leaves_installed_cables(plan.hall, change, draft)
@@ -81,6 +84,16 @@ pub fn apply(plan: Plan, change: Change, agreed: [PairId] = []) -> Plan fails Re
   sheets.flag_outdated(plan.hall, edit draft)
   prove leaves_installed_cables(plan.hall, change, draft)
   Plan.of(draft) catch fault { panic("the router broke a rule: {fault}") }
+}
+
+// Printing records the routes that are on paper, so it mustn't move them. Nor may putting a rack
+// back where it was, even if the router could better the routes that a file had.
+fn is_routed(change: Change) -> Bool {
+  match change {
+    :mark_printed => false
+    :move_rack(from, to) => from != to
+    else => true
+  }
 }
 
 // Each installed cable is just as it was, unless the change is to say that it isn't installed.
@@ -166,6 +179,7 @@ fn edit_hall(edit hall: Hall, change: Change, agreed: [PairId]) {
       if not hall.racks.has(place) { fail Refusal.no_rack(place) }
       hall.racks.retain((other, _) => other != place)
     }
+    :move_rack(from, to) => move_rack(edit hall, from, to, agreed)
     :lay_tray(tiles, capacity) => lay_tray(edit hall.trays, tiles, capacity)
     :set_capacity(tiles, capacity) => set_capacity(edit hall.trays, tiles, capacity)
     :remove_tray(tiles) => remove_tray(edit hall.trays, tiles)
@@ -197,6 +211,31 @@ fn edit_hall(edit hall: Hall, change: Change, agreed: [PairId]) {
       pair.sheet = if pair.is_held { :current } else { :unprinted }
     }
   }
+}
+
+fn move_rack(edit hall: Hall, from: Tile, to: Tile, agreed: [PairId]) {
+  if not hall.racks.has(from) { fail Refusal.no_rack(from) }
+  if to == from { return }
+  if hall.racks.has(to) { fail Refusal.tile_taken(to) }
+
+  var held = List<PairId>()
+  for id, pair in hall.pairs {
+    if not pair.ends_at(from) { continue }
+    if pair.is_installed(:a) or pair.is_installed(:b) { fail Refusal.has_installed_cable(id) }
+    if pair.is_held { held.push(id) }
+  }
+
+  release(edit hall.pairs, held, agreed)
+  for _, edit pair in hall.pairs {
+    if not pair.ends_at(from) { continue }
+    if pair.from == from { pair.from = to } else { pair.to = to }
+    (pair.a, pair.b) = (none, none)
+  }
+
+  // The racks are in order of age, so this one has to keep its position.
+  hall.racks = Map.of(hall.racks.keys(), place => {
+    (if place == from { to } else { place }, hall.racks[place])
+  })
 }
 
 fn lay_tray(edit trays: Map<Tile, Tray>, tiles: [Tile], capacity: Capacity) {

@@ -1,6 +1,6 @@
 import random
 import ./brute_force
-import ./fixtures { at, between, hall_with, line, no_gap, planned }
+import ./fixtures { at, between, hall_with, installed, line, no_gap, planned }
 import ./sheets
 
 const north = "A1 E1"
@@ -128,6 +128,82 @@ test "racks have different names, and stay while a pair needs them" {
   ]) fails Refusal.breaks_rule(:name_taken(_))
   expect after([:remove_rack(at("A2"))]) fails Refusal.breaks_rule(:missing_rack(1))
   expect after([:remove_pair(1), :remove_rack(at("A2"))]).hall.racks.size == 1
+}
+
+fn move(from: Str, to: Str) -> Change { :move_rack(at(from), at(to)) }
+
+test "a rack that's moved keeps its name, its height and its age, and takes its pair along" {
+  setup: List<Change> = [
+    :put_rack(at("A2"), Rack { name: "Core", panel_height: 1900 }),
+    :lay_tray(line("A2 A3"), 9),
+    :set_gap(1, 600),
+  ]
+
+  (before, moved) = (after(setup).hall, after(setup + [move("A2", "B2")]).hall)
+  expect moved.racks.keys() == [at("B2"), at("E2")]
+    and moved.racks.values() == before.racks.values()
+  expect moved.trays == before.trays and moved.pairs.keys() == [1]
+  a = Cable { route: line("B1 E1"), length: 7000 }
+  b = Cable { route: line("A2 A4 E4 E3"), length: 10_000 }
+  expect moved.pairs[1] == Pair { ..before.pairs[1], from: at("B2"), a, b }
+}
+
+test "a moved rack's pair gets the shortest routes, even where its old ones would still reach" {
+  var hall = hall_with("A2 F2", ["A1 F1", "A3 E3 E2", south])
+  hall.pairs[1] = between("A2", "F2", planned("A1 F1"), planned("{south} E2"))
+  pair = apply(Plan.of(hall), move("F2", "E1")).hall.pairs[1]
+  expect [pair.a?.route, pair.b?.route] == [line("A1 E1"), line("A3 E3 E2")]
+}
+
+test "a move needs a rack to move, and a tile without one" {
+  expect after([move("B2", each("B2", "C2"))]) fails Refusal.no_rack(_)
+  expect after([:mark_printed, move("A2", "E2")]) fails Refusal.tile_taken(_)
+}
+
+test "a rack with an installed cable stays, even where that would reach, and nothing is asked" {
+  setup: List<Change> = [:add_pair("Bolt", at("A2"), at("E2")), :install(2, each(Side.all))]
+  attempt = each(move("A2", "A1"), move("A2", "A3"), move("E2", "D2"))
+  expect after(setup + [:mark_printed, attempt]) fails Refusal.has_installed_cable(2)
+}
+
+test "a move releases the rack's held pairs once she agrees to them all, and no others" {
+  printed = after([
+    :put_rack(at("C2"), Rack { name: "C2", panel_height: 2000 }),
+    :add_pair("Bolt", at("C2"), at("A2")),
+    :add_pair("Cirrus", at("E2"), at("C2")),
+    :mark_printed,
+  ])
+
+  expect apply(printed, move("C2", "C1")) fails Refusal.held([2, 3])
+  expect apply(printed, move("C2", "C1"), [2]) fails Refusal.held([2, 3])
+  pairs = apply(printed, move("C2", "C1"), [1, 2, 3]).hall.pairs
+  expect pairs[1] == printed.hall.pairs[1]
+  expect [2, 3].all(id => not pairs[id].is_held and pairs[id].sheet is :outdated)
+}
+
+test "a rack that's put back on its own tile changes nothing, whatever its pairs have" {
+  var hall = hall_with("A2 E2", [north, south])
+  hall.pairs[1] = between("A2", "E2", installed(north))
+  hall.pairs[2] = Pair { ..between("A2", "E2", planned(north)), is_held: true }
+  hall.pairs[3] = between("A2", "E2", planned(south), planned(south))
+  expect apply(Plan.of(hall), move("A2", "A2")).hall == hall
+}
+
+test "moved pairs get the room that the others leave, the earliest first" {
+  var hall = hall_with("A2 E2 C9", ["A1 E1", "A3 E3"], capacity: 2)
+  for id in 1..=2 { hall.pairs[id] = between("A2", "C9") }
+  hall.pairs[3] = between("A2", "E2", planned("A1 E1"), planned("A3 E3"))
+  pairs = apply(Plan.of(hall), move("C9", "D2")).hall.pairs
+  expect pairs.values().map(pair => pair.status(no_gap)) == [:protected, :no_cables, :protected]
+  expect pairs[3].a?.route == line("A1 E1") and pairs[3].b?.route == line("A3 E3")
+}
+
+test "a pair that was waiting gets the room that a move leaves" {
+  var hall = hall_with("A2 D2 E2", ["A1 E1", "A3 E3"], capacity: 1)
+  hall.pairs[1] = between("A2", "E2", planned("A1 E1"), planned("A3 E3"))
+  hall.pairs[2] = between("A2", "D2")
+  pairs = apply(Plan.of(hall), move("E2", "E9")).hall.pairs
+  expect pairs.values().map(pair => pair.status(no_gap)) == [:no_cables, :protected]
 }
 
 test "a pair joins two racks, under a number that was never used before" {

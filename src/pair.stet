@@ -92,6 +92,8 @@ pub fn Pair.runs_through(self, side: Side, segment: Tile) -> Bool {
   @cable(side) is some(cable) and cable.route.has(segment)
 }
 
+pub fn Pair.ends_at(self, rack: Tile) -> Bool { @from == rack or @to == rack }
+
 pub fn Pair.gap(self, settings: Settings) -> Length { @own_gap else settings.gap }
 
 // The pair as it stands in the hall today.
