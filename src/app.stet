@@ -21,7 +21,7 @@ pub data Notice { text: Text = "", is_warning: Bool = false }
 // What a line that's drawn with the cursor will do to the trays.
 pub type Pen = lay | set_capacity | erase
 
-pub type Mode = browsing | drawing(Pen, List<Tile>) | pairing(from: Tile)
+pub type Mode = browsing | drawing(Pen, List<Tile>) | pairing(from: Tile) | moving(from: Tile)
 
 pub type Dialog =
   | form(Form)
@@ -113,7 +113,7 @@ pub fn App.perform(edit self, wanted: Change, releasing: [PairId] = []) -> ignor
   true
 }
 
-// This ends the form or the line, so that after a no she can mark cables as installed.
+// This ends the form, the line or the move, so that after a no she can mark cables as installed.
 fn App.ask_to_release(edit self, ids: [PairId], wanted: Change) {
   advice = "Mark any cable that's already pulled as installed first."
   (warning, verb) = if wanted is :remove_pair(_) {
@@ -318,6 +318,16 @@ pub fn App.place_or_edit_rack(edit self) {
   }
 
   @perform(:put_rack(@cursor, Rack { name: number.zero_pad(2), panel_height }))
+}
+
+pub fn App.pick_up_rack(edit self) {
+  if not @hall().racks.has(@cursor) { return @warn("There's no rack at {@cursor}.") }
+  @mode = :moving(@cursor)
+}
+
+// If that's refused, she can still choose another tile.
+pub fn App.put_down_rack(edit self, from: Tile) {
+  if @perform(:move_rack(from, @cursor)) { @mode = :browsing }
 }
 
 // Takes the rack under the cursor as a new pair's first end, or else as its second.

@@ -84,7 +84,7 @@ fn ways_out(here: Tile, leads_to: fn(Tile) -> Bool) -> Ways {
 }
 
 fn highlights(app: App) -> Highlights {
-  if app.mode is :pairing(from) { return Highlights { ends: [from] } }
+  if app.mode is :pairing(from) | :moving(from) { return Highlights { ends: [from] } }
   line = if app.mode is :drawing(_, tiles) { Set.of(tiles) } else { Set<Tile>() }
   pair = app.hall().pairs[app.selected else return Highlights { line }]
   Highlights {

@@ -2,6 +2,7 @@ The floor
   arrows, h j k l   move the cursor, or with Shift five tiles
   r                 place a rack, or edit its name and panel height
   R                 remove the rack
+  M                 move the rack: go to a tile, then press Enter
   t                 lay a tray: move along it, then press Enter
   c, x              change capacities, or erase trays, in the same way
   Enter             list everyone who has a cable in this tray

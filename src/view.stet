@@ -8,7 +8,7 @@ import ./form
 import ./hall { PairId }
 import ./look
 import ./panels
-import ./tile { Direction }
+import ./tile { Direction, Tile }
 
 const help: Str = embed "help.txt"
 const long_stride = 5
@@ -51,6 +51,7 @@ pub fn show(edit app: App) {
     :browsing => browsing_keys(edit app)
     :drawing(pen, _) => drawing_keys(edit app, pen)
     :pairing(_) => pairing_keys(edit app)
+    :moving(from) => moving_keys(edit app, from)
   }
 
   dialogs.show(edit app)
@@ -59,6 +60,7 @@ pub fn show(edit app: App) {
 fn browsing_keys(edit app: App) {
   if ui.is_pressed(:char('r'), help: "rack") { app.place_or_edit_rack() }
   if ui.is_pressed(:char('R')) { app.perform(:remove_rack(app.cursor)) }
+  if ui.is_pressed(:char('M')) { app.pick_up_rack() }
   if ui.is_pressed(:char('t'), help: "tray") { app.start_line(:lay) }
   if ui.is_pressed(:char('c')) { app.start_line(:set_capacity) }
   if ui.is_pressed(:char('x'), help: "erase") { app.start_line(:erase) }
@@ -97,6 +99,12 @@ fn pairing_keys(edit app: App) {
     app.mark_end()
   }
 
+  if ui.is_pressed(:escape, help: "cancel") { app.mode = :browsing }
+}
+
+fn moving_keys(edit app: App, from: Tile) {
+  name = app.hall().racks[from].name
+  if ui.is_pressed(:enter, help: "put down rack {name}") { app.put_down_rack(from) }
   if ui.is_pressed(:escape, help: "cancel") { app.mode = :browsing }
 }
 
