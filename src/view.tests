@@ -1213,3 +1213,31 @@ test "wherever the disk fails in a move, the screen and the file each have all o
   // The last try gets past every step.
   if steps_that_work == 8 { expect is_done }
 }
+
+// This many protected pairs, between racks at A2 and E2.
+fn Desk.with_pairs(count: Int) -> Desk {
+  var desk = Desk.new(), hall = hall_with("A2 E2", ["A1 E1", "A3 E3"], capacity: count)
+  for id in 1..=count {
+    hall.pairs[id] = between("A2", "E2", planned("A1 E1"), planned("A3 E3"))
+  }
+
+  desk.app = App.new(PlanFile.new("hall"), Plan.of(hall))
+  desk
+}
+
+test "a move names every pair that it hurts, where another change names eight" {
+  var desk = Desk.with_pairs(10)
+  desk.move_rack("E2", "E9")
+  all = "pairs 1, 2, 3, 4, 5, 6, 7, 8, 9, 10."
+  expect desk.screen.words().list().join(" ").contains("protected: {all} Lost a route: {all}")
+  desk.press_at("C1", "ux\r")
+  expect desk.screen.contains("protected: pairs 1, 2, 3, 4, 5, 6, 7, 8 and 2 more.")
+}
+
+test "a notice that's too long for the screen still starts with the move, and goes at the next key" {
+  var desk = Desk.with_pairs(400)
+  desk.move_rack("E2", "E9")
+  expect desk.screen.contains("Moved rack E2 from E2 to E9. No longer protected: pairs 1, 2,")
+  desk.press("j")
+  expect desk.screen.contains("NO CABLES") and not desk.screen.contains("Moved")
+}
