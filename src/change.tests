@@ -206,6 +206,15 @@ test "a pair that was waiting gets the room that a move leaves" {
   expect pairs.values().map(pair => pair.status(no_gap)) == [:no_cables, :protected]
 }
 
+test "a moved pair queues for room by its number, beside a pair that was waiting" {
+  var hall = hall_with("A2 C2 E2", ["A1 E1", "A3 E3"], capacity: 1)
+  moved = each(1, 2)
+  for id in 1..=2 { hall.pairs[id] = between("A2", "C2") }
+  hall.pairs[moved] = between("A2", "E2", planned("A1 E1"), planned("A3 E3"))
+  pairs = apply(Plan.of(hall), move("E2", "D2")).hall.pairs
+  expect pairs.values().map(pair => pair.status(no_gap)) == [:protected, :no_cables]
+}
+
 test "a pair joins two racks, under a number that was never used before" {
   expect after([:add_pair("Bolt", at("A2"), at("A2"))]) fails Refusal.breaks_rule(:same_rack(_))
   expect after([:add_pair("Bolt", at("A2"), at("B2"))]) fails Refusal.no_rack(_)
@@ -261,7 +270,7 @@ fn any_change(edit rng: random.Rng, hall: Hall) -> Change {
   racks = hall.racks.keys()
   id = rng.choice(hall.pairs.keys()) else 1
   side = if rng.below(2) == 0 { Side.a } else { Side.b }
-  match rng.below(20) {
+  match rng.below(22) {
     0 | 1 => :put_rack(start, Rack { name: "{start}", panel_height: 1500 + 500 * rng.below(3) })
     2 => :remove_rack(start)
     3..=6 => :lay_tray(stroke, 1 + rng.below(4))
@@ -278,6 +287,7 @@ fn any_change(edit rng: random.Rng, hall: Hall) -> Change {
     14 => :reroute(id)
     15 | 16 => :install(id, side)
     17 | 18 => :set_gap(id, if rng.below(3) == 0 { none } else { 700 * rng.below(3) })
+    19 | 20 => :move_rack(rng.choice(racks) else start, end)
     else => :uninstall(id, side)
   }
 }
@@ -479,4 +489,65 @@ test "a pair is released only if it can't stay, or if o finds it better routes" 
 
     current = next
   }
+}
+
+// A small hall with a third rack, and up to four more pairs that compete for its trays.
+fn any_busy_plan(edit rng: random.Rng) -> Plan {
+  var hall = if rng.below(2) == 0 {
+    brute_force.any_hall(edit rng)
+  } else {
+    brute_force.any_hall_with_gap(edit rng)
+  }
+
+  hall.racks[rng.choice(hall.trays.keys()) else at("A1")] = Rack { name: "X", panel_height: 1500 }
+  for id in 2..=2 + rng.below(4) {
+    ends = rng.sample(hall.racks.keys(), 2)
+    hall.pairs[id] = Pair { customer: "Customer {id}", from: ends[0], to: ends[1] }
+  }
+
+  apply(Plan.of(hall), :reroute(1))
+}
+
+// Each moved pair has the best routes that the model finds, beside the pairs that didn't move and
+// the moved ones before it.
+fn expect_best_in_turn(take hall: Hall, moved: [PairId]) {
+  for _, id in reverse moved {
+    got = brute_force.score(hall, id)
+    best = brute_force.best_score(hall, id, brute_force.longest_stock(hall))
+
+    // With no way to keep its gap, it's routed as if it had none.
+    if not best.is_protected() { hall.pairs[id].own_gap = 0 }
+    expect got.is_protected() == best.is_protected()
+    expect brute_force.score(hall, id)
+      == brute_force.best_score(hall, id, brute_force.longest_stock(hall))
+    hall.pairs[id] = hall.pairs[id].without_planned_cables()
+  }
+}
+
+test "a rack can go on any free tile, and its pairs get the shortest routes in turn" (seed: u64) {
+  var rng = random.new(seed)
+  plan = any_busy_plan(edit rng)
+  before = plan.hall
+  from = before.racks.key_at(rng.below(before.racks.size))
+  to = Tile { column: rng.below(7), row: rng.below(7) }
+  if before.racks.has(to) { return }
+
+  now = apply(plan, :move_rack(from, to)).hall
+  expect_rules(now)
+  expect now.racks.keys()
+    == before.racks.keys().map(place => if place == from { to } else { place })
+  expect now.racks.values() == before.racks.values() and now.pairs.keys() == before.pairs.keys()
+  (moved, others) = (
+    now.pairs.keys().filter(id => [now.pairs[id].from, now.pairs[id].to].has(to)),
+    now.pairs.keys().filter(id => not [now.pairs[id].from, now.pairs[id].to].has(to)),
+  )
+
+  // Another pair moves only to better itself, which changes the room that the moved ones had.
+  bettered = others.filter(id => now.pairs[id] != before.pairs[id])
+  for id in bettered {
+    expect not brute_force.score(before, id).is_protected()
+    expect brute_force.score(now, id) < brute_force.score(before, id)
+  }
+
+  if bettered.is_empty() { expect_best_in_turn(now, moved) }
 }

@@ -609,7 +609,7 @@ fn Desk.do_anything(edit self, edit rng: random.Rng) {
   hall = copy @app.hall()
   (tray, rack) = (pick(edit rng, hall.trays.keys()), pick(edit rng, hall.racks.keys()))
   @press("n".repeat(rng.below(3)))
-  match rng.below(18) {
+  match rng.below(20) {
     0 | 1 => @press("p")
     2 | 3 => {
       start = pick(edit rng, ["{tray}", "J9"])
@@ -627,6 +627,10 @@ fn Desk.do_anything(edit self, edit rng: random.Rng) {
     14 => @press(pick(edit rng, ["mCo {rng.below(9)}\r", "D"]))
     15 => @press("d{pick(edit rng, ["0", "2", "3.1", "hall"])}\r")
     16 => @press(pick(edit rng, [hall_gap("2"), hall_gap("0"), approach("0.6"), approach("2")]))
+    17 | 18 => {
+      from = pick(edit rng, [rack] + hall.pairs.map((_, pair) => pair.to))
+      @move_rack("{from}", "{Tile { column: rng.below(13), row: rng.below(13) }}")
+    }
     else => {
       @press_at("{rack}", "e")
       @press_at("{pick(edit rng, hall.racks.keys())}", "e")
