@@ -66,6 +66,9 @@ pub fn apply(plan: Plan, change: Change, agreed: [PairId] = []) -> Plan fails Re
   claim if succeeds and change is :mark_printed { holds_all_with_work(result.hall) }
   claim if succeeds { joins_as_drawn(plan.hall.trays, change, result.hall.trays) }
   claim if succeeds { sheets.flags_moved_cables(plan.hall, result.hall) }
+  claim if succeeds and change is :move_rack(from, to) {
+    moves_one_rack(plan.hall, from, to, result.hall) and keeps_connections(plan.hall, result.hall)
+  }
 
   var draft = copy plan.hall
   edit_hall(edit draft, change, agreed)
@@ -81,7 +84,9 @@ pub fn apply(plan: Plan, change: Change, agreed: [PairId] = []) -> Plan fails Re
 
   prove leaves_installed_cables(plan.hall, change, draft)
   prove leaves_held_cables(plan.hall, agreed, draft)
+  prove if change is :move_rack(from, to) { is_move(plan.hall, from, to, draft) }
   sheets.flag_outdated(plan.hall, edit draft)
+  prove if change is :move_rack(from, to) { is_move(plan.hall, from, to, draft) }
   prove leaves_installed_cables(plan.hall, change, draft)
   Plan.of(draft) catch fault { panic("the router broke a rule: {fault}") }
 }
@@ -114,6 +119,32 @@ spec fn leaves_installed_cables(before: Hall, change: Change, after: Hall) -> Bo
 spec fn leaves_held_cables(before: Hall, agreed: [PairId], after: Hall) -> Bool {
   every id, was in before.pairs {
     not was.is_held or agreed.has(id) or (after.pairs.get(id) is some(now) and now.keeps_hold(was))
+  }
+}
+
+// The rack is on its new tile, and the other racks, the trays and the settings are as they were.
+spec fn moves_one_rack(before: Hall, from: Tile, to: Tile, after: Hall) -> Bool {
+  after.racks.get(to) == before.racks.get(from)
+    and (to == from or not after.racks.has(from))
+    and (every place: Tile {
+      place == from or place == to or after.racks.get(place) == before.racks.get(place)
+    })
+    and identical(after, Hall { ..before, racks: after.racks, pairs: after.pairs })
+}
+
+// No rack or pair is lost, and each pair joins the same two racks, wherever they stand. No two
+// racks of a plan have the same name, so one can't pass for another.
+spec fn keeps_connections(before: Hall, after: Hall) -> Bool {
+  keeps_racks = every _, rack in before.racks {
+    any _, each in after.racks { each == rack }
+  }
+
+  keeps_racks and every id, was in before.pairs {
+    after.pairs.get(id) is some(now)
+      and after.racks.get(now.from) == before.racks.get(was.from)
+      and after.racks.get(now.to) == before.racks.get(was.to)
+      and now.customer == was.customer
+      and now.own_gap == was.own_gap
   }
 }
 
@@ -158,6 +189,14 @@ fn release(edit pairs: Map<PairId, Pair>, ids: [PairId], agreed: [PairId]) {
     pairs.get(id) is some(now) and now.keeps_installed(was) and (agreed.has(id) or now == was)
   }
 
+  claim every id, was in old pairs {
+    pairs.get(id) is some(now) and now == Pair { ..was, is_held: now.is_held }
+  }
+
+  claim if succeeds {
+    every id in ids { agreed.has(id) }
+  }
+
   if not ids.all(id => agreed.has(id)) { fail Refusal.held(ids) }
   for id in ids { pairs[id].is_held = false }
 }
@@ -172,6 +211,7 @@ fn edit_hall(edit hall: Hall, change: Change, agreed: [PairId]) {
   claim if succeeds { leaves_held_cables(old hall, agreed, hall) }
   claim if change is :mark_printed { holds_all_with_work(hall) }
   claim if succeeds { joins_as_drawn((old hall).trays, change, hall.trays) }
+  claim if succeeds and change is :move_rack(from, to) { is_move(old hall, from, to, hall) }
 
   match change {
     :put_rack(place, rack) => hall.racks[place] = rack
@@ -214,28 +254,49 @@ fn edit_hall(edit hall: Hall, change: Change, agreed: [PairId]) {
 }
 
 fn move_rack(edit hall: Hall, from: Tile, to: Tile, agreed: [PairId]) {
+  claim if succeeds { is_move(old hall, from, to, hall) }
+  claim if succeeds {
+    leaves_installed_cables(old hall, :move_rack(from, to), hall)
+  }
+
+  claim if succeeds { leaves_held_cables(old hall, agreed, hall) }
+
   if not hall.racks.has(from) { fail Refusal.no_rack(from) }
   if to == from { return }
   if hall.racks.has(to) { fail Refusal.tile_taken(to) }
 
   var held = List<PairId>()
   for id, pair in hall.pairs {
+    invariant every done, each in hall.pairs {
+      _rest.has(done) or not (each.ends_at(from) and each.is_held) or held.has(done)
+    }
+
     if not pair.ends_at(from) { continue }
     if pair.is_installed(:a) or pair.is_installed(:b) { fail Refusal.has_installed_cable(id) }
     if pair.is_held { held.push(id) }
   }
 
   release(edit hall.pairs, held, agreed)
-  for _, edit pair in hall.pairs {
-    if not pair.ends_at(from) { continue }
-    if pair.from == from { pair.from = to } else { pair.to = to }
-    (pair.a, pair.b) = (none, none)
-  }
+  for _, edit pair in hall.pairs { pair.follow_rack(from, to) }
 
   // The racks are in order of age, so this one has to keep its position.
   hall.racks = Map.of(hall.racks.keys(), place => {
     (if place == from { to } else { place }, hall.racks[place])
   })
+}
+
+// Exactly what a move does to the racks, and to all but the pairs' cables, holds and sheets.
+spec fn is_move(before: Hall, from: Tile, to: Tile, after: Hall) -> Bool {
+  moves_one_rack(before, from, to, after)
+    and before.racks.has(from)
+    and (to == from or not before.racks.has(to))
+    and every id, was in before.pairs {
+      after.pairs.get(id) is some(now)
+        and now.from == (if was.from == from { to } else { was.from })
+        and now.to == (if was.to == from { to } else { was.to })
+        and now.customer == was.customer
+        and now.own_gap == was.own_gap
+    }
 }
 
 fn lay_tray(edit trays: Map<Tile, Tray>, tiles: [Tile], capacity: Capacity) {

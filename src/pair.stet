@@ -107,8 +107,22 @@ pub fn Pair.without_planned_cables(self) -> Pair {
   bare
 }
 
+// If one of its racks stood at `place`, that end moves, and it gives up its cables.
+pub fn Pair.follow_rack(edit self, place: Tile, new_place: Tile) {
+  claim @from == if old @from == place { new_place } else { old @from }
+  claim @to == if old @to == place { new_place } else { old @to }
+  claim @customer == old @customer and @own_gap == old @own_gap
+  claim (old self).ends_at(place) or self == old self
+
+  if not @ends_at(place) { return }
+  if @from == place { @from = new_place }
+  if @to == place { @to = new_place }
+  (@a, @b) = (none, none)
+}
+
 // Takes a router's proposal, except on a side whose cable is installed or held.
 pub fn Pair.adopt(edit self, proposal: Pair) {
+  claim self == Pair { ..old self, a: @a, b: @b }
   claim @keeps_installed(old self)
   claim if (old self).is_held { @is_held and @keeps_hold(old self) }
   claim (old self).is_fixed(:a) or @a == proposal.a
@@ -127,9 +141,12 @@ pub spec fn Pair.keeps_installed(self, before: Pair) -> Bool {
     and (not is_live(before.b) or @b == before.b)
 }
 
-// Each cable that it had has the same route and length, and it's held until they're all pulled.
+// Each cable that it had has the same ends, route and length, and it's held until they're all
+// pulled.
 pub spec fn Pair.keeps_hold(self, before: Pair) -> Bool {
-  lies_as(@a, before.a)
+  @from == before.from
+    and @to == before.to
+    and lies_as(@a, before.a)
     and lies_as(@b, before.b)
     and (@is_held or ((before.a is none or is_live(@a)) and (before.b is none or is_live(@b))))
 }

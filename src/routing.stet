@@ -19,6 +19,10 @@ pub fn settle(edit hall: Hall, afresh: PairId? = none) {
     if before.is_held { hall.pairs[id].is_held and hall.pairs[id].keeps_hold(before) }
   }
 
+  claim every id, before in (old hall).pairs {
+    hall.pairs.get(id) is some(after) and after == Pair { ..before, a: after.a, b: after.b }
+  }
+
   claim identical(hall, Hall { ..old hall, pairs: hall.pairs })
 
   proposals = propose(hall, afresh)
