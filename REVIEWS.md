@@ -46,3 +46,39 @@ I saw each of these. None breaks a written rule, but each could hurt.
    the trays. At 80 by 24 the notice hides the map and is cut off, as README.md warns. "Take back the
    printed sheet" comes last in a notice, so it's the first part to be lost, and `f` doesn't stop at a
    flagged pair that's still protected.
+
+## 2027-01-07, a second look at the same code (b3615e9)
+I found no new bug. The bug and the four questions above still stand.
+
+What I tried, all on the built program in a terminal, and away from what's above:
+- 60,000 random steps in 1,500 small halls that were written as files, with meshes, dead ends, racks in
+  the floor's corner, routes that double back, tiles of 1 mm to 1 km, full trays and short stock. Nothing
+  panicked. I read about 6,600 prints back from their text: the legs, the sums, the cover's counts and
+  "Protected" all agreed with the saved plan and a separate check of the gap.
+- Writes that fail partway, under a limit on file size, and a pull-sheets.txt that's a folder, a pipe or
+  a link. The plan stayed as it was. After each of 150 kills during saves and prints, the hall reopened.
+  A kill can leave a hidden `.saving~` file in the folder.
+- Commas, exponents and signs in lengths, full-width digits, pasted text, the main screen's keys while
+  a question is open, modified arrows, and closing the terminal.
+- Times in 76 halls of 141 to 4,200 segments, with gaps of 2 to 6 m. Some had short stock, small trays or
+  every pair from one rack. The slowest was 27 s, to set a 3 m gap for 2,000 pairs with 50 m as the
+  longest stock. Renaming a customer afterwards took 6 s at most.
+
+I didn't try power cuts, or errors from the disk itself.
+
+### For the owner to decide
+I saw each of these. None breaks a written rule, but each could hurt.
+1. **Should a warning outlast a key that was typed while the program was busy?** In test/gaps.py's hall
+   with all 2,000 pairs, set the gap to 2 m, and press `l` during the eight seconds' wait. "No longer
+   protected" is on the screen for 0.03 s, and can't be brought back. Every notice lasts just until the
+   next key. So if the save fails, `r` and `q` typed together quit with no word that the rack wasn't placed.
+2. **Should `D` always ask?** It asks only for a held pair, and there are two easy ways to remove the
+   wrong one. `u` brings it back, but not after a print or a quit.
+   - In the sample, select pair 3 and press `D` twice. The selection jumps to the last pair, so pair 4
+     goes too. And after `D` and `u` the selection is still on pair 4, so `a` marks 4A and not 3A.
+   - The Left arrow is sent as Esc, `[` and `D`. Select pair 4, and send the last two 0.1 s after the
+     Esc, as a poor remote link might. Pair 4 is removed, and the next key clears the notice.
+3. **Should a print that's "Not done" keep the earlier sheets?** In the sample, print, rename pair 2's
+   customer and quit. Reopen with files limited to 4 KB, so that the sheets fit and the plan doesn't, as
+   on a disk that's nearly full, and print. The notice says only that plan.json couldn't be saved, but
+   pull-sheets.txt is gone, while pairs 2, 3 and 4 are still held to it.
