@@ -74,3 +74,16 @@ test "a hall whose plan is replaced refuses changes until it's reopened" with sc
     expect shows(second, "Pair 1: Acme Trust") and shows(second, "is at A1")
   })
 }
+
+test "a Left arrow that a slow link splits removes nothing" with scenarios {
+  scenarios.run(main.main, autostart: false, () => {
+    window = open_sample()
+    saved = scenarios.read_file("hall/plan.json")
+    window.type_text("N\x1b")
+    scenarios.wait(100ms)
+    window.type_text("[D")
+    expect shows(window, "Remove pair 4, for Delta Freight?")
+    window.type_text("nq")
+    expect window.wait_for_exit(2s) == 0 and scenarios.read_file("hall/plan.json") == saved
+  })
+}

@@ -1245,3 +1245,15 @@ test "a notice that's too long for the screen still starts with the move, and go
   desk.press("j")
   expect desk.screen.contains("NO CABLES") and not desk.screen.contains("Moved")
 }
+
+test "D names the pair and its customer, and removes it only after a yes" {
+  var desk = Desk.sample()
+  saved = io.read("hall/plan.json")
+  desk.press("nnD")
+  expect desk.screen.contains("Remove pair 3, for Cirrus Health?")
+    and not desk.screen.contains("sheet")
+  desk.press("D{each("n", "\x1b")}")
+  expect io.read("hall/plan.json") == saved and desk.is_saved() and desk.app.dialog is none
+  desk.press("Dy")
+  expect desk.app.hall().pairs.keys() == [1, 2, 4] and desk.is_saved()
+}
