@@ -63,6 +63,7 @@ pub Refusal is Shown {
 pub fn apply(plan: Plan, change: Change, agreed: [PairId] = []) -> Plan fails Refusal {
   claim if succeeds { leaves_installed_cables(plan.hall, change, result.hall) }
   claim if succeeds { leaves_held_cables(plan.hall, agreed, result.hall) }
+  claim if succeeds { keeps_pairs(plan.hall, agreed, result.hall) }
   claim if succeeds and change is :mark_printed { holds_all_with_work(result.hall) }
   claim if succeeds { joins_as_drawn(plan.hall.trays, change, result.hall.trays) }
   claim if succeeds { sheets.flags_moved_cables(plan.hall, result.hall) }
@@ -120,6 +121,11 @@ spec fn leaves_held_cables(before: Hall, agreed: [PairId], after: Hall) -> Bool 
   every id, was in before.pairs {
     not was.is_held or agreed.has(id) or (after.pairs.get(id) is some(now) and now.keeps_hold(was))
   }
+}
+
+// No pair is lost, held or not, unless she has agreed to that.
+spec fn keeps_pairs(before: Hall, agreed: [PairId], after: Hall) -> Bool {
+  every id, _ in before.pairs { agreed.has(id) or after.pairs.has(id) }
 }
 
 // The rack is on its new tile, and the other racks, the trays and the settings are as they were.
@@ -209,6 +215,7 @@ fn as_built(take hall: Hall) -> Hall {
 fn edit_hall(edit hall: Hall, change: Change, agreed: [PairId]) {
   claim if succeeds { leaves_installed_cables(old hall, change, hall) }
   claim if succeeds { leaves_held_cables(old hall, agreed, hall) }
+  claim if succeeds { keeps_pairs(old hall, agreed, hall) }
   claim if change is :mark_printed { holds_all_with_work(hall) }
   claim if succeeds { joins_as_drawn((old hall).trays, change, hall.trays) }
   claim if succeeds and change is :move_rack(from, to) { is_move(old hall, from, to, hall) }

@@ -1257,3 +1257,20 @@ test "D names the pair and its customer, and removes it only after a yes" {
   desk.press("Dy")
   expect desk.app.hall().pairs.keys() == [1, 2, 4] and desk.is_saved()
 }
+
+test "whatever is typed, a pair goes only at a yes to a question that names it" (seed: u64) {
+  var rng = random.new(seed), desk = Desk.sample()
+  for _ in 0..40 {
+    (before, question) = (copy desk.app.hall().pairs, desk.question())
+    key = Char(pick(edit rng, pick(edit rng, [any_key, "DDDyynnp\x1b"]).bytes))
+    desk.press("{key}")
+    if desk.app.notice.text.starts_with("Undone: Added pair") { continue }
+    for id, pair in before {
+      if desk.app.hall().pairs.has(id) { continue }
+      expect key == 'y'
+      expect question is some(text)
+        and text.ends_with("Remove pair {id}, for {pair.customer}?")
+        and text.contains("printed sheet") == pair.is_held
+    }
+  }
+}
