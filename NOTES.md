@@ -19,6 +19,7 @@
 10. A plan that was put in the folder before her key press is never saved over.
 11. A move never loses a rack or a pair, or changes which two racks a pair connects.
 12. A move is made whole or not at all.
+13. No pair is removed by `D` unless she has said yes to a question that names it.
 
 ## Other rules
 - The floor runs from A1 to ZZ999. Lengths are exact to the millimeter, up to 10 km.
@@ -74,8 +75,8 @@
   names the pairs that are no longer protected.
 - A change is refused if it would leave an installed cable without a tray, without room or too short.
   An installed cable keeps its length even if that's no longer stocked.
-- A pair with an installed cable can't be removed, and nor can a rack that a pair ends at. Removing a
-  held pair asks first.
+- A pair with an installed cable can't be removed, and nor can a rack that a pair ends at. Removing any
+  other pair asks once, naming its number and customer, and warning of its sheet if it's held.
 - A rack can be moved to any tile without a rack. It keeps its name, its panel height and its age, and
   its pairs keep their numbers, customers and gaps. They give up their routes and are routed afresh, so
   an earlier pair that was waiting for room may take what they leave. The notice names the rack, both

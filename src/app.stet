@@ -15,6 +15,7 @@ const max_undo_steps = 100
 const max_pairs_named = 8
 const usual_panel_height = 2000
 const usual_capacity = 24
+const advice_on_holds = "Mark any cable that's already pulled as installed first."
 
 pub data Notice { text: Text = "", is_warning: Bool = false }
 
@@ -29,7 +30,7 @@ pub type Dialog =
   | question(text: Text, if_yes: Consent)
 
 // What a yes agrees to.
-pub type Consent = change(Change, releasing: List<PairId>) | undo
+pub type Consent = change(Change, agreed: List<PairId>) | undo
 
 // `plan` is the plan as it was before the change that `summary` tells of.
 pub data UndoStep { plan: Frozen<Plan>, summary: Text }
@@ -87,12 +88,12 @@ pub fn App.move(edit self, direction: Direction, steps: Size) {
 }
 
 // Makes a change and saves it. If either can't be done, or it has to ask first, it returns false.
-pub fn App.perform(edit self, wanted: Change, releasing: [PairId] = []) -> ignorable Bool {
-  next = change.apply(@plan.value, wanted, releasing) catch refusal {
-    if refusal is :held(ids) {
-      @ask_to_release(ids, wanted)
-    } else {
-      @warn("Can't do that: {refusal}.")
+pub fn App.perform(edit self, wanted: Change, agreed: [PairId] = []) -> ignorable Bool {
+  next = change.apply(@plan.value, wanted, agreed) catch refusal {
+    match refusal {
+      :held(ids) => @ask_to_release(ids, wanted)
+      :unconfirmed_removal(id) => @ask_to_remove(id)
+      else => @warn("Can't do that: {refusal}.")
     }
 
     return false
@@ -115,16 +116,25 @@ pub fn App.perform(edit self, wanted: Change, releasing: [PairId] = []) -> ignor
 
 // This ends the form, the line or the move, so that after a no she can mark cables as installed.
 fn App.ask_to_release(edit self, ids: [PairId], wanted: Change) {
-  advice = "Mark any cable that's already pulled as installed first."
-  (warning, verb) = if wanted is :remove_pair(_) {
-    ("The installers may be pulling this pair from its printed sheet.", "Remove")
+  @mode = :browsing
+  @dialog = :question(
+    "This would change cables on a printed sheet.\n{advice_on_holds}\n\nRelease {pair_numbers(ids)}?",
+    :change(wanted, agreed: ids),
+  )
+}
+
+fn App.ask_to_remove(edit self, id: PairId) {
+  pair = @hall().pairs[id]
+  warning: Text = if pair.is_held {
+    "The installers may be pulling this pair from its printed sheet.\n{advice_on_holds}\n\n"
   } else {
-    ("This would change cables on a printed sheet.", "Release")
+    ""
   }
 
-  @mode = :browsing
-  @dialog =
-    :question("{warning}\n{advice}\n\n{verb} {pair_numbers(ids)}?", :change(wanted, releasing: ids))
+  @dialog = :question(
+    "{warning}Remove pair {id}, for {pair.customer}?",
+    :change(:remove_pair(id), agreed: [id]),
+  )
 }
 
 pub fn App.undo(edit self) {
@@ -257,7 +267,7 @@ pub fn App.accept_dialog(edit self) {
     :question(_, consent) => {
       @dialog = none
       match consent {
-        :change(wanted, releasing) => @finish(wanted, releasing)
+        :change(wanted, agreed) => @finish(wanted, agreed)
         :undo => @go_back()
       }
     }
@@ -268,12 +278,12 @@ pub fn App.accept_dialog(edit self) {
 // A form stays open until what's in it is accepted.
 fn App.submit(edit self, filled: Form) {
   wanted = filled.to_change() catch invalid { return @warn(invalid.message) }
-  @finish(wanted, releasing: [])
+  @finish(wanted, agreed: [])
 }
 
 // Makes the change that a form or a question was about.
-fn App.finish(edit self, wanted: Change, releasing: [PairId]) {
-  if not @perform(wanted, releasing) { return }
+fn App.finish(edit self, wanted: Change, agreed: [PairId]) {
+  if not @perform(wanted, agreed) { return }
   if wanted is :lay_tray(_, capacity) | :set_capacity(_, capacity) { @last_capacity = capacity }
   if wanted is :add_pair(_, _, _) { @select(@hall().pairs.keys().last()) }
   @dialog = none
@@ -416,12 +426,12 @@ pub fn App.toggle_installed(edit self, id: PairId, side: Side) {
   if pair.is_installed(side) {
     @dialog = :question(
       "Cable {label} is installed. Has it been taken out, so that it may be rerouted?",
-      :change(:uninstall(id, side), releasing: []),
+      :change(:uninstall(id, side), agreed: []),
     )
   } else if pair.sheet is :outdated and pair.cable(side) is not none {
     @dialog = :question(
       "Pair {id} has changed since its sheet was printed. Was cable {label} pulled as the screen shows it now?",
-      :change(:install(id, side), releasing: []),
+      :change(:install(id, side), agreed: []),
     )
   } else {
     @perform(:install(id, side))

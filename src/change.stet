@@ -38,6 +38,8 @@ pub type Refusal =
   | no_numbers_left
   // It can be done once she agrees to release these pairs.
   | held(List<PairId>)
+  // It can be done once she agrees to remove this pair, which also ends any hold.
+  | unconfirmed_removal(PairId)
 
 pub Refusal is Shown {
   fn text(self) -> Text {
@@ -54,12 +56,13 @@ pub Refusal is Shown {
       :has_installed_cable(id) => "pair {id} has an installed cable"
       :no_numbers_left => "there are no pair numbers left"
       :held(ids) => "printed sheets hold {ids.size.with_noun("pair", "pairs")}"
+      :unconfirmed_removal(id) => "removing pair {id} takes a yes"
     }
   }
 }
 
-// Returns the plan after the change, with its planned cables routed. `agreed` has the held pairs
-// that she has said may be released.
+// Returns the plan after the change, with its planned cables routed. `agreed` has the pairs that
+// she has said may be released or removed.
 pub fn apply(plan: Plan, change: Change, agreed: [PairId] = []) -> Plan fails Refusal {
   claim if succeeds { leaves_installed_cables(plan.hall, change, result.hall) }
   claim if succeeds { leaves_held_cables(plan.hall, agreed, result.hall) }
@@ -243,7 +246,7 @@ fn edit_hall(edit hall: Hall, change: Change, agreed: [PairId]) {
     :remove_pair(id) => {
       pair = hall.pairs.get(id) else fail Refusal.no_pair(id)
       if pair.is_installed(:a) or pair.is_installed(:b) { fail Refusal.has_installed_cable(id) }
-      if pair.is_held and not agreed.has(id) { fail Refusal.held([id]) }
+      if not agreed.has(id) { fail Refusal.unconfirmed_removal(id) }
       hall.pairs.retain((other, _) => other != id)
 
       // A file that was edited by hand may not have counted this number. The largest is never

@@ -16,6 +16,7 @@ fn after(changes: List<Change>) -> Plan {
 }
 
 fn first_pair(changes: List<Change>) -> Pair { after(changes).hall.pairs[1] }
+fn without_first_pair() -> Plan { apply(after([]), :remove_pair(1), agreed: [1]) }
 
 test "planned cables leave a tray that's removed, and come back when it's mended" {
   cut = Change.remove_tray(line("C4"))
@@ -127,7 +128,7 @@ test "racks have different names, and stay while a pair needs them" {
     :put_rack(at("C2"), Rack { name: "a2", panel_height: 0 }),
   ]) fails Refusal.breaks_rule(:name_taken(_))
   expect after([:remove_rack(at("A2"))]) fails Refusal.breaks_rule(:missing_rack(1))
-  expect after([:remove_pair(1), :remove_rack(at("A2"))]).hall.racks.size == 1
+  expect apply(without_first_pair(), :remove_rack(at("A2"))).hall.racks.size == 1
 }
 
 fn move(from: Str, to: Str) -> Change { :move_rack(at(from), at(to)) }
@@ -218,13 +219,13 @@ test "a moved pair queues for room by its number, beside a pair that was waiting
 test "a pair joins two racks, under a number that was never used before" {
   expect after([:add_pair("Bolt", at("A2"), at("A2"))]) fails Refusal.breaks_rule(:same_rack(_))
   expect after([:add_pair("Bolt", at("A2"), at("B2"))]) fails Refusal.no_rack(_)
-  expect after([:remove_pair(1), :add_pair("Bolt", at("A2"), at("E2"))]).hall.pairs.keys() == [2]
+  expect apply(without_first_pair(), :add_pair("Bolt", at("A2"), at("E2"))).hall.pairs.keys() == [2]
 }
 
 test "a removed pair's number isn't used again, even if a file hadn't counted it" {
   var hall = hall_with("A2 E2", [north, south])
   hall.pairs[1] = between("A2", "E2")
-  emptied = apply(Plan.of(hall), :remove_pair(1))
+  emptied = apply(Plan.of(hall), :remove_pair(1), agreed: [1])
   expect apply(emptied, :add_pair("Bolt", at("A2"), at("E2"))).hall.pairs.keys() == [2]
 }
 
@@ -238,7 +239,7 @@ test "whatever numbers a file has, pairs come and go without a panic, and no num
   var current = Plan.of(hall), used = Set.of(hall.pairs.keys())
   for is_removal in removals.first_items(6) {
     if is_removal and current.hall.pairs.keys().last() is some(id) {
-      current = apply(current, :remove_pair(id))
+      current = apply(current, :remove_pair(id), agreed: [id])
       continue
     }
 
@@ -363,7 +364,7 @@ test "any day's work keeps the rules, and moves no protected pair without cause"
   var rng = random.new(seed), current = Plan.empty(), drawing = Drawing {}
   for _ in 0..60 {
     change = any_change(edit rng, current.hall)
-    next = apply(current, change) catch _ { continue }
+    next = apply_saying_yes(current, change) catch _ { continue }
     drawing.follow(change)
     expect_joints(next.hall, drawing)
     expect_rules(next.hall)
@@ -429,6 +430,7 @@ fn reads_as_printed(printed: Plan, take hall: Hall, id: PairId) -> Bool {
 }
 
 fn apply_saying_yes(current: Plan, change: Change) -> Plan {
+  if change is :remove_pair(id) { return apply(current, change, [id]) }
   apply(current, change) catch Refusal.held(ids) { apply(current, change, ids) }
 }
 

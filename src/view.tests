@@ -193,9 +193,9 @@ test "pairs can be selected, renamed, visited and removed" {
   expect desk.screen.contains("Pair 2: Bolt")
   desk.press("\tmAcme Ltd\rg")
   expect desk.screen.contains("Pair 1: Acme Ltd") and "{desk.app.cursor}" == "E2"
-  desk.press("ND")
+  desk.press("NDy")
   expect desk.screen.contains("Pair 1: Acme Ltd") and not desk.screen.contains("Bolt")
-  desk.press("Dn")
+  desk.press("Dyn")
   expect desk.app.selected is none
 }
 
@@ -319,7 +319,8 @@ test "D asks before it removes a held pair, unless an installed cable rules that
   expect desk.screen.contains("pair 2 has an installed cable") and desk.app.dialog is none
   printed = copy desk.app.hall()
   desk.press("nnD")
-  expect desk.screen.contains("Remove pair 4?")
+  expect desk.screen.contains("Remove pair 4, for Delta Freight?")
+    and desk.screen.contains("printed sheet")
   desk.press(each("n", "\x1b"))
   expect desk.app.hall() == printed and desk.is_saved()
   desk.press("Dy")
@@ -646,10 +647,10 @@ fn Desk.back_out(edit self) {
   for _ in 0..2 { @press("\x1b") }
 }
 
-// The numbers in a question that ends like "Release pairs 2, 3?".
+// The numbers in a question that ends like "Release pairs 2, 3?" or "Remove pair 2, for Co 3?".
 fn pairs_named(question: Str, verb: Str = "Release") -> List<Int> {
   (_, some(list)) = question.cut_text("{verb} pair") else return []
-  list.words().filter_map(word => word.trim_chars(ascii_set(",?")).to_int())
+  list.cut_text("for").0.words().filter_map(word => word.trim_chars(ascii_set(",?")).to_int())
 }
 
 // Each cable that the pair had has the same route and length.
@@ -691,7 +692,7 @@ test "whatever she does, a held pair's cables change only if she says yes to its
       expect not has_kept_cables(held[id], pairs[id]) and pairs[id].sheet is :outdated
     }
 
-    for id in removed { expect held.has(id) and not pairs.has(id) }
+    for id in removed { expect not pairs.has(id) }
     held.retain((id, _) => not removed.has(id) and not released.has(id))
     for id, was in held { expect has_kept_cables(was, pairs[id]) }
     for id, pair in pairs {
