@@ -1275,3 +1275,14 @@ test "whatever is typed, a pair goes only at a yes to a question that names it" 
     }
   }
 }
+
+test "a removal selects the next pair or the one before, and its undo the pair that came back" {
+  var desk = Desk.sample()
+  desk.press_at("D3", "ejjjjjeEcho\r")
+  desk.press("NNDy")
+  expect desk.app.hall().pairs.keys() == [1, 2, 4, 5] and desk.app.selected == 4
+  desk.press("ua")
+  expect desk.app.selected == 3 and installed_labels(desk) == ["1A", "1B", "2A", "3A"]
+  desk.press("nnDy")
+  expect desk.app.hall().pairs.keys() == [1, 2, 3, 4] and desk.app.selected == 4
+}
