@@ -1286,3 +1286,20 @@ test "a removal selects the next pair or the one before, and its undo the pair t
   desk.press("nnDy")
   expect desk.app.hall().pairs.keys() == [1, 2, 3, 4] and desk.app.selected == 4
 }
+
+test "a change or an undo moves the selection only to a pair that comes, or off one that goes" (
+  seed: u64,
+) {
+  var rng = random.new(seed), desk = Desk.with_pairs(5)
+  for _ in 0..15 {
+    desk.press("n".repeat(rng.below(4)))
+    (before, was) = (desk.app.hall().pairs.keys(), desk.app.selected)
+    desk.press_at("A2", pick(edit rng, ["Dy", "Dy", "u", "u", "elllleEcho\r", "JrR"]))
+    after = desk.app.hall().pairs.keys()
+
+    // The pairs are listed in the order of their numbers.
+    newcomer = after.first_where(id => not before.has(id))
+    same_or_next = after.first_where(id => was is some(number) and id >= number)
+    expect desk.app.selected == (newcomer else same_or_next else after.last())
+  }
+}
