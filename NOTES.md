@@ -77,6 +77,8 @@
   An installed cable keeps its length even if that's no longer stocked.
 - A pair with an installed cable can't be removed, and nor can a rack that a pair ends at. Removing any
   other pair asks once, naming its number and customer, and warning of its sheet if it's held.
+- After a removal the next pair in the list is selected, or the one before if it was the last. A pair
+  that's added, or that undo brings back, is selected.
 - A rack can be moved to any tile without a rack. It keeps its name, its panel height and its age, and
   its pairs keep their numbers, customers and gaps. They give up their routes and are routed afresh, so
   an earlier pair that was waiting for room may take what they leave. The notice names the rack, both

@@ -183,11 +183,22 @@ fn App.replace_plan(edit self, take next: Frozen<Plan>) -> Bool {
     return false
   }
 
+  selected = selection_after(@selected, @hall(), next.hall)
   @plan = next
-  is_still_there = @selected is some(id) and @hall().pairs.has(id)
-  @select(if is_still_there { @selected } else { @hall().pairs.keys().last() })
+  @select(selected)
 
   true
+}
+
+// A pair that's new or has come back is selected. One that has gone gives way to the next in the
+// list, or to the one before if it was the last.
+fn selection_after(selected: PairId?, before: Hall, after: Hall) -> PairId? {
+  ids = after.pairs.keys()
+  if ids.first_where(id => not before.pairs.has(id)) is some(newcomer) { return newcomer }
+  was = try selected
+  if after.pairs.has(was) { return was }
+  position = before.pairs.position(was) else panic("the selected pair exists")
+  ids.get(position) else ids.last()
 }
 
 // For an action that may not save the plan, and still mustn't go ahead if that isn't in its file.
@@ -285,7 +296,6 @@ fn App.submit(edit self, filled: Form) {
 fn App.finish(edit self, wanted: Change, agreed: [PairId]) {
   if not @perform(wanted, agreed) { return }
   if wanted is :lay_tray(_, capacity) | :set_capacity(_, capacity) { @last_capacity = capacity }
-  if wanted is :add_pair(_, _, _) { @select(@hall().pairs.keys().last()) }
   @dialog = none
   @mode = :browsing
 }
