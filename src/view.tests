@@ -1303,3 +1303,24 @@ test "a change or an undo moves the selection only to a pair that comes, or off 
     expect desk.app.selected == (newcomer else same_or_next else after.last())
   }
 }
+
+fn printed_cover() -> Text { io.read_text("hall/pull-sheets.txt").cut('\x0c').0 }
+
+test "a new print cancels a removed pair's sheet, even after the hall is reopened" {
+  var desk = Desk.sample()
+  replaces = "This print replaces all earlier sheets.\n"
+  only = "\nDon't pull any other pair.\n"
+  desk.press("p")
+  expect printed_cover().contains("{replaces}It has sheets for pairs 2, 3, 4.{only}")
+  desk.press("NDy")
+  desk = Desk.open()
+  for _ in 0..2 {
+    desk.press("p")
+    expect printed_cover().contains("{replaces}It has sheets for pairs 2, 3.{only}")
+  }
+
+  desk.press("NDyp")
+  expect printed_cover().contains("{replaces}It has a sheet for pair 2.{only}")
+  desk.press("bp")
+  expect printed_cover().contains("{replaces}There's nothing to pull. Don't pull any pair.\n")
+}
