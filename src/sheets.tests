@@ -1,5 +1,7 @@
+import random
 import ./fixtures { at, between, hall_with, installed, planned }
 import ./hall { Rack }
+import ./pair { Sheet }
 
 const north = "A1 E1"
 const south = "A2 A4 E4 E3"
@@ -88,4 +90,35 @@ test "a sheet gives the gap, the approach and the clearance, if the pair has a g
   hall.settings.gap = 1801
   expect for_pair(Plan.of(hall), 1).lines()[2]
     == "NOT PROTECTED: the two routes are closer than the gap."
+}
+
+fn any_cable(edit rng: random.Rng, corners: Str) -> Cable? {
+  match rng.below(3) {
+    0 => none
+    1 => planned(corners)
+    else => installed(corners)
+  }
+}
+
+test "a cover replaces all earlier sheets, and lists exactly the pairs with a page behind it" (
+  seed: u64,
+) {
+  var rng = random.new(seed), hall = hall_with("A2 E2", [north, south], capacity: 100)
+  for _ in 0..rng.below(if rng.below(2) == 0 { 4 } else { 100 }) {
+    id = 1 + rng.below(10.pow(1 + rng.below(18)))
+    hall.pairs[id] = between("A2", "E2", any_cable(edit rng, north), any_cable(edit rng, south))
+    hall.pairs[id].sheet = Sheet.all[rng.below(3)]
+  }
+
+  pages = all(Plan.of(hall), "east-wing", Moment.epoch()).split('\x0c').list()
+  with_a_page = pages[1..].flat_map(page => numbers_in(page.lines()[0]))
+  orders = pages[0].split_text("\n\n").list()[1]
+  expect orders.starts_with("This print replaces all earlier sheets.\n")
+  expect numbers_in(orders) == with_a_page and orders.lines().all(line => line.size <= 80)
+  expect orders.contains("nothing to pull") == with_a_page.is_empty()
+  expect with_a_page.is_empty() or orders.ends_with("\nDon't pull any other pair.")
+}
+
+fn numbers_in(text: Str) -> List<Int> {
+  text.words().filter_map(word => word.trim_chars(ascii_set(",.")).to_int())
 }
