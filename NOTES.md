@@ -20,6 +20,7 @@
 11. A move never loses a rack or a pair, or changes which two racks a pair connects.
 12. A move is made whole or not at all.
 13. No pair is removed by `D` unless she has said yes to a question that names it.
+14. A cover lists exactly the pairs that have a sheet in that print.
 
 ## Other rules
 - The floor runs from A1 to ZZ999. Lengths are exact to the millimeter, up to 10 km.
@@ -98,6 +99,8 @@
   or one of its cables is taken out, the pair is flagged until the next print, and marking its cables
   as installed asks first. Pulling a cable doesn't flag it, and nor does a new name, height, gap or
   approach once there's nothing left to pull.
+- Every cover says that the print replaces all earlier sheets. It then lists the pairs that have a sheet
+  and says not to pull any other, or says that there's nothing to pull. Those lines fit 80 columns.
 - The sheet of a pair with a gap above 0 gives that, the approach and the clearance. No other does.
 - Printing holds every pair that gets a sheet. Its planned cables keep their routes and lengths, even
   if better ones appear. It may gain a missing cable, which is then held too. A cable that's taken

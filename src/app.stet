@@ -1,7 +1,7 @@
 // The state of the interface, and what the user can do to it.
 import ./change { Change }
 import ./form { Form }
-import ./hall { Capacity, Hall, PairId, Rack }
+import ./hall { Capacity, Hall, PairId, Rack, pair_numbers }
 import ./obstacle { Obstacle }
 import ./outage
 import ./pair { Side }
@@ -243,10 +243,6 @@ fn mention(news: Str, ids: [PairId], most: Size) -> Text {
   if ids.is_empty() { return "" }
   rest = if ids.size > most { " and {ids.size - most} more" } else { "" }
   " {news}: {pair_numbers(ids.first_items(most))}{rest}."
-}
-
-fn pair_numbers(ids: [PairId]) -> Text {
-  "{if ids.size == 1 { "pair" } else { "pairs" }} {ids.map(id => "{id}").join(", ")}"
 }
 
 fn summary(done: Change, before: Hall, after: Hall) -> Text {

@@ -29,6 +29,10 @@ pub data Tray { capacity: Capacity, joins_east: Bool = false, joins_south: Bool 
 
 pub type PairId = Int where it >= 1
 
+pub fn pair_numbers(ids: [PairId]) -> Text {
+  "{if ids.size == 1 { "pair" } else { "pairs" }} {ids.map(id => "{id}").join(", ")}"
+}
+
 pub data Hall {
   settings: Settings = Settings {},
   racks: Map<Tile, Rack> = Map(),

@@ -1,29 +1,31 @@
-// The pull sheets: a cover with the cables to fetch, and then a page for each pair that has a cable
-// to pull. They're plain text, with a form feed between pages.
+// The pull sheets: a cover with the pairs to pull and the cables to fetch, and then a page for each
+// of those pairs. They're plain text, with a form feed between pages.
 import time
 import unicode
+import unicode/wrapping
 import ./clearance
-import ./hall { Hall, Measure, PairId, Settings }
+import ./hall { Hall, Measure, PairId, Settings, pair_numbers }
 import ./pair { Cable, Pair, Route, Side }
 import ./plan { Plan }
 import ./tile { Direction, Tile }
 import ./units { meters }
 
+const page_width = 80.0
+
 pub fn all(plan: Plan, hall_name: Str, now: Moment) -> Text {
   hall = plan.hall
   clock = time.time_of_day(now)
   stamp = "Hall {hall_name}, printed {time.date(now)} {clock.hour.zero_pad(2)}:{clock.minute.zero_pad(2)} UTC"
-  var pages: List<Text> = [cover(hall, stamp)]
-  for id, pair in hall.pairs {
-    if pair.has_planned_cable() {
-      pages.push("{for_pair(plan, id)}\n{stamp}\nThis replaces any earlier sheet for pair {id}.\n")
-    }
+  to_pull = hall.pairs.keys().filter(id => hall.pairs[id].has_planned_cable())
+  var pages: List<Text> = [cover(hall, to_pull, stamp)]
+  for id in to_pull {
+    pages.push("{for_pair(plan, id)}\n{stamp}\nThis replaces any earlier sheet for pair {id}.\n")
   }
 
   pages.join("\x0c")
 }
 
-fn cover(hall: Hall, stamp: Str) -> Text {
+fn cover(hall: Hall, to_pull: [PairId], stamp: Str) -> Text {
   var counts = Map<Int, Int>(), unrouted = ""
   for id, pair in hall.pairs {
     for side in Side.all {
@@ -36,7 +38,9 @@ fn cover(hall: Hall, stamp: Str) -> Text {
 
   var rows: List<List<Text>> = [["Length", "Count"]]
   for length in counts.keys().sorted() { rows.push(["{meters(length)} m", "{counts[length]}"]) }
-  var page = "CABLES TO PULL\n{stamp}\n\n{unicode.format_table(rows, [:right, :right])}"
+  var page = "CABLES TO PULL\n{stamp}\n\n"
+  page.add("This print replaces all earlier sheets.\n{what_to_pull(to_pull)}\n\n")
+  page.add(unicode.format_table(rows, [:right, :right]))
   if not unrouted.is_empty() {
     page.add(
       "\nThese have no route. Don't pull them, even if an earlier sheet says to.\n{unrouted}"
@@ -44,6 +48,14 @@ fn cover(hall: Hall, stamp: Str) -> Text {
   }
 
   page
+}
+
+// The plan forgets a pair that's removed, so its old sheet is canceled by leaving it off this list.
+fn what_to_pull(ids: [PairId]) -> Text {
+  if ids.is_empty() { return "There's nothing to pull. Don't pull any pair." }
+  list = "It has {if ids.size == 1 { "a sheet" } else { "sheets" }} for {pair_numbers(ids)}."
+  lines = wrapping.at_spaces(list, page_width, word => F64(word.size))
+  "{lines.join("\n")}\nDon't pull any other pair."
 }
 
 pub fn for_pair(plan: Plan, id: PairId) -> Text {

@@ -65,6 +65,10 @@ test "the cover counts what's left to pull, and finished pairs get no page" {
     CABLES TO PULL
     Hall east-wing, printed 1970-01-02 01:05 UTC
 
+    This print replaces all earlier sheets.
+    It has sheets for pairs 2, 3.
+    Don't pull any other pair.
+
     Length  Count
        7 m      1
       10 m      2

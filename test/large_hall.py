@@ -10,6 +10,7 @@ import math
 import os
 import pty
 import random
+import re
 import select
 import struct
 import subprocess
@@ -122,8 +123,11 @@ def check(hall):
 def check_sheets(hall):
     protected = check(hall)
     with open("hall/pull-sheets.txt") as file:
-        pages = file.read().split("\f")[1:]
+        cover, *pages = file.read().split("\f")
     assert pages
+    orders = cover.split("\n\n")[1]
+    assert re.findall(r"\d+", orders) == [page.split()[3].rstrip(",") for page in pages]
+    assert max(map(len, orders.splitlines())) <= 80
     for page in pages:
         number = int(page.split()[3].rstrip(","))
         assert ("\nProtected:" in page) == (number in protected)
