@@ -87,3 +87,28 @@ test "a Left arrow that a slow link splits removes nothing" with scenarios {
     expect window.wait_for_exit(2s) == 0 and scenarios.read_file("hall/plan.json") == saved
   })
 }
+
+// What a window that has ended left on its terminal.
+fn left_behind(window: HostProcess) -> Text {
+  var pane = tui.Pane.new(200, 24, 0)
+  _ = pane.push(window.terminal_output().bytes)
+  pane.frame(0).text().trim()
+}
+
+test "a failed save is left on the terminal when she quits at once, and a good one isn't"
+    with scenarios {
+  scenarios.run(main.main, autostart: false, () => {
+    first = open_sample()
+    ours = scenarios.read_file("hall/plan.json") else panic("it's saved at the start")
+    scenarios.write_file("hall/plan.json", "{ours}\n")
+    first.type_text("rq")
+    expect first.wait_for_exit(2s) == 0
+    expect left_behind(first)
+      == "Not done, because it couldn't be saved: plan.json was replaced. Quit and reopen."
+
+    second = open_sample()
+    second.type_text("rq")
+    expect second.wait_for_exit(2s) == 0 and left_behind(second) == ""
+    expect shows(open_sample(), "Rack 18, panel")
+  })
+}

@@ -1324,3 +1324,17 @@ test "a new print cancels a removed pair's sheet, even after the hall is reopene
   desk.press("bp")
   expect printed_cover().contains("{replaces}There's nothing to pull. Don't pull any pair.\n")
 }
+
+test "keys that are typed ahead act, and leave a warning for Esc to clear" {
+  var desk = Desk.sample()
+  desk.press_at("J3", "Mjj\rlnf")
+  expect "{desk.app.cursor}" == "K5" and desk.app.selected == 3
+  expect desk.screen.contains("Moved rack 17 from J3 to J5. No longer protected: pair 4.")
+  desk.press("\x1b")
+  expect not desk.screen.contains("Moved rack")
+
+  desk.press_at("A1", "r")
+  expect desk.screen.contains("is at A1")
+  desk.press("l")
+  expect not desk.screen.contains("is at A1")
+}
