@@ -112,3 +112,27 @@ test "a failed save is left on the terminal when she quits at once, and a good o
     expect shows(open_sample(), "Rack 18, panel")
   })
 }
+
+test "however she leaves, a warning that's showing is left on the terminal, and nothing else is"
+    with scenarios {
+  scenarios.run(main.main, autostart: false, () => {
+    window = open_sample()
+    (keys, left) = each(
+      ("Ns\t\t\t\t2\rl", "Changed the settings. No longer protected: pair 1."),
+      ("pNDy", "Removed pair 4. Take back the printed sheet: pair 4."),
+      ("pNDy\x1b", ""),
+      ("pNDyr", ""),
+      ("R", ""),
+    )
+    window.type_text(keys)
+    scenarios.wait(1s)
+    status = each(0, 130, 143)
+    if status == 143 {
+      window.signal(:term)
+    } else {
+      window.type_text(if status == 0 { "q" } else { "\x03" })
+    }
+
+    expect window.wait_for_exit(2s) == status and left_behind(window) == left
+  })
+}

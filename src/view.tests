@@ -1338,3 +1338,41 @@ test "keys that are typed ahead act, and leave a warning for Esc to clear" {
   desk.press("l")
   expect not desk.screen.contains("is at A1")
 }
+
+// How a notice says that a change hurt pairs or their sheets, or that a save or a print failed.
+const bad_news: [Str] = [
+  "No longer protected",
+  "Lost a route",
+  "Take back",
+  "couldn't be saved",
+  "couldn't be written",
+]
+
+// None of these has a notice of its own, whatever is open.
+const quiet_keys = "hjklnNgzv?smdtcx\t\x1b"
+
+test "whatever she does, bad news stays until Esc, and any other notice until the next key" (
+  seed: u64,
+) {
+  var rng = random.new(seed), desk = Desk.sample()
+  for _ in 0..15 {
+    Fs.failing_changes = if rng.below(3) == 0 { [rng.below(12)] } else { [] }
+    desk.do_anything(edit rng)
+    if desk.question() is not none { desk.press("y") }
+    var expected = copy desk.app.notice.text
+    is_bad = bad_news.any(words => expected.contains(words))
+    for _ in 0..4 {
+      key = Char(pick(edit rng, quiet_keys.bytes))
+      is_covered = desk.app.dialog is some(:reader(_, _))
+      if not is_bad or (key == '\x1b' and not is_covered) { expected = "" }
+      desk.press("{key}")
+      expect desk.app.notice.text == expected
+      if desk.app.dialog is none { expect desk.flowing_text().contains(expected) }
+    }
+
+    desk.back_out()
+  }
+}
+
+// The screen, with its lines run together.
+fn Desk.flowing_text(self) -> Text { @screen.words().list().join(" ") }
