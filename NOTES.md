@@ -1,6 +1,9 @@
 # Notes
 
 ## Open questions
+- **Should the Esc that closes the help, a sheet or an outage list clear a warning too?** Here it
+  doesn't, since those cover the warning, and she may have opened one by typing ahead. Any other Esc
+  clears it, even one that also cancels a form, a question, a line or a move.
 - **Should a rack with an installed cable be movable, if that cable would still reach it?** Here it
   isn't. A move gives the rack's pairs new routes, which rule 4 forbids, and even beside the same
   segment the cable would end somewhere else. She can mark it as taken out, and then move the rack.
@@ -21,6 +24,7 @@
 12. A move is made whole or not at all.
 13. No pair is removed by `D` unless she has said yes to a question that names it.
 14. A cover lists exactly the pairs that have a sheet in that print.
+15. A warning of harm or of a failed save stays until she clears it or another notice replaces it.
 
 ## Other rules
 - The floor runs from A1 to ZZ999. Lengths are exact to the millimeter, up to 10 km.

@@ -17,7 +17,14 @@ const usual_panel_height = 2000
 const usual_capacity = 24
 const advice_on_holds = "Mark any cable that's already pulled as installed first."
 
-pub data Notice { text: Text = "", is_warning: Bool = false }
+pub type NoticeKind =
+  | news
+  | refusal
+  // A change hurt pairs or their sheets, or a save or a print failed. Only this kind outlasts a
+  // key, since the key may have been typed before she could read it.
+  | warning
+
+pub data Notice { text: Text = "", kind: NoticeKind = :news }
 
 // What a line that's drawn with the cursor will do to the trays.
 pub type Pen = lay | set_capacity | erase
@@ -70,7 +77,15 @@ pub fn App.new(take file: PlanFile, take plan: Plan) -> App {
 pub fn App.hall(self) -> read Hall { @plan.hall }
 
 fn App.tell(edit self, text: Str) { @notice = Notice { text } }
-fn App.warn(edit self, text: Str) { @notice = Notice { text, is_warning: true } }
+fn App.refuse(edit self, text: Str) { @notice = Notice { text, kind: :refusal } }
+fn App.warn(edit self, text: Str) { @notice = Notice { text, kind: :warning } }
+
+// Call this before each key acts. A reader covers the notice, so the Esc that closes one isn't a
+// sign that she has seen a warning.
+pub fn App.expire_notice(edit self, is_escape: Bool) {
+  is_cleared = is_escape and @dialog is not some(:reader(_, _))
+  if is_cleared or @notice.kind is not :warning { @notice = Notice {} }
+}
 
 fn App.select(edit self, pair: PairId?) {
   @selected = pair
@@ -93,7 +108,7 @@ pub fn App.perform(edit self, wanted: Change, agreed: [PairId] = []) -> ignorabl
     match refusal {
       :held(ids) => @ask_to_release(ids, wanted)
       :unconfirmed_removal(id) => @ask_to_remove(id)
-      else => @warn("Can't do that: {refusal}.")
+      else => @refuse("Can't do that: {refusal}.")
     }
 
     return false
@@ -140,7 +155,7 @@ fn App.ask_to_remove(edit self, id: PairId) {
 pub fn App.undo(edit self) {
   claim keeps_installed((old @plan).hall, @plan.hall)
 
-  step = @history.last() else return @warn("There's nothing to undo.")
+  step = @history.last() else return @refuse("There's nothing to undo.")
   (id, side) = first_freed(@hall(), step.plan.hall) else return @go_back()
   @dialog = :question(
     "Cable {id}{side.letter} is marked as installed. Undo that, so that it may be rerouted?",
@@ -284,7 +299,7 @@ pub fn App.accept_dialog(edit self) {
 
 // A form stays open until what's in it is accepted.
 fn App.submit(edit self, filled: Form) {
-  wanted = filled.to_change() catch invalid { return @warn(invalid.message) }
+  wanted = filled.to_change() catch invalid { return @refuse(invalid.message) }
   @finish(wanted, agreed: [])
 }
 
@@ -305,7 +320,7 @@ pub fn App.finish_line(edit self) {
     :lay => @dialog = :form(form.for_new_tray(line, @last_capacity))
     :set_capacity => {
       tray = line.filter_map(segment => @hall().trays.get(segment)?.capacity).first()
-      capacity = tray else return @warn("There's no tray on that line.")
+      capacity = tray else return @refuse("There's no tray on that line.")
       @dialog = :form(form.for_capacity(line, capacity))
     }
     :erase => if @perform(:remove_tray(line)) { @mode = :browsing }
@@ -339,7 +354,7 @@ pub fn App.place_or_edit_rack(edit self) {
 }
 
 pub fn App.pick_up_rack(edit self) {
-  if not @hall().racks.has(@cursor) { return @warn("There's no rack at {@cursor}.") }
+  if not @hall().racks.has(@cursor) { return @refuse("There's no rack at {@cursor}.") }
   @mode = :moving(@cursor)
 }
 
@@ -350,13 +365,13 @@ pub fn App.put_down_rack(edit self, from: Tile) {
 
 // Takes the rack under the cursor as a new pair's first end, or else as its second.
 pub fn App.mark_end(edit self) {
-  if not @hall().racks.has(@cursor) { return @warn("A pair's end has to be on a rack.") }
+  if not @hall().racks.has(@cursor) { return @refuse("A pair's end has to be on a rack.") }
   :pairing(from) = @mode else {
     @mode = :pairing(@cursor)
     return
   }
 
-  if from == @cursor { return @warn("Move to the pair's other rack first.") }
+  if from == @cursor { return @refuse("Move to the pair's other rack first.") }
   @dialog = :form(form.for_new_pair(from, @cursor))
 }
 

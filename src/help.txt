@@ -7,8 +7,8 @@ The floor
   c, x              change capacities, or erase trays, in the same way
   Enter             list everyone who has a cable in this tray
   z                 show the racks that are under trays, or the trays again
-  s                 set the tile size, tray height, slack and stock,
-                    and the hall's gap and approach
+  s                 set tile size, tray height, slack, stock, gap, approach
+  Esc               clear a warning, and cancel a line, a move or a form
 
 Pairs
   e                 mark one end on a rack, and then the other

@@ -3,6 +3,7 @@
 // Shows the data hall that's kept in FOLDER on the terminal, until the user quits.
 import cli
 import io
+import printf
 import screen_io { ScreenIo }
 import terminal
 import extra/term_ui as ui
@@ -61,7 +62,14 @@ fn run(options: Options) -> ui.Ending {
   var file = PlanFile.new(folder)
   plan = file.load() else first_plan(edit file, options.sample)
   var app = App.new(file, plan)
-  run_on_screen(edit app)
+  ending = run_on_screen(edit app)
+
+  // She may have quit before she could read it. The terminal may be gone, which isn't a failure.
+  if app.notice.kind is :warning {
+    io.write_stdout("{printf.replace_control_chars(app.notice.text)}\n") catch _ {}
+  }
+
+  ending
 }
 
 pub fn main() -> u8 {

@@ -1,7 +1,7 @@
 // The main screen, and what each key does.
 import extra/term_ui as ui
 import extra/tui
-import ./app { App, Notice, Pen }
+import ./app { App, Pen }
 import ./dialogs
 import ./floor_map
 import ./form
@@ -36,12 +36,11 @@ pub fn show(edit app: App) {
     })
   })
 
-  ui.text(app.notice.text, style: if app.notice.is_warning { look.alarm } else { tui.Style {} })
+  ui.text(app.notice.text, style: if app.notice.kind is :news { tui.Style {} } else { look.alarm })
   ui.key_help()
 
-  // A notice lasts until the next key.
-  ui.intercept_keys(_ => {
-    app.notice = Notice {}
+  ui.intercept_keys(event => {
+    app.expire_notice(is_escape: event is :key(:escape, _))
     false
   })
 

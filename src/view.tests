@@ -3,6 +3,7 @@
 import io
 import random
 import system { FakeDisk }
+import ./app { Notice }
 import ./brute_force
 import ./change
 import ./fixtures { at, between, hall_with, line, planned }
@@ -432,6 +433,8 @@ test "? lists the keys" {
   var desk = Desk.new()
   desk.press("?")
   expect desk.screen.contains("place a rack") and desk.screen.contains("move the rack")
+  expect desk.screen.contains("Esc               clear a warning")
+    and desk.screen.contains("remove the pair")
 }
 
 test "a route is drawn only along the branches that it takes" {
@@ -785,7 +788,7 @@ test "a plan.json that's gone is written again, even if the plan doesn't change"
   desk.press("p{each("", "r")}")
   io.remove("hall/plan.json")
   desk.press(each("p", "o", "lr"))
-  expect desk.is_saved() and not desk.app.notice.is_warning
+  expect desk.is_saved() and desk.app.notice.kind is :news
 }
 
 test "wherever a save fails, what it leaves in the file doesn't count as a replacement" {
@@ -826,7 +829,7 @@ test "whatever is put in plan.json, and whatever she does next, the folder is le
     if desk.question() is not none { desk.press("y") }
     expect folder_contents() == contents
     expect desk.app.hall() == hall and desk.app.history.size == steps
-    expect desk.app.notice.is_warning or desk.app.notice.text.is_empty()
+    expect desk.app.notice.kind is not :news or desk.app.notice.text.is_empty()
     desk.back_out()
     desk.do_anything(edit rng)
   }
@@ -1239,11 +1242,11 @@ test "a move names every pair that it hurts, where another change names eight" {
   expect desk.screen.contains("protected: pairs 1, 2, 3, 4, 5, 6, 7, 8 and 2 more.")
 }
 
-test "a notice that's too long for the screen still starts with the move, and goes at the next key" {
+test "a notice that's too long for the screen still starts with the move, and goes at Esc" {
   var desk = Desk.with_pairs(400)
   desk.move_rack("E2", "E9")
   expect desk.screen.contains("Moved rack E2 from E2 to E9. No longer protected: pairs 1, 2,")
-  desk.press("j")
+  desk.press("\x1b")
   expect desk.screen.contains("NO CABLES") and not desk.screen.contains("Moved")
 }
 
