@@ -1379,3 +1379,19 @@ test "whatever she does, bad news stays until Esc, and any other notice until th
 
 // The screen, with its lines run together.
 fn Desk.flowing_text(self) -> Text { @screen.words().list().join(" ") }
+
+test "a move that hurts ten printed pairs shows the map and all of its notice" {
+  var desk = Desk.new()
+  for start in ["B1", "B3"] { desk.press_at(start, "tLllll\r\r") }
+  for place in ["C2", "K2"] { desk.press_at(place, "r") }
+  for _ in 0..10 { desk.press_at("C2", "eLllleAcme\r") }
+  desk.press("p")
+  desk.move_rack("K2", "K6")
+  desk.press("y")
+  named = "pairs 1, 2, 3, 4, 5, 6, 7, 8 and 2 more."
+  expect desk.flowing_text().contains(
+    "Moved rack 02 from K2 to K6. No longer protected: {named} Lost a route: {named} "
+      + "Take back the printed sheet: {named}"
+  )
+  expect desk.cell("C2") == " 01" and desk.cell("K6") == " 02"
+}
