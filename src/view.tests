@@ -1395,3 +1395,20 @@ test "a move that hurts ten printed pairs shows the map and all of its notice" {
   )
   expect desk.cell("C2") == " 01" and desk.cell("K6") == " 02"
 }
+
+test "however a change hurts however many pairs, the map and all of its notice are on the screen" {
+  var desk = Desk.with_pairs(each(1, 8, 9, 400))
+  count = desk.app.hall().pairs.size
+  desk.press("p")
+  (place, keys) =
+    each(("E2", "MJ\r"), ("A1", "xlllljjhhhh\r"), ("A1", "s\t\t\t\x153\r"), ("A1", "s100\r"))
+  desk.press_at(place, "{keys}y")
+
+  first = List.filled_by(min(count, 8), i => "{i + 1}").join(", ")
+  rest = if count > 8 { " and {count - 8} more" } else { "" }
+  named = "{if count == 1 { "pair" } else { "pairs" }} {first}{rest}."
+  expect desk.flowing_text().contains(
+    "No longer protected: {named} Lost a route: {named} Take back the printed sheet: {named}"
+  )
+  expect desk.cell("A2") == " A2" and desk.cell("M8") == " · "
+}
