@@ -86,8 +86,10 @@
   that's added, or that undo brings back, is selected.
 - A rack can be moved to any tile without a rack. It keeps its name, its panel height and its age, and
   its pairs keep their numbers, customers and gaps. They give up their routes and are routed afresh, so
-  an earlier pair that was waiting for room may take what they leave. The notice names the rack, both
-  tiles, and every pair that's no longer protected or has lost a route.
+  an earlier pair that was waiting for room may take what they leave. The notice names the rack and both
+  tiles.
+- After any change, the notice lists the pairs that are no longer protected, those that have lost a
+  route, and those whose sheets are to be taken back. Each list names eight and counts the rest.
 - A move is refused if one of the rack's pairs has an installed cable, and asks first if any is held,
   even where the old routes would reach the new tile. After a refusal the rack is still picked up.
   Putting it down on its own tile changes nothing, and so is neither refused for a cable nor asked about.

@@ -122,7 +122,7 @@ pub fn App.perform(edit self, wanted: Change, agreed: [PairId] = []) -> ignorabl
 
   step = UndoStep { plan: @plan, summary: summary(wanted, @hall(), next.hall) }
   if not @replace_plan(Frozen.of(next)) { return false }
-  harm = side_effects(wanted, step.plan.hall, @hall())
+  harm = side_effects(step.plan.hall, @hall())
   if harm.is_empty() { @tell("{step.summary}.") } else { @warn("{step.summary}.{harm}") }
   @history.push(step)
   if @history.size > max_undo_steps { _ = @history.remove(0) }
@@ -227,7 +227,7 @@ fn App.keep_file(edit self) -> Bool {
 }
 
 // A change may hurt pairs that aren't on the screen.
-fn side_effects(done: Change, before: Hall, after: Hall) -> Text {
+fn side_effects(before: Hall, after: Hall) -> Text {
   var unprotected = List<PairId>(), unrouted = List<PairId>(), withdrawn = List<PairId>()
   for id, was in before.pairs {
     now = after.pairs.get(id) else {
@@ -247,17 +247,15 @@ fn side_effects(done: Change, before: Hall, after: Hall) -> Text {
     if was.sheet is :current and now.sheet is :outdated { withdrawn.push(id) }
   }
 
-  // A move names every pair that it hurt, however many there are.
-  most = if done is :move_rack(_, _) { before.pairs.size } else { max_pairs_named }
-  mention("No longer protected", unprotected, most)
-    + mention("Lost a route", unrouted, most)
-    + mention("Take back the printed sheet", withdrawn, max_pairs_named)
+  mention("No longer protected", unprotected)
+    + mention("Lost a route", unrouted)
+    + mention("Take back the printed sheet", withdrawn)
 }
 
-fn mention(news: Str, ids: [PairId], most: Size) -> Text {
+fn mention(news: Str, ids: [PairId]) -> Text {
   if ids.is_empty() { return "" }
-  rest = if ids.size > most { " and {ids.size - most} more" } else { "" }
-  " {news}: {pair_numbers(ids.first_items(most))}{rest}."
+  rest = if ids.size > max_pairs_named { " and {ids.size - max_pairs_named} more" } else { "" }
+  " {news}: {pair_numbers(ids.first_items(max_pairs_named))}{rest}."
 }
 
 fn summary(done: Change, before: Hall, after: Hall) -> Text {

@@ -1233,16 +1233,16 @@ fn Desk.with_pairs(count: Int) -> Desk {
   desk
 }
 
-test "a move names every pair that it hurts, where another change names eight" {
+test "a move names eight of the pairs that it hurts, as another change does" {
   var desk = Desk.with_pairs(10)
   desk.move_rack("E2", "E9")
-  all = "pairs 1, 2, 3, 4, 5, 6, 7, 8, 9, 10."
-  expect desk.screen.words().list().join(" ").contains("protected: {all} Lost a route: {all}")
+  named = "pairs 1, 2, 3, 4, 5, 6, 7, 8 and 2 more."
+  expect desk.flowing_text().contains("protected: {named} Lost a route: {named}")
   desk.press_at("C1", "ux\r")
   expect desk.screen.contains("protected: pairs 1, 2, 3, 4, 5, 6, 7, 8 and 2 more.")
 }
 
-test "a notice that's too long for the screen still starts with the move, and goes at Esc" {
+test "a notice about hundreds of pairs starts with the move, and goes at Esc" {
   var desk = Desk.with_pairs(400)
   desk.move_rack("E2", "E9")
   expect desk.screen.contains("Moved rack E2 from E2 to E9. No longer protected: pairs 1, 2,")
