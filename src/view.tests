@@ -1412,3 +1412,14 @@ test "however a change hurts however many pairs, the map and all of its notice a
   )
   expect desk.cell("A2") == " A2" and desk.cell("M8") == " · "
 }
+
+test "a pair whose only cable changes its letter hasn't lost a route" {
+  var desk = Desk.sample()
+  desk.press_at("G11", "nnbc\r1\rby")
+  expect desk.pair(3).a is none and desk.status(3) is :one_cable
+  desk.move_rack("G12", "H11")
+  expect desk.status(3) is :one_cable
+  expect desk.app.notice == Notice { text: "Moved rack C1 from G12 to H11." }
+  desk.move_rack("H11", "G13")
+  expect desk.screen.contains("Moved rack C1 from H11 to G13. Lost a route: pair 3.")
+}
