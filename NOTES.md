@@ -89,7 +89,8 @@
   an earlier pair that was waiting for room may take what they leave. The notice names the rack and both
   tiles.
 - After any change, the notice lists the pairs that are no longer protected, those that have lost a
-  route, and those whose sheets are to be taken back. Each list names eight and counts the rest.
+  route, and those whose sheets are to be taken back. Each list names eight and counts the rest. A pair
+  has lost a route only if it has fewer cables than before.
 - A move is refused if one of the rack's pairs has an installed cable, and asks first if any is held,
   even where the old routes would reach the new tile. After a refusal the rack is still picked up.
   Putting it down on its own tile changes nothing, and so is neither refused for a cable nor asked about.

@@ -240,10 +240,7 @@ fn side_effects(before: Hall, after: Hall) -> Text {
       unprotected.push(id)
     }
 
-    if Side.all.any(side => was.cable(side) is not none and now.cable(side) is none) {
-      unrouted.push(id)
-    }
-
+    if now.missing_cables() > was.missing_cables() { unrouted.push(id) }
     if was.sheet is :current and now.sheet is :outdated { withdrawn.push(id) }
   }
 

@@ -88,6 +88,8 @@ pub fn Pair.has_planned_cable(self) -> Bool {
   Side.all.any(side => @cable(side) is some(cable) and not cable.is_installed)
 }
 
+pub fn Pair.missing_cables(self) -> Size { Side.all.count(side => @cable(side) is none) }
+
 pub fn Pair.runs_through(self, side: Side, segment: Tile) -> Bool {
   @cable(side) is some(cable) and cable.route.has(segment)
 }

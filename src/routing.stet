@@ -251,7 +251,7 @@ Shortfall is Ordered
 
 fn shortfall(hall: Hall, pair: Pair) -> Shortfall {
   Shortfall {
-    missing: Side.all.count(side => pair.cable(side) is none),
+    missing: pair.missing_cables(),
     shared: pair.shared_segments().size,
     is_too_close: pair.status(hall.settings) is :too_close,
   }
