@@ -4,9 +4,6 @@
 - **Should the Esc that closes the help, a sheet or an outage list clear a warning too?** Here it
   doesn't, since those cover the warning, and she may have opened one by typing ahead. Any other Esc
   clears it, even one that also cancels a form, a question, a line or a move.
-- **Should a rack with an installed cable be movable, if that cable would still reach it?** Here it
-  isn't. A move gives the rack's pairs new routes, which rule 4 forbids, and even beside the same
-  segment the cable would end somewhere else. She can mark it as taken out, and then move the rack.
 
 ## Rules that must always hold
 1. A pair is called protected, on the screen or on a new sheet, only when its two routes share no
@@ -108,6 +105,7 @@
   approach once there's nothing left to pull.
 - Every cover says that the print replaces all earlier sheets. It then lists the pairs that have a sheet
   and says not to pull any other, or says that there's nothing to pull. Those lines fit 80 columns.
+- An exposed pair's sheet counts the shared segments and gives the first and last. It needn't list each.
 - The sheet of a pair with a gap above 0 gives that, the approach and the clearance. No other does.
 - Printing holds every pair that gets a sheet. Its planned cables keep their routes and lengths, even
   if better ones appear. It may gain a missing cable, which is then held too. A cable that's taken

@@ -1,4 +1,6 @@
 # Reviews
+The owner has answered every question in the two reviews of 2027-01-07, and their bug is fixed.
+NOTES.md and README.md have the rules as they stand.
 
 ## 2027-01-07, after "Move a rack to another tile" (1a5644d)
 One small bug, in a notice. I found no lost work, panic or pair that's wrongly called protected.
