@@ -1423,3 +1423,109 @@ test "a pair whose only cable changes its letter hasn't lost a route" {
   desk.move_rack("H11", "G13")
   expect desk.screen.contains("Moved rack C1 from H11 to G13. Lost a route: pair 3.")
 }
+
+test "a key that has nothing to work on says why, and changes nothing" {
+  var desk = Desk.sample()
+  saved = io.read("hall/plan.json")
+  for (place, keys, answer) in [
+    ("A1", "\r", "No cable runs over A1."),
+    ("A1", "R", "Can't do that: there's no rack at A1."),
+    ("A1", "x\r", "Nothing changed."),
+    ("A1", "c\r", "There's no tray on that line."),
+    ("B2", "\x1btll\r", "Nothing changed. The segments keep their capacities, and c changes them."),
+    ("C3", "R", "Can't do that: pair 1 ends at that rack."),
+    ("C3", "u", "There's nothing to undo."),
+  ] {
+    desk.press_at(place, keys)
+    expect desk.app.notice.text == answer and desk.screen.contains(answer)
+  }
+
+  expect io.read("hall/plan.json") == saved
+}
+
+test "undo goes back a hundred changes, and no further" {
+  var desk = Desk.new()
+  desk.press("rl".repeat(101))
+  desk.press("u".repeat(100))
+  expect desk.app.notice == Notice { text: "Undone: Rack 02 is at B1." }
+  expect desk.app.hall().racks.values().map(rack => rack.name) == ["01"]
+  desk.press("u")
+  expect desk.app.notice.text == "There's nothing to undo." and desk.app.hall().racks.size == 1
+}
+
+test "joining trays gives a held pair its missing cable, with a warning that outlasts the help" {
+  var desk = Desk.sample()
+  desk.press_at("G11", "nnc\r1\rb")
+  expect desk.app.notice.text == "Can't do that: cable 3B has no route."
+  desk.press_at("H10", "tjj\r6\rp")
+  printed = desk.pair(3)
+  desk.press_at("H9", "tj\r")
+  warning = "Joined the trays. Take back the printed sheet: pair 3. "
+    + "The segments keep their capacities, and c changes them."
+  expect desk.app.notice == Notice { text: warning, kind: :warning }
+  expect printed.a is not none and desk.pair(3).a == printed.a
+  expect desk.pair(3).b == Cable { route: line("C4 L4 L9 H9 H12"), length: 20_000 }
+  expect desk.screen.contains("B ═ 20 m cable for 16.4 m")
+  expect desk.status(3) is :protected and desk.pair(3).is_held
+
+  for keys in ["l", "?\x1b"] {
+    desk.press(keys)
+    expect desk.flowing_text().contains(warning)
+  }
+
+  desk.press("\x1b")
+  expect desk.app.notice == Notice {}
+}
+
+test "a cable that a held pair gains keeps its gap from the held one, and both are still planned" {
+  var desk = Desk.new()
+  desk.press("tLlll\r1\r")
+  for place in ["A2", "I2"] { desk.press_at(place, "r") }
+  desk.press_at("A2", "eLllleAcme\rd2\rp")
+  printed = desk.pair(1)
+  expect printed.is_held and printed.a is not none and printed.b is none
+
+  desk.press_at("A3", "tjjLlllkkHhhh\r1\r")
+  expect desk.app.dialog is none and desk.pair(1).a == printed.a
+  expect desk.pair(1).b == Cable { route: line("A3 A5 I5 I3"), length: 15_000 }
+  expect desk.screen.contains("B ═ 15 m cable for 11 m, planned")
+  expect desk.screen.count(", planned") == 2 and desk.status(1) is :protected
+  expect desk.screen.contains("Clearance: 2.4 m, at D1 and D5")
+}
+
+test "an empty hall suggests each step in turn, and a new rack gets a free number and a panel that fits" {
+  var desk = Desk.new()
+  desk.press("")
+  expect desk.screen.contains("│Move with the arrows")
+  desk.press("s\t1.8\rr")
+  expect desk.screen.contains("Rack 01, panel at 1.8 m")
+  desk.press("r03\rlr")
+  expect desk.screen.contains("Rack 02, panel") and desk.screen.contains("│Press t to draw a tray.")
+  desk.press("lr")
+  expect desk.screen.contains("Rack 04, panel")
+  desk.press_at("C2", "thh\r\r")
+  expect desk.screen.contains("│Press e on one rack")
+}
+
+test "Enter marks a pair's second end, and undo removes the pair with no question" {
+  var desk = Desk.sample()
+  desk.press("\x1b[Z")
+  expect desk.app.selected == 4
+  desk.press_at("D3", "eJ\rEcho\r")
+  expect desk.app.notice == Notice { text: "Added pair 5 for Echo." }
+  expect desk.screen.contains("A ━ 10 m cable for 8 m")
+    and desk.screen.contains("B ═ 20 m cable for 17.6 m")
+  desk.press("u")
+  expect desk.app.dialog is none and desk.app.hall().pairs.keys() == [1, 2, 3, 4]
+  expect desk.app.selected == 4
+}
+
+test "a folder that's gone isn't made again, so nothing can be changed or printed" {
+  var desk = Desk.sample()
+  io.remove_tree("hall")
+  for key in ["r", "p"] {
+    desk.press("\x1b{key}")
+    expect desk.app.notice.text.starts_with("Not done, because it couldn't be saved")
+    expect not desk.app.hall().racks.has(at("A1")) and not io.exists("hall")
+  }
+}
