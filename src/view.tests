@@ -9,31 +9,13 @@ import ./change
 import ./fixtures { at, between, hall_with, line, planned }
 import ./obstacle
 import ./pair { Cable, Pair, Side, Status }
-import ./plan { Plan }
 import ./sample
 import ./sheets
-import ./store { PlanFile }
 import ./tile { Tile }
+import ./view/desk { Desk, approach, hall_gap, has_kept_cables, one_tray, second_tray }
+import ./view/random_work { any_key, do_anything, pick }
 
 with Fs, Disk, FileInfo, FileControl = FakeDisk.new()
-
-data Desk { app: App, session: ui.Session, screen: Text = "" }
-
-fn Desk.new() -> Desk {
-  io.make_folders("hall")
-  Desk { app: App.new(PlanFile.new("hall"), Plan.empty()), session: ui.Session.new((80, 24)) }
-}
-
-fn Desk.is_saved(self) -> Bool {
-  var file = PlanFile.new("hall")
-  (file.load() else Plan.empty()).hall == @app.hall()
-}
-
-fn Desk.press(edit self, keys: Str) {
-  @session.send_keys(keys, uses_alt: false)
-  frame = @session.render((edit provider) => with ui.View = edit provider { show(edit @app) })
-  @screen = frame.text()
-}
 
 test "arrows and letters move the cursor, which stops at the edge" {
   var desk = Desk.new()
@@ -159,12 +141,6 @@ test "a line can change capacities, erase or be dropped" {
   expect desk.app.hall().trays.size == 2 and desk.app.mode is :browsing
 }
 
-// Racks at A2 and E2, a tray from A1 to E1, and a pair for Acme. The cursor ends on E2.
-const one_tray = "jrllllrkthhhh\r\rjelllleAcme\r"
-
-// Adds a tray from E3 to A3, where the cursor ends.
-const second_tray = "jthhhh\r\r"
-
 test "a pair is exposed on one tray, and protected once there's a second" {
   var desk = Desk.new()
   desk.press(one_tray)
@@ -259,7 +235,7 @@ test "an installed cable holds its tray until she says that it's been taken out"
   expect desk.screen.contains("would have no tray to follow")
     and desk.screen.count("installed") == 3
   desk.press("\x1banbn")
-  expect desk.app.hall().pairs[1].is_installed(:a) and desk.app.hall().pairs[1].is_installed(:b)
+  expect desk.pair(1).is_installed(:a) and desk.pair(1).is_installed(:b)
   desk.press("aybyx\r")
   expect desk.screen.contains("EXPOSED") and desk.is_saved()
 }
@@ -281,9 +257,9 @@ test "a route that moves after its sheet was printed isn't taken as pulled witho
   expect desk.screen.contains("Take back the printed sheet: pair 1.")
     and desk.screen.contains("reprint")
   desk.press("b")
-  expect desk.screen.contains("has changed since") and not desk.app.hall().pairs[1].is_installed(:b)
+  expect desk.screen.contains("has changed since") and not desk.pair(1).is_installed(:b)
   desk.press("npb")
-  expect desk.app.hall().pairs[1].is_installed(:b) and not desk.screen.contains("reprint")
+  expect desk.pair(1).is_installed(:b) and not desk.screen.contains("reprint")
 }
 
 test "a sheet that says to leave a cable is called back when that cable is taken out" {
@@ -335,8 +311,7 @@ test "sheets that can't be written don't count as printed" {
   desk.press(one_tray)
   io.make_folders("hall/pull-sheets.txt")
   desk.press("p")
-  expect desk.screen.contains("couldn't be written")
-    and desk.app.hall().pairs[1].sheet is :unprinted
+  expect desk.screen.contains("couldn't be written") and desk.pair(1).sheet is :unprinted
 }
 
 test "a print that the plan can't record leaves no sheets to hand out, and keeps undo" {
@@ -366,7 +341,7 @@ test "wherever the disk fails in a print, there are sheets only if the plan know
   desk.press("p")
   is_done = desk.screen.contains("Wrote 1 pull sheet")
   expect io.exists("hall/pull-sheets.txt") == is_done
-  expect (desk.app.hall().pairs[1].sheet is :current) == is_done
+  expect (desk.pair(1).sheet is :current) == is_done
   expect desk.app.history.is_empty() == is_done
   if is_done { expect desk.is_saved() }
 
@@ -375,10 +350,10 @@ test "wherever the disk fails in a print, there are sheets only if the plan know
 }
 
 test "p prints the routes that are on the screen, even if the router could do better" {
-  var desk = Desk.new(), hall = hall_with("A2 E2", ["A1 E1", "A3 E3"])
+  var hall = hall_with("A2 E2", ["A1 E1", "A3 E3"])
   hall.pairs[1] = between("A2", "E2", planned("A1 E1"), planned("A1 E1"))
   hall.pairs[2] = between("A2", "E2")
-  desk.app = App.new(PlanFile.new("hall"), Plan.of(hall))
+  var desk = Desk.with_hall(hall)
   desk.press("p")
   expect io.read_text("hall/pull-sheets.txt").count("PULL SHEET") == 1
   expect desk.screen.contains("Wrote 1 pull sheet ") and desk.screen.contains("EXPOSED")
@@ -387,14 +362,14 @@ test "p prints the routes that are on the screen, even if the router could do be
 test "the sheets that p writes are those of the plan that it leaves, whatever was opened" (
   seed: u64,
 ) {
-  var rng = random.new(seed), desk = Desk.new(), hall = brute_force.any_hall(edit rng)
+  var rng = random.new(seed), hall = brute_force.any_hall(edit rng)
   brute_force.crowd(edit rng, edit hall)
   for side in Side.all {
     if rng.below(2) == 0 { brute_force.install_anywhere(edit rng, edit hall, 1, side) }
   }
 
   if edit hall.pairs[1].a is some(cable) { cable.is_installed = rng.below(2) == 0 }
-  desk.app = App.new(PlanFile.new("hall"), Plan.of(hall))
+  var desk = Desk.with_hall(hall)
   desk.press("p")
   expect io.read_text("hall/pull-sheets.txt")
     == sheets.all(desk.app.plan.value, "hall", Clock.now())
@@ -450,8 +425,6 @@ test "a screen of any size can be drawn" (columns: u8, rows: u8) {
   desk.press("j")
 }
 
-const any_key = "hjklhjklhjklrrRMMttcxeenNgomDabvpuszfd?y2\r\r\r\r\t\x1b"
-
 test "whatever is typed, the screen shows what's saved" (choices: List<u8>) {
   var desk = Desk.new()
   desk.press("{one_tray}{second_tray}")
@@ -472,32 +445,6 @@ test "a pair that loses a route is named, even if it wasn't protected" {
   expect desk.screen.contains("ONE CABLE")
 }
 
-// Starts the program on what's in the folder.
-fn Desk.open() -> Desk {
-  var file = PlanFile.new("hall")
-  plan = file.load() else panic("there's no plan to open")
-  Desk { app: App.new(file, plan), session: ui.Session.new((80, 24)) }
-}
-
-fn Desk.sample() -> Desk {
-  io.make_folders("hall")
-  var file = PlanFile.new("hall")
-  file.save(sample.plan())
-  Desk.open()
-}
-
-fn Desk.press_at(edit self, place: Str, keys: Str) {
-  @app.cursor = at(place)
-  @press(keys)
-}
-
-fn Desk.question(self) -> Text? {
-  if @app.dialog is some(:question(text, _)) { text } else { none }
-}
-
-// In the sample, this gives pair 3 a second way, from J9 by J12 to H12.
-fn Desk.lay_new_tray(edit self) { @press_at("J9", "tjjjhh\r\r") }
-
 test "a printed pair keeps its routes when better ones appear, so she can record what was pulled" {
   var desk = Desk.sample()
   desk.press("pnn")
@@ -508,8 +455,7 @@ test "a printed pair keeps its routes when better ones appear, so she can record
   expect desk.screen.contains("held by its printed sheet. Press o")
 
   desk.press_at("G10", "ab")
-  expect desk.app.dialog is none
-    and Side.all.all(side => desk.app.hall().pairs[3].is_installed(side))
+  expect desk.app.dialog is none and Side.all.all(side => desk.pair(3).is_installed(side))
   expect desk.screen.contains("1 pair would lose service")
   expect desk.screen.contains("│  3 Cirrus Health")
 }
@@ -517,10 +463,10 @@ test "a printed pair keeps its routes when better ones appear, so she can record
 test "a pair is still held after its sheet is flagged for a name, and the hall is reopened" {
   var desk = Desk.sample()
   desk.press("pnnmCirrus Care\r")
-  printed = desk.app.hall().pairs[3]
+  printed = desk.pair(3)
   desk = Desk.open()
   desk.lay_new_tray()
-  expect desk.app.hall().pairs[3] == printed and desk.screen.contains("reprint")
+  expect desk.pair(3) == printed and desk.screen.contains("reprint")
 }
 
 test "a pair that was never printed takes better routes at once" {
@@ -533,23 +479,20 @@ test "o asks before it moves a held pair, and undo holds it again" {
   var desk = Desk.sample()
   desk.press("pnn")
   desk.lay_new_tray()
-  (held, saved) = (copy desk.app.hall().pairs[3], io.read("hall/plan.json"))
+  (held, saved) = (desk.pair(3), io.read("hall/plan.json"))
   desk.press("o")
   expect desk.question() is some(text) and text.contains("pair 3?")
   desk.press("n")
   expect io.read("hall/plan.json") == saved and desk.is_saved()
 
   desk.press("oy")
-  moved = desk.app.hall().pairs[3]
-  expect Side.all.count(side => moved.runs_through(side, at("H12"))) == 1
-  expect moved.status(desk.app.hall().settings) is :protected and moved.sheet is :outdated
+  expect Side.all.count(side => desk.pair(3).runs_through(side, at("H12"))) == 1
+  expect desk.status(3) is :protected and desk.pair(3).sheet is :outdated
 
   desk.press("u")
-  expect desk.app.hall().pairs[3] == held
-    and held.status(desk.app.hall().settings) is :exposed
-    and held.sheet is :current
+  expect desk.pair(3) == held and desk.status(3) is :exposed and held.sheet is :current
   desk.press_at("A1", "r")
-  expect desk.app.hall().pairs[3] == held
+  expect desk.pair(3) == held
 }
 
 test "erasing a held cable's tray asks first, and releases just that pair" {
@@ -563,10 +506,9 @@ test "erasing a held cable's tray asks first, and releases just that pair" {
   expect desk.app.hall() == printed and desk.is_saved() and desk.app.mode is :browsing
 
   desk.press("x\ry")
-  pairs = desk.app.hall().pairs
   expect not desk.app.hall().trays.has(at("K7")) and desk.app.mode is :browsing
-  expect pairs[4].status(desk.app.hall().settings) is :protected and pairs[4].sheet is :outdated
-  expect pairs[2] == printed.pairs[2] and pairs[3] == printed.pairs[3]
+  expect desk.status(4) is :protected and desk.pair(4).sheet is :outdated
+  expect [2, 3].all(id => desk.pair(id) == printed.pairs[id])
 }
 
 test "a height or a setting asks too, if a held cable can't stay as it is" {
@@ -577,7 +519,7 @@ test "a height or a setting asks too, if a held cable can't stay as it is" {
   desk.press_at("A2", "{keys}n")
   expect desk.app.hall() == printed and desk.app.dialog is none
   desk.press("{keys}y")
-  expect desk.app.hall().pairs[1].a?.length is some(length) and length > 7000
+  expect desk.pair(1).a?.length is some(length) and length > 7000
   expect desk.screen.contains("Take back the printed")
 }
 
@@ -586,14 +528,13 @@ test "a capacity asks too, if a held cable would have no room" {
   desk.press_at("G10", "pc\r1\r")
   expect desk.question() is some(text) and pairs_named(text) == [3]
   desk.press("y")
-  expect desk.app.hall().pairs[3].status(desk.app.hall().settings) is :one_cable
-    and desk.app.last_capacity == 1
+  expect desk.status(3) is :one_cable and desk.app.last_capacity == 1
 }
 
 test "the question names every pair, and scrolls if there are too many for the screen" {
-  var desk = Desk.new(), hall = hall_with("A2 E2", ["A1 E1"], capacity: 300)
+  var hall = hall_with("A2 E2", ["A1 E1"], capacity: 300)
   for id in 1..=300 { hall.pairs[id] = between("A2", "E2", planned("A1 E1")) }
-  desk.app = App.new(PlanFile.new("hall"), Plan.of(hall))
+  var desk = Desk.with_hall(hall)
   desk.press("px\r")
   expect desk.question() is some(text) and pairs_named(text) == hall.pairs.keys()
   expect desk.screen.contains("Release pairs 1, 2, 3,")
@@ -608,60 +549,10 @@ test "a change that an installed cable rules out is refused with no question abo
   expect desk.screen.contains("cable 2A would have no tray to follow") and desk.app.dialog is none
 }
 
-// Does one piece of work somewhere in the sample, and leaves any question unanswered.
-fn Desk.do_anything(edit self, edit rng: random.Rng) {
-  hall = copy @app.hall()
-  (tray, rack) = (pick(edit rng, hall.trays.keys()), pick(edit rng, hall.racks.keys()))
-  @press("n".repeat(rng.below(3)))
-  match rng.below(20) {
-    0 | 1 => @press("p")
-    2 | 3 => {
-      start = pick(edit rng, ["{tray}", "J9"])
-      @press_at(start, "t{pick(edit rng, ["jjjhh", "jjj", "kkk", "ll"])}\r")
-      if @app.dialog is some(:form(_)) { @press("{1 + rng.below(3)}\r") }
-    }
-    4 => @press_at("{tray}", "x\r")
-    5 | 6 => @press_at("{pick(edit rng, ["{tray}", "G10"])}", "c\r{1 + rng.below(4)}\r")
-    7 => @press_at("{rack}", "r\t{pick(edit rng, ["1", "2", "2.8"])}\r")
-    8 => @press("s\t\t{pick(edit rng, ["0", "0.5", "0.7"])}\r")
-    9 => @press("s\t\t\t\x15{pick(edit rng, ["7 10 15", "6 7 8 9 10 12 15", "10 20"])}\r")
-    10 => @press("o")
-    11 | 12 => @press(pick(edit rng, ["a", "b"]))
-    13 => @press("u")
-    14 => @press(pick(edit rng, ["mCo {rng.below(9)}\r", "D"]))
-    15 => @press("d{pick(edit rng, ["0", "2", "3.1", "hall"])}\r")
-    16 => @press(pick(edit rng, [hall_gap("2"), hall_gap("0"), approach("0.6"), approach("2")]))
-    17 | 18 => {
-      from = pick(edit rng, [rack] + hall.pairs.map((_, pair) => pair.to))
-      @move_rack("{from}", "{Tile { column: rng.below(13), row: rng.below(13) }}")
-    }
-    else => {
-      @press_at("{rack}", "e")
-      @press_at("{pick(edit rng, hall.racks.keys())}", "e")
-      if @app.dialog is not none { @press("Echo\r") }
-    }
-  }
-}
-
-fn pick<T: Copy>(edit rng: random.Rng, choices: [T]) -> T { choices[rng.below(choices.size)] }
-
-// Leaves a form or a line that was refused.
-fn Desk.back_out(edit self) {
-  for _ in 0..2 { @press("\x1b") }
-}
-
 // The numbers in a question that ends like "Release pairs 2, 3?" or "Remove pair 2, for Co 3?".
 fn pairs_named(question: Str, verb: Str = "Release") -> List<Int> {
   (_, some(list)) = question.cut_text("{verb} pair") else return []
   list.cut_text("for").0.words().filter_map(word => word.trim_chars(ascii_set(",?")).to_int())
-}
-
-// Each cable that the pair had has the same route and length.
-fn has_kept_cables(was: Pair, now: Pair) -> Bool {
-  Side.all.all(side => {
-    cable = was.cable(side) else return true
-    now.cable(side)?.route == cable.route and now.cable(side)?.length == cable.length
-  })
 }
 
 test "whatever she does, a held pair's cables change only if she says yes to its number" (
@@ -675,7 +566,7 @@ test "whatever she does, a held pair's cables change only if she says yes to its
   held.retain((_, pair) => pair.has_planned_cable())
   for _ in 0..20 {
     before = copy desk.app.hall()
-    desk.do_anything(edit rng)
+    do_anything(edit desk, edit rng)
     var released = List<Int>(), removed = List<Int>()
     if desk.question() is some(text) {
       is_yes = rng.below(2) == 0
@@ -717,28 +608,17 @@ test "undo asks before it takes back an installed cable, and not otherwise" {
   desk.press("u")
   expect desk.question() is some(text) and text.contains("2B")
   desk.press(each("n", "\x1b"))
-  expect desk.app.hall().pairs[2].is_installed(:b) and desk.app.history.size == 1
+  expect desk.pair(2).is_installed(:b) and desk.app.history.size == 1
   expect desk.is_saved()
 
   desk.press("uy")
   expect desk.screen.contains("Undone: Marked cable 2B as installed.") and desk.app.dialog is none
-  expect desk.app.hall().pairs[2].b?.is_installed == false and desk.app.history.is_empty()
+  expect desk.pair(2).b?.is_installed == false and desk.app.history.is_empty()
   expect desk.is_saved()
 
   // Taking back "taken out" frees nothing.
   desk.press("ayu")
-  expect desk.app.dialog is none and desk.app.hall().pairs[2].is_installed(:a)
-}
-
-fn installed_labels(desk: Desk) -> List<Text> {
-  var labels = List<Text>()
-  for id, pair in desk.app.hall().pairs {
-    for side in Side.all {
-      if pair.is_installed(side) { labels.push("{id}{side.letter}") }
-    }
-  }
-
-  labels
+  expect desk.app.dialog is none and desk.pair(2).is_installed(:a)
 }
 
 test "whatever she does, a cable stops being installed only if she says yes to its label" (
@@ -746,15 +626,15 @@ test "whatever she does, a cable stops being installed only if she says yes to i
 ) {
   var rng = random.new(seed), desk = Desk.sample()
   for _ in 0..20 {
-    (before, steps) = (installed_labels(desk), desk.app.history.size)
+    (before, steps) = (desk.installed_labels(), desk.app.history.size)
     is_undo = rng.below(3) == 0
-    if is_undo { desk.press("u") } else { desk.do_anything(edit rng) }
+    if is_undo { desk.press("u") } else { do_anything(edit desk, edit rng) }
     (question, is_yes) = (desk.question(), rng.below(2) == 0)
     if question is not none {
       desk.press(if is_yes { "y" } else { "n" })
     }
 
-    freed = before.filter(label => not installed_labels(desk).has(label))
+    freed = before.filter(label => not desk.installed_labels().has(label))
     for label in freed {
       expect is_yes and question is some(text) and text.contains(" {label} ")
     }
@@ -815,7 +695,7 @@ test "whatever is put in plan.json, and whatever she does next, the folder is le
   desk.press("r")
   for _ in 0..rng.below(6) {
     desk.back_out()
-    desk.do_anything(edit rng)
+    do_anything(edit desk, edit rng)
   }
 
   // A question may be open by now. The backup is a file that this window read itself.
@@ -831,7 +711,7 @@ test "whatever is put in plan.json, and whatever she does next, the folder is le
     expect desk.app.hall() == hall and desk.app.history.size == steps
     expect desk.app.notice.kind is not :news or desk.app.notice.text.is_empty()
     desk.back_out()
-    desk.do_anything(edit rng)
+    do_anything(edit desk, edit rng)
   }
 }
 
@@ -884,9 +764,6 @@ test "the selected pair shows its clearance, outside the approach that s sets" {
   expect desk.screen.contains("Clearance: 1.2 m, at F2 and F4")
 }
 
-fn hall_gap(meters: Str) -> Text { "s\t\t\t\t{meters}\r" }
-fn approach(meters: Str) -> Text { "s\t\t\t\t\t{meters}\r" }
-
 test "a gap that installed and held cables don't keep is set without a question, and names them" {
   var desk = Desk.sample()
   desk.press("p")
@@ -896,7 +773,7 @@ test "a gap that installed and held cables don't keep is set without a question,
     and desk.app.notice.text.contains("No longer protected: pairs 1, 2.")
   expect desk.screen.contains("1 of 4 pairs protected") and desk.screen.contains("Gap: 2 m")
   expect desk.screen.count("TOO CLOSE") == 3 and desk.is_saved()
-  for id, was in printed { expect has_kept_cables(was, desk.app.hall().pairs[id]) }
+  for id, was in printed { expect has_kept_cables(was, desk.pair(id)) }
 }
 
 test "a new approach flags a sheet only if the pair has a gap" {
@@ -916,7 +793,7 @@ test "d gives a pair its own gap or the hall's, which is saved and undone" {
   desk.press("d\r")
   expect desk.screen.contains("Nothing changed.") and desk.screen.contains("Gap: 1.898 m")
   desk.press("dhall\r")
-  expect desk.screen.contains("Gap: 2 m") and desk.app.hall().pairs[1].own_gap is none
+  expect desk.screen.contains("Gap: 2 m") and desk.pair(1).own_gap is none
   desk.press("d0\r")
   expect not desk.screen.contains("Gap:") and desk.status(1) is :protected
   desk.press("uu")
@@ -929,8 +806,6 @@ test "a gap or an approach that isn't a length is refused" {
   desk.press(each("nd{typed}\r", hall_gap(typed), approach(typed)))
   expect desk.screen.contains("type meters") and desk.app.history.is_empty()
 }
-
-fn Desk.status(self, id: PairId) -> Status { @app.hall().pairs[id].status(@app.hall().settings) }
 
 // The tiles that have this mark on a map that hasn't scrolled.
 fn Desk.tiles_marked(self, mark: Char) -> Text {
@@ -961,8 +836,6 @@ test "the map marks where a pair is nearest, only if that's too close, and even 
 // Cable 2B in the sample, and its way round by row 7.
 const along_row_4 = Cable { route: line("C4 I4"), length: 10_000 }
 const the_long_way = Cable { route: line("C4 B4 B7 L7 L4 I4"), length: 20_000 }
-
-fn Desk.pair(self, id: PairId) -> Pair { @app.hall().pairs[id] }
 
 test "a cable moves as soon as it's too close, and comes back only on o" {
   var desk = Desk.sample()
@@ -1049,17 +922,6 @@ test "both cables move for a gap, and neither does for one that the trays can't 
   desk.press("ud3.5\r{each("", "o")}")
   expect desk.pair(4) == Pair { ..fresh, own_gap: 3500 } and desk.status(4) is :too_close
   expect desk.screen.contains("The trays as drawn can't keep its gap.")
-}
-
-fn Desk.move_rack(edit self, from: Str, to: Str) {
-  @press_at(from, "M")
-  @press_at(to, "\r")
-}
-
-// What the map shows on a tile, if it hasn't scrolled.
-fn Desk.cell(self, place: Str) -> Text {
-  (x, y) = (4 + 3 * at(place).column, 2 + at(place).row)
-  @screen.lines()[y].char_list()[x..x + 3].map(char => "{char}").join("")
 }
 
 // Whether a pair's cables take these routes, with these stock lengths. Either may be A.
@@ -1222,17 +1084,6 @@ test "wherever the disk fails in a move, the screen and the file each have all o
   if steps_that_work == 8 { expect is_done }
 }
 
-// This many protected pairs, between racks at A2 and E2.
-fn Desk.with_pairs(count: Int) -> Desk {
-  var desk = Desk.new(), hall = hall_with("A2 E2", ["A1 E1", "A3 E3"], capacity: count)
-  for id in 1..=count {
-    hall.pairs[id] = between("A2", "E2", planned("A1 E1"), planned("A3 E3"))
-  }
-
-  desk.app = App.new(PlanFile.new("hall"), Plan.of(hall))
-  desk
-}
-
 test "a move names eight of the pairs that it hurts, as another change does" {
   var desk = Desk.with_pairs(10)
   desk.move_rack("E2", "E9")
@@ -1285,7 +1136,7 @@ test "a removal selects the next pair or the one before, and its undo the pair t
   desk.press("NNDy")
   expect desk.app.hall().pairs.keys() == [1, 2, 4, 5] and desk.app.selected == 4
   desk.press("ua")
-  expect desk.app.selected == 3 and installed_labels(desk) == ["1A", "1B", "2A", "3A"]
+  expect desk.app.selected == 3 and desk.installed_labels() == ["1A", "1B", "2A", "3A"]
   desk.press("nnDy")
   expect desk.app.hall().pairs.keys() == [1, 2, 3, 4] and desk.app.selected == 4
 }
@@ -1360,7 +1211,7 @@ test "whatever she does, bad news stays until Esc, and any other notice until th
   var rng = random.new(seed), desk = Desk.sample()
   for _ in 0..15 {
     Fs.failing_changes = if rng.below(3) == 0 { [rng.below(12)] } else { [] }
-    desk.do_anything(edit rng)
+    do_anything(edit desk, edit rng)
     if desk.question() is not none { desk.press("y") }
     var expected = copy desk.app.notice.text
     is_bad = bad_news.any(words => expected.contains(words))
@@ -1376,9 +1227,6 @@ test "whatever she does, bad news stays until Esc, and any other notice until th
     desk.back_out()
   }
 }
-
-// The screen, with its lines run together.
-fn Desk.flowing_text(self) -> Text { @screen.words().list().join(" ") }
 
 test "a move that hurts ten printed pairs shows the map and all of its notice" {
   var desk = Desk.new()
