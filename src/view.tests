@@ -1,17 +1,13 @@
-// A Session runs the view with no terminal.
-
+// The screen's tests that aren't in view/.
 import io
 import random
 import system { FakeDisk }
 import ./app { Notice }
 import ./brute_force
-import ./change
 import ./fixtures { at, between, hall_with, line, planned }
 import ./obstacle
-import ./pair { Cable, Pair, Side, Status }
-import ./sample
+import ./pair { Cable, Pair, Side }
 import ./sheets
-import ./tile { Tile }
 import ./view/desk { Desk, approach, hall_gap, has_kept_cables, one_tray, second_tray }
 import ./view/random_work { any_key, do_anything, pick }
 
@@ -751,337 +747,12 @@ test "f goes round to a pair that isn't protected, or says that there's none" {
   expect desk.screen.contains("There are no pairs yet.")
 }
 
-test "the selected pair shows its clearance, outside the approach that s sets" {
-  var desk = Desk.sample()
-  desk.press("")
-  expect desk.screen.contains("3 of 4 pairs protected")
-  expect desk.screen.contains("Clearance: 1.897 m, at E7 and F4")
-  desk.press("n")
-  expect desk.screen.contains("Clearance: 1.2 m, at F2 and F4")
-  desk.press(approach("2"))
-  expect desk.screen.contains("Clearance: nothing to measure") and desk.is_saved()
-  desk.press("u")
-  expect desk.screen.contains("Clearance: 1.2 m, at F2 and F4")
-}
-
-test "a gap that installed and held cables don't keep is set without a question, and names them" {
-  var desk = Desk.sample()
-  desk.press("p")
-  printed = copy desk.app.hall().pairs
-  desk.press(hall_gap("2"))
-  expect desk.app.dialog is none
-    and desk.app.notice.text.contains("No longer protected: pairs 1, 2.")
-  expect desk.screen.contains("1 of 4 pairs protected") and desk.screen.contains("Gap: 2 m")
-  expect desk.screen.count("TOO CLOSE") == 3 and desk.is_saved()
-  for id, was in printed { expect has_kept_cables(was, desk.pair(id)) }
-}
-
 test "a new approach flags a sheet only if the pair has a gap" {
   var desk = Desk.sample()
   desk.press("p{approach("1.501")}")
   expect not desk.screen.contains("reprint")
   desk.press("{hall_gap("1")}p{approach("1.5")}")
   expect desk.app.notice.text.contains("Take back the printed sheet: pairs 2, 3, 4.")
-}
-
-test "d gives a pair its own gap or the hall's, which is saved and undone" {
-  var desk = Desk.sample()
-  desk.press("{hall_gap("2")}d1.897\r")
-  expect desk.screen.contains("Pair 1 has a gap of 1.897 m.") and desk.status(1) is :protected
-  desk.press("d1.898\r")
-  expect desk.screen.contains("No longer protected: pair 1.") and desk.is_saved()
-  desk.press("d\r")
-  expect desk.screen.contains("Nothing changed.") and desk.screen.contains("Gap: 1.898 m")
-  desk.press("dhall\r")
-  expect desk.screen.contains("Gap: 2 m") and desk.pair(1).own_gap is none
-  desk.press("d0\r")
-  expect not desk.screen.contains("Gap:") and desk.status(1) is :protected
-  desk.press("uu")
-  expect desk.screen.contains("Gap: 1.898 m") and desk.is_saved()
-}
-
-test "a gap or an approach that isn't a length is refused" {
-  var desk = Desk.sample()
-  typed = each("-1", "wide")
-  desk.press(each("nd{typed}\r", hall_gap(typed), approach(typed)))
-  expect desk.screen.contains("type meters") and desk.app.history.is_empty()
-}
-
-// The tiles that have this mark on a map that hasn't scrolled.
-fn Desk.tiles_marked(self, mark: Char) -> Text {
-  var tiles = List<Text>()
-  for row, text in @screen.lines()[2..14] {
-    for x, char in text.char_list()[4..43] {
-      if char == mark { tiles.push("{Tile { column: x / 3, row }}") }
-    }
-  }
-
-  tiles.join(" ")
-}
-
-test "the map marks where a pair is nearest, only if that's too close, and even on a rack's name" {
-  var desk = Desk.sample()
-  desk.press("d1.897\r")
-  expect desk.tiles_marked('*') == ""
-  desk.press("d1.898\r")
-  expect desk.tiles_marked('*') == "F4 E7"
-  desk.press_at("F4", "r")
-  expect desk.tiles_marked('*') == "F4 E7"
-  desk.press("z")
-  expect desk.tiles_marked('*') == "F4 E7" and desk.screen.contains("*18")
-  desk.press("n")
-  expect desk.tiles_marked('*') == ""
-}
-
-// Cable 2B in the sample, and its way round by row 7.
-const along_row_4 = Cable { route: line("C4 I4"), length: 10_000 }
-const the_long_way = Cable { route: line("C4 B4 B7 L7 L4 I4"), length: 20_000 }
-
-test "a cable moves as soon as it's too close, and comes back only on o" {
-  var desk = Desk.sample()
-  fresh = desk.pair(2)
-  desk.press("nd1.2\r")
-  expect desk.status(2) is :protected and desk.pair(2) == Pair { ..fresh, own_gap: 1200 }
-  desk.press("d1.201\r")
-  expect desk.pair(2).a == fresh.a and desk.pair(2).b == the_long_way
-  expect desk.screen.contains("20 m cable for 15.8 m") and desk.screen.contains("Clearance: 3 m")
-  desk.press("d0\r")
-  expect desk.pair(2).b == the_long_way
-  desk.press("o")
-  expect desk.pair(2).a == fresh.a and desk.pair(2).b == along_row_4
-}
-
-test "the hall's gap moves the planned cables that it must, and leaves the rest" {
-  var desk = Desk.sample()
-  fresh = copy desk.app.hall().pairs
-  desk.press(hall_gap("2"))
-  expect desk.app.notice.text == "Changed the settings. No longer protected: pair 1."
-  expect [1, 2, 3, 4].map(id => desk.status(id)) == [:too_close, :protected, :exposed, :protected]
-  expect desk.pair(2).b == the_long_way and [1, 4].all(id => desk.pair(id) == fresh[id])
-  expect desk.screen.contains("2 of 4 pairs protected")
-  desk.press("f")
-  expect desk.app.selected == 3
-  desk.press("f")
-  expect desk.app.selected == 1
-
-  desk.press("d1.898\rdhall\r{approach("2")}")
-  for _ in 0..2 {
-    expect desk.status(1) is :protected and desk.screen.contains("Clearance: 2.545 m")
-    desk = Desk.open()
-    desk.press("")
-  }
-}
-
-test "a new pair keeps the hall's gap, unless there's nothing to measure" {
-  var desk = Desk.sample()
-  desk.press_at("D3", "{hall_gap("2")}elllllleEcho\r")
-  expect desk.pair(5).a?.route == line("D2 J2")
-  expect desk.pair(5).b?.route == line("D4 B4 B7 L7 L4 J4")
-  expect desk.status(5) is :protected and desk.screen.contains("Clearance: 3 m")
-  desk.press_at("E8", "ellllleFoxtrot\r")
-  expect desk.status(6) is :protected and desk.screen.count("7 m cable") == 2
-  expect desk.screen.contains("Clearance: nothing to measure")
-}
-
-test "a held pair stays too close, and its sheet says so, until she says yes to o" {
-  var desk = Desk.sample()
-  desk.press("pnd2\r")
-  expect desk.app.dialog is none and desk.pair(2).b == along_row_4
-  expect desk.status(2) is :too_close and desk.pair(2).sheet is :outdated
-  expect desk.screen.contains("held by its printed sheet. Press o")
-
-  desk.press("p")
-  page = io.read_text("hall/pull-sheets.txt").split('\x0c').list()[1]
-  for fact in ["pair 2", "NOT PROTECTED", "Gap: 2 m", "of 1.5 m", "1.2 m, at F2 and F4"] {
-    expect page.contains(fact)
-  }
-
-  desk.press("o")
-  expect desk.screen.contains("Release pair 2?") and desk.pair(2).b == along_row_4
-  desk.press("y")
-  expect desk.pair(2).b == the_long_way
-  expect desk.status(2) is :protected and desk.pair(2).sheet is :outdated
-}
-
-test "a pair that's too close names the length that it needs, and moves once that's in stock" {
-  var desk = Desk.sample()
-  desk.press("s\t\t\t\x153 5 7 10 15\rnd2\r")
-  expect desk.pair(2).b == along_row_4 and desk.status(2) is :too_close
-  expect desk.screen.contains("Keeping its gap needs a 15.8 m cable.")
-  desk.press("s\t\t\t 20\r")
-  expect desk.pair(2).b == the_long_way and desk.status(2) is :protected
-}
-
-test "both cables move for a gap, and neither does for one that the trays can't keep" {
-  var desk = Desk.sample()
-  fresh = desk.pair(4)
-  desk.press("Nd3.1\r")
-  expect desk.pair(4).a?.route == line("J4 L4 L9 E9")
-  expect desk.pair(4).b?.route == line("J2 B2 B7 E7")
-  expect desk.status(4) is :protected and desk.screen.contains("Clearance: 3.498 m")
-  desk.press("ud3.5\r{each("", "o")}")
-  expect desk.pair(4) == Pair { ..fresh, own_gap: 3500 } and desk.status(4) is :too_close
-  expect desk.screen.contains("The trays as drawn can't keep its gap.")
-}
-
-// Whether a pair's cables take these routes, with these stock lengths. Either may be A.
-fn Desk.has_cables(self, id: PairId, one: (Str, Int), other: (Str, Int)) -> Bool {
-  wanted =
-    [one, other].map(((corners, meters)) => Cable { route: line(corners), length: 1000 * meters })
-  wanted.all(cable => @pair(id).a == cable or @pair(id).b == cable)
-}
-
-test "M moves a rack, which the screen names on the way, and that's saved" {
-  var desk = Desk.sample()
-  fresh = copy desk.app.hall()
-  desk.press_at("F3", "M")
-  for _ in 0..2 {
-    expect desk.screen.contains("put down rack 13")
-    desk.press("j")
-  }
-
-  desk.press("\r")
-  expect desk.app.notice == Notice { text: "Moved rack 13 from F3 to F5." }
-  for _ in 0..2 {
-    expect desk.cell("F5") == " 13" and desk.cell("F3") == " · " and desk.app.mode is :browsing
-    expect desk.app.hall().pairs == fresh.pairs and desk.app.hall().trays == fresh.trays
-    desk = Desk.open()
-    desk.press("")
-  }
-
-  desk.move_rack("F5", "F4")
-  expect not desk.cell("F4").contains("13")
-  desk.press("z")
-  expect desk.cell("F4") == " 13"
-}
-
-test "a move can protect a pair, and one u takes it all back" {
-  var desk = Desk.sample()
-  fresh = copy desk.app.hall()
-  desk.press("nn")
-  desk.move_rack("G12", "K8")
-  expect desk.screen.contains("Pair 3: Cirrus Health") and desk.screen.contains("4 of 4 pairs")
-  expect desk.has_cables(3, ("C4 L4 L8", 15), ("B3 B7 K7", 15))
-  expect desk.screen.count("15 m cable for 11.6 m") == 2
-  desk.press("v")
-  expect desk.screen.contains("rack C1 at K8")
-  desk.press("\x1bu")
-  expect desk.app.hall() == fresh and desk.app.hall().racks.keys() == fresh.racks.keys()
-  expect desk.screen.contains("EXPOSED") and desk.app.history.is_empty() and desk.is_saved()
-}
-
-test "a move reroutes the rack's pair, and leaves the others" {
-  var desk = Desk.sample()
-  fresh = copy desk.app.hall().pairs
-  desk.press("N")
-  desk.move_rack("E8", "C5")
-  expect desk.status(4) is :protected and desk.has_cables(4, ("J4 C4", 10), ("J2 B2 B5", 15))
-  expect desk.screen.contains("10 m cable for 8 m")
-    and desk.screen.contains("15 m cable for 10.4 m")
-  expect [1, 2, 3].all(id => desk.pair(id) == fresh[id])
-}
-
-test "a moved pair keeps its gap" {
-  var desk = Desk.sample()
-  desk.press("Nd2\r")
-  desk.move_rack("E8", "C5")
-  expect desk.screen.contains("Gap: 2 m") and desk.screen.contains("Clearance: 3 m")
-  expect desk.status(4) is :protected
-  expect desk.has_cables(4, ("J2 B2 B4 C4", 15), ("J4 L4 L7 B7 B5", 15))
-  expect desk.screen.contains("15 m cable for 10.4 m")
-    and desk.screen.contains("15 m cable for 14 m")
-}
-
-test "a move that exposes a pair says so" {
-  var desk = Desk.sample()
-  desk.move_rack("J3", "J5")
-  expect Side.all.all(side => desk.pair(4).cable(side)?.route.first() == at("J4"))
-  expect desk.screen.contains("Moved rack 17 from J3 to J5. No longer protected: pair 4.")
-  expect desk.status(4) is :exposed and desk.screen.contains("2 of 4 pairs protected")
-}
-
-test "a rack can go where no tray serves it, and its pair has cables again when it's back" {
-  var desk = Desk.sample()
-  desk.press("nn")
-  desk.move_rack("G12", "G13")
-  expect desk.screen.contains("NO CABLES") and desk.screen.contains("Lost a route: pair 3.")
-  desk.move_rack("G13", "G12")
-  expect desk.status(3) is :exposed
-  expect desk.screen.contains("15 m cable for 11.6 m")
-    and desk.screen.contains("20 m cable for 16.4 m")
-}
-
-test "a move that's refused, canceled or to the rack's own tile changes nothing" {
-  var desk = Desk.sample()
-  saved = io.read("hall/plan.json")
-  desk.press_at("A1", "M")
-  expect desk.screen.contains("There's no rack at A1.") and desk.app.mode is :browsing
-  desk.move_rack("F3", "G3")
-  expect desk.screen.contains("there's already a rack at G3") and desk.screen.contains("rack 13")
-  desk.press("\x1b")
-  expect desk.app.mode is :browsing
-  desk.move_rack("F3", "F3")
-  expect desk.screen.contains("Nothing changed.") and desk.app.mode is :browsing
-  desk.press("u")
-  expect desk.screen.contains("nothing to undo") and io.read("hall/plan.json") == saved
-}
-
-test "after a tile is refused, she can choose another" {
-  var desk = Desk.sample()
-  desk.press_at("F3", "Ml\rjj\r")
-  expect desk.screen.contains("Moved rack 13 from F3 to G5.")
-}
-
-test "a moved rack doesn't become the newest, or stop being it" {
-  var desk = Desk.new()
-  desk.press("rlrr\t1.2\r")
-  desk.move_rack(each("A1", "B1"), "C3")
-  if each(false, true) { desk = Desk.open() }
-  desk.press_at("E5", "r")
-  expect desk.screen.contains("Rack 03, panel at 1.2 m")
-}
-
-test "a rack can be moved once its installed cable is marked as taken out" {
-  var desk = Desk.sample()
-  desk.move_rack("I3", "I1")
-  expect desk.screen.contains("Can't do that: pair 2 has an installed cable.")
-  expect desk.app.hall() == sample.plan().hall and desk.is_saved()
-  desk.press("\x1bnay")
-  desk.move_rack("I3", "I1")
-  expect desk.pair(2).to == at("I1")
-}
-
-test "moving a held pair's rack asks first, and undo holds it again" {
-  var desk = Desk.sample()
-  desk.press("p")
-  printed = copy desk.app.hall()
-  desk.move_rack("G12", "K8")
-  expect desk.screen.contains("Release pair 3?")
-  desk.press(each("n", "\x1b"))
-  expect desk.app.hall() == printed and desk.is_saved() and desk.app.mode is :browsing
-
-  desk.move_rack("G12", "K8")
-  desk.press("y")
-  expect desk.screen.contains("Moved rack C1 from G12 to K8. Take back the printed sheet: pair 3.")
-  expect desk.status(3) is :protected and [1, 2, 4].all(id => desk.pair(id) == printed.pairs[id])
-  desk.press("u")
-  expect desk.app.hall() == printed
-}
-
-test "wherever the disk fails in a move, the screen and the file each have all of it or none" {
-  var desk = Desk.sample()
-  (fresh, moved) = (sample.plan(), change.apply(sample.plan(), :move_rack(at("G12"), at("K8"))))
-  steps_that_work = each(0..=8)
-  Fs.failing_changes = [steps_that_work]
-  desk.move_rack("G12", "K8")
-  is_done = desk.screen.contains("Moved rack")
-  expect is_done or desk.screen.contains("couldn't be saved")
-  expect desk.app.hall() == if is_done { moved.hall } else { fresh.hall }
-  expect desk.app.history.size == Int(is_done)
-  expect desk.is_saved() or (not is_done and Desk.open().app.hall() == moved.hall)
-
-  // The last try gets past every step.
-  if steps_that_work == 8 { expect is_done }
 }
 
 test "a move names eight of the pairs that it hurts, as another change does" {
