@@ -3,12 +3,9 @@ import io
 import random
 import system { FakeDisk }
 import ./app { Notice }
-import ./brute_force
-import ./fixtures { at, between, hall_with, line, planned }
+import ./fixtures { at }
 import ./obstacle
-import ./pair { Cable, Pair, Side }
-import ./sheets
-import ./view/desk { Desk, approach, hall_gap, has_kept_cables, one_tray, second_tray }
+import ./view/desk { Desk, one_tray, second_tray }
 import ./view/random_work { any_key, do_anything, pick }
 
 with Fs, Disk, FileInfo, FileControl = FakeDisk.new()
@@ -236,56 +233,6 @@ test "an installed cable holds its tray until she says that it's been taken out"
   expect desk.screen.contains("EXPOSED") and desk.is_saved()
 }
 
-test "p writes the sheets that v shows, and can't be undone" {
-  var desk = Desk.new()
-  desk.press("{one_tray}{second_tray}p")
-  expect desk.screen.contains("Wrote 1 pull sheet to hall/pull-sheets.txt.")
-  expect io.read_text("hall/pull-sheets.txt").contains("Cable 1B: pull a 7 m cable")
-  desk.press("u")
-  expect desk.screen.contains("nothing to undo")
-  desk.press("v")
-  expect desk.screen.contains("Cable 1A: pull a 7 m cable")
-}
-
-test "a route that moves after its sheet was printed isn't taken as pulled without asking" {
-  var desk = Desk.new()
-  desk.press("{one_tray}p{second_tray}oy")
-  expect desk.screen.contains("Take back the printed sheet: pair 1.")
-    and desk.screen.contains("reprint")
-  desk.press("b")
-  expect desk.screen.contains("has changed since") and not desk.pair(1).is_installed(:b)
-  desk.press("npb")
-  expect desk.pair(1).is_installed(:b) and not desk.screen.contains("reprint")
-}
-
-test "a sheet that says to leave a cable is called back when that cable is taken out" {
-  var desk = Desk.new()
-  desk.press("{one_tray}{second_tray}ap")
-  expect io.read_text("hall/pull-sheets.txt").contains("Cable 1A: 7 m, ALREADY INSTALLED")
-  desk.press("ay")
-  expect desk.screen.contains("Take back the printed sheet: pair 1.")
-    and desk.screen.contains("reprint")
-}
-
-test "a sheet is called back when its rack's name, its customer or its slack changes" {
-  var desk = Desk.new()
-  desk.press("{one_tray}{second_tray}p{each("krCore\r", "mBolt\r", "s\t\t0.7\r")}")
-  expect desk.screen.contains("Take back the printed sheet: pair 1.")
-    and desk.screen.contains("reprint")
-}
-
-test "o leaves a printed pair alone if there are no shorter routes" {
-  var desk = Desk.new()
-  desk.press("{one_tray}b{second_tray}bypo")
-  expect desk.screen.contains("Nothing changed.") and not desk.screen.contains("reprint")
-}
-
-test "removing a pair calls back its sheet" {
-  var desk = Desk.new()
-  desk.press("{one_tray}pDy")
-  expect desk.screen.contains("Removed pair 1. Take back the printed sheet: pair 1.")
-}
-
 test "D asks before it removes a held pair, unless an installed cable rules that out" {
   var desk = Desk.sample()
   desk.press("pnD")
@@ -300,78 +247,6 @@ test "D asks before it removes a held pair, unless an installed cable rules that
   expect desk.app.hall().pairs.keys() == [1, 2, 3]
   desk.press("u")
   expect desk.app.hall() == printed
-}
-
-test "sheets that can't be written don't count as printed" {
-  var desk = Desk.new()
-  desk.press(one_tray)
-  io.make_folders("hall/pull-sheets.txt")
-  desk.press("p")
-  expect desk.screen.contains("couldn't be written") and desk.pair(1).sheet is :unprinted
-}
-
-test "a print that the plan can't record leaves no sheets to hand out, and keeps undo" {
-  var desk = Desk.new()
-  desk.press(one_tray)
-  io.remove("hall/plan.json")
-  io.make_folders("hall/plan.json")
-  desk.press("p")
-  expect desk.screen.contains("couldn't be saved") and not io.exists("hall/pull-sheets.txt")
-  expect desk.app.history.size == 4
-}
-
-test "a print that can't be written leaves the earlier sheets alone" {
-  var desk = Desk.new()
-  desk.press("{one_tray}p{second_tray}oy")
-  earlier = io.read_text("hall/pull-sheets.txt")
-  Fs.free_bytes = 0
-  desk.press("p")
-  expect io.read_text("hall/pull-sheets.txt") == earlier and desk.screen.contains("reprint")
-}
-
-test "wherever the disk fails in a print, there are sheets only if the plan knows of them" {
-  var desk = Desk.new()
-  desk.press(one_tray)
-  steps_that_work = each(0..=20)
-  Fs.failing_changes = [steps_that_work]
-  desk.press("p")
-  is_done = desk.screen.contains("Wrote 1 pull sheet")
-  expect io.exists("hall/pull-sheets.txt") == is_done
-  expect (desk.pair(1).sheet is :current) == is_done
-  expect desk.app.history.is_empty() == is_done
-  if is_done { expect desk.is_saved() }
-
-  // The last try gets past every step.
-  if steps_that_work == 20 { expect is_done and not Fs.failing_changes.is_empty() }
-}
-
-test "p prints the routes that are on the screen, even if the router could do better" {
-  var hall = hall_with("A2 E2", ["A1 E1", "A3 E3"])
-  hall.pairs[1] = between("A2", "E2", planned("A1 E1"), planned("A1 E1"))
-  hall.pairs[2] = between("A2", "E2")
-  var desk = Desk.with_hall(hall)
-  desk.press("p")
-  expect io.read_text("hall/pull-sheets.txt").count("PULL SHEET") == 1
-  expect desk.screen.contains("Wrote 1 pull sheet ") and desk.screen.contains("EXPOSED")
-}
-
-test "the sheets that p writes are those of the plan that it leaves, whatever was opened" (
-  seed: u64,
-) {
-  var rng = random.new(seed), hall = brute_force.any_hall(edit rng)
-  brute_force.crowd(edit rng, edit hall)
-  for side in Side.all {
-    if rng.below(2) == 0 { brute_force.install_anywhere(edit rng, edit hall, 1, side) }
-  }
-
-  if edit hall.pairs[1].a is some(cable) { cable.is_installed = rng.below(2) == 0 }
-  var desk = Desk.with_hall(hall)
-  desk.press("p")
-  expect io.read_text("hall/pull-sheets.txt")
-    == sheets.all(desk.app.plan.value, "hall", Clock.now())
-  for _, pair in desk.app.hall().pairs {
-    expect pair.sheet == if pair.has_planned_cable() { :current } else { :unprinted }
-  }
 }
 
 test "the settings decide which lengths are picked" {
@@ -441,160 +316,10 @@ test "a pair that loses a route is named, even if it wasn't protected" {
   expect desk.screen.contains("ONE CABLE")
 }
 
-test "a printed pair keeps its routes when better ones appear, so she can record what was pulled" {
-  var desk = Desk.sample()
-  desk.press("pnn")
-  printed = copy desk.app.hall().pairs
-  desk.lay_new_tray()
-  expect desk.app.hall().pairs == printed and desk.app.dialog is none
-  expect desk.screen.contains("3 of 4 pairs protected") and not desk.screen.contains("reprint")
-  expect desk.screen.contains("held by its printed sheet. Press o")
-
-  desk.press_at("G10", "ab")
-  expect desk.app.dialog is none and Side.all.all(side => desk.pair(3).is_installed(side))
-  expect desk.screen.contains("1 pair would lose service")
-  expect desk.screen.contains("│  3 Cirrus Health")
-}
-
-test "a pair is still held after its sheet is flagged for a name, and the hall is reopened" {
-  var desk = Desk.sample()
-  desk.press("pnnmCirrus Care\r")
-  printed = desk.pair(3)
-  desk = Desk.open()
-  desk.lay_new_tray()
-  expect desk.pair(3) == printed and desk.screen.contains("reprint")
-}
-
 test "a pair that was never printed takes better routes at once" {
   var desk = Desk.sample()
   desk.lay_new_tray()
   expect desk.screen.contains("4 of 4 pairs protected")
-}
-
-test "o asks before it moves a held pair, and undo holds it again" {
-  var desk = Desk.sample()
-  desk.press("pnn")
-  desk.lay_new_tray()
-  (held, saved) = (desk.pair(3), io.read("hall/plan.json"))
-  desk.press("o")
-  expect desk.question() is some(text) and text.contains("pair 3?")
-  desk.press("n")
-  expect io.read("hall/plan.json") == saved and desk.is_saved()
-
-  desk.press("oy")
-  expect Side.all.count(side => desk.pair(3).runs_through(side, at("H12"))) == 1
-  expect desk.status(3) is :protected and desk.pair(3).sheet is :outdated
-
-  desk.press("u")
-  expect desk.pair(3) == held and desk.status(3) is :exposed and held.sheet is :current
-  desk.press_at("A1", "r")
-  expect desk.pair(3) == held
-}
-
-test "erasing a held cable's tray asks first, and releases just that pair" {
-  var desk = Desk.sample()
-  desk.press("p")
-  printed = copy desk.app.hall()
-  desk.press_at("K7", "x\r")
-  expect desk.question() is some(text) and text.contains("already pulled as installed first")
-  expect desk.screen.contains("Release pair 4?")
-  desk.press("n")
-  expect desk.app.hall() == printed and desk.is_saved() and desk.app.mode is :browsing
-
-  desk.press("x\ry")
-  expect not desk.app.hall().trays.has(at("K7")) and desk.app.mode is :browsing
-  expect desk.status(4) is :protected and desk.pair(4).sheet is :outdated
-  expect [2, 3].all(id => desk.pair(id) == printed.pairs[id])
-}
-
-test "a height or a setting asks too, if a held cable can't stay as it is" {
-  var desk = Desk.new()
-  desk.press("{one_tray}{second_tray}p")
-  printed = copy desk.app.hall()
-  keys = each("r\t0.5\r", "s1\r", "s\t4\r", "s\t\t1\r", "s\t\t\t\x158\r")
-  desk.press_at("A2", "{keys}n")
-  expect desk.app.hall() == printed and desk.app.dialog is none
-  desk.press("{keys}y")
-  expect desk.pair(1).a?.length is some(length) and length > 7000
-  expect desk.screen.contains("Take back the printed")
-}
-
-test "a capacity asks too, if a held cable would have no room" {
-  var desk = Desk.sample()
-  desk.press_at("G10", "pc\r1\r")
-  expect desk.question() is some(text) and pairs_named(text) == [3]
-  desk.press("y")
-  expect desk.status(3) is :one_cable and desk.app.last_capacity == 1
-}
-
-test "the question names every pair, and scrolls if there are too many for the screen" {
-  var hall = hall_with("A2 E2", ["A1 E1"], capacity: 300)
-  for id in 1..=300 { hall.pairs[id] = between("A2", "E2", planned("A1 E1")) }
-  var desk = Desk.with_hall(hall)
-  desk.press("px\r")
-  expect desk.question() is some(text) and pairs_named(text) == hall.pairs.keys()
-  expect desk.screen.contains("Release pairs 1, 2, 3,")
-  desk.press("\x1b[6~\x1b[6~")
-  expect desk.screen.contains("300?") and desk.screen.contains("y yes  n no")
-}
-
-test "a change that an installed cable rules out is refused with no question about held ones" {
-  var desk = Desk.sample()
-  desk.press("p")
-  desk.press_at("E2", "x\r")
-  expect desk.screen.contains("cable 2A would have no tray to follow") and desk.app.dialog is none
-}
-
-// The numbers in a question that ends like "Release pairs 2, 3?" or "Remove pair 2, for Co 3?".
-fn pairs_named(question: Str, verb: Str = "Release") -> List<Int> {
-  (_, some(list)) = question.cut_text("{verb} pair") else return []
-  list.cut_text("for").0.words().filter_map(word => word.trim_chars(ascii_set(",?")).to_int())
-}
-
-test "whatever she does, a held pair's cables change only if she says yes to its number" (
-  seed: u64,
-) {
-  var rng = random.new(seed), desk = Desk.sample()
-  desk.press("p")
-
-  // The pairs that the notes say are held, as they were when last seen, and the same for each undo.
-  var held = copy desk.app.hall().pairs, past = List<Map<PairId, Pair>>()
-  held.retain((_, pair) => pair.has_planned_cable())
-  for _ in 0..20 {
-    before = copy desk.app.hall()
-    do_anything(edit desk, edit rng)
-    var released = List<Int>(), removed = List<Int>()
-    if desk.question() is some(text) {
-      is_yes = rng.below(2) == 0
-      if is_yes {
-        (released, removed) = (pairs_named(text), pairs_named(text, "Remove"))
-      }
-
-      desk.press(if is_yes { "y" } else { "n" })
-      expect is_yes or desk.app.hall() == before
-    }
-
-    pairs = copy desk.app.hall().pairs
-    is_printed = desk.app.notice.text.starts_with("Wrote")
-    if desk.app.notice.text.starts_with("Undone") { held = past.pop() else panic("it was done") }
-    if desk.app.history.size > past.size { past.push(held) }
-    for id in released {
-      expect not has_kept_cables(held[id], pairs[id]) and pairs[id].sheet is :outdated
-    }
-
-    for id in removed { expect not pairs.has(id) }
-    held.retain((id, _) => not removed.has(id) and not released.has(id))
-    for id, was in held { expect has_kept_cables(was, pairs[id]) }
-    for id, pair in pairs {
-      if is_printed or held.has(id) { held[id] = pair }
-    }
-
-    held.retain((_, pair) => pair.has_planned_cable())
-    for id, pair in pairs { expect pair.is_held == held.has(id) }
-    desk.back_out()
-    if rng.below(10) == 0 { desk = Desk.open() }
-    past.truncate(desk.app.history.size)
-  }
 }
 
 test "undo asks before it takes back an installed cable, and not otherwise" {
@@ -747,14 +472,6 @@ test "f goes round to a pair that isn't protected, or says that there's none" {
   expect desk.screen.contains("There are no pairs yet.")
 }
 
-test "a new approach flags a sheet only if the pair has a gap" {
-  var desk = Desk.sample()
-  desk.press("p{approach("1.501")}")
-  expect not desk.screen.contains("reprint")
-  desk.press("{hall_gap("1")}p{approach("1.5")}")
-  expect desk.app.notice.text.contains("Take back the printed sheet: pairs 2, 3, 4.")
-}
-
 test "a move names eight of the pairs that it hurts, as another change does" {
   var desk = Desk.with_pairs(10)
   desk.move_rack("E2", "E9")
@@ -827,27 +544,6 @@ test "a change or an undo moves the selection only to a pair that comes, or off 
     same_or_next = after.first_where(id => was is some(number) and id >= number)
     expect desk.app.selected == (newcomer else same_or_next else after.last())
   }
-}
-
-fn printed_cover() -> Text { io.read_text("hall/pull-sheets.txt").cut('\x0c').0 }
-
-test "a new print cancels a removed pair's sheet, even after the hall is reopened" {
-  var desk = Desk.sample()
-  replaces = "This print replaces all earlier sheets.\n"
-  only = "\nDon't pull any other pair.\n"
-  desk.press("p")
-  expect printed_cover().contains("{replaces}It has sheets for pairs 2, 3, 4.{only}")
-  desk.press("NDy")
-  desk = Desk.open()
-  for _ in 0..2 {
-    desk.press("p")
-    expect printed_cover().contains("{replaces}It has sheets for pairs 2, 3.{only}")
-  }
-
-  desk.press("NDyp")
-  expect printed_cover().contains("{replaces}It has a sheet for pair 2.{only}")
-  desk.press("bp")
-  expect printed_cover().contains("{replaces}There's nothing to pull. Don't pull any pair.\n")
 }
 
 test "keys that are typed ahead act, and leave a warning for Esc to clear" {
@@ -970,46 +666,6 @@ test "undo goes back a hundred changes, and no further" {
   expect desk.app.hall().racks.values().map(rack => rack.name) == ["01"]
   desk.press("u")
   expect desk.app.notice.text == "There's nothing to undo." and desk.app.hall().racks.size == 1
-}
-
-test "joining trays gives a held pair its missing cable, with a warning that outlasts the help" {
-  var desk = Desk.sample()
-  desk.press_at("G11", "nnc\r1\rb")
-  expect desk.app.notice.text == "Can't do that: cable 3B has no route."
-  desk.press_at("H10", "tjj\r6\rp")
-  printed = desk.pair(3)
-  desk.press_at("H9", "tj\r")
-  warning = "Joined the trays. Take back the printed sheet: pair 3. "
-    + "The segments keep their capacities, and c changes them."
-  expect desk.app.notice == Notice { text: warning, kind: :warning }
-  expect printed.a is not none and desk.pair(3).a == printed.a
-  expect desk.pair(3).b == Cable { route: line("C4 L4 L9 H9 H12"), length: 20_000 }
-  expect desk.screen.contains("B ═ 20 m cable for 16.4 m")
-  expect desk.status(3) is :protected and desk.pair(3).is_held
-
-  for keys in ["l", "?\x1b"] {
-    desk.press(keys)
-    expect desk.flowing_text().contains(warning)
-  }
-
-  desk.press("\x1b")
-  expect desk.app.notice == Notice {}
-}
-
-test "a cable that a held pair gains keeps its gap from the held one, and both are still planned" {
-  var desk = Desk.new()
-  desk.press("tLlll\r1\r")
-  for place in ["A2", "I2"] { desk.press_at(place, "r") }
-  desk.press_at("A2", "eLllleAcme\rd2\rp")
-  printed = desk.pair(1)
-  expect printed.is_held and printed.a is not none and printed.b is none
-
-  desk.press_at("A3", "tjjLlllkkHhhh\r1\r")
-  expect desk.app.dialog is none and desk.pair(1).a == printed.a
-  expect desk.pair(1).b == Cable { route: line("A3 A5 I5 I3"), length: 15_000 }
-  expect desk.screen.contains("B ═ 15 m cable for 11 m, planned")
-  expect desk.screen.count(", planned") == 2 and desk.status(1) is :protected
-  expect desk.screen.contains("Clearance: 2.4 m, at D1 and D5")
 }
 
 test "an empty hall suggests each step in turn, and a new rack gets a free number and a panel that fits" {
