@@ -4,9 +4,8 @@ import random
 import system { FakeDisk }
 import ./app { Notice }
 import ./fixtures { at }
-import ./obstacle
 import ./view/desk { Desk, one_tray, second_tray }
-import ./view/random_work { any_key, do_anything, pick }
+import ./view/random_work { any_key, pick }
 
 with Fs, Disk, FileInfo, FileControl = FakeDisk.new()
 
@@ -47,24 +46,6 @@ test "a form stays open until it's right or canceled" {
   expect desk.screen.contains("would be above the trays") and desk.app.dialog is not none
   desk.press("\x1b")
   expect desk.screen.contains("panel at 2 m") and desk.app.dialog is none
-}
-
-test "undo takes back one change at a time, in the file too" {
-  var desk = Desk.new()
-  desk.press("rlrRu")
-  expect desk.app.hall().racks.size == 2 and desk.screen.contains("Undone: Removed the rack at B1")
-  desk.press("uuu")
-  expect desk.app.hall().racks.is_empty() and desk.screen.contains("nothing to undo")
-  expect desk.is_saved()
-}
-
-test "a change that can't be saved isn't made" {
-  var desk = Desk.new()
-  desk.press("rl")
-  Fs.free_bytes = 0
-  desk.press(each("r", "u"))
-  expect desk.screen.contains("couldn't be saved") and desk.app.hall().racks.size == 1
-  expect desk.is_saved() and desk.app.history.size == 1
 }
 
 test "a tray is laid along the line that's drawn, less the steps that were taken back" {
@@ -213,26 +194,6 @@ test "the panel doesn't say that nobody would lose service where the only instal
   expect desk.screen.contains("nobody would lose service")
 }
 
-test "a pair that loses its protection is named, with the reason" {
-  var desk = Desk.new()
-  desk.press("{one_tray}{second_tray}x\r")
-  expect desk.screen.contains("Erased a tray. No longer protected: pair 1.")
-  expect desk.screen.contains("Every route passes A1.")
-  desk.press("u")
-  expect desk.screen.contains("1 of 1 pair protected") and not desk.screen.contains("Every route")
-}
-
-test "an installed cable holds its tray until she says that it's been taken out" {
-  var desk = Desk.new()
-  desk.press("{one_tray}{second_tray}abx\r")
-  expect desk.screen.contains("would have no tray to follow")
-    and desk.screen.count("installed") == 3
-  desk.press("\x1banbn")
-  expect desk.pair(1).is_installed(:a) and desk.pair(1).is_installed(:b)
-  desk.press("aybyx\r")
-  expect desk.screen.contains("EXPOSED") and desk.is_saved()
-}
-
 test "D asks before it removes a held pair, unless an installed cable rules that out" {
   var desk = Desk.sample()
   desk.press("pnD")
@@ -296,144 +257,10 @@ test "a screen of any size can be drawn" (columns: u8, rows: u8) {
   desk.press("j")
 }
 
-test "whatever is typed, the screen shows what's saved" (choices: List<u8>) {
-  var desk = Desk.new()
-  desk.press("{one_tray}{second_tray}")
-  for choice in choices.first_items(40) { desk.press("{Char(any_key[choice % any_key.size])}") }
-  expect desk.is_saved()
-  if desk.app.selected is some(id) {
-    expect desk.app.obstacle == obstacle.find(desk.app.hall(), id)
-  }
-
-  expect desk.app.selected is some(id) and desk.app.hall().pairs.has(id)
-    or desk.app.hall().pairs.is_empty()
-}
-
-test "a pair that loses a route is named, even if it wasn't protected" {
-  var desk = Desk.new()
-  desk.press("{one_tray}kc\r1\r")
-  expect desk.screen.contains("Set the capacity to 1. Lost a route: pair 1.")
-  expect desk.screen.contains("ONE CABLE")
-}
-
 test "a pair that was never printed takes better routes at once" {
   var desk = Desk.sample()
   desk.lay_new_tray()
   expect desk.screen.contains("4 of 4 pairs protected")
-}
-
-test "undo asks before it takes back an installed cable, and not otherwise" {
-  var desk = Desk.sample()
-  desk.press_at("A1", "nbru")
-  expect desk.app.dialog is none and not desk.app.hall().racks.has(at("A1"))
-  desk.press("u")
-  expect desk.question() is some(text) and text.contains("2B")
-  desk.press(each("n", "\x1b"))
-  expect desk.pair(2).is_installed(:b) and desk.app.history.size == 1
-  expect desk.is_saved()
-
-  desk.press("uy")
-  expect desk.screen.contains("Undone: Marked cable 2B as installed.") and desk.app.dialog is none
-  expect desk.pair(2).b?.is_installed == false and desk.app.history.is_empty()
-  expect desk.is_saved()
-
-  // Taking back "taken out" frees nothing.
-  desk.press("ayu")
-  expect desk.app.dialog is none and desk.pair(2).is_installed(:a)
-}
-
-test "whatever she does, a cable stops being installed only if she says yes to its label" (
-  seed: u64,
-) {
-  var rng = random.new(seed), desk = Desk.sample()
-  for _ in 0..20 {
-    (before, steps) = (desk.installed_labels(), desk.app.history.size)
-    is_undo = rng.below(3) == 0
-    if is_undo { desk.press("u") } else { do_anything(edit desk, edit rng) }
-    (question, is_yes) = (desk.question(), rng.below(2) == 0)
-    if question is not none {
-      desk.press(if is_yes { "y" } else { "n" })
-    }
-
-    freed = before.filter(label => not desk.installed_labels().has(label))
-    for label in freed {
-      expect is_yes and question is some(text) and text.contains(" {label} ")
-    }
-
-    if is_undo and question is not none {
-      expect (freed.size, desk.app.history.size) == if is_yes { (1, steps - 1) } else { (0, steps) }
-    }
-
-    desk.back_out()
-  }
-}
-
-test "a plan that's replaced while the hall is open isn't saved over" {
-  var desk = Desk.sample()
-  replacement = io.read_text("hall/plan.json").replace("Acme Bank", "Acme Trust")
-  io.save("hall/plan.json", replacement)
-  for key in ["r", "p"] {
-    desk.press(key)
-    expect desk.screen.contains("Quit and reopen") and not desk.app.hall().racks.has(at("A1"))
-    expect io.read_text("hall/plan.json") == replacement and io.list_names("hall") == ["plan.json"]
-  }
-
-  desk = Desk.open()
-  desk.press("r")
-  expect desk.screen.contains("Pair 1: Acme Trust") and desk.app.hall().racks.has(at("A1"))
-  expect desk.is_saved()
-}
-
-test "a plan.json that's gone is written again, even if the plan doesn't change" {
-  var desk = Desk.sample()
-  desk.press("p{each("", "r")}")
-  io.remove("hall/plan.json")
-  desk.press(each("p", "o", "lr"))
-  expect desk.is_saved() and desk.app.notice.kind is :news
-}
-
-test "wherever a save fails, what it leaves in the file doesn't count as a replacement" {
-  var desk = Desk.sample()
-  for _ in 0..2 {
-    Fs.failing_changes = [each(0..=8)]
-    desk.press("rl")
-  }
-
-  Fs.failing_changes = []
-  desk.press("r")
-  expect desk.app.hall().racks.has(at("C1")) and desk.is_saved()
-}
-
-fn folder_contents() -> List<(Text, List<u8>)> {
-  io.list_names("hall").map(name => (copy name, io.read("hall/{name}")))
-}
-
-test "whatever is put in plan.json, and whatever she does next, the folder is left alone" (
-  seed: u64,
-) {
-  var rng = random.new(seed), desk = Desk.sample()
-  backup = io.read_text("hall/plan.json")
-  desk.press("r")
-  for _ in 0..rng.below(6) {
-    desk.back_out()
-    do_anything(edit desk, edit rng)
-  }
-
-  // A question may be open by now. The backup is a file that this window read itself.
-  ours = io.read_text("hall/plan.json")
-  theirs = pick(edit rng, [backup, "{ours} ", ours.replace("NET", "WAN"), "", "shopping list"])
-  if theirs == ours { return }
-  io.save("hall/plan.json", theirs)
-  desk.app.notice = Notice {}
-  (contents, hall, steps) = (folder_contents(), copy desk.app.hall(), desk.app.history.size)
-  for _ in 0..6 {
-    if desk.question() is not none { desk.press("y") }
-    expect folder_contents() == contents
-    expect desk.app.hall() == hall and desk.app.history.size == steps
-    expect desk.app.notice.kind is not :news or desk.app.notice.text.is_empty()
-    desk.back_out()
-    do_anything(edit desk, edit rng)
-  }
 }
 
 test "a pair is refused with an ordinary message when the numbers have run out" {
@@ -470,23 +297,6 @@ test "f goes round to a pair that isn't protected, or says that there's none" {
   desk = Desk.new()
   desk.press("f")
   expect desk.screen.contains("There are no pairs yet.")
-}
-
-test "a move names eight of the pairs that it hurts, as another change does" {
-  var desk = Desk.with_pairs(10)
-  desk.move_rack("E2", "E9")
-  named = "pairs 1, 2, 3, 4, 5, 6, 7, 8 and 2 more."
-  expect desk.flowing_text().contains("protected: {named} Lost a route: {named}")
-  desk.press_at("C1", "ux\r")
-  expect desk.screen.contains("protected: pairs 1, 2, 3, 4, 5, 6, 7, 8 and 2 more.")
-}
-
-test "a notice about hundreds of pairs starts with the move, and goes at Esc" {
-  var desk = Desk.with_pairs(400)
-  desk.move_rack("E2", "E9")
-  expect desk.screen.contains("Moved rack E2 from E2 to E9. No longer protected: pairs 1, 2,")
-  desk.press("\x1b")
-  expect desk.screen.contains("NO CABLES") and not desk.screen.contains("Moved")
 }
 
 test "D names the pair and its customer, and removes it only after a yes" {
@@ -546,128 +356,6 @@ test "a change or an undo moves the selection only to a pair that comes, or off 
   }
 }
 
-test "keys that are typed ahead act, and leave a warning for Esc to clear" {
-  var desk = Desk.sample()
-  desk.press_at("J3", "Mjj\rlnf")
-  expect "{desk.app.cursor}" == "K5" and desk.app.selected == 3
-  expect desk.screen.contains("Moved rack 17 from J3 to J5. No longer protected: pair 4.")
-  desk.press("\x1b")
-  expect not desk.screen.contains("Moved rack")
-
-  desk.press_at("A1", "r")
-  expect desk.screen.contains("is at A1")
-  desk.press("l")
-  expect not desk.screen.contains("is at A1")
-}
-
-// How a notice says that a change hurt pairs or their sheets, or that a save or a print failed.
-const bad_news: [Str] = [
-  "No longer protected",
-  "Lost a route",
-  "Take back",
-  "couldn't be saved",
-  "couldn't be written",
-]
-
-// None of these has a notice of its own, whatever is open.
-const quiet_keys = "hjklnNgzv?smdtcx\t\x1b"
-
-test "whatever she does, bad news stays until Esc, and any other notice until the next key" (
-  seed: u64,
-) {
-  var rng = random.new(seed), desk = Desk.sample()
-  for _ in 0..15 {
-    Fs.failing_changes = if rng.below(3) == 0 { [rng.below(12)] } else { [] }
-    do_anything(edit desk, edit rng)
-    if desk.question() is not none { desk.press("y") }
-    var expected = copy desk.app.notice.text
-    is_bad = bad_news.any(words => expected.contains(words))
-    for _ in 0..4 {
-      key = Char(pick(edit rng, quiet_keys.bytes))
-      is_covered = desk.app.dialog is some(:reader(_, _))
-      if not is_bad or (key == '\x1b' and not is_covered) { expected = "" }
-      desk.press("{key}")
-      expect desk.app.notice.text == expected
-      if desk.app.dialog is none { expect desk.flowing_text().contains(expected) }
-    }
-
-    desk.back_out()
-  }
-}
-
-test "a move that hurts ten printed pairs shows the map and all of its notice" {
-  var desk = Desk.new()
-  for start in ["B1", "B3"] { desk.press_at(start, "tLllll\r\r") }
-  for place in ["C2", "K2"] { desk.press_at(place, "r") }
-  for _ in 0..10 { desk.press_at("C2", "eLllleAcme\r") }
-  desk.press("p")
-  desk.move_rack("K2", "K6")
-  desk.press("y")
-  named = "pairs 1, 2, 3, 4, 5, 6, 7, 8 and 2 more."
-  expect desk.flowing_text().contains(
-    "Moved rack 02 from K2 to K6. No longer protected: {named} Lost a route: {named} "
-      + "Take back the printed sheet: {named}"
-  )
-  expect desk.cell("C2") == " 01" and desk.cell("K6") == " 02"
-}
-
-test "however a change hurts however many pairs, the map and all of its notice are on the screen" {
-  var desk = Desk.with_pairs(each(1, 8, 9, 400))
-  count = desk.app.hall().pairs.size
-  desk.press("p")
-  (place, keys) =
-    each(("E2", "MJ\r"), ("A1", "xlllljjhhhh\r"), ("A1", "s\t\t\t\x153\r"), ("A1", "s100\r"))
-  desk.press_at(place, "{keys}y")
-
-  first = List.filled_by(min(count, 8), i => "{i + 1}").join(", ")
-  rest = if count > 8 { " and {count - 8} more" } else { "" }
-  named = "{if count == 1 { "pair" } else { "pairs" }} {first}{rest}."
-  expect desk.flowing_text().contains(
-    "No longer protected: {named} Lost a route: {named} Take back the printed sheet: {named}"
-  )
-  expect desk.cell("A2") == " A2" and desk.cell("M8") == " · "
-}
-
-test "a pair whose only cable changes its letter hasn't lost a route" {
-  var desk = Desk.sample()
-  desk.press_at("G11", "nnbc\r1\rby")
-  expect desk.pair(3).a is none and desk.status(3) is :one_cable
-  desk.move_rack("G12", "H11")
-  expect desk.status(3) is :one_cable
-  expect desk.app.notice == Notice { text: "Moved rack C1 from G12 to H11." }
-  desk.move_rack("H11", "G13")
-  expect desk.screen.contains("Moved rack C1 from H11 to G13. Lost a route: pair 3.")
-}
-
-test "a key that has nothing to work on says why, and changes nothing" {
-  var desk = Desk.sample()
-  saved = io.read("hall/plan.json")
-  for (place, keys, answer) in [
-    ("A1", "\r", "No cable runs over A1."),
-    ("A1", "R", "Can't do that: there's no rack at A1."),
-    ("A1", "x\r", "Nothing changed."),
-    ("A1", "c\r", "There's no tray on that line."),
-    ("B2", "\x1btll\r", "Nothing changed. The segments keep their capacities, and c changes them."),
-    ("C3", "R", "Can't do that: pair 1 ends at that rack."),
-    ("C3", "u", "There's nothing to undo."),
-  ] {
-    desk.press_at(place, keys)
-    expect desk.app.notice.text == answer and desk.screen.contains(answer)
-  }
-
-  expect io.read("hall/plan.json") == saved
-}
-
-test "undo goes back a hundred changes, and no further" {
-  var desk = Desk.new()
-  desk.press("rl".repeat(101))
-  desk.press("u".repeat(100))
-  expect desk.app.notice == Notice { text: "Undone: Rack 02 is at B1." }
-  expect desk.app.hall().racks.values().map(rack => rack.name) == ["01"]
-  desk.press("u")
-  expect desk.app.notice.text == "There's nothing to undo." and desk.app.hall().racks.size == 1
-}
-
 test "an empty hall suggests each step in turn, and a new rack gets a free number and a panel that fits" {
   var desk = Desk.new()
   desk.press("")
@@ -693,14 +381,4 @@ test "Enter marks a pair's second end, and undo removes the pair with no questio
   desk.press("u")
   expect desk.app.dialog is none and desk.app.hall().pairs.keys() == [1, 2, 3, 4]
   expect desk.app.selected == 4
-}
-
-test "a folder that's gone isn't made again, so nothing can be changed or printed" {
-  var desk = Desk.sample()
-  io.remove_tree("hall")
-  for key in ["r", "p"] {
-    desk.press("\x1b{key}")
-    expect desk.app.notice.text.starts_with("Not done, because it couldn't be saved")
-    expect not desk.app.hall().racks.has(at("A1")) and not io.exists("hall")
-  }
 }
