@@ -3,7 +3,6 @@ import io
 import system { FakeDisk }
 import ../fixtures { line }
 import ../pair { Cable, Pair }
-import ../sheets
 import ../tile { Tile }
 import ./desk { Desk, approach, hall_gap, has_kept_cables }
 

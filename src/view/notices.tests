@@ -66,46 +66,33 @@ test "a pair whose only cable changes its letter hasn't lost a route" {
   expect desk.screen.contains("Moved rack C1 from H11 to G13. Lost a route: pair 3.")
 }
 
-test "a move names eight of the pairs that it hurts, as another change does" {
-  var desk = Desk.with_pairs(10)
-  desk.move_rack("E2", "E9")
-  named = "pairs 1, 2, 3, 4, 5, 6, 7, 8 and 2 more."
-  expect desk.flowing_text().contains("protected: {named} Lost a route: {named}")
-  desk.press_at("C1", "ux\r")
-  expect desk.screen.contains("protected: pairs 1, 2, 3, 4, 5, 6, 7, 8 and 2 more.")
-}
-
-test "a move that hurts ten printed pairs shows the map and all of its notice" {
-  var desk = Desk.new()
-  for start in ["B1", "B3"] { desk.press_at(start, "tLllll\r\r") }
-  for place in ["C2", "K2"] { desk.press_at(place, "r") }
-  for _ in 0..10 { desk.press_at("C2", "eLllleAcme\r") }
-  desk.press("p")
-  desk.move_rack("K2", "K6")
-  desk.press("y")
-  named = "pairs 1, 2, 3, 4, 5, 6, 7, 8 and 2 more."
-  expect desk.flowing_text().contains(
-    "Moved rack 02 from K2 to K6. No longer protected: {named} Lost a route: {named} "
-      + "Take back the printed sheet: {named}"
+test "however a change hurts however many pairs, each list names eight, and all of it shows with the map" {
+  (count, named) = each(
+    (1, "pair 1"),
+    (8, "pairs 1, 2, 3, 4, 5, 6, 7, 8"),
+    (9, "pairs 1, 2, 3, 4, 5, 6, 7, 8 and 1 more"),
+    (10, "pairs 1, 2, 3, 4, 5, 6, 7, 8 and 2 more"),
+    (400, "pairs 1, 2, 3, 4, 5, 6, 7, 8 and 392 more"),
   )
-  expect desk.cell("C2") == " 01" and desk.cell("K6") == " 02"
-}
-
-test "however a change hurts however many pairs, the map and all of its notice are on the screen" {
-  var desk = Desk.with_pairs(each(1, 8, 9, 400))
-  count = desk.app.hall().pairs.size
-  desk.press("p")
-  (place, keys) =
-    each(("E2", "MJ\r"), ("A1", "xlllljjhhhh\r"), ("A1", "s\t\t\t\x153\r"), ("A1", "s100\r"))
-  desk.press_at(place, "{keys}y")
-
-  first = List.filled_by(min(count, 8), i => "{i + 1}").join(", ")
-  rest = if count > 8 { " and {count - 8} more" } else { "" }
-  named = "{if count == 1 { "pair" } else { "pairs" }} {first}{rest}."
-  expect desk.flowing_text().contains(
-    "No longer protected: {named} Lost a route: {named} Take back the printed sheet: {named}"
+  (place, keys, summary, second_rack) = each(
+    ("E2", "MJ\r", "Moved rack E2 from E2 to E7", "E7"),
+    ("C1", "x\r", "Erased a tray", "E2"),
+    ("A1", "xlllljjhhhh\r", "Erased a tray", "E2"),
+    ("A1", "s\t\t\t\x153\r", "Changed the settings", "E2"),
+    ("A1", "s100\r", "Changed the settings", "E2"),
   )
-  expect desk.cell("A2") == " A2" and desk.cell("M8") == " · "
+
+  var desk = Desk.with_pairs(count)
+  var expected = "{summary}. No longer protected: {named}. Lost a route: {named}."
+  if each(true, false) {
+    desk.press_at(place, "p{keys}y")
+    expected.add(" Take back the printed sheet: {named}.")
+  } else {
+    desk.press_at(place, keys)
+  }
+
+  expect desk.app.notice.text == expected and desk.flowing_text().contains(expected)
+  expect desk.cell("A2") == " A2" and desk.cell(second_rack) == " E2" and desk.cell("M8") == " · "
 }
 
 test "a notice about hundreds of pairs starts with the move, and goes at Esc" {
