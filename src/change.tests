@@ -1,6 +1,7 @@
 import random
 import ./brute_force
 import ./fixtures { at, between, hall_with, installed, line, no_gap, planned }
+import ./random_halls
 import ./sheets
 
 const north = "A1 E1"
@@ -23,7 +24,7 @@ test "planned cables leave a tray that's removed, and come back when it's mended
   expect first_pair([cut]).status(no_gap) == :exposed
   expect first_pair([cut, :lay_tray(line("B4 D4"), 1)]).status(no_gap) == :protected
 
-  // Drawn across the gap, it isn't joined to the old ends.
+  // Drawn across the break, it isn't joined to the old ends.
   expect first_pair([cut, :lay_tray(line("C3 C5"), 1)]).status(no_gap) == :exposed
 }
 
@@ -496,9 +497,9 @@ test "a pair is released only if it can't stay, or if o finds it better routes" 
 // A small hall with a third rack, and up to four more pairs that compete for its trays.
 fn any_busy_plan(edit rng: random.Rng) -> Plan {
   var hall = if rng.below(2) == 0 {
-    brute_force.any_hall(edit rng)
+    random_halls.any_hall(edit rng)
   } else {
-    brute_force.any_hall_with_gap(edit rng)
+    random_halls.any_hall_with_gap(edit rng)
   }
 
   hall.racks[rng.choice(hall.trays.keys()) else at("A1")] = Rack { name: "X", panel_height: 1500 }

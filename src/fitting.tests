@@ -1,6 +1,7 @@
 import random
-import ./brute_force { all_ways, any_hall, any_uneven_hall, best_score, way_along }
+import ./brute_force { all_ways, best_score, way_along }
 import ./fixtures { between, hall_with, line, uneven_trays }
+import ./random_halls { any_hall, any_uneven_hall }
 
 test "the routes may be as long as the cable, but not a millimeter more" {
   hall = hall_with("B3 F6", uneven_trays)

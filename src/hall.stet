@@ -52,7 +52,7 @@ pub fn Hall.capacity(self, segment: Tile) -> Int {
 pub fn Hall.are_joined(self, one: Tile, other: Tile) -> Bool {
   claim result == has_joint(@trays, one, other)
 
-  // No cable has to cross a gap, and a joint works in both directions.
+  // No cable has to cross bare floor, and a joint works in both directions.
   claim if result {
     apart(one, other) == 1 and @trays.has(one) and @trays.has(other)
   }

@@ -1,13 +1,11 @@
 import random
-import ./brute_force {
-  all_ways, any_hall, any_hall_with_gap, any_uneven_hall, best_score, crowd, install_anywhere,
-  longest_stock, room_for,
-}
+import ./brute_force { all_ways, best_score, longest_stock, room_for }
 import ./change
 import ./fixtures { at, between, hall_with, installed, planned, uneven_trays }
 import ./hall { Settings }
 import ./pair { Cable, Pair }
 import ./plan { Plan }
+import ./random_halls { any_hall, any_hall_with_gap, any_uneven_hall, crowd, install_anywhere }
 import ./routing
 
 const north = "A1 E1"

@@ -1,11 +1,9 @@
 import random
-import ./brute_force {
-  any_hall, any_hall_with_gap, any_uneven_hall, best_score, crowd, install_anywhere, longest_stock,
-  score,
-}
+import ./brute_force { best_score, longest_stock, score }
 import ./fixtures { at, between, hall_with, installed, line, no_gap, planned, uneven_trays }
 import ./hall { Rack, Settings }
 import ./plan { Plan }
+import ./random_halls { any_hall, any_hall_with_gap, any_uneven_hall, crowd, install_anywhere }
 
 const north = "A1 E1"
 const south = "A3 A4 E4 E3"
@@ -149,9 +147,9 @@ test "a pair at the back of the queue costs the earlier ones nothing" (seed: u64
   var rng = random.new(seed), hall = any_hall(edit rng)
   mover = hall.pairs[1]
   for _, edit tray in hall.trays { tray.capacity = 2 + rng.below(2) }
-  for gap, _ in hall.trays {
+  for missing, _ in hall.trays {
     var broken = copy hall, mended = copy hall
-    broken.trays.swap_remove(gap)
+    broken.trays.swap_remove(missing)
     queue = [any_pair(edit rng, edit mended), settled(broken, [mover])[0]]
       + List.filled_by(rng.below(3), _ => any_pair(edit rng, edit mended))
     last = if rng.below(2) == 0 { queue[0] } else { any_pair(edit rng, edit mended) }

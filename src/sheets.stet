@@ -138,7 +138,7 @@ fn legs(route: Route) -> List<Leg> {
   for i in 1..route.size {
     (from, to) = (route[i - 1], route[i])
     direction = Direction.all.first_where(way => from.neighbor(way) == to)
-      else panic("a plan's routes have no gaps")
+      else panic("a plan's routes skip no tile")
     if edit found.last() is some(leg) and leg.direction == direction {
       leg.to = to
     } else {

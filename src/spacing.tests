@@ -1,9 +1,10 @@
 import graph { UnionFind }
 import random
-import ./brute_force { all_ways, any_hall_with_gap, best_score, score_of, way_along }
+import ./brute_force { all_ways, best_score, score_of, way_along }
 import ./fixtures { between, hall_with, line }
 import ./hall { Tray }
 import ./pair { Cable }
+import ./random_halls { any_hall_with_gap }
 
 // The shortest route, by row 3, is too close to both of the others.
 fn three_ways() -> Hall {

@@ -2,9 +2,9 @@
 import io
 import random
 import system { FakeDisk }
-import ../brute_force
 import ../fixtures { between, hall_with, planned }
 import ../pair { Cable, Side }
+import ../random_halls
 import ../sheets
 import ./desk { Desk, approach, hall_gap, one_tray, second_tray }
 
@@ -36,10 +36,10 @@ test "p prints the routes that are on the screen, even if the router could do be
 test "the sheets that p writes are those of the plan that it leaves, whatever was opened" (
   seed: u64,
 ) {
-  var rng = random.new(seed), hall = brute_force.any_hall(edit rng)
-  brute_force.crowd(edit rng, edit hall)
+  var rng = random.new(seed), hall = random_halls.any_hall(edit rng)
+  random_halls.crowd(edit rng, edit hall)
   for side in Side.all {
-    if rng.below(2) == 0 { brute_force.install_anywhere(edit rng, edit hall, 1, side) }
+    if rng.below(2) == 0 { random_halls.install_anywhere(edit rng, edit hall, 1, side) }
   }
 
   if edit hall.pairs[1].a is some(cable) { cable.is_installed = rng.below(2) == 0 }
