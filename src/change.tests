@@ -1,11 +1,8 @@
 import random
 import ./brute_force
-import ./fixtures { at, between, hall_with, installed, line, no_gap, planned }
+import ./fixtures { at, between, hall_with, installed, line, no_gap, north, planned, south }
 import ./random_halls
 import ./sheets
-
-const north = "A1 E1"
-const south = "A3 A4 E4 E3"
 
 fn after(changes: List<Change>) -> Plan {
   var current = Plan.of(hall_with("A2 E2", [north, south]))

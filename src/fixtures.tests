@@ -5,6 +5,10 @@ import ./tile { Tile }
 
 pub const no_gap = Settings {}
 
+// Two separate ways between racks at A2 and E2. They need 6.2 m and 7.4 m of cable.
+pub const north = "A1 E1"
+pub const south = "A3 A4 E4 E3"
+
 pub fn at(name: Str) -> Tile { Tile.read(name) else panic("{name} isn't a tile") }
 
 // Every tile on a line whose ends and corners are given, as in "A1 D1 D3".
@@ -42,6 +46,12 @@ pub fn hall_with(racks: Str, lines: [Str], capacity: Capacity = 9) -> Hall {
     }
   }
 
+  hall
+}
+
+// The hall with these pairs, numbered from 1.
+pub fn carrying(take hall: Hall, pairs: [Pair]) -> Hall {
+  for i, pair in pairs { hall.pairs[i + 1] = pair }
   hall
 }
 

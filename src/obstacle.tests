@@ -1,15 +1,12 @@
 import random
 import ./brute_force { all_ways, best_score, longest_stock, room_for }
 import ./change
-import ./fixtures { at, between, hall_with, installed, planned, uneven_trays }
+import ./fixtures { at, between, hall_with, installed, north, planned, south, uneven_trays }
 import ./hall { Settings }
 import ./pair { Cable, Pair }
 import ./plan { Plan }
 import ./random_halls { any_hall, any_hall_with_gap, any_uneven_hall, crowd, install_anywhere }
 import ./routing
-
-const north = "A1 E1"
-const south = "A3 A4 E4 E3"
 
 fn obstacle_for(take hall: Hall, pair: Pair = between("A2", "E2")) -> Obstacle? {
   hall.pairs[9] = pair

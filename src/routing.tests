@@ -1,18 +1,20 @@
 import random
 import ./brute_force { best_score, longest_stock, score }
-import ./fixtures { at, between, hall_with, installed, line, no_gap, planned, uneven_trays }
+import ./fixtures {
+  at, between, carrying, hall_with, installed, line, no_gap, north, planned, south, uneven_trays,
+}
 import ./hall { Rack, Settings }
 import ./plan { Plan }
 import ./random_halls { any_hall, any_hall_with_gap, any_uneven_hall, crowd, install_anywhere }
 
-const north = "A1 E1"
-const south = "A3 A4 E4 E3"
+fn routed(take hall: Hall) -> Hall {
+  settle(edit hall)
+  Plan.of(hall).hall
+}
 
 // Routes these pairs, and returns them in the same order.
 fn settled(take hall: Hall, pairs: [Pair]) -> List<Pair> {
-  for i, pair in pairs { hall.pairs[i + 1] = pair }
-  settle(edit hall)
-  Plan.of(hall).hall.pairs.values()
+  routed(carrying(hall, pairs)).pairs.values()
 }
 
 fn two_ways(capacity: Int = 9) -> Hall { hall_with("A2 E2", [north, south], capacity) }
@@ -80,11 +82,6 @@ test "a route that no stock length reaches isn't used" {
 
   hall.settings.stock = [6000]
   expect settled(hall, [pair])[0].status(no_gap) == :no_cables
-}
-
-fn routed(take hall: Hall) -> Hall {
-  settle(edit hall)
-  Plan.of(hall).hall
 }
 
 test "with ample stock, a pair gets the best cables that there's room for" (seed: u64) {

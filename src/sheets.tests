@@ -1,21 +1,21 @@
 import random
-import ./fixtures { at, between, hall_with, installed, planned }
+import ./fixtures { at, between, carrying, hall_with, installed, north, planned }
 import ./hall { Rack }
 import ./pair { Sheet }
 
-const north = "A1 E1"
-const south = "A2 A4 E4 E3"
+// Unlike `north`, this starts right over its rack.
+const from_overhead = "A2 A4 E4 E3"
 
 fn plan_with(pairs: [Pair]) -> Plan {
-  var hall = hall_with("A2 E2", [north, south, "A3 B3 B1"])
+  var hall = hall_with("A2 E2", [north, from_overhead, "A3 B3 B1"])
   hall.racks[at("A2")].name = "01"
   hall.racks[at("E2")] = Rack { name: "02", panel_height: 1750 }
-  for i, pair in pairs { hall.pairs[i + 1] = pair }
-  Plan.of(hall)
+  Plan.of(carrying(hall, pairs))
 }
 
 test "a sheet gives each leg, and they add up" {
-  expect for_pair(plan_with([between("A2", "E2", installed(north), planned(south))]), 1) == """
+  plan = plan_with([between("A2", "E2", installed(north), planned(from_overhead))])
+  expect for_pair(plan, 1) == """
     PULL SHEET: pair 1, Acme
     From rack 01 at A2 to rack 02 at E2
     Protected: the two routes share no tray segment. Follow them exactly.
@@ -55,9 +55,9 @@ test "a sheet warns of a pair that isn't protected" {
 
 test "the cover counts what's left to pull, and finished pairs get no page" {
   plan = plan_with([
-    between("A2", "E2", installed(north), installed(south)),
-    between("A2", "E2", installed(north), planned(south)),
-    between("A2", "E2", Cable { ..planned(north), length: 7000 }, planned(south)),
+    between("A2", "E2", installed(north), installed(from_overhead)),
+    between("A2", "E2", installed(north), planned(from_overhead)),
+    between("A2", "E2", Cable { ..planned(north), length: 7000 }, planned(from_overhead)),
     between("A2", "E2", installed(north)),
   ])
   pages = all(plan, "east-wing", Moment.epoch() + 25h + 5m).split('\x0c').list()
@@ -82,7 +82,7 @@ test "the cover counts what's left to pull, and finished pairs get no page" {
 }
 
 test "a sheet gives the gap, the approach and the clearance, if the pair has a gap" {
-  var hall = copy plan_with([between("A2", "E2", planned(north), planned(south))]).hall
+  var hall = copy plan_with([between("A2", "E2", planned(north), planned(from_overhead))]).hall
   hall.settings.approach = 1000
   expect for_pair(Plan.of(hall), 1).lines()[3] == ""
   hall.settings.gap = 1800
@@ -107,10 +107,11 @@ fn any_cable(edit rng: random.Rng, corners: Str) -> Cable? {
 test "a cover replaces all earlier sheets, and lists exactly the pairs with a page behind it" (
   seed: u64,
 ) {
-  var rng = random.new(seed), hall = hall_with("A2 E2", [north, south], capacity: 100)
+  var rng = random.new(seed), hall = hall_with("A2 E2", [north, from_overhead], capacity: 100)
   for _ in 0..rng.below(if rng.below(2) == 0 { 4 } else { 100 }) {
     id = 1 + rng.below(10.pow(1 + rng.below(18)))
-    hall.pairs[id] = between("A2", "E2", any_cable(edit rng, north), any_cable(edit rng, south))
+    hall.pairs[id] =
+      between("A2", "E2", any_cable(edit rng, north), any_cable(edit rng, from_overhead))
     hall.pairs[id].sheet = Sheet.all[rng.below(3)]
   }
 
