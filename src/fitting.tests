@@ -6,7 +6,7 @@ import ./random_halls { any_hall, any_uneven_hall }
 test "the routes may be as long as the cable, but not a millimeter more" {
   hall = hall_with("B3 F6", uneven_trays)
   (search, pair) = (Search.new(hall), between("B3", "F6"))
-  :found(a, b) = routes(hall, search, pair, 8000, :separate) else panic("there are two")
+  :found([a, b]) = routes(hall, search, pair, 8000, :separate) else panic("there are two")
   expect [a, b].sorted_by(route => route[0].column) == [line("A3 A6 E6"), line("C3 G3 G5 F5")]
   expect routes(hall, search, pair, 7999, :separate) == :impossible
 }
@@ -27,7 +27,7 @@ test "it agrees with brute force, for every length of cable" (seed: u64, goal: G
     best = best_score(hall, 1, length)
     is_possible = if goal is :separate { best.is_protected() } else { best.missing == 0 }
     outcome = routes(hall, Search.new(hall), pair, length, goal)
-    :found(a, b) = outcome else {
+    :found([a, b]) = outcome else {
       expect outcome == :impossible and not is_possible
       continue
     }
@@ -40,24 +40,4 @@ test "it agrees with brute force, for every length of cable" (seed: u64, goal: G
 
     if goal is :separate { expect first.needed + second.needed == best.needed }
   }
-}
-
-test "every route that a cable reaches along passes the choke points" (seed: u64) {
-  var rng = random.new(seed)
-  hall = if each(true, false) { any_hall(edit rng) } else { any_uneven_hall(edit rng) }
-  pair = hall.pairs[1]
-  ways = all_ways(hall, pair)
-  for length in Set.of(ways.flat_map(way => [way.needed - 1, way.needed])) {
-    reached = ways.filter(way => way.needed <= length)
-    chokes = choke_points(hall, Search.new(hall), pair, length)
-    expect (chokes is none) == reached.is_empty()
-    for segment in chokes else [] { expect reached.all(way => way.route.has(segment)) }
-  }
-}
-
-test "a way round that's too long doesn't clear a choke point" {
-  hall = hall_with("A2 G2", ["A1 G1", "C1 C4 E4 E1"])
-  (search, pair) = (Search.new(hall), between("A2", "G2"))
-  expect choke_points(hall, search, pair, 11_000) == line("G1 E1") + line("C1 A1")
-  expect choke_points(hall, search, pair, 10_999) == line("G1 A1")
 }

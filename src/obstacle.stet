@@ -102,7 +102,7 @@ fn for_both_cables(hall: Hall, crowded: Search, pair: Pair, ideal: [Tile]) -> Ob
 
   // Two routes of more even lengths may need less. The router looks for them in the same way.
   match fitting.routes(hall, crowded, pair, longest, :separate) {
-    :found(_, _) => return left_as_it_is(pair)
+    :found(_) => return left_as_it_is(pair)
     :gave_up => return :gave_up(enough)
     :impossible => {}
   }
@@ -110,7 +110,7 @@ fn for_both_cables(hall: Hall, crowded: Search, pair: Pair, ideal: [Tile]) -> Ob
   var needed = enough
   loop {
     match fitting.routes(hall, crowded, pair, needed - 1, :separate) {
-      :found(_, longer) => needed = hall.measure(pair, longer).total()
+      :found(routes) => needed = hall.measure(pair, routes[1]).total()
       :gave_up => return :gave_up(enough)
       :impossible => return :no_stock(needed)
     }

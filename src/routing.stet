@@ -1,5 +1,6 @@
 // Gives every pair the best cables that there's room for, and disturbs as few as it can. Earlier
 // pairs come first. This is a search, so its answer is only used once `Plan.of` has accepted it.
+import ./course { Course }
 import ./fitting { Goal }
 import ./hall { Hall, PairId }
 import ./pair { Cable, Pair, Route, Side }
@@ -203,7 +204,7 @@ fn least_shortfall(hall: Hall, edit search: Search, pair: Pair) -> Shortfall {
   if pair.status(hall.settings) is :too_close { return Shortfall {} }
 
   for_cables(pair, is_installed: false, route => search.vacate(route))
-  least = match fitting.choke_points(hall, search, pair, hall.settings.stock.max() else 0) {
+  least = match Course(hall, search, pair, hall.settings.stock.max() else 0).choke_points() {
     none => Shortfall { missing: 2 }
     some(shared) if shared.all(segment => search.segments[segment] >= 2) => Shortfall {
       shared: shared.size,
@@ -300,7 +301,7 @@ fn with_best_cables(hall: Hall, edit search: Search, pair: Pair) -> Pair {
 
 fn fitted(hall: Hall, search: Search, pair: Pair, goal: Goal) -> Pair? {
   longest = try hall.settings.stock.max()
-  :found(a, b) = fitting.routes(hall, search, pair, longest, goal) else return none
+  :found([a, b]) = fitting.routes(hall, search, pair, longest, goal) else return none
   Pair { ..pair, a: cable_along(hall, pair, a), b: cable_along(hall, pair, b) }
 }
 

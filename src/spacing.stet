@@ -1,13 +1,12 @@
 // Finds separate routes that keep a pair's gap.
 //
-// As in fitting, each cable takes its own shortest route, and then their clashes are settled one at
-// a time. Either the first cable stays out of the segment where they clash, or it runs there, and
-// the second stays out of everything near. That misses nothing, but the choices can multiply, so it
-// stops after a set amount of work. To have something to show by then, it also tries each route
-// that it comes across with the best companion for it.
+// This settles clashes, as course.stet describes. Either the first cable stays out of the segment
+// where they clash, or it runs there, and the second stays out of everything near. To have
+// something to show if the effort runs out, it also tries each route that it comes across with the
+// best companion for it.
 import bitset { BitSet }
 import ./clearance
-import ./fitting { Walk, distances, reaches, route_of }
+import ./course { Choice, Course, Outcome, Walk, total_steps }
 import ./hall { Hall, Settings }
 import ./pair { Pair, Route }
 import ./search { Search }
@@ -23,38 +22,16 @@ fn usual_effort(search: Search) -> Int {
   max(1_000_000_000 / size / size, 100)
 }
 
-// The shorter route is first.
-pub type Outcome = found(List<Route>) | impossible | gave_up
+type Both = (Choice<BitSet>, Choice<BitSet>)
 
-data Choice { walk: Walk, barred: BitSet }
-
-// `starts`, `ends` and `to_go` are as in fitting. `least_square` is as in clearance.
+// `least_square` is as in clearance.
 type Finder {
-  search: read Search,
+  course: Course,
   pair: read Pair,
   settings: read Settings,
   least_square: Int,
-  starts: Map<Int, Int>,
-  ends: Map<Int, Int>,
-  to_go: List<Int?>,
-  max_steps: Int,
   effort: Int,
   best: (Walk, Walk)? = none,
-}
-
-fn Finder.new(hall: Hall, search: Search, pair: Pair, length: Int, effort: Int) -> Finder {
-  ends = reaches(search, pair.to, pair.from)
-  Finder {
-    search,
-    pair,
-    settings: hall.settings,
-    least_square: clearance.least_square(pair, hall.settings),
-    starts: reaches(search, pair.from, pair.to),
-    ends,
-    to_go: distances(search, ends),
-    max_steps: hall.max_steps(pair, length),
-    effort,
-  }
 }
 
 // Routes for the sides that have no cable: the shortest in total, of those that a cable of `length`
@@ -68,7 +45,14 @@ pub fn missing_routes(
 ) -> Outcome {
   require pair.a is none or pair.b is none
 
-  var finder = Finder(hall, search, pair, length, effort else usual_effort(search))
+  var finder = Finder {
+    course: Course(hall, search, pair, length),
+    pair,
+    settings: hall.settings,
+    least_square: clearance.least_square(pair, hall.settings),
+    effort: effort else usual_effort(search),
+  }
+
   if (pair.a else pair.b) is some(fixed) {
     finder.route_beside(fixed.route)
   } else {
@@ -77,14 +61,15 @@ pub fn missing_routes(
 }
 
 fn Finder.route_beside(edit self, fixed: Route) -> Outcome {
-  segments = fixed.map(segment => @search.segments.position(segment) else panic("it lies in trays"))
+  segments =
+    fixed.map(segment => @course.search.segments.position(segment) else panic("it lies in trays"))
   walk = @shortest(@with_all_near(BitSet.new(), segments), beside: 0) else return :impossible
-  :found([route_of(@search, walk)])
+  @course.found([walk])
 }
 
 fn Finder.two_routes(edit self) -> Outcome {
   shortest = @choose(BitSet.new(), beside: 0) else return :impossible
-  var open = Heap<(Choice, Choice)>()
+  var open = Heap<Both>()
   open.push((shortest, shortest), is_shorter)
   @try_with_companion(shortest.walk, BitSet.new())
   while @effort > 0 and open.pop(is_shorter) is some((a, b)) {
@@ -111,19 +96,17 @@ fn Finder.two_routes(edit self) -> Outcome {
   }
 
   (a, b) = @best else return if open.is_empty() { :impossible } else { :gave_up }
-  :found([a, b].sorted_by(walk => walk.steps).map(walk => route_of(@search, walk)))
+  @course.found([a, b])
 }
 
-fn is_shorter(one: (Choice, Choice), other: (Choice, Choice)) -> Bool {
-  one.0.walk.steps + one.1.walk.steps < other.0.walk.steps + other.1.walk.steps
-}
+fn is_shorter(one: Both, other: Both) -> Bool { total_steps(one) < total_steps(other) }
 
 fn Finder.would_be_best(self, a: Walk, b: Walk) -> Bool { b.steps <= @limit(beside: a.steps) }
 
 // The most steps that a cable may take, if it's to beat the best so far with one of `beside` steps.
 fn Finder.limit(self, beside: Int) -> Int {
-  (a, b) = @best else return @max_steps
-  min(@max_steps, a.steps + b.steps - beside - 1)
+  (a, b) = @best else return @course.max_steps
+  min(@course.max_steps, a.steps + b.steps - beside - 1)
 }
 
 fn Finder.try_with_companion(edit self, walk: Walk, barred: BitSet) {
@@ -132,7 +115,6 @@ fn Finder.try_with_companion(edit self, walk: Walk, barred: BitSet) {
   }
 }
 
-fn Finder.tile(self, segment: Int) -> Tile { @search.segments.key_at(segment) }
 fn Finder.is_counted(self, place: Tile) -> Bool { clearance.is_counted(@pair, @settings, place) }
 
 // Where along `a` it shares a segment with `b`, or comes too close. The choices are fewest near the
@@ -153,33 +135,34 @@ fn Finder.stretch(self, walk: Walk, at: Int) -> [Int] {
 }
 
 fn Finder.only_leads_on(self, segment: Int) -> Bool {
-  @search.joints.successors(segment).size == 2 and not (@starts.has(segment) or @ends.has(segment))
+  @course.search.joints.successors(segment).size == 2
+    and not (@course.starts.has(segment) or @course.ends.has(segment))
 }
 
 // Adds the segments that a cable can't use while the other one runs through `segments`.
 fn Finder.with_all_near(self, take barred: BitSet, segments: [Int]) -> BitSet {
   for segment in segments {
     barred.add(segment)
-    here = @tile(segment)
+    here = @course.tile(segment)
     if not @is_counted(here) { continue }
-    @search.for_each_near(here, @least_square, near => {
-      if not barred.has(near) and @is_counted(@tile(near)) { barred.add(near) }
+    @course.search.for_each_near(here, @least_square, near => {
+      if not barred.has(near) and @is_counted(@course.tile(near)) { barred.add(near) }
     })
   }
 
   barred
 }
 
-fn Finder.choose(edit self, take barred: BitSet, beside: Int) -> Choice? {
+fn Finder.choose(edit self, take barred: BitSet, beside: Int) -> Choice<BitSet>? {
   Choice { walk: try @shortest(barred, beside), barred }
 }
 
 // This searches breadth first, since it often has to find out that there's no way at all.
 fn Finder.shortest(edit self, barred: BitSet, beside: Int) -> Walk? {
   @effort -= 1
-  var came_from = List.filled(@search.segments.size, -1), queue = List<(Int, Int)>()
+  var came_from = List.filled(@course.search.segments.size, -1), queue = List<(Int, Int)>()
   limit = @limit(beside)
-  for segment, steps in @starts {
+  for segment, steps in @course.starts {
     if barred.has(segment) { continue }
     came_from[segment] = segment
     queue.push((segment, steps))
@@ -188,9 +171,11 @@ fn Finder.shortest(edit self, barred: BitSet, beside: Int) -> Walk? {
   var at = 0
   while queue.get(at) is some((segment, steps)) {
     at += 1
-    to_go = @to_go[segment] else continue
+    to_go = @course.to_go[segment] else continue
     if steps + to_go > limit { continue }
-    if to_go <= 1 and @ends.has(segment) {
+
+    // An end is never more than a tile from its rack, so the first test saves most lookups.
+    if to_go <= 1 and @course.ends.has(segment) {
       var segments: List<Int> = [segment], last = segment
       while came_from[last] != last {
         last = came_from[last]
@@ -200,7 +185,7 @@ fn Finder.shortest(edit self, barred: BitSet, beside: Int) -> Walk? {
       return Walk { segments: segments.reversed(), steps: steps + to_go }
     }
 
-    for next in @search.joints.successors(segment) {
+    for next in @course.search.joints.successors(segment) {
       if came_from[next] >= 0 or barred.has(next) { continue }
       came_from[next] = segment
       queue.push((next, steps + 1))
