@@ -1,4 +1,5 @@
 // Why a pair isn't protected, so that the engineer knows what to change.
+import ./course { Outcome }
 import ./fitting
 import ./hall { Hall, PairId }
 import ./pair { Pair, Route, Side }
@@ -6,6 +7,10 @@ import ./search { Search }
 import ./spacing
 import ./tile { Tile }
 import ./units { meters }
+
+// No route needs this much cable. It crosses each tile once at most, and no tile is larger than
+// `max_length`. Doubling that leaves ample room for the drops and the slack.
+const any_length = 2 * tile.column_count * tile.row_count * units.max_length
 
 pub type Obstacle =
   | no_tray(rack: Text)
@@ -96,7 +101,7 @@ fn for_both_cables(hall: Hall, crowded: Search, pair: Pair, ideal: [Tile]) -> Ob
   [a, b] = crowded.two_routes(pair) else return first_full(crowded, ideal)
   if first_shared(a, b) is not none { return first_full(crowded, ideal) }
 
-  enough = max(hall.measure(pair, a).total(), hall.measure(pair, b).total())
+  enough = length_for(hall, pair, [a, b])
   longest = hall.settings.stock.max() else 0
   if enough <= longest { return left_as_it_is(pair) }
 
@@ -107,14 +112,13 @@ fn for_both_cables(hall: Hall, crowded: Search, pair: Pair, ideal: [Tile]) -> Ob
     :impossible => {}
   }
 
-  var needed = enough
-  loop {
-    match fitting.routes(hall, crowded, pair, needed - 1, :separate) {
-      :found(routes) => needed = hall.measure(pair, routes[1]).total()
-      :gave_up => return :gave_up(enough)
-      :impossible => return :no_stock(needed)
-    }
-  }
+  least = least_length(
+    hall,
+    pair,
+    enough,
+    length => fitting.routes(hall, crowded, pair, length, :separate),
+  )
+  if least is some(needed) { :no_stock(needed) } else { :gave_up(enough) }
 }
 
 fn for_second_cable(
@@ -135,9 +139,6 @@ fn apart_from(search: Search, pair: Pair, installed: Route) -> Route? {
   if first_shared(route, installed) is none { route } else { none }
 }
 
-// No route is this long.
-const any_length = tile.column_count * tile.row_count * 20_000_000
-
 // A search may give up, so this starts with the router's own, and then lifts one limit at a time.
 // The last one that has to go is the first at fault.
 fn for_gap(hall: Hall, empty: Search, crowded: Search, pair: Pair) -> Obstacle {
@@ -150,7 +151,16 @@ fn for_gap(hall: Hall, empty: Search, crowded: Search, pair: Pair) -> Obstacle {
     }
 
     match spacing.missing_routes(hall, crowded, bare, any_length) {
-      :found(routes) => return stock_for_gap(hall, crowded, bare, routes)
+      :found(routes) => {
+        enough = length_for(hall, bare, routes)
+        least = least_length(
+          hall,
+          bare,
+          enough,
+          length => spacing.missing_routes(hall, crowded, bare, length),
+        )
+        return if least is some(needed) { :no_stock_for_gap(needed) } else { :gave_up_on_gap }
+      }
       :gave_up => return :gave_up_on_gap
       :impossible => {}
     }
@@ -169,14 +179,22 @@ fn for_gap(hall: Hall, empty: Search, crowded: Search, pair: Pair) -> Obstacle {
   }
 }
 
-// `enough` would protect the pair, and two routes of more even lengths may need less.
-fn stock_for_gap(hall: Hall, crowded: Search, bare: Pair, enough: [Route]) -> Obstacle {
-  needed = enough.map(route => hall.measure(bare, route).total()).max() else panic("one is missing")
-  match spacing.missing_routes(hall, crowded, bare, needed - 1) {
-    :found(shorter) => stock_for_gap(hall, crowded, bare, shorter)
-    :gave_up => :gave_up_on_gap
-    :impossible => :no_stock_for_gap(needed)
+// The shortest cable for which `routes_within` finds routes, or none if it gives up. `enough` is
+// known to do, but two routes of more even lengths may need less.
+fn least_length(hall: Hall, pair: Pair, enough: Int, routes_within: fn(Int) -> Outcome) -> Int? {
+  var needed = enough
+  loop {
+    match routes_within(needed - 1) {
+      :found(routes) => needed = length_for(hall, pair, routes)
+      :gave_up => return none
+      :impossible => return needed
+    }
   }
+}
+
+// The length of cable that reaches along any of these routes.
+fn length_for(hall: Hall, pair: Pair, routes: [Route]) -> Int {
+  routes.map(route => hall.measure(pair, route).total()).max() else panic("a route was found")
 }
 
 fn first_full(crowded: Search, ideal: [Tile]) -> Obstacle {

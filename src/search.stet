@@ -74,7 +74,11 @@ pub fn Search.vacate(edit self, route: [Tile]) {
 // Visits the position of each segment whose squared distance from `middle` is less than `square`.
 pub fn Search.for_each_near(self, middle: Tile, square: Int, visit: fn(Int)) {
   radius = max(square - 1, 0).isqrt()
-  if 4 * square > @segments.size {
+
+  // The box around the circle is two radii each way. If it has more tiles than the hall has
+  // segments, it's quicker to try each segment than to look up each tile.
+  tiles_in_box = 4 * square
+  if tiles_in_box > @segments.size {
     for position in 0..@segments.size {
       if @segments.key_at(position).squared_distance(middle) < square { visit(position) }
     }

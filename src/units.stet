@@ -2,7 +2,9 @@
 
 // Lengths are whole millimeters, so that adding them up rounds nothing. Ten kilometers is far more
 // than any cable in a hall.
-pub type Length = Int where 0 <= it <= 10_000_000
+pub const max_length = 10_000_000
+
+pub type Length = Int where 0 <= it <= max_length
 pub type PositiveLength = Length where it > 0
 
 type Meters = Decimal(3)
