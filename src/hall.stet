@@ -154,3 +154,6 @@ pub fn Settings.stock_for(self, needed: Int) -> PositiveLength? {
 
   @stock.filter(length => length >= needed).min()
 }
+
+// With no stock this is 0, which reaches along no route.
+pub fn Settings.longest_stock(self) -> Length { @stock.max() else 0 }

@@ -102,7 +102,7 @@ fn for_both_cables(hall: Hall, crowded: Search, pair: Pair, ideal: [Tile]) -> Ob
   if first_shared(a, b) is not none { return first_full(crowded, ideal) }
 
   enough = length_for(hall, pair, [a, b])
-  longest = hall.settings.stock.max() else 0
+  longest = hall.settings.longest_stock()
   if enough <= longest { return left_as_it_is(pair) }
 
   // Two routes of more even lengths may need less. The router looks for them in the same way.
@@ -144,7 +144,7 @@ fn apart_from(search: Search, pair: Pair, installed: Route) -> Route? {
 fn for_gap(hall: Hall, empty: Search, crowded: Search, pair: Pair) -> Obstacle {
   bare = pair.without_planned_cables()
   if Side.all.any(side => not pair.is_installed(side)) {
-    match spacing.missing_routes(hall, crowded, bare, hall.settings.stock.max() else 0) {
+    match spacing.missing_routes(hall, crowded, bare, hall.settings.longest_stock()) {
       :found(_) => return left_as_it_is(pair)
       :gave_up => return :gave_up_on_gap
       :impossible => {}

@@ -148,7 +148,7 @@ fn may_improve(hall: Hall, roomiest: Search, pair: Pair) -> Bool {
     :protected => false
     :too_close if Side.all.all(side => pair.is_installed(side)) => false
     :too_close => {
-      (bare, longest) = (pair.without_planned_cables(), hall.settings.stock.max() else 0)
+      (bare, longest) = (pair.without_planned_cables(), hall.settings.longest_stock())
       spacing.missing_routes(hall, roomiest, bare, longest) is not :impossible
     }
     :exposed | :one_cable | :no_cables => true
@@ -204,7 +204,7 @@ fn least_shortfall(hall: Hall, edit search: Search, pair: Pair) -> Shortfall {
   if pair.status(hall.settings) is :too_close { return Shortfall {} }
 
   for_cables(pair, is_installed: false, route => search.vacate(route))
-  least = match Course(hall, search, pair, hall.settings.stock.max() else 0).choke_points() {
+  least = match Course(hall, search, pair, hall.settings.longest_stock()).choke_points() {
     none => Shortfall { missing: 2 }
     some(shared) if shared.all(segment => search.segments[segment] >= 2) => Shortfall {
       shared: shared.size,
@@ -262,7 +262,7 @@ fn shortfall(hall: Hall, pair: Pair) -> Shortfall {
 // done.
 fn spaced(hall: Hall, search: Search, pair: Pair) -> Pair? {
   if not spacing.is_needed(pair, hall.settings) { return none }
-  longest = try hall.settings.stock.max()
+  longest = hall.settings.longest_stock()
   :found(routes) = spacing.missing_routes(hall, search, pair, longest) else return none
   var filled = copy pair
   for i, side in Side.all.filter(each => pair.cable(each) is none) {
@@ -300,7 +300,7 @@ fn with_best_cables(hall: Hall, edit search: Search, pair: Pair) -> Pair {
 }
 
 fn fitted(hall: Hall, search: Search, pair: Pair, goal: Goal) -> Pair? {
-  longest = try hall.settings.stock.max()
+  longest = hall.settings.longest_stock()
   :found([a, b]) = fitting.routes(hall, search, pair, longest, goal) else return none
   Pair { ..pair, a: cable_along(hall, pair, a), b: cable_along(hall, pair, b) }
 }

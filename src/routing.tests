@@ -84,6 +84,13 @@ test "a route that no stock length reaches isn't used" {
   expect settled(hall, [pair])[0].status(no_gap) == :no_cables
 }
 
+test "with nothing in stock, as a file may have, no pair gets a cable" {
+  var hall = two_ways()
+  hall.settings = Settings { stock: [], gap: each(0, 1200) }
+  pair = between("A2", "E2", each(none, installed(north)))
+  expect settled(hall, [pair]) == [pair]
+}
+
 test "with ample stock, a pair gets the best cables that there's room for" (seed: u64) {
   var rng = random.new(seed), hall = any_hall(edit rng)
   crowd(edit rng, edit hall)
