@@ -71,25 +71,13 @@ pub fn find(hall: Hall, id: PairId) -> Obstacle? {
   [a, b] = empty.two_routes(pair) else return :not_connected
   if first_shared(a, b) is some(segment) { return :bottleneck(segment) }
 
-  crowded = without(hall, id)
+  crowded = Search.around(hall, (other, _, _) => other != id)
   if spacing.is_needed(pair, hall.settings) { return for_gap(hall, empty, crowded, pair) }
   match Side.all.filter(side => pair.is_installed(side)).filter_map(side => pair.cable(side)) {
     [] => for_both_cables(hall, crowded, pair, ideal: a[..] + b[..])
-    [fixed] => for_second_cable(hall, empty, crowded, pair, fixed.route)
+    [cable] => for_second_cable(hall, empty, crowded, pair, cable.route)
     else => :installed
   }
-}
-
-// The room that the other pairs leave.
-fn without(hall: Hall, id: PairId) -> Search {
-  var crowded = Search.new(hall)
-  for other, neighbor in hall.pairs {
-    for side in Side.all {
-      if other != id and neighbor.cable(side) is some(cable) { crowded.occupy(cable.route) }
-    }
-  }
-
-  crowded
 }
 
 // The reason for a pair that routing afresh would protect.

@@ -79,7 +79,7 @@ pub fn Pair.is_installed(self, side: Side) -> Bool {
   @cable(side) is some(cable) and cable.is_installed
 }
 
-// Whether the router has to leave this side's cable as it is.
+// Whether the router has to leave this side's cable as it is. A held one may be in the tray by now.
 pub fn Pair.is_fixed(self, side: Side) -> Bool {
   @cable(side) is some(cable) and (cable.is_installed or @is_held)
 }

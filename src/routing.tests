@@ -4,6 +4,7 @@ import ./fixtures {
   at, between, carrying, hall_with, installed, line, no_gap, north, planned, south, uneven_trays,
 }
 import ./hall { Rack, Settings }
+import ./pair { Cable }
 import ./plan { Plan }
 import ./random_halls { any_hall, any_hall_with_gap, any_uneven_hall, crowd, install_anywhere }
 
@@ -258,5 +259,12 @@ test "room that a pair leaves goes to the first that's too close, or at last to 
   expect statuses == [:protected, :protected, :too_close]
 
   hall.pairs = Map.of_pairs([(1, close), (2, mover)])
-  expect propose(hall, none, spare_searches: 0)[1].status(hall.settings) == :protected
+  expect propose(hall, none, spare_searches: 0)[1].pair.status(hall.settings) == :protected
+}
+
+test "a cable that a held pair gains can still take room that's left later in the same change" {
+  (hall, close, mover) = hall_with_mover()
+  held = Pair { ..close, b: none, is_held: true }
+  pair = settled(hall, [held, mover])[0]
+  expect pair.a == held.a and pair.b?.route == line("A3 A5 G5 G3")
 }

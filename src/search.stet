@@ -4,8 +4,8 @@
 // as the cheapest flow of two cables. Each segment is an entrance and an exit, with two edges
 // between them: a cheap one for the first cable, and a very dear one for the second.
 import graph { Graph, Network }
-import ./hall { Hall, can_drop }
-import ./pair { Pair, Route }
+import ./hall { Hall, PairId, can_drop }
+import ./pair { Pair, Route, Side }
 import ./tile { Direction, Tile }
 
 // Reaching sideways to a rack is as long as a segment, but loses a tie to the tray over the rack.
@@ -48,6 +48,20 @@ pub fn Search.new(hall: Hall) -> Search {
   }
 
   Search { segments, joints, edges }
+}
+
+// Starts with the room that's left by some of the hall's cables.
+pub fn Search.around(hall: Hall, takes_room: fn(PairId, Pair, Side) -> Bool) -> Search {
+  var search = Search.new(hall)
+  for id, pair in hall.pairs {
+    for side in Side.all {
+      if takes_room(id, pair, side) and pair.cable(side) is some(cable) {
+        search.occupy(cable.route)
+      }
+    }
+  }
+
+  search
 }
 
 pub fn Search.has_room(self, route: Route) -> Bool {
