@@ -3,6 +3,7 @@
 import ./draft { Draft }
 import ./hall { Hall, PairId }
 import ./pair { Pair, Side }
+import ./queue { Queue }
 import ./search { Search }
 import ./units { PositiveLength }
 
@@ -25,6 +26,26 @@ pub fn settle(edit hall: Hall, afresh: PairId? = none) {
 
   proposals = propose(hall, afresh)
   for id, edit pair in hall.pairs { pair.adopt(proposals[id].pair) }
+}
+
+// Room is first come, first served, in the order of these steps.
+fn propose(hall: Hall, afresh: PairId?) -> Map<PairId, Draft> {
+  var drafts = Map.of(hall.pairs.keys(), id => (id, Draft(hall.pairs[id])))
+
+  // 1. Installed and held cables stay where they are.
+  roomiest = Search.around(hall, (_, pair, side) => pair.is_fixed(side))
+  var search = copy roomiest
+
+  // 2. Other cables keep their routes if they can, the earlier pairs' first.
+  for _, edit draft in drafts { draft.keep_open_routes(hall, edit search) }
+
+  // 3. The pair that she asked about looks for better routes.
+  if afresh is some(id) { drafts[id].reroute(hall, edit search) }
+
+  // 4. The pairs that aren't protected take turns at what's left.
+  var queue = Queue(hall, roomiest, drafts)
+  queue.serve(hall, edit search, edit drafts)
+  drafts
 }
 
 // The held pairs with a cable that has lost its tray or its room, has become too short, or has a
@@ -57,67 +78,4 @@ pub fn has_better_routes(hall: Hall, id: PairId) -> Bool {
   var search = Search.around(hall, (_, _, _) => true), draft = Draft(released)
   draft.reroute(hall, edit search)
   draft.pair != released
-}
-
-fn propose(
-  hall: Hall,
-  afresh: PairId?,
-  spare_searches: Int = usual_spare_searches,
-) -> Map<PairId, Draft> {
-  var drafts = Map.of(hall.pairs.keys(), id => (id, Draft(hall.pairs[id])))
-  roomiest = Search.around(hall, (_, pair, side) => pair.is_fixed(side))
-  var search = copy roomiest
-  for _, edit draft in drafts { draft.keep_open_routes(hall, edit search) }
-  if afresh is some(id) { drafts[id].reroute(hall, edit search) }
-
-  var queue = Queue {
-    waiting: Set.of(drafts.keys().filter(id => drafts[id].may_improve(hall, roomiest))),
-    spare_searches,
-  }
-
-  // Each move improves a pair, so this ends.
-  while queue.serve(hall, edit search, edit drafts) and not queue.resting.is_empty() {
-    queue.resting.clear()
-  }
-
-  drafts
-}
-
-// A new gap can move most of a large hall's pairs, and each move may start the queue again. So
-// after this many searches that fail, a pair that stays too close rests until the others have
-// moved.
-const usual_spare_searches = 2000
-
-type Queue { waiting: Set<PairId>, spare_searches: Int, resting: Set<PairId> = Set() }
-
-// Moves the waiting pairs until none can do better, and returns whether any did.
-fn Queue.serve(
-  edit self,
-  hall: Hall,
-  edit search: Search,
-  edit drafts: Map<PairId, Draft>,
-) -> Bool {
-  var moves = 0
-  loop {
-    moves_before = moves
-    for id, edit draft in drafts {
-      if not @waiting.has(id) or @resting.has(id) { continue }
-      tight = draft.tight_spots(search)
-      if not draft.improve(hall, edit search) {
-        if draft.pair.status(hall.settings) is :too_close {
-          if @spare_searches > 0 { @spare_searches -= 1 } else { @resting.add(id) }
-        }
-
-        continue
-      }
-
-      moves += 1
-      if draft.pair.status(hall.settings) is :protected { @waiting.swap_remove(id) }
-
-      // Room that it leaves is offered from the front of the queue.
-      if tight.any(((segment, room)) => search.segments[segment] > room) { break }
-    }
-
-    if moves == moves_before { return moves > 0 }
-  }
 }

@@ -259,7 +259,11 @@ test "room that a pair leaves goes to the first that's too close, or at last to 
   expect statuses == [:protected, :protected, :too_close]
 
   hall.pairs = Map.of_pairs([(1, close), (2, mover)])
-  expect propose(hall, none, spare_searches: 0)[1].pair.status(hall.settings) == :protected
+  var search = Search.around(hall, (_, _, _) => true)
+  var drafts: Map<PairId, Draft> = Map.of_pairs([(1, Draft(close)), (2, Draft(mover))])
+  var queue = Queue(hall, Search.new(hall), drafts, spare_searches: 0)
+  queue.serve(hall, edit search, edit drafts)
+  expect drafts[1].pair.status(hall.settings) == :protected
 }
 
 test "a cable that a held pair gains can still take room that's left later in the same change" {
