@@ -1,9 +1,9 @@
 // Everything that the engineer can do to a plan.
+import ./flagging
 import ./hall { Capacity, Hall, PairId, Rack, Settings, Tray, has_joint }
 import ./pair { Cable, Pair, Side }
 import ./plan { Fault, Plan }
 import ./routing
-import ./sheets
 import ./tile { Tile, apart }
 import ./units { Length, Name }
 
@@ -69,7 +69,7 @@ pub fn apply(plan: Plan, change: Change, agreed: [PairId] = []) -> Plan fails Re
   claim if succeeds { keeps_pairs(plan.hall, agreed, result.hall) }
   claim if succeeds and change is :mark_printed { holds_all_with_work(result.hall) }
   claim if succeeds { joins_as_drawn(plan.hall.trays, change, result.hall.trays) }
-  claim if succeeds { sheets.flags_moved_cables(plan.hall, result.hall) }
+  claim if succeeds { flagging.flags_moved_cables(plan.hall, result.hall) }
   claim if succeeds and change is :move_rack(from, to) {
     moves_one_rack(plan.hall, from, to, result.hall) and keeps_connections(plan.hall, result.hall)
   }
@@ -89,7 +89,7 @@ pub fn apply(plan: Plan, change: Change, agreed: [PairId] = []) -> Plan fails Re
   prove leaves_installed_cables(plan.hall, change, draft)
   prove leaves_held_cables(plan.hall, agreed, draft)
   prove if change is :move_rack(from, to) { is_move(plan.hall, from, to, draft) }
-  sheets.flag_outdated(plan.hall, edit draft)
+  flagging.flag_outdated(plan.hall, edit draft)
   prove if change is :move_rack(from, to) { is_move(plan.hall, from, to, draft) }
   prove leaves_installed_cables(plan.hall, change, draft)
   Plan.of(draft) catch fault { panic("the router broke a rule: {fault}") }
