@@ -1,10 +1,15 @@
 // Everything that the engineer can do to a plan.
 import ./flagging
-import ./hall { Capacity, Hall, PairId, Rack, Settings, Tray, has_joint }
+import ./hall { Capacity, Hall, PairId, Rack, Settings }
 import ./pair { Cable, Pair, Side }
 import ./plan { Fault, Plan }
+import ./promises {
+  holds_all_with_work, is_move, joins_as_drawn, keeps_connections, keeps_pairs, leaves_held_cables,
+  leaves_installed_cables, moves_one_rack,
+}
 import ./routing
-import ./tile { Tile, apart }
+import ./tile { Tile }
+import ./tray_edits
 import ./units { Length, Name }
 
 pub type Change =
@@ -105,89 +110,6 @@ fn is_routed(change: Change) -> Bool {
   }
 }
 
-// Each installed cable is just as it was, unless the change is to say that it isn't installed.
-spec fn leaves_installed_cables(before: Hall, change: Change, after: Hall) -> Bool {
-  every id, was in before.pairs {
-    every side: Side {
-      not was.is_installed(side)
-        or (change is :uninstall(named, named_side) and named == id and named_side == side)
-        or (after.pairs.get(id) is some(now)
-          and now.from == was.from
-          and now.to == was.to
-          and now.cable(side) == was.cable(side))
-    }
-  }
-}
-
-// A held pair stays as it is, unless she has agreed to release it.
-spec fn leaves_held_cables(before: Hall, agreed: [PairId], after: Hall) -> Bool {
-  every id, was in before.pairs {
-    not was.is_held or agreed.has(id) or (after.pairs.get(id) is some(now) and now.keeps_hold(was))
-  }
-}
-
-// No pair is lost, held or not, unless she has agreed to that.
-spec fn keeps_pairs(before: Hall, agreed: [PairId], after: Hall) -> Bool {
-  every id, _ in before.pairs { agreed.has(id) or after.pairs.has(id) }
-}
-
-// The rack is on its new tile, and the other racks, the trays and the settings are as they were.
-spec fn moves_one_rack(before: Hall, from: Tile, to: Tile, after: Hall) -> Bool {
-  after.racks.get(to) == before.racks.get(from)
-    and (to == from or not after.racks.has(from))
-    and (every place: Tile {
-      place == from or place == to or after.racks.get(place) == before.racks.get(place)
-    })
-    and identical(after, Hall { ..before, racks: after.racks, pairs: after.pairs })
-}
-
-// No rack or pair is lost, and each pair joins the same two racks, wherever they stand. No two
-// racks of a plan have the same name, so one can't pass for another.
-spec fn keeps_connections(before: Hall, after: Hall) -> Bool {
-  keeps_racks = every _, rack in before.racks {
-    any _, each in after.racks { each == rack }
-  }
-
-  keeps_racks and every id, was in before.pairs {
-    after.pairs.get(id) is some(now)
-      and after.racks.get(now.from) == before.racks.get(was.from)
-      and after.racks.get(now.to) == before.racks.get(was.to)
-      and now.customer == was.customer
-      and now.own_gap == was.own_gap
-  }
-}
-
-spec fn holds_all_with_work(hall: Hall) -> Bool {
-  every _, pair in hall.pairs { pair.is_held == (is_planned(pair.a) or is_planned(pair.b)) }
-}
-
-spec fn is_planned(cable: Cable?) -> Bool { cable is some(it) and not it.is_installed }
-
-// Only a line that's drawn through two segments joins them, and only erasing one parts them.
-spec fn joins_as_drawn(before: Map<Tile, Tray>, change: Change, after: Map<Tile, Tray>) -> Bool {
-  every one: Tile, other: Tile {
-    has_joint(after, one, other) == match change {
-      :lay_tray(line, _) => has_joint(before, one, other) or is_step(line, one, other)
-      :remove_tray(line) => has_joint(before, one, other) and not (line.has(one) or line.has(other))
-      else => has_joint(before, one, other)
-    }
-  }
-}
-
-spec fn has_same_joints(after: Map<Tile, Tray>, before: Map<Tile, Tray>) -> Bool {
-  every one: Tile, other: Tile {
-    has_joint(after, one, other) == has_joint(before, one, other)
-  }
-}
-
-spec fn is_step(line: [Tile], one: Tile, other: Tile) -> Bool {
-  any i in 1..line.size { links(line[i - 1], line[i], one, other) }
-}
-
-spec fn links(start: Tile, end: Tile, one: Tile, other: Tile) -> Bool {
-  apart(start, end) == 1 and ((start, end) == (one, other) or (start, end) == (other, one))
-}
-
 fn held_in_the_way(before: Hall, change: Change, draft: Hall) -> List<PairId> {
   :reroute(id) = change else return routing.dislodged(draft, before.settings.stock)
   if draft.pairs[id].is_held and routing.has_better_routes(draft, id) { [id] } else { [] }
@@ -230,9 +152,9 @@ fn edit_hall(edit hall: Hall, change: Change, agreed: [PairId]) {
       hall.racks.retain((other, _) => other != place)
     }
     :move_rack(from, to) => move_rack(edit hall, from, to, agreed)
-    :lay_tray(tiles, capacity) => lay_tray(edit hall.trays, tiles, capacity)
-    :set_capacity(tiles, capacity) => set_capacity(edit hall.trays, tiles, capacity)
-    :remove_tray(tiles) => remove_tray(edit hall.trays, tiles)
+    :lay_tray(tiles, capacity) => tray_edits.lay(edit hall.trays, tiles, capacity)
+    :set_capacity(tiles, capacity) => tray_edits.set_capacity(edit hall.trays, tiles, capacity)
+    :remove_tray(tiles) => tray_edits.remove(edit hall.trays, tiles)
     :set_settings(settings) => hall.settings = settings
     :add_pair(customer, from, to) => add_pair(edit hall, Pair { customer, from, to })
     :rename_customer(id, customer) => {
@@ -293,97 +215,6 @@ fn move_rack(edit hall: Hall, from: Tile, to: Tile, agreed: [PairId]) {
   hall.racks = Map.of(hall.racks.keys(), place => {
     (if place == from { to } else { place }, hall.racks[place])
   })
-}
-
-// Exactly what a move does to the racks, and to all but the pairs' cables, holds and sheets.
-spec fn is_move(before: Hall, from: Tile, to: Tile, after: Hall) -> Bool {
-  moves_one_rack(before, from, to, after)
-    and before.racks.has(from)
-    and (to == from or not before.racks.has(to))
-    and every id, was in before.pairs {
-      after.pairs.get(id) is some(now)
-        and now.from == (if was.from == from { to } else { was.from })
-        and now.to == (if was.to == from { to } else { was.to })
-        and now.customer == was.customer
-        and now.own_gap == was.own_gap
-    }
-}
-
-fn lay_tray(edit trays: Map<Tile, Tray>, tiles: [Tile], capacity: Capacity) {
-  claim every one: Tile, other: Tile {
-    has_joint(trays, one, other) == (has_joint(old trays, one, other) or is_step(tiles, one, other))
-  }
-
-  for at, segment in tiles {
-    invariant every one: Tile, other: Tile {
-      has_joint(trays, one, other)
-        == (has_joint(old trays, one, other) or is_step(tiles[..at], one, other))
-    }
-
-    add_segment(edit trays, segment, capacity)
-    if at > 0 { join(edit trays, tiles[at - 1], segment) }
-  }
-}
-
-// A file may have a joint that leads to bare floor, which a new segment there mustn't inherit.
-fn add_segment(edit trays: Map<Tile, Tray>, segment: Tile, capacity: Capacity) {
-  claim every each: Tile {
-    trays.has(each) == (each == segment or (old trays).has(each))
-  }
-
-  claim has_same_joints(trays, old trays)
-
-  if trays.has(segment) { return }
-  clear_joints_to(edit trays, segment)
-  trays[segment] = Tray { capacity }
-}
-
-fn join(edit trays: Map<Tile, Tray>, start: Tile, end: Tile) {
-  require trays.has(start), trays.has(end)
-
-  claim trays.has(end)
-  claim every one: Tile, other: Tile {
-    has_joint(trays, one, other)
-      == (has_joint(old trays, one, other) or links(start, end, one, other))
-  }
-
-  if start.neighbor(:east) == end { trays[start].joins_east = true }
-  if start.neighbor(:south) == end { trays[start].joins_south = true }
-  if start.neighbor(:west) == end { trays[end].joins_east = true }
-  if start.neighbor(:north) == end { trays[end].joins_south = true }
-}
-
-fn set_capacity(edit trays: Map<Tile, Tray>, tiles: [Tile], capacity: Capacity) {
-  claim has_same_joints(trays, old trays)
-
-  for segment in tiles {
-    if edit trays.get(segment) is some(tray) { tray.capacity = capacity }
-  }
-}
-
-fn remove_tray(edit trays: Map<Tile, Tray>, tiles: [Tile]) {
-  claim every one: Tile, other: Tile {
-    has_joint(trays, one, other)
-      == (has_joint(old trays, one, other) and not (tiles.has(one) or tiles.has(other)))
-  }
-
-  for at, segment in tiles {
-    invariant every one: Tile, other: Tile {
-      has_joint(trays, one, other)
-        == (has_joint(old trays, one, other)
-          and not (tiles[..at].has(one) or tiles[..at].has(other)))
-    }
-
-    trays.swap_remove(segment)
-    clear_joints_to(edit trays, segment)
-  }
-}
-
-fn clear_joints_to(edit trays: Map<Tile, Tray>, segment: Tile) {
-  if segment.neighbor(:west) is some(west) and trays.has(west) { trays[west].joins_east = false }
-  if segment.neighbor(:north) is some(north) and trays.has(north) {
-    trays[north].joins_south = false
-  }
 }
 
 fn add_pair(edit hall: Hall, take pair: Pair) {
