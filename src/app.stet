@@ -1,5 +1,5 @@
 // The state of the interface, and what the user can do to it.
-import ./change { Change }
+import ./change { Change, Consent }
 import ./form { Form }
 import ./hall { Capacity, Hall, PairId, Rack, pair_numbers }
 import ./obstacle { Obstacle }
@@ -34,10 +34,10 @@ pub type Mode = browsing | drawing(Pen, List<Tile>) | pairing(from: Tile) | movi
 pub type Dialog =
   | form(Form)
   | reader(title: Text, text: Text)
-  | question(text: Text, if_yes: Consent)
+  | question(text: Text, if_yes: Pending)
 
-// What a yes agrees to.
-pub type Consent = change(Change, agreed: List<PairId>) | undo
+// What a question is waiting to do.
+pub type Pending = change(Change, Consent) | undo
 
 // `plan` is the plan as it was before the change that `summary` tells of.
 pub data UndoStep { plan: Frozen<Plan>, summary: Text }
@@ -103,8 +103,8 @@ pub fn App.move(edit self, direction: Direction, steps: Size) {
 }
 
 // Makes a change and saves it. If either can't be done, or it has to ask first, it returns false.
-pub fn App.perform(edit self, wanted: Change, agreed: [PairId] = []) -> ignorable Bool {
-  next = change.apply(@plan.value, wanted, agreed) catch refusal {
+pub fn App.perform(edit self, wanted: Change, consent: Consent = Consent {}) -> ignorable Bool {
+  next = change.apply(@plan.value, wanted, consent) catch refusal {
     match refusal {
       :held(ids) => @ask_to_release(ids, wanted)
       :unconfirmed_removal(id) => @ask_to_remove(id)
@@ -134,7 +134,7 @@ fn App.ask_to_release(edit self, ids: [PairId], wanted: Change) {
   @mode = :browsing
   @dialog = :question(
     "This would change cables on a printed sheet.\n{advice_on_holds}\n\nRelease {pair_numbers(ids)}?",
-    :change(wanted, agreed: ids),
+    :change(wanted, Consent { may_release: ids }),
   )
 }
 
@@ -148,7 +148,7 @@ fn App.ask_to_remove(edit self, id: PairId) {
 
   @dialog = :question(
     "{warning}Remove pair {id}, for {pair.customer}?",
-    :change(:remove_pair(id), agreed: [id]),
+    :change(:remove_pair(id), Consent { may_remove: id }),
   )
 }
 
@@ -281,10 +281,10 @@ pub fn App.accept_dialog(edit self) {
   dialog = @dialog else return
   match dialog {
     :form(filled) => @submit(filled)
-    :question(_, consent) => {
+    :question(_, if_yes) => {
       @dialog = none
-      match consent {
-        :change(wanted, agreed) => @finish(wanted, agreed)
+      match if_yes {
+        :change(wanted, consent) => @finish(wanted, consent)
         :undo => @go_back()
       }
     }
@@ -295,12 +295,12 @@ pub fn App.accept_dialog(edit self) {
 // A form stays open until what's in it is accepted.
 fn App.submit(edit self, filled: Form) {
   wanted = filled.to_change() catch invalid { return @refuse(invalid.message) }
-  @finish(wanted, agreed: [])
+  @finish(wanted, Consent {})
 }
 
 // Makes the change that a form or a question was about.
-fn App.finish(edit self, wanted: Change, agreed: [PairId]) {
-  if not @perform(wanted, agreed) { return }
+fn App.finish(edit self, wanted: Change, consent: Consent) {
+  if not @perform(wanted, consent) { return }
   if wanted is :lay_tray(_, capacity) | :set_capacity(_, capacity) { @last_capacity = capacity }
   @dialog = none
   @mode = :browsing
@@ -442,12 +442,12 @@ pub fn App.toggle_installed(edit self, id: PairId, side: Side) {
   if pair.is_installed(side) {
     @dialog = :question(
       "Cable {label} is installed. Has it been taken out, so that it may be rerouted?",
-      :change(:uninstall(id, side), agreed: []),
+      :change(:uninstall(id, side), Consent {}),
     )
   } else if pair.sheet is :outdated and pair.cable(side) is not none {
     @dialog = :question(
       "Pair {id} has changed since its sheet was printed. Was cable {label} pulled as the screen shows it now?",
-      :change(:install(id, side), agreed: []),
+      :change(:install(id, side), Consent {}),
     )
   } else {
     @perform(:install(id, side))

@@ -32,6 +32,9 @@ pub type Change =
   | uninstall(PairId, Side)
   | mark_printed
 
+// What she has said yes to. Releasing a pair ends its hold, so that its cables may move.
+pub data Consent { may_release: List<PairId> = [], may_remove: PairId? = none }
+
 pub type Refusal =
   // The racks and installed cables would break a rule, wherever the planned cables went.
   | breaks_rule(Fault)
@@ -66,12 +69,11 @@ pub Refusal is Shown {
   }
 }
 
-// Returns the plan after the change, with its planned cables routed. `agreed` has the pairs that
-// she has said may be released or removed.
-pub fn apply(plan: Plan, change: Change, agreed: [PairId] = []) -> Plan fails Refusal {
+// Returns the plan after the change, with its planned cables routed.
+pub fn apply(plan: Plan, change: Change, consent: Consent = Consent {}) -> Plan fails Refusal {
   claim if succeeds { leaves_installed_cables(plan.hall, change, result.hall) }
-  claim if succeeds { leaves_held_cables(plan.hall, agreed, result.hall) }
-  claim if succeeds { keeps_pairs(plan.hall, agreed, result.hall) }
+  claim if succeeds { leaves_held_cables(plan.hall, consent, result.hall) }
+  claim if succeeds { keeps_pairs(plan.hall, consent.may_remove, result.hall) }
   claim if succeeds and change is :mark_printed { holds_all_with_work(result.hall) }
   claim if succeeds { joins_as_drawn(plan.hall.trays, change, result.hall.trays) }
   claim if succeeds { flagging.flags_moved_cables(plan.hall, result.hall) }
@@ -80,19 +82,19 @@ pub fn apply(plan: Plan, change: Change, agreed: [PairId] = []) -> Plan fails Re
   }
 
   var draft = copy plan.hall
-  edit_hall(edit draft, change, agreed)
+  edit_hall(edit draft, change, consent)
   _ = Plan.of(as_built(draft)) catch fault { fail Refusal.breaks_rule(fault) }
 
   if is_routed(change) {
     in_the_way = held_in_the_way(plan.hall, change, draft)
-    release(edit draft.pairs, in_the_way, agreed)
+    release(edit draft.pairs, in_the_way, consent)
     prove leaves_installed_cables(plan.hall, change, draft)
-    prove leaves_held_cables(plan.hall, agreed, draft)
+    prove leaves_held_cables(plan.hall, consent, draft)
     routing.settle(edit draft, afresh: if change is :reroute(id) { id } else { none })
   }
 
   prove leaves_installed_cables(plan.hall, change, draft)
-  prove leaves_held_cables(plan.hall, agreed, draft)
+  prove leaves_held_cables(plan.hall, consent, draft)
   prove if change is :move_rack(from, to) { is_move(plan.hall, from, to, draft) }
   flagging.flag_outdated(plan.hall, edit draft)
   prove if change is :move_rack(from, to) { is_move(plan.hall, from, to, draft) }
@@ -115,9 +117,11 @@ fn held_in_the_way(before: Hall, change: Change, draft: Hall) -> List<PairId> {
   if draft.pairs[id].is_held and routing.has_better_routes(draft, id) { [id] } else { [] }
 }
 
-fn release(edit pairs: Map<PairId, Pair>, ids: [PairId], agreed: [PairId]) {
+fn release(edit pairs: Map<PairId, Pair>, ids: [PairId], consent: Consent) {
   claim every id, was in old pairs {
-    pairs.get(id) is some(now) and now.keeps_installed(was) and (agreed.has(id) or now == was)
+    pairs.get(id) is some(now)
+      and now.keeps_installed(was)
+      and (consent.may_release.has(id) or now == was)
   }
 
   claim every id, was in old pairs {
@@ -125,10 +129,10 @@ fn release(edit pairs: Map<PairId, Pair>, ids: [PairId], agreed: [PairId]) {
   }
 
   claim if succeeds {
-    every id in ids { agreed.has(id) }
+    every id in ids { consent.may_release.has(id) }
   }
 
-  if not ids.all(id => agreed.has(id)) { fail Refusal.held(ids) }
+  if not ids.all(id => consent.may_release.has(id)) { fail Refusal.held(ids) }
   for id in ids { pairs[id].is_held = false }
 }
 
@@ -137,10 +141,10 @@ fn as_built(take hall: Hall) -> Hall {
   hall
 }
 
-fn edit_hall(edit hall: Hall, change: Change, agreed: [PairId]) {
+fn edit_hall(edit hall: Hall, change: Change, consent: Consent) {
   claim if succeeds { leaves_installed_cables(old hall, change, hall) }
-  claim if succeeds { leaves_held_cables(old hall, agreed, hall) }
-  claim if succeeds { keeps_pairs(old hall, agreed, hall) }
+  claim if succeeds { leaves_held_cables(old hall, consent, hall) }
+  claim if succeeds { keeps_pairs(old hall, consent.may_remove, hall) }
   claim if change is :mark_printed { holds_all_with_work(hall) }
   claim if succeeds { joins_as_drawn((old hall).trays, change, hall.trays) }
   claim if succeeds and change is :move_rack(from, to) { is_move(old hall, from, to, hall) }
@@ -151,7 +155,7 @@ fn edit_hall(edit hall: Hall, change: Change, agreed: [PairId]) {
       if not hall.racks.has(place) { fail Refusal.no_rack(place) }
       hall.racks.retain((other, _) => other != place)
     }
-    :move_rack(from, to) => move_rack(edit hall, from, to, agreed)
+    :move_rack(from, to) => move_rack(edit hall, from, to, consent)
     :lay_tray(tiles, capacity) => tray_edits.lay(edit hall.trays, tiles, capacity)
     :set_capacity(tiles, capacity) => tray_edits.set_capacity(edit hall.trays, tiles, capacity)
     :remove_tray(tiles) => tray_edits.remove(edit hall.trays, tiles)
@@ -168,7 +172,7 @@ fn edit_hall(edit hall: Hall, change: Change, agreed: [PairId]) {
     :remove_pair(id) => {
       pair = hall.pairs.get(id) else fail Refusal.no_pair(id)
       if pair.is_installed(:a) or pair.is_installed(:b) { fail Refusal.has_installed_cable(id) }
-      if not agreed.has(id) { fail Refusal.unconfirmed_removal(id) }
+      if consent.may_remove != id { fail Refusal.unconfirmed_removal(id) }
       hall.pairs.retain((other, _) => other != id)
 
       // A file that was edited by hand may not have counted this number. The largest is never
@@ -185,13 +189,13 @@ fn edit_hall(edit hall: Hall, change: Change, agreed: [PairId]) {
   }
 }
 
-fn move_rack(edit hall: Hall, from: Tile, to: Tile, agreed: [PairId]) {
+fn move_rack(edit hall: Hall, from: Tile, to: Tile, consent: Consent) {
   claim if succeeds { is_move(old hall, from, to, hall) }
   claim if succeeds {
     leaves_installed_cables(old hall, :move_rack(from, to), hall)
   }
 
-  claim if succeeds { leaves_held_cables(old hall, agreed, hall) }
+  claim if succeeds { leaves_held_cables(old hall, consent, hall) }
 
   if not hall.racks.has(from) { fail Refusal.no_rack(from) }
   if to == from { return }
@@ -208,7 +212,7 @@ fn move_rack(edit hall: Hall, from: Tile, to: Tile, agreed: [PairId]) {
     if pair.is_held { held.push(id) }
   }
 
-  release(edit hall.pairs, held, agreed)
+  release(edit hall.pairs, held, consent)
   for _, edit pair in hall.pairs { pair.follow_rack(from, to) }
 
   // The racks are in order of age, so this one has to keep its position.

@@ -14,7 +14,7 @@ fn after(changes: List<Change>) -> Plan {
 }
 
 fn first_pair(changes: List<Change>) -> Pair { after(changes).hall.pairs[1] }
-fn without_first_pair() -> Plan { apply(after([]), :remove_pair(1), agreed: [1]) }
+fn without_first_pair() -> Plan { apply(after([]), :remove_pair(1), Consent { may_remove: 1 }) }
 
 test "planned cables leave a tray that's removed, and come back when it's mended" {
   cut = Change.remove_tray(line("C4"))
@@ -121,6 +121,13 @@ test "a cable that's taken out of a held pair keeps a length that was already ou
   expect pair.a?.length == 7000 and pair.is_held
 }
 
+test "a yes to releasing a pair doesn't remove it, nor one to removing it release it" {
+  printed = after([:mark_printed])
+  (release, remove) = (Consent { may_release: [1] }, Consent { may_remove: 1 })
+  expect apply(printed, :remove_pair(1), release) fails Refusal.unconfirmed_removal(1)
+  expect apply(printed, :remove_tray(line("C1")), remove) fails Refusal.held([1])
+}
+
 test "racks have different names, and stay while a pair needs them" {
   expect after([
     :put_rack(at("C2"), Rack { name: "a2", panel_height: 0 }),
@@ -174,8 +181,8 @@ test "a move releases the rack's held pairs once she agrees to them all, and no 
   ])
 
   expect apply(printed, move("C2", "C1")) fails Refusal.held([2, 3])
-  expect apply(printed, move("C2", "C1"), [2]) fails Refusal.held([2, 3])
-  pairs = apply(printed, move("C2", "C1"), [1, 2, 3]).hall.pairs
+  expect apply(printed, move("C2", "C1"), Consent { may_release: [2] }) fails Refusal.held([2, 3])
+  pairs = apply(printed, move("C2", "C1"), Consent { may_release: [1, 2, 3] }).hall.pairs
   expect pairs[1] == printed.hall.pairs[1]
   expect [2, 3].all(id => not pairs[id].is_held and pairs[id].sheet is :outdated)
 }
@@ -223,7 +230,7 @@ test "a pair joins two racks, under a number that was never used before" {
 test "a removed pair's number isn't used again, even if a file hadn't counted it" {
   var hall = hall_with("A2 E2", [north, south])
   hall.pairs[1] = between("A2", "E2")
-  emptied = apply(Plan.of(hall), :remove_pair(1), agreed: [1])
+  emptied = apply(Plan.of(hall), :remove_pair(1), Consent { may_remove: 1 })
   expect apply(emptied, :add_pair("Bolt", at("A2"), at("E2"))).hall.pairs.keys() == [2]
 }
 
@@ -237,7 +244,7 @@ test "whatever numbers a file has, pairs come and go without a panic, and no num
   var current = Plan.of(hall), used = Set.of(hall.pairs.keys())
   for is_removal in removals.first_items(6) {
     if is_removal and current.hall.pairs.keys().last() is some(id) {
-      current = apply(current, :remove_pair(id), agreed: [id])
+      current = apply(current, :remove_pair(id), Consent { may_remove: id })
       continue
     }
 
@@ -428,8 +435,10 @@ fn reads_as_printed(printed: Plan, take hall: Hall, id: PairId) -> Bool {
 }
 
 fn apply_saying_yes(current: Plan, change: Change) -> Plan {
-  if change is :remove_pair(id) { return apply(current, change, [id]) }
-  apply(current, change) catch Refusal.held(ids) { apply(current, change, ids) }
+  if change is :remove_pair(id) { return apply(current, change, Consent { may_remove: id }) }
+  apply(current, change) catch Refusal.held(ids) {
+    apply(current, change, Consent { may_release: ids })
+  }
 }
 
 test "a sheet is flagged when it stops saying what the plan does, and not before" (seed: u64) {

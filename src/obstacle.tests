@@ -1,6 +1,6 @@
 import random
 import ./brute_force { all_ways, best_score, longest_stock, room_for }
-import ./change
+import ./change { Consent }
 import ./fixtures { at, between, hall_with, installed, north, planned, south, uneven_trays }
 import ./hall { Settings }
 import ./pair { Cable, Pair }
@@ -87,7 +87,8 @@ fn with_room(take hall: Hall) -> Hall {
 
 // She says yes if she's asked.
 fn is_protected_after_o(hall: Hall) -> Bool {
-  change.apply(Plan.of(hall), :reroute(1), agreed: [1]).hall.pairs[1].status(hall.settings)
+  change.apply(Plan.of(hall), :reroute(1), Consent { may_release: [1] }).hall.pairs[1]
+      .status(hall.settings)
     is :protected
 }
 

@@ -1,5 +1,5 @@
 // What a change promises, in the terms that the claims in change.stet use. None of this is run.
-import ./change { Change }
+import ./change { Change, Consent }
 import ./hall { Hall, PairId, Tray, has_joint }
 import ./pair { Cable, Side }
 import ./tile { Tile }
@@ -19,16 +19,19 @@ pub spec fn leaves_installed_cables(before: Hall, change: Change, after: Hall) -
   }
 }
 
-// A held pair stays as it is, unless she has agreed to release it.
-pub spec fn leaves_held_cables(before: Hall, agreed: [PairId], after: Hall) -> Bool {
+// A held pair stays as it is, unless she has agreed to release it, or it's removed as she agreed.
+pub spec fn leaves_held_cables(before: Hall, consent: Consent, after: Hall) -> Bool {
   every id, was in before.pairs {
-    not was.is_held or agreed.has(id) or (after.pairs.get(id) is some(now) and now.keeps_hold(was))
+    not was.is_held
+      or consent.may_release.has(id)
+      or (consent.may_remove == id and not after.pairs.has(id))
+      or (after.pairs.get(id) is some(now) and now.keeps_hold(was))
   }
 }
 
-// No pair is lost, held or not, unless she has agreed to that.
-pub spec fn keeps_pairs(before: Hall, agreed: [PairId], after: Hall) -> Bool {
-  every id, _ in before.pairs { agreed.has(id) or after.pairs.has(id) }
+// No pair is lost, held or not, unless she has agreed to remove it.
+pub spec fn keeps_pairs(before: Hall, may_remove: PairId?, after: Hall) -> Bool {
+  every id, _ in before.pairs { may_remove == id or after.pairs.has(id) }
 }
 
 pub spec fn holds_all_with_work(hall: Hall) -> Bool {
