@@ -2,6 +2,7 @@
 import ./change { Change, Consent }
 import ./form { Form }
 import ./hall { Capacity, Hall, PairId, Rack, pair_numbers }
+import ./notice { Notice }
 import ./obstacle { Obstacle }
 import ./outage
 import ./pair { Side }
@@ -9,22 +10,12 @@ import ./plan { Plan }
 import ./sheets
 import ./store { PlanFile }
 import ./tile { Direction, Tile }
-import ./units { Length, meters }
+import ./units { Length }
 
 const max_undo_steps = 100
-const max_pairs_named = 8
 const usual_panel_height = 2000
 const usual_capacity = 24
 const advice_on_holds = "Mark any cable that's already pulled as installed first."
-
-pub type NoticeKind =
-  | news
-  | refusal
-  // A change hurt pairs or their sheets, or a save or a print failed. Only this kind outlasts a
-  // key, since the key may have been typed before she could read it.
-  | warning
-
-pub data Notice { text: Text = "", kind: NoticeKind = :news }
 
 // What a line that's drawn with the cursor will do to the trays.
 pub type Pen = lay | set_capacity | erase
@@ -116,14 +107,13 @@ pub fn App.perform(edit self, wanted: Change, consent: Consent = Consent {}) -> 
 
   if next.hall == @hall() {
     if not @keep_file() { return false }
-    @tell("Nothing changed.")
+    @notice = notice.of_no_change(wanted, @hall())
     return true
   }
 
-  step = UndoStep { plan: @plan, summary: summary(wanted, @hall(), next.hall) }
+  step = UndoStep { plan: @plan, summary: notice.summary(wanted, @hall(), next.hall) }
   if not @replace_plan(Frozen.of(next)) { return false }
-  harm = side_effects(step.plan.hall, @hall())
-  if harm.is_empty() { @tell("{step.summary}.") } else { @warn("{step.summary}.{harm}") }
+  @notice = notice.of_change(wanted, step.plan.hall, @hall())
   @history.push(step)
   if @history.size > max_undo_steps { _ = @history.remove(0) }
   true
@@ -226,57 +216,6 @@ fn App.keep_file(edit self) -> Bool {
   true
 }
 
-// A change may hurt pairs that aren't on the screen.
-fn side_effects(before: Hall, after: Hall) -> Text {
-  var unprotected = List<PairId>(), unrouted = List<PairId>(), withdrawn = List<PairId>()
-  for id, was in before.pairs {
-    now = after.pairs.get(id) else {
-      if was.sheet is not :unprinted { withdrawn.push(id) }
-      continue
-    }
-
-    if was == now and before.settings == after.settings { continue }
-    if was.status(before.settings) is :protected and now.status(after.settings) is not :protected {
-      unprotected.push(id)
-    }
-
-    if now.missing_cables() > was.missing_cables() { unrouted.push(id) }
-    if was.sheet is :current and now.sheet is :outdated { withdrawn.push(id) }
-  }
-
-  mention("No longer protected", unprotected)
-    + mention("Lost a route", unrouted)
-    + mention("Take back the printed sheet", withdrawn)
-}
-
-fn mention(news: Str, ids: [PairId]) -> Text {
-  if ids.is_empty() { return "" }
-  rest = if ids.size > max_pairs_named { " and {ids.size - max_pairs_named} more" } else { "" }
-  " {news}: {pair_numbers(ids.first_items(max_pairs_named))}{rest}."
-}
-
-fn summary(done: Change, before: Hall, after: Hall) -> Text {
-  match done {
-    :put_rack(place, rack) => "Rack {rack.name} is at {place}"
-    :remove_rack(place) => "Removed the rack at {place}"
-    :move_rack(from, to) => "Moved rack {after.racks[to].name} from {from} to {to}"
-    :lay_tray(_, _) if after.trays.size == before.trays.size => "Joined the trays"
-    :lay_tray(_, _) => "Laid a tray"
-    :set_capacity(_, capacity) => "Set the capacity to {capacity}"
-    :remove_tray(_) => "Erased a tray"
-    :set_settings(_) => "Changed the settings"
-    :add_pair(customer, _, _) => "Added pair {after.next_pair_id - 1} for {customer}"
-    :rename_customer(id, customer) => "Pair {id} is for {customer}"
-    :set_gap(id, some(gap)) => "Pair {id} has a gap of {meters(gap)} m"
-    :set_gap(id, none) => "Pair {id} has the hall's gap"
-    :remove_pair(id) => "Removed pair {id}"
-    :reroute(id) => "Rerouted pair {id}"
-    :install(id, side) => "Marked cable {id}{side.letter} as installed"
-    :uninstall(id, side) => "Marked cable {id}{side.letter} as not installed"
-    :mark_printed => "Printed the pull sheets"
-  }
-}
-
 pub fn App.accept_dialog(edit self) {
   dialog = @dialog else return
   match dialog {
@@ -295,11 +234,11 @@ pub fn App.accept_dialog(edit self) {
 // A form stays open until what's in it is accepted.
 fn App.submit(edit self, filled: Form) {
   wanted = filled.to_change() catch invalid { return @refuse(invalid.message) }
-  @finish(wanted, Consent {})
+  @finish(wanted)
 }
 
-// Makes the change that a form or a question was about.
-fn App.finish(edit self, wanted: Change, consent: Consent) {
+// Makes the change that a form, a question, a line or a move was about, and ends that.
+fn App.finish(edit self, wanted: Change, consent: Consent = Consent {}) {
   if not @perform(wanted, consent) { return }
   if wanted is :lay_tray(_, capacity) | :set_capacity(_, capacity) { @last_capacity = capacity }
   @dialog = none
@@ -311,22 +250,17 @@ pub fn App.start_line(edit self, pen: Pen) { @mode = :drawing(pen, [@cursor]) }
 pub fn App.finish_line(edit self) {
   :drawing(pen, line) = @mode else return
   match pen {
-    :lay if line.all(segment => @hall().trays.has(segment)) => @join_trays(line)
+    // Only segments have capacities, so a line that adds none has nothing to ask.
+    :lay if line.all(segment => @hall().trays.has(segment)) =>
+      @finish(:lay_tray(line, @last_capacity))
     :lay => @dialog = :form(form.for_new_tray(line, @last_capacity))
     :set_capacity => {
       tray = line.filter_map(segment => @hall().trays.get(segment)?.capacity).first()
       capacity = tray else return @refuse("There's no tray on that line.")
       @dialog = :form(form.for_capacity(line, capacity))
     }
-    :erase => if @perform(:remove_tray(line)) { @mode = :browsing }
+    :erase => @finish(:remove_tray(line))
   }
-}
-
-// Only segments have capacities, so a line that adds none has nothing to ask.
-fn App.join_trays(edit self, line: List<Tile>) {
-  if not @perform(:lay_tray(line, @last_capacity)) { return }
-  @notice.text.add(" The segments keep their capacities, and c changes them.")
-  @mode = :browsing
 }
 
 // Racks come in rows, so a new one is placed at once, and is like the newest so far.
@@ -354,9 +288,7 @@ pub fn App.pick_up_rack(edit self) {
 }
 
 // If that's refused, she can still choose another tile.
-pub fn App.put_down_rack(edit self, from: Tile) {
-  if @perform(:move_rack(from, @cursor)) { @mode = :browsing }
-}
+pub fn App.put_down_rack(edit self, from: Tile) { @finish(:move_rack(from, @cursor)) }
 
 // Takes the rack under the cursor as a new pair's first end, or else as its second.
 pub fn App.mark_end(edit self) {

@@ -2,9 +2,9 @@
 import io
 import random
 import system { FakeDisk }
-import ../app { Notice }
 import ../fixtures { at, between, hall_with, line, planned }
 import ../hall { PairId }
+import ../notice { Notice }
 import ../pair { Cable, Pair, Side }
 import ./desk { Desk, has_kept_cables, one_tray, second_tray }
 import ./random_work { do_anything }

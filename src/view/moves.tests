@@ -1,9 +1,9 @@
 // Moving a rack, with its pairs.
 import io
 import system { FakeDisk }
-import ../app { Notice }
 import ../change
 import ../fixtures { at, line }
+import ../notice { Notice }
 import ../pair { Cable, Pair, Side }
 import ../sample
 import ./desk { Desk }

@@ -2,7 +2,7 @@
 import io
 import random
 import system { FakeDisk }
-import ../app { Notice }
+import ../notice { Notice }
 import ../pair { Pair }
 import ./desk { Desk, one_tray, second_tray }
 import ./random_work { any_key, pick }

@@ -2,8 +2,8 @@
 import io
 import random
 import system { FakeDisk }
-import ../app { Notice }
 import ../fixtures { at }
+import ../notice { Notice }
 import ../obstacle
 import ../pair { Pair }
 import ./desk { Desk, one_tray, second_tray }

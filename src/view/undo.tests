@@ -1,8 +1,8 @@
 // Undo, and the questions that keep a cable marked as installed.
 import random
 import system { FakeDisk }
-import ../app { Notice }
 import ../fixtures { at }
+import ../notice { Notice }
 import ./desk { Desk, one_tray, second_tray }
 import ./random_work { do_anything }
 

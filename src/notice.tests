@@ -15,7 +15,7 @@ test "whatever cables a pair had and has, a notice tells of harm exactly when it
   before.pairs[1] = between("A2", "E2", any_cable(), any_cable())
   after.pairs[1] = between("A2", "E2", any_cable(), any_cable())
   (was, now) = (before.pairs[1].status(no_gap), after.pairs[1].status(no_gap))
-  notice = side_effects(before, after)
-  expect notice.contains("Lost a route") == (cables_shown(now) < cables_shown(was))
-  expect notice.contains("No longer protected") == (was is :protected and now is not :protected)
+  harm = describe_harm(before, after)
+  expect harm.contains("Lost a route") == (cables_shown(now) < cables_shown(was))
+  expect harm.contains("No longer protected") == (was is :protected and now is not :protected)
 }
