@@ -2,7 +2,7 @@
 import ./change { Change, Consent }
 import ./form { Form }
 import ./hall { Capacity, Hall, PairId, Rack, pair_numbers }
-import ./notice { Notice }
+import ./notice { Failure, Notice }
 import ./obstacle { Obstacle }
 import ./outage
 import ./pair { Side }
@@ -69,7 +69,10 @@ pub fn App.hall(self) -> read Hall { @plan.hall }
 
 fn App.tell(edit self, text: Str) { @notice = Notice { text } }
 fn App.refuse(edit self, text: Str) { @notice = Notice { text, kind: :refusal } }
-fn App.warn(edit self, text: Str) { @notice = Notice { text, kind: :warning } }
+
+fn App.warn(edit self, failure: Failure, may_leave_sheets: Bool = false) {
+  @notice = notice.of_failure(failure, may_leave_sheets)
+}
 
 // Call this before each key acts. A reader covers the notice, so the Esc that closes one isn't a
 // sign that she has seen a warning.
@@ -105,16 +108,19 @@ pub fn App.perform(edit self, wanted: Change, consent: Consent = Consent {}) -> 
     return false
   }
 
-  if next.hall == @hall() {
-    if not @keep_file() { return false }
+  before = @plan
+  is_new = @save(Frozen.of(next)) catch failure {
+    @warn(failure)
+    return false
+  }
+
+  if not is_new {
     @notice = notice.of_no_change(wanted, @hall())
     return true
   }
 
-  step = UndoStep { plan: @plan, summary: notice.summary(wanted, @hall(), next.hall) }
-  if not @replace_plan(Frozen.of(next)) { return false }
-  @notice = notice.of_change(wanted, step.plan.hall, @hall())
-  @history.push(step)
+  @notice = notice.of_change(wanted, before.hall, @hall())
+  @history.push(UndoStep { plan: before, summary: notice.summary(wanted, before.hall, @hall()) })
   if @history.size > max_undo_steps { _ = @history.remove(0) }
   true
 }
@@ -177,21 +183,23 @@ spec fn keeps_installed(before: Hall, after: Hall) -> Bool {
 
 fn App.go_back(edit self) {
   step = @history.last() else panic("there's something to undo")
-  if not @replace_plan(step.plan) { return }
+  @save(step.plan) catch failure { return @warn(failure) }
   @tell("Undone: {step.summary}.")
   _ = @history.pop()
 }
 
-fn App.replace_plan(edit self, take next: Frozen<Plan>) -> Bool {
-  @file.save(next.value) catch error {
-    @warn("Not done, because it couldn't be saved: {error}")
-    return false
+// Puts `next` in the file, and then on the screen, and returns whether it differs from the plan. If
+// it doesn't, this still makes sure that the file has it.
+fn App.save(edit self, take next: Frozen<Plan>) -> ignorable Bool {
+  is_new = next.hall != @hall()
+  (if is_new { @file.save(next.value) } else { @file.keep(@plan.value) }) catch error {
+    fail Failure.unsaved("{error}")
   }
 
+  if not is_new { return false }
   selected = selection_after(@selected, @hall(), next.hall)
   @plan = next
   @select(selected)
-
   true
 }
 
@@ -204,16 +212,6 @@ fn selection_after(selected: PairId?, before: Hall, after: Hall) -> PairId? {
   if after.pairs.has(was) { return was }
   position = before.pairs.position(was) else panic("the selected pair exists")
   ids.get(position) else ids.last()
-}
-
-// For an action that may not save the plan, and still mustn't go ahead if that isn't in its file.
-fn App.keep_file(edit self) -> Bool {
-  @file.keep(@plan.value) catch error {
-    @warn("Not done, because it couldn't be saved: {error}")
-    return false
-  }
-
-  true
 }
 
 pub fn App.accept_dialog(edit self) {
@@ -343,14 +341,14 @@ pub fn App.show_sheet(edit self, id: PairId) {
 pub fn App.print_sheets(edit self, now: Moment) {
   claim before store.save_sheets(_, _) { last PlanFile.keep(_, _) returned _ }
 
-  if not @keep_file() { return }
+  // Nothing is written beside a plan.json that has been replaced.
+  @save(@plan) catch failure { return @warn(failure) }
   pages = sheets.all(@plan.value, @file.folder.display(), now)
-  store.save_sheets(@file.folder, pages) catch error {
-    @warn("The pull sheets couldn't be written: {error}")
-    return @withdraw_sheets(pages)
+  @write_and_record(pages) catch failure {
+    // Sheets that the plan doesn't know of would never be flagged.
+    is_withdrawn = store.withdraw_sheets(@file.folder, pages)
+    return @warn(failure, may_leave_sheets: not is_withdrawn)
   }
-
-  if not @perform(:mark_printed) { return @withdraw_sheets(pages) }
 
   // Undo would forget which routes are on paper.
   @history.clear()
@@ -360,11 +358,13 @@ pub fn App.print_sheets(edit self, now: Moment) {
   )
 }
 
-// Sheets that the plan doesn't know of would never be flagged.
-fn App.withdraw_sheets(edit self, pages: Str) {
-  store.withdraw_sheets(@file.folder, pages) catch _ {
-    @warn("{@notice.text}. Don't hand out {store.sheets_file}.")
+fn App.write_and_record(edit self, pages: Str) {
+  store.save_sheets(@file.folder, pages) catch error { fail Failure.unprinted("{error}") }
+  printed = change.apply(@plan.value, :mark_printed) catch refusal {
+    panic("a print moves nothing, but was refused: {refusal}")
   }
+
+  @save(Frozen.of(printed))
 }
 
 // Asks first wherever a slip could make the plan differ from what's in the trays.

@@ -1,6 +1,7 @@
-// The line under the map, and what it says after a change.
+// The line under the map, and what it says after a change or a failure.
 import ./change { Change }
 import ./hall { Hall, PairId, pair_numbers }
+import ./store
 import ./units { meters }
 
 const max_pairs_named = 8
@@ -14,6 +15,8 @@ pub type NoticeKind =
 
 pub data Notice { text: Text = "", kind: NoticeKind = :news }
 
+pub type Failure = unsaved(reason: Text) | unprinted(reason: Text)
+
 pub fn of_change(done: Change, before: Hall, after: Hall) -> Notice {
   harm = describe_harm(before, after)
   Notice {
@@ -24,6 +27,16 @@ pub fn of_change(done: Change, before: Hall, after: Hall) -> Notice {
 
 pub fn of_no_change(wanted: Change, hall: Hall) -> Notice {
   Notice { text: "Nothing changed.{hint(wanted, hall, hall)}" }
+}
+
+pub fn of_failure(failure: Failure, may_leave_sheets: Bool) -> Notice {
+  text = match failure {
+    :unsaved(reason) => "Not done, because it couldn't be saved: {reason}"
+    :unprinted(reason) => "The pull sheets couldn't be written: {reason}"
+  }
+
+  advice: Text = if may_leave_sheets { ". Don't hand out {store.sheets_file}." } else { "" }
+  Notice { text: text + advice, kind: :warning }
 }
 
 pub fn summary(done: Change, before: Hall, after: Hall) -> Text {

@@ -90,9 +90,14 @@ fn PlanFile.check(self) -> Frozen<List<u8>>? {
 
 pub fn save_sheets(folder: Path, sheets: Str) { io.save("{folder}/{sheets_file}", sheets) }
 
-// Removes the file if it holds these sheets, as it may even after a save that failed.
-pub fn withdraw_sheets(folder: Path, sheets: Str) {
+// Removes the file if it holds these sheets, as it may even after a save that failed. Returns
+// false if they may still be there.
+pub fn withdraw_sheets(folder: Path, sheets: Str) -> Bool {
   path: Path = "{folder}/{sheets_file}"
-  held = io.read(path) catch io.Error { reason: :missing, .. } { return }
-  if held == sheets.bytes { io.remove(path) }
+  held = io.read(path) catch error { return error.reason is :missing }
+  if held == sheets.bytes {
+    io.remove(path) catch _ { return false }
+  }
+
+  true
 }

@@ -118,6 +118,9 @@ test "sheets that can't be written don't count as printed" {
   io.make_folders("hall/pull-sheets.txt")
   desk.press("p")
   expect desk.screen.contains("couldn't be written") and desk.pair(1).sheet is :unprinted
+
+  // Nor can it tell what's there now.
+  expect desk.app.notice.text.ends_with(". Don't hand out pull-sheets.txt.")
 }
 
 test "a print that the plan can't record leaves no sheets to hand out, and keeps undo" {
