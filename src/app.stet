@@ -12,7 +12,8 @@ import ./store { PlanFile }
 import ./tile { Direction, Tile }
 import ./units { Length }
 
-const max_undo_steps = 100
+part app/printing, app/selection, app/undo
+
 const usual_panel_height = 2000
 const usual_capacity = 24
 const advice_on_holds = "Mark any cable that's already pulled as installed first."
@@ -29,9 +30,6 @@ pub type Dialog =
 
 // What a question is waiting to do.
 pub type Pending = change(Change, Consent) | undo
-
-// `plan` is the plan as it was before the change that `summary` tells of.
-pub data UndoStep { plan: Frozen<Plan>, summary: Text }
 
 pub type App {
   pub readonly file: PlanFile,
@@ -81,11 +79,6 @@ pub fn App.expire_notice(edit self, is_escape: Bool) {
   if is_cleared or @notice.kind is not :warning { @notice = Notice {} }
 }
 
-fn App.select(edit self, pair: PairId?) {
-  @selected = pair
-  @obstacle = if pair is some(id) { obstacle.find(@hall(), id) } else { none }
-}
-
 // The cursor stops at the edge of the floor. Stepping back along a line takes that step off it.
 pub fn App.move(edit self, direction: Direction, steps: Size) {
   for _ in 0..steps {
@@ -120,8 +113,7 @@ pub fn App.perform(edit self, wanted: Change, consent: Consent = Consent {}) -> 
   }
 
   @notice = notice.of_change(wanted, before.hall, @hall())
-  @history.push(UndoStep { plan: before, summary: notice.summary(wanted, before.hall, @hall()) })
-  if @history.size > max_undo_steps { _ = @history.remove(0) }
+  @remember(UndoStep { plan: before, summary: notice.summary(wanted, before.hall, @hall()) })
   true
 }
 
@@ -148,46 +140,6 @@ fn App.ask_to_remove(edit self, id: PairId) {
   )
 }
 
-pub fn App.undo(edit self) {
-  claim keeps_installed((old @plan).hall, @plan.hall)
-
-  step = @history.last() else return @refuse("There's nothing to undo.")
-  (id, side) = first_freed(@hall(), step.plan.hall) else return @go_back()
-  @dialog = :question(
-    "Cable {id}{side.letter} is marked as installed. Undo that, so that it may be rerouted?",
-    :undo,
-  )
-}
-
-// A cable that's installed in `now`, and isn't in `next`.
-fn first_freed(now: Hall, next: Hall) -> (PairId, Side)? {
-  claim (result is none) == keeps_installed(now, next)
-
-  for id, pair in now.pairs {
-    for side in [Side.a, Side.b] {
-      stays = next.pairs.get(id) is some(other) and other.is_installed(side)
-      if pair.is_installed(side) and not stays { return (id, side) }
-    }
-  }
-
-  none
-}
-
-spec fn keeps_installed(before: Hall, after: Hall) -> Bool {
-  every id, was in before.pairs {
-    every side: Side {
-      not was.is_installed(side) or (after.pairs.get(id) is some(now) and now.is_installed(side))
-    }
-  }
-}
-
-fn App.go_back(edit self) {
-  step = @history.last() else panic("there's something to undo")
-  @save(step.plan) catch failure { return @warn(failure) }
-  @tell("Undone: {step.summary}.")
-  _ = @history.pop()
-}
-
 // Puts `next` in the file, and then on the screen, and returns whether it differs from the plan. If
 // it doesn't, this still makes sure that the file has it.
 fn App.save(edit self, take next: Frozen<Plan>) -> ignorable Bool {
@@ -197,21 +149,10 @@ fn App.save(edit self, take next: Frozen<Plan>) -> ignorable Bool {
   }
 
   if not is_new { return false }
-  selected = selection_after(@selected, @hall(), next.hall)
+  selected = @selection_in(next.hall)
   @plan = next
   @select(selected)
   true
-}
-
-// A pair that's new or has come back is selected. One that has gone gives way to the next in the
-// list, or to the one before if it was the last.
-fn selection_after(selected: PairId?, before: Hall, after: Hall) -> PairId? {
-  ids = after.pairs.keys()
-  if ids.first_where(id => not before.pairs.has(id)) is some(newcomer) { return newcomer }
-  was = try selected
-  if after.pairs.has(was) { return was }
-  position = before.pairs.position(was) else panic("the selected pair exists")
-  ids.get(position) else ids.last()
 }
 
 pub fn App.accept_dialog(edit self) {
@@ -300,71 +241,12 @@ pub fn App.mark_end(edit self) {
   @dialog = :form(form.for_new_pair(from, @cursor))
 }
 
-// Goes round the list of pairs, in either direction.
-pub fn App.select_next(edit self, step: Int) {
-  pairs = @hall().pairs
-  position = pairs.position(@selected else return) else panic("the selected pair exists")
-  @select(pairs.key_at((position + step).floor_mod(pairs.size)))
-}
-
-// Goes round the list too, as far as the selected pair itself.
-pub fn App.select_unprotected(edit self) {
-  pairs = @hall().pairs
-  selected = @selected else return @tell("There are no pairs yet.")
-  position = pairs.position(selected) else panic("the selected pair exists")
-  for step in 1..=pairs.size {
-    id = pairs.key_at((position + step) % pairs.size)
-    if pairs[id].status(@hall().settings) is not :protected { return @select(id) }
-  }
-
-  @tell("Every pair is protected.")
-}
-
-// Goes to one of the pair's racks, and the next time to the other.
-pub fn App.go_to_end(edit self, id: PairId) {
-  pair = @hall().pairs[id]
-  @cursor = if @cursor == pair.from { pair.to } else { pair.from }
-}
-
 pub fn App.show_outage(edit self) {
   groups = outage.groups(@hall(), @cursor)
   if groups.is_empty() { return @tell("No cable runs over {@cursor}.") }
   lists =
     groups.map(group => "{group.heading()}:{group.members.map(member => "\n  {member}").join("")}")
   @dialog = :reader("Without the tray at {@cursor}", lists.join("\n\n"))
-}
-
-pub fn App.show_sheet(edit self, id: PairId) {
-  @dialog = :reader("Pair {id}", sheets.for_pair(@plan.value, id))
-}
-
-pub fn App.print_sheets(edit self, now: Moment) {
-  claim before store.save_sheets(_, _) { last PlanFile.keep(_, _) returned _ }
-
-  // Nothing is written beside a plan.json that has been replaced.
-  @save(@plan) catch failure { return @warn(failure) }
-  pages = sheets.all(@plan.value, @file.folder.display(), now)
-  @write_and_record(pages) catch failure {
-    // Sheets that the plan doesn't know of would never be flagged.
-    is_withdrawn = store.withdraw_sheets(@file.folder, pages)
-    return @warn(failure, may_leave_sheets: not is_withdrawn)
-  }
-
-  // Undo would forget which routes are on paper.
-  @history.clear()
-  count = @hall().pairs.count((_, pair) => pair.has_planned_cable())
-  @tell(
-    "Wrote {count.with_noun("pull sheet", "pull sheets")} to {@file.folder.display()}/{store.sheets_file}."
-  )
-}
-
-fn App.write_and_record(edit self, pages: Str) {
-  store.save_sheets(@file.folder, pages) catch error { fail Failure.unprinted("{error}") }
-  printed = change.apply(@plan.value, :mark_printed) catch refusal {
-    panic("a print moves nothing, but was refused: {refusal}")
-  }
-
-  @save(Frozen.of(printed))
 }
 
 // Asks first wherever a slip could make the plan differ from what's in the trays.

@@ -58,8 +58,8 @@ fn outage_summary(app: App) {
 pub fn pair_list(app: App) {
   pairs = app.hall().pairs
   ui.panel("Pairs", height: :percent(40), () => {
-    selected = app.selected else return ui.text(first_steps(app.hall()), style: look.muted)
-    position = pairs.position(selected) else panic("the selected pair exists")
+    position =
+      app.selected_position() else return ui.text(first_steps(app.hall()), style: look.muted)
     ui.with_size((_, rows) => {
       first = position - position % max(rows, 1)
       for at in first..min(first + rows, pairs.size) {
