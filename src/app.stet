@@ -1,4 +1,5 @@
-// The state of the interface, and what the user can do to it.
+// The state of the interface, and how a change is made and saved. The rest of what she can do is in
+// this module's parts.
 import ./change { Change, Consent }
 import ./form { Form }
 import ./hall { Capacity, Hall, PairId, Rack, pair_numbers }
@@ -12,11 +13,9 @@ import ./store { PlanFile }
 import ./tile { Direction, Tile }
 import ./units { Length }
 
-part app/printing, app/selection, app/undo
+part app/floor, app/printing, app/questions, app/selection, app/undo
 
-const usual_panel_height = 2000
 const usual_capacity = 24
-const advice_on_holds = "Mark any cable that's already pulled as installed first."
 
 // What a line that's drawn with the cursor will do to the trays.
 pub type Pen = lay | set_capacity | erase
@@ -79,16 +78,6 @@ pub fn App.expire_notice(edit self, is_escape: Bool) {
   if is_cleared or @notice.kind is not :warning { @notice = Notice {} }
 }
 
-// The cursor stops at the edge of the floor. Stepping back along a line takes that step off it.
-pub fn App.move(edit self, direction: Direction, steps: Size) {
-  for _ in 0..steps {
-    @cursor = @cursor.neighbor(direction) else break
-    if edit @mode is :drawing(_, line) {
-      if line.get(line.size - 2) == @cursor { _ = line.pop() } else { line.push(@cursor) }
-    }
-  }
-}
-
 // Makes a change and saves it. If either can't be done, or it has to ask first, it returns false.
 pub fn App.perform(edit self, wanted: Change, consent: Consent = Consent {}) -> ignorable Bool {
   next = change.apply(@plan.value, wanted, consent) catch refusal {
@@ -117,29 +106,6 @@ pub fn App.perform(edit self, wanted: Change, consent: Consent = Consent {}) -> 
   true
 }
 
-// This ends the form, the line or the move, so that after a no she can mark cables as installed.
-fn App.ask_to_release(edit self, ids: [PairId], wanted: Change) {
-  @mode = :browsing
-  @dialog = :question(
-    "This would change cables on a printed sheet.\n{advice_on_holds}\n\nRelease {pair_numbers(ids)}?",
-    :change(wanted, Consent { may_release: ids }),
-  )
-}
-
-fn App.ask_to_remove(edit self, id: PairId) {
-  pair = @hall().pairs[id]
-  warning: Text = if pair.is_held {
-    "The installers may be pulling this pair from its printed sheet.\n{advice_on_holds}\n\n"
-  } else {
-    ""
-  }
-
-  @dialog = :question(
-    "{warning}Remove pair {id}, for {pair.customer}?",
-    :change(:remove_pair(id), Consent { may_remove: id }),
-  )
-}
-
 // Puts `next` in the file, and then on the screen, and returns whether it differs from the plan. If
 // it doesn't, this still makes sure that the file has it.
 fn App.save(edit self, take next: Frozen<Plan>) -> ignorable Bool {
@@ -155,115 +121,10 @@ fn App.save(edit self, take next: Frozen<Plan>) -> ignorable Bool {
   true
 }
 
-pub fn App.accept_dialog(edit self) {
-  dialog = @dialog else return
-  match dialog {
-    :form(filled) => @submit(filled)
-    :question(_, if_yes) => {
-      @dialog = none
-      match if_yes {
-        :change(wanted, consent) => @finish(wanted, consent)
-        :undo => @go_back()
-      }
-    }
-    :reader(_, _) => @dialog = none
-  }
-}
-
-// A form stays open until what's in it is accepted.
-fn App.submit(edit self, filled: Form) {
-  wanted = filled.to_change() catch invalid { return @refuse(invalid.message) }
-  @finish(wanted)
-}
-
 // Makes the change that a form, a question, a line or a move was about, and ends that.
 fn App.finish(edit self, wanted: Change, consent: Consent = Consent {}) {
   if not @perform(wanted, consent) { return }
   if wanted is :lay_tray(_, capacity) | :set_capacity(_, capacity) { @last_capacity = capacity }
   @dialog = none
   @mode = :browsing
-}
-
-pub fn App.start_line(edit self, pen: Pen) { @mode = :drawing(pen, [@cursor]) }
-
-pub fn App.finish_line(edit self) {
-  :drawing(pen, line) = @mode else return
-  match pen {
-    // Only segments have capacities, so a line that adds none has nothing to ask.
-    :lay if line.all(segment => @hall().trays.has(segment)) =>
-      @finish(:lay_tray(line, @last_capacity))
-    :lay => @dialog = :form(form.for_new_tray(line, @last_capacity))
-    :set_capacity => {
-      tray = line.filter_map(segment => @hall().trays.get(segment)?.capacity).first()
-      capacity = tray else return @refuse("There's no tray on that line.")
-      @dialog = :form(form.for_capacity(line, capacity))
-    }
-    :erase => @finish(:remove_tray(line))
-  }
-}
-
-// Racks come in rows, so a new one is placed at once, and is like the newest so far.
-pub fn App.place_or_edit_rack(edit self) {
-  racks = @hall().racks
-  if racks.get(@cursor) is some(rack) {
-    @dialog = :form(form.for_rack(@cursor, rack))
-    return
-  }
-
-  var number = racks.size + 1
-  while racks.any((_, rack) => rack.name == number.zero_pad(2)) { number += 1 }
-  panel_height: Length = if racks.is_empty() {
-    min(usual_panel_height, @hall().settings.tray_height)
-  } else {
-    racks.value_at(racks.size - 1).panel_height
-  }
-
-  @perform(:put_rack(@cursor, Rack { name: number.zero_pad(2), panel_height }))
-}
-
-pub fn App.pick_up_rack(edit self) {
-  if not @hall().racks.has(@cursor) { return @refuse("There's no rack at {@cursor}.") }
-  @mode = :moving(@cursor)
-}
-
-// If that's refused, she can still choose another tile.
-pub fn App.put_down_rack(edit self, from: Tile) { @finish(:move_rack(from, @cursor)) }
-
-// Takes the rack under the cursor as a new pair's first end, or else as its second.
-pub fn App.mark_end(edit self) {
-  if not @hall().racks.has(@cursor) { return @refuse("A pair's end has to be on a rack.") }
-  :pairing(from) = @mode else {
-    @mode = :pairing(@cursor)
-    return
-  }
-
-  if from == @cursor { return @refuse("Move to the pair's other rack first.") }
-  @dialog = :form(form.for_new_pair(from, @cursor))
-}
-
-pub fn App.show_outage(edit self) {
-  groups = outage.groups(@hall(), @cursor)
-  if groups.is_empty() { return @tell("No cable runs over {@cursor}.") }
-  lists =
-    groups.map(group => "{group.heading()}:{group.members.map(member => "\n  {member}").join("")}")
-  @dialog = :reader("Without the tray at {@cursor}", lists.join("\n\n"))
-}
-
-// Asks first wherever a slip could make the plan differ from what's in the trays.
-pub fn App.toggle_installed(edit self, id: PairId, side: Side) {
-  pair = @hall().pairs[id]
-  label = "{id}{side.letter}"
-  if pair.is_installed(side) {
-    @dialog = :question(
-      "Cable {label} is installed. Has it been taken out, so that it may be rerouted?",
-      :change(:uninstall(id, side), Consent {}),
-    )
-  } else if pair.sheet is :outdated and pair.cable(side) is not none {
-    @dialog = :question(
-      "Pair {id} has changed since its sheet was printed. Was cable {label} pulled as the screen shows it now?",
-      :change(:install(id, side), Consent {}),
-    )
-  } else {
-    @perform(:install(id, side))
-  }
 }
