@@ -2,10 +2,12 @@
 
 // Lengths are whole millimeters, so that adding them up rounds nothing. Ten kilometers is far more
 // than any cable in a hall.
-pub const max_length = 10_000_000
-
-pub type Length = Int where 0 <= it <= max_length
+pub type Length = Int where 0 <= it <= 10_000_000
 pub type PositiveLength = Length where it > 0
+
+pub const max_length: Length = 10_000_000
+
+expect Length.of(max_length + 1) is none
 
 type Meters = Decimal(3)
 
