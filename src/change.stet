@@ -81,13 +81,19 @@ pub fn apply(plan: Plan, change: Change, consent: Consent = Consent {}) -> Plan 
     moves_one_rack(plan.hall, from, to, result.hall) and keeps_connections(plan.hall, result.hall)
   }
 
+  // 1. Make the edit, and refuse it if the racks and the installed cables alone break a rule.
   var draft = copy plan.hall
   edit_hall(edit draft, change, consent)
   _ = Plan.of(as_built(draft)) catch fault { fail Refusal.breaks_rule(fault) }
 
+  // 2. Release the held pairs that are in the way, and route the planned cables.
   if is_routed(change) {
     in_the_way = held_in_the_way(plan.hall, change, draft)
     release(edit draft.pairs, in_the_way, consent)
+
+    // Each step's claims compare the draft with the one just before it, but the promises compare it
+    // with the plan. The prover won't chain them all at once, so here and below, a `prove` line
+    // carries a promise past one more step.
     prove leaves_installed_cables(plan.hall, change, draft)
     prove leaves_held_cables(plan.hall, consent, draft)
     routing.settle(edit draft, afresh: if change is :reroute(id) { id } else { none })
@@ -96,9 +102,13 @@ pub fn apply(plan: Plan, change: Change, consent: Consent = Consent {}) -> Plan 
   prove leaves_installed_cables(plan.hall, change, draft)
   prove leaves_held_cables(plan.hall, consent, draft)
   prove if change is :move_rack(from, to) { is_move(plan.hall, from, to, draft) }
+
+  // 3. Flag the printed sheets that are now wrong.
   flagging.flag_outdated(plan.hall, edit draft)
   prove if change is :move_rack(from, to) { is_move(plan.hall, from, to, draft) }
   prove leaves_installed_cables(plan.hall, change, draft)
+
+  // 4. Check the router's answer against the rules.
   Plan.of(draft) catch fault { panic("the router broke a rule: {fault}") }
 }
 
