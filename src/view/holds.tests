@@ -189,7 +189,9 @@ test "whatever she does, a held pair's cables change only if she says yes to its
     if desk.app.notice.text.starts_with("Undone") { held = past.pop() else panic("it was done") }
     if desk.app.history.size > past.size { past.push(held) }
     for id in released {
-      expect not has_kept_cables(held[id], pairs[id]) and pairs[id].sheet is :outdated
+      (was, now) = (held[id], pairs[id])
+      has_new_end = (now.from, now.to) != (was.from, was.to)
+      expect (has_new_end or not has_kept_cables(was, now)) and now.sheet is :outdated
     }
 
     for id in removed { expect not pairs.has(id) }

@@ -154,6 +154,16 @@ test "moving a held pair's rack asks first, and undo holds it again" {
   expect desk.app.hall() == printed
 }
 
+test "a move releases a held pair even where it gets the same cables again" {
+  var desk = Desk.sample()
+  desk.press("p")
+  printed = desk.pair(3)
+  desk.move_rack("G12", "F11")
+  expect desk.screen.contains("Release pair 3?")
+  desk.press("y")
+  expect desk.pair(3) == Pair { ..printed, to: at("F11"), sheet: :outdated, is_held: false }
+}
+
 test "wherever the disk fails in a move, the screen and the file each have all of it or none" {
   var desk = Desk.sample()
   (fresh, moved) = (sample.plan(), change.apply(sample.plan(), :move_rack(at("G12"), at("K8"))))
