@@ -57,7 +57,7 @@ These are the ones that neither SPEC.md nor README.md gives.
 - **A protected pair's planned cables move** only when one's route is erased, has no room or outgrows
   the stock, when it stops keeping its gap, when one of its racks is moved, or when `o` finds shorter
   routes. Any other pair is tried again after each change, and moves if that gives it more cables,
-  fewer shared segments or its gap.
+  fewer shared segments or its gap. A held pair has to be released first.
 - **The reason** that's shown for an unprotected pair is the first of these that's at fault: the trays
   as drawn, its installed cables, a full tray, the stock. A length that it says is needed is the least
   that would protect the pair, in the room that the other pairs leave. If `o` would protect a held

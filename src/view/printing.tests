@@ -12,6 +12,20 @@ with Fs, Disk, FileInfo, FileControl = FakeDisk.new()
 
 fn printed_cover() -> Text { io.read_text("hall/pull-sheets.txt").cut('\x0c').0 }
 
+test "README.md's keys lead from an empty hall to a printed sheet" {
+  var desk = Desk.new()
+  desk.press("jrLrktH\r\rjeLeAcme\r")
+  expect desk.cell("A2") == " 01" and desk.cell("F2") == " 02" and desk.status(1) is :exposed
+  desk.press("jtH\r\rp")
+  expect desk.screen.contains("1 of 1 pair protected")
+  expect desk.screen.count("7 m cable for 6.8 m, planned") == 2
+  page = io.read_text("hall/pull-sheets.txt").split('\x0c').list()[1]
+  expect page.starts_with(
+    "PULL SHEET: pair 1, Acme\nFrom rack 01 at A2 to rack 02 at F2\nProtected"
+  )
+  expect page.contains("Along the tray east, from A1 to F1  3.000 m")
+}
+
 test "p writes the sheets that v shows, and can't be undone" {
   var desk = Desk.new()
   desk.press("{one_tray}{second_tray}p")
